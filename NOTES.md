@@ -1,0 +1,20 @@
+# Notes
+
+## Open questions
+- **Is a constant that's written in a condition known?** The spec says that an argument is known
+  "only when the question or an earlier condition supplies it", so here it isn't, though textbooks
+  say it is. In `tainted(X) :- rests_on(X, smith).` all of `rests_on` may be computed and then
+  filtered. To pass the value on, supply it first: `retracted(S), rests_on(X, S)`. The answers are
+  the same either way.
+- **Do rules need `not`, comparisons or arithmetic?** The spec names none, so they're refused.
+  Disagreement is a link like any other.
+
+## Rules that must always hold
+1. The rewritten rules give exactly the answers that my own rules give, even when notes link in
+   circles.
+2. Each relation is specialized once for each pattern of known arguments.
+3. An argument counts as known only when the question or an earlier condition supplies it.
+4. The answers are all that follows from my facts and rules, and nothing else, and every run ends.
+5. The counts are honest: each fact that a rule set derived counts once, helper facts included.
+6. The rules that are printed are the rules that ran, and a helper never takes the name of one of my
+   relations.
