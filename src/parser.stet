@@ -1,0 +1,143 @@
+// Reads facts, rules and questions from text.
+import scan
+import ./syntax { Atom, Fact, Program, Question, Rule, Term, is_bare_constant, word_bytes }
+
+// All that has been read so far, which may come from several files.
+pub type Document {
+  pub readonly program: Program = Program {},
+  pub readonly questions: List<Question> = [],
+  arities: Map<Text, Size> = Map(),
+}
+
+pub fn Document.new() -> Document { Document {} }
+
+// Adds the statements of one file.
+pub fn Document.add(edit self, text: Str) {
+  var input = scanner(text.trim_prefix("\u{feff}"))
+  while input.skip_to_token() is not none {
+    if input.eat("?-") {
+      question = @read_question(edit input)
+      @questions.push(question)
+    } else {
+      @read_fact_or_rule(edit input)
+    }
+
+    if not input.eat_token(".") { fail input.error("expected a period") }
+  }
+}
+
+// Reads a question that stands alone, so its `?-` and its period are optional.
+pub fn Document.parse_question(edit self, text: Str) -> Question {
+  var input = scanner(text)
+  _ = input.eat_token("?-")
+  question = @read_question(edit input)
+  _ = input.eat_token(".")
+  input.expect_end()
+  question
+}
+
+fn scanner(text: Str) -> scan.Scanner { scan.new(text, scan.Comments { line: "%" }) }
+
+fn Document.read_question(edit self, edit input: scan.Scanner) -> Question {
+  var names = List<Text>()
+  atom = @read_atom(edit input, edit names)
+  if input.skip_to_token() == ',' {
+    fail input.error("a question has one condition, so write a rule that joins these")
+  }
+
+  Question { atom, names }
+}
+
+fn Document.read_fact_or_rule(edit self, edit input: scan.Scanner) {
+  start = input.offset()
+  var names = List<Text>(), body = List<Atom>()
+  head = @read_atom(edit input, edit names)
+  if input.eat_token(":-") {
+    loop {
+      body.push(@read_atom(edit input, edit names))
+      if not input.eat_token(",") { break }
+    }
+  }
+
+  // Such a variable would stand for any value at all, so the rule would have endless conclusions.
+  for term in head.terms {
+    if term is :variable(number) and not body.any(atom => atom.terms.has(term)) {
+      fail input.error_at(start, "no condition gives the variable {names[number]} a value")
+    }
+  }
+
+  if body.is_empty() {
+    values = head.terms.filter_map(term => if term is :constant(text) { copy text } else { none })
+    @program.facts.push(Fact { relation: head.relation, values })
+  } else {
+    @program.rules.push(Rule { head, body, names })
+  }
+}
+
+fn Document.read_atom(edit self, edit input: scan.Scanner, edit names: List<Text>) -> Atom {
+  _ = input.skip_to_token()
+  start = input.offset()
+  name = input.eat_while(word_bytes)
+  if name == "not" or input.rest.starts_with("\\+") {
+    fail input.error_at(start, "negation isn't supported")
+  }
+
+  if name.get(0) is not some('a'..='z') {
+    fail input.error_at(start, "expected a relation, whose name begins with a small letter")
+  }
+
+  var terms = List<Term>()
+  if input.eat_token("(") {
+    loop {
+      terms.push(read_term(edit input, edit names))
+      if input.eat_token(")") { break }
+      if not input.eat_token(",") {
+        fail input.error("expected a comma or a closing parenthesis")
+      }
+    }
+  }
+
+  arity = @arities.get_or_insert(name, terms.size)
+  if arity != terms.size {
+    earlier = arity.with_noun("argument", "arguments")
+    fail input.error_at(start, "{name} had {earlier} earlier, but has {terms.size} here")
+  }
+
+  Atom { relation: name, terms }
+}
+
+// Adds the term's name to `names` if it's a new variable.
+fn read_term(edit input: scan.Scanner, edit names: List<Text>) -> Term {
+  if input.skip_to_token() == '"' { return :constant(read_quoted(edit input)) }
+
+  word = input.eat_while(word_bytes)
+  if word.is_empty() { fail input.error("expected a constant or a variable") }
+  if is_bare_constant(word) { return :constant(word) }
+  if word != "_" and names.find_where(name => name == word) is some(number) {
+    return :variable(number)
+  }
+
+  names.push(word)
+  :variable(names.size - 1)
+}
+
+fn read_quoted(edit input: scan.Scanner) -> Text {
+  start = input.offset()
+  _ = input.eat("\"")
+  var text = ""
+  loop {
+    text.add(input.eat_until_one_of(ascii_set("\"\\\n")))
+    if input.eat("\"") { return text }
+    if input.peek_byte() != '\\' { fail input.error_at(start, "this quote is never closed") }
+    text.push_char(read_escape(edit input))
+  }
+}
+
+fn read_escape(edit input: scan.Scanner) -> Char {
+  if input.eat(`\"`) { return '"' }
+  if input.eat(`\\`) { return '\\' }
+  (char, size) = scan.unicode_escape(input.rest)
+    else fail input.error(`expected \", \\ or \u and four hex digits`)
+  _ = input.eat(input.rest[..size])
+  char
+}

@@ -1,0 +1,78 @@
+import tasks
+
+fn parse(text: Str) -> Document {
+  var document = Document.new()
+  document.add(text)
+  document
+}
+
+fn mistake_in(text: Str) -> Text {
+  _ = parse(text) catch e { return "{e.line}:{e.column}: {e.message}" }
+  "no mistake"
+}
+
+test "facts, rules and questions are told apart" {
+  document = parse("cites(a, 7). % a comment\nold(X) :- cites(_, X), done.\n?- old(Y).")
+  expect document.program.facts == [Fact { relation: "cites", values: ["a", "7"] }]
+  expect document.program.rules == [
+    Rule {
+      head: Atom { relation: "old", terms: [:variable(0)] },
+      body: [
+        Atom { relation: "cites", terms: [:variable(1), :variable(0)] },
+        Atom { relation: "done", terms: [] },
+      ],
+      names: ["X", "_"],
+    },
+  ]
+  expect document.questions
+    == [Question { atom: Atom { relation: "old", terms: [:variable(0)] }, names: ["Y"] }]
+}
+
+test "each _ is a variable of its own" {
+  expect parse("?- p(_, _, X, X).").questions[0].atom.terms
+    == [:variable(0), :variable(1), :variable(2), :variable(2)]
+}
+
+test "quotes hold any text" {
+  expect parse(`p("a", "Gödel, 100% \"sure\"", "\\\u000a", "").`).program.facts[0].values
+    == ["a", `Gödel, 100% "sure"`, "\\\n", ""]
+}
+
+test "a byte-order mark and CR LF are accepted" {
+  expect parse("\u{feff}p(a).\r\np(b).\r\n").program.facts.size == 2
+}
+
+test "a question that stands alone needs no punctuation" {
+  var document = parse("?- p(a, X).")
+  expect document.parse_question(each("p(a, X)", " ?- p(a,X). ")) == document.questions[0]
+  expect document.parse_question("p(a, X). p(b, X)") fails scan.ParseError { column: 10, .. }
+  expect document.parse_question("p(a)") fails scan.ParseError { column: 1, .. }
+}
+
+test "a mistake is reported where it is" {
+  expect mistake_in("p(a) q(b).") == "1:6: expected a period"
+  expect mistake_in("p(a b).") == "1:5: expected a comma or a closing parenthesis"
+  expect mistake_in("p(a,).") == "1:5: expected a constant or a variable"
+  expect mistake_in("P(a).") == "1:1: expected a relation, whose name begins with a small letter"
+  expect mistake_in("p(\"a).\np(\"b\").") == "1:3: this quote is never closed"
+  expect mistake_in(`p("\x").`) == `1:4: expected \", \\ or \u and four hex digits`
+  expect mistake_in("p(a).\n p(a, b).") == "2:2: p had 1 argument earlier, but has 2 here"
+  expect mistake_in("p(X).") == "1:1: no condition gives the variable X a value"
+  expect mistake_in("p(X, Y) :- q(X).") == "1:1: no condition gives the variable Y a value"
+  expect mistake_in("p(_) :- q(_).") == "1:1: no condition gives the variable _ a value"
+  expect mistake_in("p :- not q.") == "1:6: negation isn't supported"
+  expect mistake_in(`p :- \+ q.`) == "1:6: negation isn't supported"
+  expect mistake_in("?- p, q.")
+    == "1:5: a question has one condition, so write a rule that joins these"
+}
+
+test "damaged input is read or refused, and never hangs" (position: u16, new_byte: u8?) {
+  var input = copy `p(a, "é\"\u0041"). % c`.bytes
+  input.extend("\nq(X) :- p(X, _), r.\n?- q(Y).")
+  index = Int(position) % input.size
+  if new_byte is some(byte) { input[index] = byte } else { input.truncate(index) }
+  _ = tasks.isolated(
+    limits: tasks.Limits { cpu: :total(1s), memory: 1 << 28 },
+    () => mistake_in(input.utf8_lossy()),
+  )
+}

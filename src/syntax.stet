@@ -1,0 +1,22 @@
+// Facts, rules and questions, as plain values.
+
+// A variable is a number that's local to its rule or question. Each `_` has a number of its own.
+pub type Term = constant(Text) | variable(Size)
+
+pub data Atom { relation: Text, terms: List<Term> }
+
+// The head holds wherever all the conditions in the body do. `names` has each variable's name.
+pub data Rule { head: Atom, body: List<Atom>, names: List<Text> }
+
+pub data Fact { relation: Text, values: List<Text> }
+
+pub data Question { atom: Atom, names: List<Text> }
+
+pub data Program { facts: List<Fact> = [], rules: List<Rule> = [] }
+
+pub const word_bytes = ascii_set_where(c => c is 'a'..='z' | 'A'..='Z' | '0'..='9' | '_')
+
+// Returns whether the constant can be written without quotes.
+pub fn is_bare_constant(text: Str) -> Bool {
+  text.get(0) is some('a'..='z' | '0'..='9') and text.bytes.all(byte => word_bytes.has(byte))
+}
