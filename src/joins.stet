@@ -1,0 +1,162 @@
+// Applies one rule to the rows that are new in one of its conditions.
+import ./rows { RowSet }
+
+// An atom whose relation is a position in a list of tables, and whose terms are registers.
+pub data Access { table: Size, registers: List<Size> }
+
+// The first `variable_count` registers are the variables. The rest hold the rule's constants.
+pub data CompiledRule {
+  head: Access,
+  body: List<Access>,
+  registers: List<u32>,
+  variable_count: Size,
+}
+
+// The order in which to look up a rule's conditions, once a row has matched `trigger`.
+pub type Plan { trigger: Step, steps: List<Step> }
+
+type Step {
+  access: Access,
+  // For each column, whether it gives its register a value. The others have to match theirs.
+  assigns: List<Bool>,
+  // The columns whose values are known before this step.
+  key_columns: List<Size>,
+  // If nothing reads what this step assigns, one match is as good as many.
+  needs_one_match: Bool,
+}
+
+// A table's first `size` rows, grouped by their key. Each group has its rows end to end.
+type Index { size: Size = 0, groups: Map<List<u32>, List<u32>> = Map() }
+
+// Indexes are made when a plan first needs them, and are found by their table and key columns.
+pub type Indexes { all: Map<(Size, List<Size>), Index> = Map() }
+
+pub fn Indexes.new() -> Indexes { Indexes {} }
+
+pub fn Plan.new(rule: CompiledRule, trigger: Size) -> Plan {
+  var is_set = List.filled_by(rule.registers.size, register => register >= rule.variable_count)
+  var waiting = copy rule.body
+  first = waiting.remove(trigger)
+  var plan = Plan { trigger: plan_step(first, rule, waiting, edit is_set), steps: [] }
+  while waiting.find_max_by(access => selectivity(access, rule, is_set)) is some(best) {
+    next = waiting.remove(best)
+    plan.steps.push(plan_step(next, rule, waiting, edit is_set))
+  }
+
+  plan
+}
+
+// Guesses how few rows a condition will match. A plain test comes first, then a join.
+fn selectivity(access: Access, rule: CompiledRule, is_set: [Bool]) -> (Bool, Bool, Int) {
+  set_count = access.registers.count(register => is_set[register])
+  is_joined = access.registers.any(register => register < rule.variable_count and is_set[register])
+  (set_count == access.registers.size, is_joined, set_count)
+}
+
+fn plan_step(access: Access, rule: CompiledRule, later: [Access], edit is_set: List<Bool>) -> Step {
+  var step = Step { access, assigns: [], key_columns: [], needs_one_match: true }
+  for column, register in access.registers {
+    if is_set[register] { step.key_columns.push(column) }
+  }
+
+  for register in access.registers {
+    is_read = rule.head.registers.has(register) or later.any(each => each.registers.has(register))
+    if is_read and not is_set[register] { step.needs_one_match = false }
+    step.assigns.push(not is_set[register])
+    is_set[register] = true
+  }
+
+  step
+}
+
+fn Step.is_test(self) -> Bool { @key_columns.size == @access.registers.size }
+
+// Assigns the step's new variables from the row, and returns whether the rest of the row matches.
+fn Step.matches(self, row: [u32], edit registers: List<u32>) -> Bool {
+  for column, register in @access.registers {
+    if @assigns[column] {
+      registers[register] = row[column]
+    } else if registers[register] != row[column] {
+      return false
+    }
+  }
+
+  true
+}
+
+// Returns the position of the step's index, which then has the table's first `size` rows.
+fn Indexes.prepare(edit self, step: Step, table: RowSet, size: Size) -> Int {
+  position = @all.position_or_insert((step.access.table, step.key_columns), Index {})
+  edit index = @all.value_at(position)
+  var key = List<u32>()
+  while index.size < size {
+    row = table.row(index.size)
+    key.clear()
+    for column in step.key_columns { key.push(row[column]) }
+    index.groups.get_or_insert(key, []).extend(row)
+    index.size += 1
+  }
+
+  position
+}
+
+// What stays the same throughout one application of a rule.
+type Join { head: read Access, steps: [Step], indexes: read Indexes, positions: [Int?] }
+
+// Adds all that the rule concludes when its trigger matches a row from `first_new` on, and its
+// other conditions match settled rows. `settled` says how many of those each table has.
+pub fn Plan.apply(
+  self,
+  rule: CompiledRule,
+  first_new: Size,
+  settled: [Size],
+  edit tables: List<RowSet>,
+  edit indexes: Indexes,
+) {
+  var positions = List<Int?>()
+  for step in @steps {
+    table = step.access.table
+    positions.push(
+      if step.is_test() { none } else { indexes.prepare(step, tables[table], settled[table]) }
+    )
+  }
+
+  join = Join { head: rule.head, steps: @steps, indexes, positions }
+  var registers = copy rule.registers, scratch = List<u32>()
+  source = @trigger.access.table
+  for position in first_new..settled[source] {
+    if not @trigger.matches(tables[source].row(position), edit registers) { continue }
+    join.continue_from(0, edit registers, edit scratch, edit tables)
+    if @trigger.needs_one_match { break }
+  }
+}
+
+fn Join.continue_from(
+  self,
+  depth: Size,
+  edit registers: List<u32>,
+  edit scratch: List<u32>,
+  edit tables: List<RowSet>,
+) {
+  scratch.clear()
+  step = @steps.get(depth) else {
+    for register in @head.registers { scratch.push(registers[register]) }
+    return tables[@head.table].add(scratch)
+  }
+
+  for column in step.key_columns { scratch.push(registers[step.access.registers[column]]) }
+  index = @positions[depth] else {
+    if tables[step.access.table].has(scratch) {
+      @continue_from(depth + 1, edit registers, edit scratch, edit tables)
+    }
+
+    return
+  }
+
+  group = @indexes.all.value_at(index).groups.get(scratch) else return
+  for row in group.chunks(step.assigns.size) {
+    if not step.matches(row, edit registers) { continue }
+    @continue_from(depth + 1, edit registers, edit scratch, edit tables)
+    if step.needs_one_match { break }
+  }
+}
