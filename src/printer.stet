@@ -1,0 +1,54 @@
+// Writes facts, rules and questions in the form that the parser reads.
+import ./syntax { Atom, Question, Rule, is_bare_constant }
+
+pub fn fact_line(relation: Str, values: [Text]) -> Text {
+  "{with_arguments(relation, values.map(value => constant_text(value)))}.\n"
+}
+
+pub fn rule_line(rule: Rule) -> Text {
+  head = atom_text(rule.head, rule.names)
+  if rule.body.is_empty() { return "{head}.\n" }
+  "{head} :- {rule.body.map(atom => atom_text(atom, rule.names)).join(", ")}.\n"
+}
+
+pub fn question_line(question: Question) -> Text {
+  "?- {atom_text(question.atom, question.names)}.\n"
+}
+
+fn atom_text(atom: Atom, names: [Text]) -> Text {
+  arguments = atom.terms.map(term => match term {
+    :constant(text) => constant_text(text)
+    :variable(number) => copy names[number]
+  })
+
+  with_arguments(atom.relation, arguments)
+}
+
+fn with_arguments(relation: Str, arguments: [Text]) -> Text {
+  if arguments.is_empty() { relation } else { "{relation}({arguments.join(", ")})" }
+}
+
+// A note's title may come from anywhere, so whatever a terminal would act on is escaped.
+fn constant_text(text: Str) -> Text {
+  if is_bare_constant(text) { return text }
+
+  var quoted = "\""
+  for char in text.chars {
+    if char.is_unsafe_to_print() {
+      quoted.add(unicode_escapes(char))
+    } else {
+      if char is '"' | '\\' { quoted.push('\\') }
+      quoted.push_char(char)
+    }
+  }
+
+  quoted + "\""
+}
+
+// As in JSON, a character above U+FFFF is written as a surrogate pair.
+fn unicode_escapes(char: Char) -> Text {
+  code = Int(char)
+  if code <= 0xffff { return "\\u{code.hex(4)}" }
+  offset = code - 0x10000
+  "\\u{(0xd800 + offset / 1024).hex(4)}\\u{(0xdc00 + offset % 1024).hex(4)}"
+}
