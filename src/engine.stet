@@ -1,7 +1,7 @@
 // Runs a set of rules bottom-up, until nothing new follows, and then answers a question.
 import ./joins { Access, CompiledRule, Indexes, Plan }
 import ./rows { RowSet }
-import ./syntax { Atom, Program, Question, Rule, Term }
+import ./syntax { Atom, Program, Question, Relation, Rule, Term }
 
 // Numbers the constants in their sorted order. Runs that share this can compare their answers.
 pub type Constants { numbers: Map<Text, u32> }
@@ -31,12 +31,12 @@ pub fn Answers.values(self, position: Int, constants: Constants) -> List<Text> {
 }
 
 // `derived` counts the facts that weren't given, for each relation that has rules.
-pub data Outcome { answers: Answers, derived: Map<Text, Int> }
+pub data Outcome { answers: Answers, derived: Map<Relation, Int> }
 
 pub fn run(program: Program, question: Question, constants: Constants) -> Outcome {
   var database = Database {}
   for fact in program.facts {
-    table = database.table_for(fact.relation, fact.values.size)
+    table = database.table_for(Relation { name: fact.name }, fact.values.size)
     database.tables[table].add(fact.values.map(value => constants.numbers[value]))
   }
 
@@ -44,7 +44,7 @@ pub fn run(program: Program, question: Question, constants: Constants) -> Outcom
   given = database.tables.map(table => table.size)
   database.saturate(rules)
 
-  var derived = Map<Text, Int>()
+  var derived = Map<Relation, Int>()
   for rule in rules {
     table = rule.head.table
     derived[database.positions.key_at(table)] = database.tables[table].size - given[table]
@@ -53,9 +53,9 @@ pub fn run(program: Program, question: Question, constants: Constants) -> Outcom
   Outcome { answers: database.answer(question, constants), derived }
 }
 
-type Database { positions: Map<Text, Size> = Map(), tables: List<RowSet> = [] }
+type Database { positions: Map<Relation, Size> = Map(), tables: List<RowSet> = [] }
 
-fn Database.table_for(edit self, relation: Text, width: Size) -> Size {
+fn Database.table_for(edit self, relation: Relation, width: Size) -> Size {
   position = @positions.get_or_insert(relation, @tables.size)
   if position == @tables.size { @tables.push(RowSet.new(width)) }
   position

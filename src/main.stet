@@ -52,7 +52,7 @@ fn print_answers(program: Program, question: Question) {
   answers = engine.run(program, question, constants).answers
   io.with_stdout(add => {
     for at in 0..answers.size {
-      add(printer.fact_line(question.atom.relation, answers.values(at, constants)))
+      add(printer.fact_line(question.atom.relation.name, answers.values(at, constants)))
     }
   }) catch e {
     fail Failure.write_failed("the output is incomplete: {e.text()}")

@@ -1,6 +1,8 @@
 // Reads facts, rules and questions from text.
 import scan
-import ./syntax { Atom, Fact, Program, Question, Rule, Term, is_bare_constant, word_bytes }
+import ./syntax {
+  Atom, Fact, Program, Question, Relation, Rule, Term, is_bare_constant, word_bytes,
+}
 
 // All that has been read so far, which may come from several files.
 pub type Document {
@@ -68,7 +70,7 @@ fn Document.read_fact_or_rule(edit self, edit input: scan.Scanner) {
 
   if body.is_empty() {
     values = head.terms.filter_map(term => if term is :constant(text) { copy text } else { none })
-    @program.facts.push(Fact { relation: head.relation, values })
+    @program.facts.push(Fact { name: head.relation.name, values })
   } else {
     @program.rules.push(Rule { head, body, names })
   }
@@ -103,7 +105,7 @@ fn Document.read_atom(edit self, edit input: scan.Scanner, edit names: List<Text
     fail input.error_at(start, "{name} had {earlier} earlier, but has {terms.size} here")
   }
 
-  Atom { relation: name, terms }
+  Atom { relation: Relation { name }, terms }
 }
 
 // Adds the term's name to `names` if it's a new variable.

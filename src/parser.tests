@@ -6,6 +6,8 @@ fn parse(text: Str) -> Document {
   document
 }
 
+fn atom(name: Str, terms: [Term]) -> Atom { Atom { relation: Relation { name }, terms } }
+
 fn mistake_in(text: Str) -> Text {
   _ = parse(text) catch e { return "{e.line}:{e.column}: {e.message}" }
   "no mistake"
@@ -13,19 +15,15 @@ fn mistake_in(text: Str) -> Text {
 
 test "facts, rules and questions are told apart" {
   document = parse("cites(a, 7). % a comment\nold(X) :- cites(_, X), done.\n?- old(Y).")
-  expect document.program.facts == [Fact { relation: "cites", values: ["a", "7"] }]
+  expect document.program.facts == [Fact { name: "cites", values: ["a", "7"] }]
   expect document.program.rules == [
     Rule {
-      head: Atom { relation: "old", terms: [:variable(0)] },
-      body: [
-        Atom { relation: "cites", terms: [:variable(1), :variable(0)] },
-        Atom { relation: "done", terms: [] },
-      ],
+      head: atom("old", [:variable(0)]),
+      body: [atom("cites", [:variable(1), :variable(0)]), atom("done", [])],
       names: ["X", "_"],
     },
   ]
-  expect document.questions
-    == [Question { atom: Atom { relation: "old", terms: [:variable(0)] }, names: ["Y"] }]
+  expect document.questions == [Question { atom: atom("old", [:variable(0)]), names: ["Y"] }]
 }
 
 test "each _ is a variable of its own" {

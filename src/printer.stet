@@ -21,7 +21,7 @@ fn atom_text(atom: Atom, names: [Text]) -> Text {
     :variable(number) => copy names[number]
   })
 
-  with_arguments(atom.relation, arguments)
+  with_arguments(atom.relation.name, arguments)
 }
 
 fn with_arguments(relation: Str, arguments: [Text]) -> Text {

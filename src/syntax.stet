@@ -3,12 +3,24 @@
 // A variable is a number that's local to its rule or question. Each `_` has a number of its own.
 pub type Term = constant(Text) | variable(Size)
 
-pub data Atom { relation: Text, terms: List<Term> }
+// For each of a relation's arguments, whether it's known.
+pub type Pattern = List<Bool>
+
+// The user's own relations are plain. The rewrite adds the others.
+pub type Role =
+  | plain
+  | specialized(Pattern)  // the facts that match some demand
+  | demand(Pattern)       // the known arguments that facts are wanted for
+
+pub data Relation { name: Text, role: Role = :plain }
+
+pub data Atom { relation: Relation, terms: List<Term> }
 
 // The head holds wherever all the conditions in the body do. `names` has each variable's name.
 pub data Rule { head: Atom, body: List<Atom>, names: List<Text> }
 
-pub data Fact { relation: Text, values: List<Text> }
+// A fact is always about a plain relation.
+pub data Fact { name: Text, values: List<Text> }
 
 pub data Question { atom: Atom, names: List<Text> }
 

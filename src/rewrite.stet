@@ -1,0 +1,113 @@
+// The magic sets rewrite, which passes known arguments through each rule from left to right.
+import ./syntax { Atom, Pattern, Program, Question, Relation, Rule, Term }
+
+// A relation that's wanted with one pattern of known arguments.
+pub data Goal { name: Text, known: Pattern }
+
+// The rules run on the same facts as the original ones. `goals` is in the order of discovery.
+pub data Rewritten { goals: List<Goal>, rules: List<Rule>, question: Question }
+
+pub fn rewrite(program: Program, question: Question) -> Rewritten {
+  derived = Set.of(program.rules.map(rule => copy rule.head.relation.name))
+  stored = Set.of(program.facts.map(fact => copy fact.name))
+  name = question.atom.relation.name
+  if not derived.has(name) { return Rewritten { goals: [], rules: [], question } }
+
+  known = question.atom.terms.map(term => term is :constant(_))
+  seed = Rule { head: demand(question.atom, known), body: [], names: [] }
+  var goals: List<Goal> = [Goal { name, known }], rules: List<Rule> = [seed], done = 0
+  while done < goals.size {
+    added = rules_for(goals[done], program.rules, derived, stored)
+    for rule in added {
+      if rule.head.relation.role is :demand(wanted) {
+        goals.push_unique(Goal { name: rule.head.relation.name, known: wanted })
+      }
+    }
+
+    rules.extend(added)
+    done += 1
+  }
+
+  Rewritten {
+    goals,
+    rules,
+    question: Question { ..question, atom: specialized(question.atom, known) },
+  }
+}
+
+// `derived` names the relations that have rules, and `stored` those that have facts.
+fn rules_for(goal: Goal, rules: [Rule], derived: Set<Text>, stored: Set<Text>) -> List<Rule> {
+  var added = List<Rule>()
+  if stored.has(goal.name) { added.push(stored_facts_rule(goal)) }
+  for rule in rules {
+    if rule.head.relation.name == goal.name and rule.head.terms.size == goal.known.size {
+      guarded = specialize(rule, goal.known, derived)
+      added.extend(demand_rules(guarded))
+      added.push(guarded)
+    }
+  }
+
+  added
+}
+
+// A relation may have facts as well as rules. This rule passes on those that are in demand.
+fn stored_facts_rule(goal: Goal) -> Rule {
+  terms = List.filled_by(goal.known.size, number => Term.variable(number))
+  atom = Atom { relation: Relation { name: goal.name }, terms }
+  Rule {
+    head: specialized(atom, goal.known),
+    body: [demand(atom, goal.known), atom],
+    names: List.filled_by(terms.size, number => "X{number + 1}"),
+  }
+}
+
+// Returns a copy of the rule that only applies where its head is in demand. That demand is its
+// first condition, and so it supplies the head's known variables just as any other condition would.
+fn specialize(rule: Rule, known: Pattern, derived: Set<Text>) -> Rule {
+  var body: List<Atom> = [demand(rule.head, known)]
+  for atom in rule.body {
+    if derived.has(atom.relation.name) {
+      body.push(specialized(atom, known_after(body, atom.terms)))
+    } else {
+      body.push(atom)
+    }
+  }
+
+  Rule { head: specialized(rule.head, known), body, names: rule.names }
+}
+
+fn known_after(earlier: [Atom], terms: [Term]) -> Pattern {
+  terms.map(term => term is :variable(_) and earlier.any(atom => atom.terms.has(term)))
+}
+
+// A specialized condition is in demand wherever the conditions before it hold.
+fn demand_rules(guarded: Rule) -> List<Rule> {
+  var rules = List<Rule>()
+  for at, atom in guarded.body {
+    :specialized(known) = atom.relation.role else continue
+    head = demand(atom, known)
+
+    // Left recursion asks for the very demand that it was given, which would add nothing.
+    if head != guarded.body[0] {
+      rules.push(Rule { head, body: guarded.body[..at], names: guarded.names })
+    }
+  }
+
+  rules
+}
+
+fn specialized(atom: Atom, known: Pattern) -> Atom {
+  Atom {
+    relation: Relation { name: atom.relation.name, role: :specialized(known) },
+    terms: atom.terms,
+  }
+}
+
+fn demand(atom: Atom, known: Pattern) -> Atom {
+  var terms = List<Term>()
+  for at, term in atom.terms {
+    if known[at] { terms.push(term) }
+  }
+
+  Atom { relation: Relation { name: atom.relation.name, role: :demand(known) }, terms }
+}

@@ -1,0 +1,63 @@
+import ./engine
+import ./model { Sample }
+import ./parser { Document }
+
+fn parse(text: Str) -> (Program, Question) {
+  var document = Document.new()
+  document.add(text)
+  (document.program, document.questions[0])
+}
+
+// Returns each goal's name and pattern, with b for a known argument and f for a free one.
+fn goals_of(text: Str) -> Text {
+  (program, question) = parse(text)
+  rewrite(program, question).goals
+    .map(goal => "{goal.name}:{goal.known.map(known => if known { "b" } else { "f" }).join("")}")
+    .join(" ")
+}
+
+// Returns the rewritten rules' answers, and how many facts they derived.
+fn solve(text: Str) -> (List<List<Text>>, Int) {
+  (program, question) = parse(text)
+  rewritten = rewrite(program, question)
+  constants = engine.Constants.new(program, question)
+  outcome = engine.run(Program { ..program, rules: rewritten.rules }, rewritten.question, constants)
+  answers = List.filled_by(outcome.answers.size, at => outcome.answers.values(at, constants))
+  (answers, outcome.derived.values().sum())
+}
+
+const path = "path(X, Y) :- cites(X, Y). path(X, Z) :- cites(X, Y), path(Y, Z)."
+
+test "the question supplies its constants, and an earlier condition its variables" {
+  expect goals_of("{path} ?- path(a, Z).") == "path:bf"
+  expect goals_of("{path} ?- path(X, a).") == "path:fb path:bb"
+  expect goals_of("{path} ?- path(X, X).") == "path:ff path:bf"
+  expect goals_of("p(X) :- e(X). q(X) :- e(X), p(X). ?- q(X).") == "q:f p:b"
+}
+
+test "nothing else makes an argument known" {
+  body = each("p(X, Y), e(X, Y)", "p(X, X)", "p(X, a)", "e(_, _), p(X, _)")
+  expect goals_of("p(X, Y) :- e(X, Y). q(X) :- {body}. ?- q(X).") == "q:f p:ff"
+}
+
+test "a pattern that's wanted twice is specialized once" {
+  expect goals_of("p(X, Y) :- e(X, Y). p(X, Y) :- p(Y, X), p(Y, X), p(Y, X). ?- p(a, Y).")
+    == "p:bf p:fb p:bb"
+}
+
+test "a relation with no rules is left alone" {
+  expect goals_of("{path} ?- cites(a, Y).") == ""
+  expect solve("cites(a, b). {path} ?- cites(a, Y).").0.size == 1
+}
+
+test "notes that the question doesn't reach cost nothing" {
+  circle = "cites(a, b). cites(b, a). {path} ?- path(a, Z)."
+  others = List.filled_by(30, n => "cites(n{n}, n{n + 1}). cites(n{n}, a).").join(" ")
+  expect solve(circle).1 == 6  // a and b are in demand, and each has a path to both.
+  expect solve(others + circle) == solve(circle)
+}
+
+test "the rewritten rules give the model's answers" (seed: u64) {
+  sample = Sample.new(seed)
+  expect solve(sample.source()).0 == sample.answers()
+}
