@@ -6,12 +6,14 @@ import system
 import ./engine
 import ./parser { Document }
 import ./printer
+import ./report
 import ./syntax { Program, Question }
 
 // Answers one question about linked notes.
 data Options {
-  files: Files,  // facts, rules and perhaps a question; - is standard input
-  ask: Text?,    // the question, in place of any in the files
+  files: Files,     // facts, rules and perhaps a question; - is standard input
+  ask: Text?,       // the question, in place of any in the files
+  translate: Bool,  // print the facts and the rewritten rules as a program, and run nothing
 }
 
 type Files = List<cli.FileOrDash> where it.size > 0
@@ -62,7 +64,10 @@ fn print_answers(program: Program, question: Question) {
 fn run(options: Options) {
   var document = read_files(options.files)
   question = choose_question(edit document, options.ask)
-  print_answers(document.program, question)
+  if not options.translate { return print_answers(document.program, question) }
+  io.with_stdout(add => report.write_translation(document.program, question, add)) catch e {
+    fail Failure.write_failed("the output is incomplete: {e.text()}")
+  }
 }
 
 // Prints the message on standard error, with any control characters escaped, and returns the code.

@@ -31,6 +31,21 @@ test "--ask replaces the files' question" with scenarios {
   })
 }
 
+test "--translate prints a whole program" with scenarios {
+  with_tool(() => {
+    expect run_command("rules - --translate", input: "cites(a, b).") == CommandResult {
+      stdout: """
+        cites(a, b).
+        demand_rests_on_bf(a).
+        rests_on_bf(X, Y) :- demand_rests_on_bf(X), cites(X, Y).
+        rests_on_bf(X, Z) :- demand_rests_on_bf(X), rests_on_bf(X, Y), cites(Y, Z).
+        ?- rests_on_bf(a, Source).
+
+        """,
+    }
+  })
+}
+
 test "mistakes are reported, with an exit code for each kind" with scenarios {
   with_tool(() => {
     write_file("latin1", [u8(0xe9)])

@@ -1,27 +1,28 @@
 // Writes facts, rules and questions in the form that the parser reads.
+import ./naming { Naming }
 import ./syntax { Atom, Question, Rule, is_bare_constant }
 
 pub fn fact_line(relation: Str, values: [Text]) -> Text {
   "{with_arguments(relation, values.map(value => constant_text(value)))}.\n"
 }
 
-pub fn rule_line(rule: Rule) -> Text {
-  head = atom_text(rule.head, rule.names)
+pub fn rule_line(rule: Rule, naming: Naming) -> Text {
+  head = atom_text(rule.head, rule.names, naming)
   if rule.body.is_empty() { return "{head}.\n" }
-  "{head} :- {rule.body.map(atom => atom_text(atom, rule.names)).join(", ")}.\n"
+  "{head} :- {rule.body.map(atom => atom_text(atom, rule.names, naming)).join(", ")}.\n"
 }
 
-pub fn question_line(question: Question) -> Text {
-  "?- {atom_text(question.atom, question.names)}.\n"
+pub fn question_line(question: Question, naming: Naming) -> Text {
+  "?- {atom_text(question.atom, question.names, naming)}.\n"
 }
 
-fn atom_text(atom: Atom, names: [Text]) -> Text {
+fn atom_text(atom: Atom, names: [Text], naming: Naming) -> Text {
   arguments = atom.terms.map(term => match term {
     :constant(text) => constant_text(text)
     :variable(number) => copy names[number]
   })
 
-  with_arguments(atom.relation.name, arguments)
+  with_arguments(naming.name_of(atom.relation), arguments)
 }
 
 fn with_arguments(relation: Str, arguments: [Text]) -> Text {

@@ -21,7 +21,9 @@ test "the characters at the ends of Unicode read back too" {
 }
 
 test "a rule and a question print as they were written" {
-  rule = "p(X, \"A b\") :- q(X, _, _), done, r(c).\n"
-  expect rule_line(parse(rule).program.rules[0]) == rule
-  expect question_line(parse("?- p(a, Who).").questions[0]) == "?- p(a, Who).\n"
+  (rule, question) = ("p(X, \"A b\") :- q(X, _, _), done, r(c).\n", "?- p(a, Who).\n")
+  document = parse(rule + question)
+  naming = Naming.new(document.program, document.questions[0], [])
+  expect rule_line(document.program.rules[0], naming) == rule
+  expect question_line(document.questions[0], naming) == question
 }

@@ -1,0 +1,64 @@
+import ./engine
+import ./model { Sample }
+import ./parser { Document }
+
+fn parse(text: Str) -> (Program, Question) {
+  var document = Document.new()
+  document.add(text)
+  (document.program, document.questions[0])
+}
+
+fn translation_of(text: Str) -> Text {
+  (program, question) = parse(text)
+  var output = List<u8>()
+  write_translation(program, question, piece => output.extend(piece))
+  output.utf8_lossy()
+}
+
+test "the textbook's same-generation rules are translated as it has them" {
+  expect translation_of("""
+    same(X, Y) :- flat(X, Y).
+    same(X, Y) :- up(X, U), same(U, V), down(V, Y).
+    ?- same(ann, Y).
+    """)
+    == """
+      demand_same_bf(ann).
+      same_bf(X, Y) :- demand_same_bf(X), flat(X, Y).
+      demand_same_bf(U) :- demand_same_bf(X), up(X, U).
+      same_bf(X, Y) :- demand_same_bf(X), up(X, U), same_bf(U, V), down(V, Y).
+      ?- same_bf(ann, Y).
+
+      """
+}
+
+test "a relation keeps its own facts, and may have no arguments" {
+  expect translation_of("bad(a). bad(X) :- fake(X). alarm :- cites(_, X), bad(X). ?- alarm.") == """
+    bad(a).
+    demand_alarm_0.
+    demand_bad_b(X) :- demand_alarm_0, cites(_, X).
+    alarm_0 :- demand_alarm_0, cites(_, X), bad_b(X).
+    bad_b(X1) :- demand_bad_b(X1), bad(X1).
+    bad_b(X) :- demand_bad_b(X), fake(X).
+    ?- alarm_0.
+
+    """
+}
+
+test "a helper takes no name of the user's, nor another helper's" {
+  expect translation_of("p :- p_0. demand_p :- p, p_0_2. ?- demand_p.") == """
+    demand_demand_p_0.
+    demand_p_0_2 :- demand_demand_p_0.
+    demand_p_0 :- demand_demand_p_0, p_0_3, p_0_2.
+    p_0_3 :- demand_p_0_2, p_0.
+    ?- demand_p_0.
+
+    """
+}
+
+test "a translation that's read back gives the model's answers" (seed: u64) {
+  sample = Sample.new(seed)
+  (program, question) = parse(translation_of(sample.source()))
+  constants = engine.Constants.new(program, question)
+  answers = engine.run(program, question, constants).answers
+  expect List.filled_by(answers.size, at => answers.values(at, constants)) == sample.answers()
+}
