@@ -1,15 +1,13 @@
-// The command: reads the files, runs the rules and prints the answers.
+// The command: reads the files, chooses the question and prints the report.
 import cli
 import io
 import scan
 import system
-import ./engine
 import ./parser { Document }
-import ./printer
 import ./report
-import ./syntax { Program, Question }
+import ./syntax { Question }
 
-// Answers one question about linked notes.
+// Rewrites rules about linked notes for one question, runs both sets and compares them.
 data Options {
   files: Files,     // facts, rules and perhaps a question; - is standard input
   ask: Text?,       // the question, in place of any in the files
@@ -49,23 +47,16 @@ fn choose_question(edit document: Document, ask: Text?) -> Question {
   }
 }
 
-fn print_answers(program: Program, question: Question) {
-  constants = engine.Constants.new(program, question)
-  answers = engine.run(program, question, constants).answers
-  io.with_stdout(add => {
-    for at in 0..answers.size {
-      add(printer.fact_line(question.atom.relation.name, answers.values(at, constants)))
-    }
-  }) catch e {
-    fail Failure.write_failed("the output is incomplete: {e.text()}")
-  }
-}
-
 fn run(options: Options) {
   var document = read_files(options.files)
   question = choose_question(edit document, options.ask)
-  if not options.translate { return print_answers(document.program, question) }
-  io.with_stdout(add => report.write_translation(document.program, question, add)) catch e {
+  io.with_stdout(add => {
+    if options.translate {
+      report.write_translation(document.program, question, add)
+    } else {
+      report.write_comparison(document.program, question, add)
+    }
+  }) catch e {
     fail Failure.write_failed("the output is incomplete: {e.text()}")
   }
 }

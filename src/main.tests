@@ -9,6 +9,24 @@ const rules = """
   ?- rests_on(a, Source).
   """
 
+const report_on_a = """
+  Rewritten rules:
+    demand_rests_on_bf(a).
+    rests_on_bf(X, Y) :- demand_rests_on_bf(X), cites(X, Y).
+    rests_on_bf(X, Z) :- demand_rests_on_bf(X), rests_on_bf(X, Y), cites(Y, Z).
+    ?- rests_on_bf(a, Source).
+
+  Answers: 2, the same from both sets of rules
+    rests_on(a, a).
+    rests_on(a, b).
+
+  Facts derived:
+    relation  original  rewritten  of which demand
+    rests_on         7          3                1
+    (total)          7          3                1
+
+  """
+
 fn with_tool(scene: fn()) {
   scenarios.run(main, autostart: false, files: [("links", links), ("rules", rules)], scene)
 }
@@ -19,7 +37,7 @@ fn refusal(exit_code: u8, message: Str) -> CommandResult {
 
 test "a question is answered from several files, or standard input" with scenarios {
   with_tool(() => {
-    expected = CommandResult { stdout: "rests_on(a, a).\nrests_on(a, b).\n" }
+    expected = CommandResult { stdout: report_on_a }
     expect run_command("links rules") == expected
     expect run_command("rules -", input: links) == expected
   })
@@ -27,7 +45,8 @@ test "a question is answered from several files, or standard input" with scenari
 
 test "--ask replaces the files' question" with scenarios {
   with_tool(() => {
-    expect run_command("links rules --ask rests_on(X,d)").stdout == "rests_on(c, d).\n"
+    expect run_command("links rules --ask rests_on(X,d)").stdout
+      .contains("\nAnswers: 1, the same from both sets of rules\n  rests_on(c, d).\n\n")
   })
 }
 

@@ -49,6 +49,21 @@ pub fn Literal.source(self) -> Text {
   if @arguments.is_empty() { @relation } else { "{@relation}({@arguments.join(", ")})" }
 }
 
+// Reads a rule that the program printed for a sample. Its X1, X2 and X3 become X, Y and Z.
+pub fn Clause.from_source(line: Str) -> Clause {
+  text = line.replace("X1", "X").replace("X2", "Y").replace("X3", "Z").trim_suffix(".")
+  var literals = List<Literal>()
+  for word in text.replace("(", " ").split_in(ascii_set(" ,):-")) {
+    if variables.has(word) or constants.has(word) {
+      literals[literals.size - 1].arguments.push(word)
+    } else if not word.is_empty() {
+      literals.push(Literal { relation: word, arguments: [] })
+    }
+  }
+
+  Clause { head: literals[0], body: literals[1..] }
+}
+
 pub fn Sample.source(self) -> Text {
   var text = @facts.map(fact => "{fact.source()}.\n").join("")
   for clause in @clauses {

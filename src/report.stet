@@ -1,8 +1,10 @@
 // Writes what the command prints. It's passed to `add` in pieces, since it may be very long.
+import unicode
+import ./engine { Constants, Outcome }
 import ./naming { Naming }
 import ./printer
 import ./rewrite { rewrite }
-import ./syntax { Program, Question }
+import ./syntax { Program, Question, Relation }
 
 // Writes a whole program that needs no other file: the facts, the new rules and the new question.
 pub fn write_translation<E>(program: Program, question: Question, add: fn([u8]) fails E) {
@@ -11,4 +13,60 @@ pub fn write_translation<E>(program: Program, question: Question, add: fn([u8]) 
   for fact in program.facts { add(printer.fact_line(fact.name, fact.values)) }
   for rule in rewritten.rules { add(printer.rule_line(rule, naming)) }
   add(printer.question_line(rewritten.question, naming))
+}
+
+// Runs both sets of rules, and writes the new rules, the answers and what each set derived.
+pub fn write_comparison<E>(program: Program, question: Question, add: fn([u8]) fails E) {
+  rewritten = rewrite(program, question)
+  constants = Constants.new(program, question)
+  after = engine.run(Program { ..program, rules: rewritten.rules }, rewritten.question, constants)
+  before = engine.run(program, question, constants)
+  if before.answers != after.answers { panic("the two sets of rules gave different answers") }
+
+  naming = Naming.new(program, question, rewritten.goals)
+  add("Rewritten rules:\n")
+  for rule in rewritten.rules { add("  {printer.rule_line(rule, naming)}") }
+  add("  {printer.question_line(rewritten.question, naming)}")
+
+  add("\nAnswers: {after.answers.size.with_commas()}, the same from both sets of rules\n")
+  for at in 0..after.answers.size {
+    add("  {printer.fact_line(question.atom.relation.name, after.answers.values(at, constants))}")
+  }
+
+  add("\nFacts derived:\n")
+  for line in count_table(program, before, after).lines() { add("  {line}\n") }
+}
+
+// Has a row for each relation that has rules, which adds up all of that relation's helpers.
+fn count_table(program: Program, before: Outcome, after: Outcome) -> Text {
+  var rows: List<List<Text>> = [["relation", "original", "rewritten", "of which demand"]]
+  for name in Set.of(program.rules.map(rule => copy rule.head.relation.name)) {
+    rows.push(count_row(name, before, after, relation => relation.name == name))
+  }
+
+  rows.push(count_row("(total)", before, after, _ => true))
+  unicode.format_table(rows, [:left, :right, :right, :right])
+}
+
+fn count_row(
+  title: Str,
+  before: Outcome,
+  after: Outcome,
+  includes: fn(Relation) -> Bool,
+) -> List<Text> {
+  [
+    title,
+    count(before, includes),
+    count(after, includes),
+    count(after, relation => includes(relation) and relation.role is :demand(_)),
+  ]
+}
+
+fn count(outcome: Outcome, includes: fn(Relation) -> Bool) -> Text {
+  var total = 0
+  for relation, size in outcome.derived {
+    if includes(relation) { total += size }
+  }
+
+  total.with_commas()
 }

@@ -1,5 +1,5 @@
 import ./engine
-import ./model { Sample }
+import ./model { Clause, Literal, Sample }
 import ./parser { Document }
 
 fn parse(text: Str) -> (Program, Question) {
@@ -61,4 +61,42 @@ test "a translation that's read back gives the model's answers" (seed: u64) {
   constants = engine.Constants.new(program, question)
   answers = engine.run(program, question, constants).answers
   expect List.filled_by(answers.size, at => answers.values(at, constants)) == sample.answers()
+}
+
+fn comparison_of(text: Str) -> Text {
+  (program, question) = parse(text)
+  var output = List<u8>()
+  write_comparison(program, question, piece => output.extend(piece))
+  output.utf8_lossy()
+}
+
+test "each relation's row adds up its patterns, even where the rewrite costs more" {
+  // Demand for p is bf(a) and fb(a). p_bf has (a, b), and p_fb has (b, a).
+  text = "e(a, b). p(X, Y) :- e(X, Y). p(X, Y) :- p(Y, X). other(X) :- e(X, _). ?- p(a, Y)."
+  expect comparison_of(text).ends_with("""
+    Facts derived:
+      relation  original  rewritten  of which demand
+      p                2          4                2
+      other            1          0                0
+      (total)          3          4                2
+
+    """)
+}
+
+// The model runs the printed rules too, so this checks the rewritten count without the engine.
+test "the report has the model's answers and totals" (seed: u64) {
+  sample = Sample.new(seed)
+  [rules, answers, counts] =
+    comparison_of(sample.source()).split_text("\n\n").list() else panic("a report has three parts")
+
+  expected = sample.answers()
+    .map(arguments => "  {Literal { relation: sample.question.relation, arguments }.source()}.")
+  expect answers.lines().join("\n")
+    == (["Answers: {expected.size}, the same from both sets of rules"] + expected).join("\n")
+
+  printed = rules.lines()[1..].filter(line => not line.contains("?-"))
+  rewritten = Sample { ..sample, clauses: printed.map(line => Clause.from_source(line)) }
+  totals = counts.lines().last() else panic("the table has a total")
+  expect totals.words().list()[1..3].join(" ")
+    == "{sample.derived_count()} {rewritten.derived_count()}"
 }
