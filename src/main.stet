@@ -9,9 +9,10 @@ import ./syntax { Question }
 
 // Rewrites rules about linked notes for one question, runs both sets and compares them.
 data Options {
-  files: Files,     // facts, rules and perhaps a question; - is standard input
-  ask: Text?,       // the question, in place of any in the files
-  translate: Bool,  // print the facts and the rewritten rules as a program, and run nothing
+  files: Files,         // facts, rules and perhaps a question; - is standard input
+  ask: Text?,           // the question, in place of any in the files
+  translate: Bool,      // print the facts and the rewritten rules as a program, and run nothing
+  skip_original: Bool,  // run only the rewritten rules
 }
 
 type Files = List<cli.FileOrDash> where it.size > 0
@@ -54,7 +55,7 @@ fn run(options: Options) {
     if options.translate {
       report.write_translation(document.program, question, add)
     } else {
-      report.write_comparison(document.program, question, add)
+      report.write_comparison(document.program, question, options.skip_original, add)
     }
   }) catch e {
     fail Failure.write_failed("the output is incomplete: {e.text()}")

@@ -50,6 +50,13 @@ test "--ask replaces the files' question" with scenarios {
   })
 }
 
+test "--skip-original runs only the rewritten rules" with scenarios {
+  with_tool(() => {
+    expect run_command("links rules --skip-original").stdout
+      == report_on_a.replace(", the same from both sets of rules", "").replace("      7", "not run")
+  })
+}
+
 test "--translate prints a whole program" with scenarios {
   with_tool(() => {
     expect run_command("rules - --translate", input: "cites(a, b).") == CommandResult {

@@ -16,19 +16,27 @@ pub fn write_translation<E>(program: Program, question: Question, add: fn([u8]) 
 }
 
 // Runs both sets of rules, and writes the new rules, the answers and what each set derived.
-pub fn write_comparison<E>(program: Program, question: Question, add: fn([u8]) fails E) {
+pub fn write_comparison<E>(
+  program: Program,
+  question: Question,
+  skips_original: Bool,
+  add: fn([u8]) fails E,
+) {
   rewritten = rewrite(program, question)
   constants = Constants.new(program, question)
   after = engine.run(Program { ..program, rules: rewritten.rules }, rewritten.question, constants)
-  before = engine.run(program, question, constants)
-  if before.answers != after.answers { panic("the two sets of rules gave different answers") }
+  before: Outcome? = if skips_original { none } else { engine.run(program, question, constants) }
+  if before is some(original) and original.answers != after.answers {
+    panic("the two sets of rules gave different answers")
+  }
 
   naming = Naming.new(program, question, rewritten.goals)
   add("Rewritten rules:\n")
   for rule in rewritten.rules { add("  {printer.rule_line(rule, naming)}") }
   add("  {printer.question_line(rewritten.question, naming)}")
 
-  add("\nAnswers: {after.answers.size.with_commas()}, the same from both sets of rules\n")
+  agreement = if before is none { "" } else { ", the same from both sets of rules" }
+  add("\nAnswers: {after.answers.size.with_commas()}{agreement}\n")
   for at in 0..after.answers.size {
     add("  {printer.fact_line(question.atom.relation.name, after.answers.values(at, constants))}")
   }
@@ -38,7 +46,7 @@ pub fn write_comparison<E>(program: Program, question: Question, add: fn([u8]) f
 }
 
 // Has a row for each relation that has rules, which adds up all of that relation's helpers.
-fn count_table(program: Program, before: Outcome, after: Outcome) -> Text {
+fn count_table(program: Program, before: Outcome?, after: Outcome) -> Text {
   var rows: List<List<Text>> = [["relation", "original", "rewritten", "of which demand"]]
   for name in Set.of(program.rules.map(rule => copy rule.head.relation.name)) {
     rows.push(count_row(name, before, after, relation => relation.name == name))
@@ -50,13 +58,13 @@ fn count_table(program: Program, before: Outcome, after: Outcome) -> Text {
 
 fn count_row(
   title: Str,
-  before: Outcome,
+  before: Outcome?,
   after: Outcome,
   includes: fn(Relation) -> Bool,
 ) -> List<Text> {
   [
     title,
-    count(before, includes),
+    if before is some(original) { count(original, includes) } else { "not run" },
     count(after, includes),
     count(after, relation => includes(relation) and relation.role is :demand(_)),
   ]

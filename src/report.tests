@@ -66,7 +66,7 @@ test "a translation that's read back gives the model's answers" (seed: u64) {
 fn comparison_of(text: Str) -> Text {
   (program, question) = parse(text)
   var output = List<u8>()
-  write_comparison(program, question, piece => output.extend(piece))
+  write_comparison(program, question, skips_original: false, piece => output.extend(piece))
   output.utf8_lossy()
 }
 
