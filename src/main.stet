@@ -51,6 +51,10 @@ fn choose_question(edit document: Document, ask: Text?) -> Question {
 fn run(options: Options) {
   var document = read_files(options.files)
   question = choose_question(edit document, options.ask)
+  for name in document.undefined_relations() {
+    io.print_error("demand: warning: {name} has no facts or rules, so it never holds")
+  }
+
   io.with_stdout(add => {
     if options.translate {
       report.write_translation(document.program, question, add)

@@ -72,6 +72,16 @@ test "--translate prints a whole program" with scenarios {
   })
 }
 
+test "a relation with no facts or rules is empty, and gets a warning" with scenarios {
+  with_tool(() => {
+    result = run_command("rules")
+    expect result.exit_code == 0 and result.stdout.contains("Answers: 0, the same")
+    expect result.stderr == "demand: warning: cites has no facts or rules, so it never holds\n"
+    expect run_command("links --ask cite(X,Y)").stderr
+      == "demand: warning: cite has no facts or rules, so it never holds\n"
+  })
+}
+
 test "mistakes are reported, with an exit code for each kind" with scenarios {
   with_tool(() => {
     write_file("latin1", [u8(0xe9)])

@@ -38,6 +38,14 @@ pub fn Document.parse_question(edit self, text: Str) -> Question {
   question
 }
 
+// Returns the relations that are mentioned but have no facts or rules, which may be misspelled.
+pub fn Document.undefined_relations(self) -> List<Text> {
+  var defined = Set<Text>()
+  for fact in @program.facts { defined.add(fact.name) }
+  for rule in @program.rules { defined.add(rule.head.relation.name) }
+  @arities.keys().filter(name => not defined.has(name))
+}
+
 fn scanner(text: Str) -> scan.Scanner { scan.new(text, scan.Comments { line: "%" }) }
 
 fn Document.read_question(edit self, edit input: scan.Scanner) -> Question {
