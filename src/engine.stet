@@ -122,7 +122,10 @@ fn Database.saturate(edit self, rules: [CompiledRule]) {
 
       head = rule.head.table
       was_queued = @tables[head].size > settled[head]
-      if reader.plan is none { reader.plan = Plan.new(rule, reader.condition) }
+      if reader.plan?.is_stale(settled) else true {
+        reader.plan = Plan.new(rule, reader.condition, settled, @tables, edit indexes)
+      }
+
       if reader.plan is some(plan) {
         plan.apply(rule, first_new, settled, edit @tables, edit indexes)
       }

@@ -13,7 +13,8 @@ pub data CompiledRule {
 }
 
 // The order in which to look up a rule's conditions, once a row has matched `trigger`.
-pub type Plan { trigger: Step, steps: List<Step> }
+// `sizes` has the number of settled rows that each step's table had when the plan was made.
+pub type Plan { trigger: Step, steps: List<Step>, sizes: List<Size> }
 
 type Step {
   access: Access,
@@ -33,30 +34,57 @@ pub type Indexes { all: Map<(Size, List<Size>), Index> = Map() }
 
 pub fn Indexes.new() -> Indexes { Indexes {} }
 
-pub fn Plan.new(rule: CompiledRule, trigger: Size) -> Plan {
+// Takes the condition with the fewest matches first. That has to be measured, since a demand may
+// have the same value in every row, and a lookup by that column would then go through all of them.
+pub fn Plan.new(
+  rule: CompiledRule,
+  trigger: Size,
+  settled: [Size],
+  tables: [RowSet],
+  edit indexes: Indexes,
+) -> Plan {
   var is_set = List.filled_by(rule.registers.size, register => register >= rule.variable_count)
-  var waiting = copy rule.body
+  var waiting = copy rule.body, steps = List<Step>()
   first = waiting.remove(trigger)
-  var plan = Plan { trigger: plan_step(first, rule, waiting, edit is_set), steps: [] }
-  while waiting.find_max_by(access => selectivity(access, rule, is_set)) is some(best) {
+  trigger_step = plan_step(first, rule, waiting, edit is_set)
+  while not waiting.is_empty() {
+    // A plain test can't add matches, so nothing has to be measured to choose it.
+    best = waiting.find_where(access => access.registers.all(register => is_set[register]))
+      else waiting.find_min_by(access => {
+        indexes.matches_per_lookup(access, is_set, tables[access.table], settled[access.table])
+      })
+      else panic("a condition is waiting")
     next = waiting.remove(best)
-    plan.steps.push(plan_step(next, rule, waiting, edit is_set))
+    steps.push(plan_step(next, rule, waiting, edit is_set))
   }
 
-  plan
+  Plan { trigger: trigger_step, steps, sizes: steps.map(step => settled[step.access.table]) }
 }
 
-// Guesses how few rows a condition will match. A plain test comes first, then a join.
-fn selectivity(access: Access, rule: CompiledRule, is_set: [Bool]) -> (Bool, Bool, Int) {
-  set_count = access.registers.count(register => is_set[register])
-  is_joined = access.registers.any(register => register < rule.variable_count and is_set[register])
-  (set_count == access.registers.size, is_joined, set_count)
+// Returns whether a table has more than doubled since the plan measured it.
+pub fn Plan.is_stale(self, settled: [Size]) -> Bool {
+  for at, step in @steps {
+    if settled[step.access.table] > 2 * @sizes[at] { return true }
+  }
+
+  false
+}
+
+fn key_columns(access: Access, is_set: [Bool]) -> List<Size> {
+  var columns = List<Size>()
+  for column, register in access.registers {
+    if is_set[register] { columns.push(column) }
+  }
+
+  columns
 }
 
 fn plan_step(access: Access, rule: CompiledRule, later: [Access], edit is_set: List<Bool>) -> Step {
-  var step = Step { access, assigns: [], key_columns: [], needs_one_match: true }
-  for column, register in access.registers {
-    if is_set[register] { step.key_columns.push(column) }
+  var step = Step {
+    access,
+    assigns: [],
+    key_columns: key_columns(access, is_set),
+    needs_one_match: true,
   }
 
   for register in access.registers {
@@ -84,15 +112,31 @@ fn Step.matches(self, row: [u32], edit registers: List<u32>) -> Bool {
   true
 }
 
-// Returns the position of the step's index, which then has the table's first `size` rows.
-fn Indexes.prepare(edit self, step: Step, table: RowSet, size: Size) -> Int {
-  position = @all.position_or_insert((step.access.table, step.key_columns), Index {})
+// Returns the average over the first `size` rows.
+fn Indexes.matches_per_lookup(
+  edit self,
+  access: Access,
+  is_set: [Bool],
+  rows: RowSet,
+  size: Size,
+) -> F64 {
+  require size > 0
+
+  columns = key_columns(access, is_set)
+  if columns.is_empty() { return F64(size) }
+  position = @prepare(access.table, columns, rows, size)
+  F64(size) / F64(@all.value_at(position).groups.size)
+}
+
+// Returns the position of the table's index on those columns, which then has its first `size` rows.
+fn Indexes.prepare(edit self, table: Size, columns: List<Size>, rows: RowSet, size: Size) -> Int {
+  position = @all.position_or_insert((table, columns), Index {})
   edit index = @all.value_at(position)
   var key = List<u32>()
   while index.size < size {
-    row = table.row(index.size)
+    row = rows.row(index.size)
     key.clear()
-    for column in step.key_columns { key.push(row[column]) }
+    for column in columns { key.push(row[column]) }
     index.groups.get_or_insert(key, []).extend(row)
     index.size += 1
   }
@@ -117,7 +161,11 @@ pub fn Plan.apply(
   for step in @steps {
     table = step.access.table
     positions.push(
-      if step.is_test() { none } else { indexes.prepare(step, tables[table], settled[table]) }
+      if step.is_test() {
+        none
+      } else {
+        indexes.prepare(table, step.key_columns, tables[table], settled[table])
+      }
     )
   }
 

@@ -1,0 +1,31 @@
+#!/bin/sh
+# Runs the built program, $PROGRAM, on many notes. It runs in an empty folder.
+set -eu
+
+# Writes a ring of notes, each of which cites the next.
+ring() {
+  awk -v prefix="$1" -v n="$2" \
+    'BEGIN { for (i = 0; i < n; i++) printf "cites(%s%d, %s%d).\n", prefix, i, prefix, (i + 1) % n }'
+}
+
+# Expects the number of answers, then the totals, of a run with the remaining arguments.
+expect_counts() {
+  expected="Answers: $1 (total) $2"
+  shift 2
+  timeout 60 "$PROGRAM" "$@" > out
+  actual="$(grep '^Answers' out | sed 's/, the same.*//')$(tail -n 1 out | tr -s ' ')"
+  [ "$actual" = "$expected" ] || { echo "$*: expected '$expected', but got '$actual'"; exit 1; }
+}
+
+echo 'path(X, Y) :- cites(X, Y). path(X, Z) :- path(X, Y), cites(Y, Z).' > left
+echo 'path(X, Y) :- cites(X, Y). path(X, Z) :- cites(X, Y), path(Y, Z).' > right
+
+# In a ring, every note has a path to every note. Only the small ring matters to the question.
+{ ring n 3000; ring s 10; } > notes
+expect_counts 10 '9,000,100 11 1' notes left --ask 'path(s0, X)'
+
+# These take a round for each note, so a round mustn't go through the whole demand.
+ring n 200000 > long
+expect_counts 200,000 'not run 200,001 1' long left --skip-original --ask 'path(n0, X)'
+expect_counts 1 'not run 400,000 200,000' long right --skip-original --ask 'path(n5, n1)'
+expect_counts 200,000 'not run 600,001 200,001' long right --skip-original --ask 'path(X, n1)'
