@@ -1,4 +1,8 @@
 // The magic sets rewrite, which passes known arguments through each rule from left to right.
+import ./promises {
+  demands_only_values, is_demand_for, is_supplied, known_only, knows_what_is_supplied,
+  passes_left_to_right, respects_known,
+}
 import ./syntax { Atom, Pattern, Program, Question, Relation, Rule, Term }
 
 // A relation that's wanted with one pattern of known arguments.
@@ -8,6 +12,15 @@ pub data Goal { name: Text, known: Pattern }
 pub data Rewritten { goals: List<Goal>, rules: List<Rule>, question: Question }
 
 pub fn rewrite(program: Program, question: Question) -> Rewritten {
+  require question.atom.relation.role is :plain, program.rules.all(rule => rule.is_plain())
+
+  // An argument is known just when the question or an earlier condition supplies it.
+  claim if result.question.atom.relation.role is :specialized(known) {
+    known == question.atom.terms.map(term => term is :constant(_))
+  }
+
+  claim every rule in result.rules { respects_known(rule) }
+
   derived = Set.of(program.rules.map(rule => copy rule.head.relation.name))
   stored = Set.of(program.facts.map(fact => copy fact.name))
   name = question.atom.relation.name
@@ -37,6 +50,9 @@ pub fn rewrite(program: Program, question: Question) -> Rewritten {
 
 // `derived` names the relations that have rules, and `stored` those that have facts.
 fn rules_for(goal: Goal, rules: [Rule], derived: Set<Text>, stored: Set<Text>) -> List<Rule> {
+  proved require every rule in rules { rule.is_plain() }
+  claim every rule in result { respects_known(rule) }
+
   var added = List<Rule>()
   if stored.has(goal.name) { added.push(stored_facts_rule(goal)) }
   for rule in rules {
@@ -52,6 +68,8 @@ fn rules_for(goal: Goal, rules: [Rule], derived: Set<Text>, stored: Set<Text>) -
 
 // A relation may have facts as well as rules. This rule passes on those that are in demand.
 fn stored_facts_rule(goal: Goal) -> Rule {
+  claim respects_known(result)
+
   terms = List.filled_by(goal.known.size, number => Term.variable(number))
   atom = Atom { relation: Relation { name: goal.name }, terms }
   Rule {
@@ -64,8 +82,13 @@ fn stored_facts_rule(goal: Goal) -> Rule {
 // Returns a copy of the rule that only applies where its head is in demand. That demand is its
 // first condition, and so it supplies the head's known variables just as any other condition would.
 fn specialize(rule: Rule, known: Pattern, derived: Set<Text>) -> Rule {
+  proved require rule.is_plain(), known.size == rule.head.terms.size
+  claim respects_known(result)
+
   var body: List<Atom> = [demand(rule.head, known)]
   for atom in rule.body {
+    invariant body.size > 0, is_demand_for(body[0], rule.head, known), passes_left_to_right(body)
+
     if derived.has(atom.relation.name) {
       body.push(specialized(atom, known_after(body, atom.terms)))
     } else {
@@ -77,11 +100,17 @@ fn specialize(rule: Rule, known: Pattern, derived: Set<Text>) -> Rule {
 }
 
 fn known_after(earlier: [Atom], terms: [Term]) -> Pattern {
+  claim result.size == terms.size
+  claim every at in 0..terms.size { result[at] == is_supplied(terms[at], earlier) }
+
   terms.map(term => term is :variable(_) and earlier.any(atom => atom.terms.has(term)))
 }
 
 // A specialized condition is in demand wherever the conditions before it hold.
 fn demand_rules(guarded: Rule) -> List<Rule> {
+  proved require passes_left_to_right(guarded.body)
+  claim every rule in result { respects_known(rule) }
+
   var rules = List<Rule>()
   for at, atom in guarded.body {
     :specialized(known) = atom.relation.role else continue
@@ -104,8 +133,16 @@ fn specialized(atom: Atom, known: Pattern) -> Atom {
 }
 
 fn demand(atom: Atom, known: Pattern) -> Atom {
+  proved require known.size == atom.terms.size
+  claim is_demand_for(result, atom, known)
+  claim every term in result.terms {
+    any at in 0..known.size { known[at] and atom.terms[at] == term }
+  }
+
   var terms = List<Term>()
   for at, term in atom.terms {
+    invariant terms == known_only(atom.terms[..at], known[..at])
+
     if known[at] { terms.push(term) }
   }
 

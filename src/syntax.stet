@@ -26,6 +26,11 @@ pub data Question { atom: Atom, names: List<Text> }
 
 pub data Program { facts: List<Fact> = [], rules: List<Rule> = [] }
 
+// Returns whether the rule is about the user's own relations, as every rule that's parsed is.
+pub fn Rule.is_plain(self) -> Bool {
+  @head.relation.role is :plain and @body.all(atom => atom.relation.role is :plain)
+}
+
 pub const word_bytes = ascii_set_where(c => c is 'a'..='z' | 'A'..='Z' | '0'..='9' | '_')
 
 // Returns whether the constant can be written without quotes.

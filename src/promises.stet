@@ -1,0 +1,51 @@
+// The words in which rewrite.stet makes its claims. None of this runs.
+import ./syntax { Atom, Rule, Term }
+
+// Returns the items at the positions that are known.
+pub spec fn known_only<T: Exact>(items: [T], known: [Bool]) -> [T] {
+  if items.size == 0 or known.size != items.size { return [] }
+  last = items.size - 1
+  known_only(items[..last], known[..last]) + if known[last] { [items[last]] } else { [] }
+}
+
+pub spec fn is_demand_for(asked: Atom, atom: Atom, known: [Bool]) -> Bool {
+  asked.relation.name == atom.relation.name
+    and asked.relation.role is :demand(pattern)
+    and pattern == known
+    and asked.terms == known_only(atom.terms, known)
+}
+
+pub spec fn is_supplied(term: Term, conditions: [Atom]) -> Bool {
+  term is :variable(_) and any atom in conditions { atom.terms.has(term) }
+}
+
+// A specialized condition's known arguments are just those that the earlier conditions supply.
+pub spec fn knows_what_is_supplied(atom: Atom, earlier: [Atom]) -> Bool {
+  if atom.relation.role is :specialized(known) {
+    known.size == atom.terms.size
+      and every at in 0..known.size { known[at] == is_supplied(atom.terms[at], earlier) }
+  }
+}
+
+pub spec fn passes_left_to_right(body: [Atom]) -> Bool {
+  every at in 0..body.size { knows_what_is_supplied(body[at], body[..at]) }
+}
+
+// A specialized rule begins with its demand, which supplies the head's known arguments and no
+// others.
+pub spec fn starts_with_demand(rule: Rule) -> Bool {
+  if rule.head.relation.role is :specialized(known) {
+    rule.body.size > 0 and is_demand_for(rule.body[0], rule.head, known)
+  }
+}
+
+// A demand is never for a value that nothing has supplied.
+pub spec fn demands_only_values(rule: Rule) -> Bool {
+  if rule.head.relation.role is :demand(_) {
+    every term in rule.head.terms { term is :constant(_) or is_supplied(term, rule.body) }
+  }
+}
+
+pub spec fn respects_known(rule: Rule) -> Bool {
+  starts_with_demand(rule) and passes_left_to_right(rule.body) and demands_only_values(rule)
+}
