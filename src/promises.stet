@@ -1,5 +1,6 @@
 // The words in which rewrite.stet makes its claims. None of this runs.
-import ./syntax { Atom, Rule, Term }
+import ./rewrite { Goal }
+import ./syntax { Atom, Program, Relation, Rule, Term }
 
 // Returns the items at the positions that are known.
 pub spec fn known_only<T: Exact>(items: [T], known: [Bool]) -> [T] {
@@ -48,4 +49,23 @@ pub spec fn demands_only_values(rule: Rule) -> Bool {
 
 pub spec fn respects_known(rule: Rule) -> Bool {
   starts_with_demand(rule) and passes_left_to_right(rule.body) and demands_only_values(rule)
+}
+
+pub spec fn is_version(relation: Relation, goal: Goal) -> Bool {
+  relation.name == goal.name and relation.role is :specialized(known) and known == goal.known
+}
+
+pub spec fn is_rule_for(rule: Rule, goal: Goal) -> Bool {
+  rule.head.relation.name == goal.name and rule.head.terms.size == goal.known.size
+}
+
+// The number of rules that have the goal's specialized relation as their head.
+pub spec fn version_rule_count(rules: [Rule], goal: Goal) -> Int {
+  rules.count(rule => is_version(rule.head.relation, goal))
+}
+
+// One for each of the user's rules for the goal's relation, and one for all of its facts.
+pub spec fn source_count(program: Program, goal: Goal) -> Int {
+  program.rules.count(rule => is_rule_for(rule, goal))
+    + if program.facts.any(fact => fact.name == goal.name) { 1 } else { 0 }
 }

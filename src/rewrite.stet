@@ -1,7 +1,7 @@
 // The magic sets rewrite, which passes known arguments through each rule from left to right.
 import ./promises {
   demands_only_values, is_demand_for, is_supplied, known_only, knows_what_is_supplied,
-  passes_left_to_right, respects_known,
+  passes_left_to_right, respects_known, is_rule_for, is_version, source_count, version_rule_count,
 }
 import ./syntax { Atom, Pattern, Program, Question, Relation, Rule, Term }
 
@@ -21,6 +21,12 @@ pub fn rewrite(program: Program, question: Question) -> Rewritten {
 
   claim every rule in result.rules { respects_known(rule) }
 
+  // A relation is specialized once for each pattern among the goals, and not at all for any other.
+  claim every goal: Goal {
+    version_rule_count(result.rules, goal)
+      == if result.goals.has(goal) { source_count(program, goal) } else { 0 }
+  }
+
   derived = Set.of(program.rules.map(rule => copy rule.head.relation.name))
   stored = Set.of(program.facts.map(fact => copy fact.name))
   name = question.atom.relation.name
@@ -30,6 +36,16 @@ pub fn rewrite(program: Program, question: Question) -> Rewritten {
   seed = Rule { head: demand(question.atom, known), body: [], names: [] }
   var goals: List<Goal> = [Goal { name, known }], rules: List<Rule> = [seed], done = 0
   while done < goals.size {
+    invariant 0 <= done <= goals.size
+    invariant every i in 0..goals.size {
+      every j in 0..i { goals[j] != goals[i] }
+    }
+
+    invariant every goal: Goal {
+      version_rule_count(rules, goal)
+        == if goals[..done].has(goal) { source_count(program, goal) } else { 0 }
+    }
+
     added = rules_for(goals[done], program.rules, derived, stored)
     for rule in added {
       if rule.head.relation.role is :demand(wanted) {
@@ -52,10 +68,23 @@ pub fn rewrite(program: Program, question: Question) -> Rewritten {
 fn rules_for(goal: Goal, rules: [Rule], derived: Set<Text>, stored: Set<Text>) -> List<Rule> {
   proved require every rule in rules { rule.is_plain() }
   claim every rule in result { respects_known(rule) }
+  claim version_rule_count(result, goal)
+    == rules.count(rule => is_rule_for(rule, goal)) + if stored.has(goal.name) { 1 } else { 0 }
+  claim every rule in result {
+    rule.head.relation.role is :demand(_) or is_version(rule.head.relation, goal)
+  }
 
   var added = List<Rule>()
   if stored.has(goal.name) { added.push(stored_facts_rule(goal)) }
-  for rule in rules {
+  for at, rule in rules {
+    invariant every each in added {
+      each.head.relation.role is :demand(_) or is_version(each.head.relation, goal)
+    }
+
+    invariant version_rule_count(added, goal)
+      == rules[..at].count(each => is_rule_for(each, goal))
+        + if stored.has(goal.name) { 1 } else { 0 }
+
     if rule.head.relation.name == goal.name and rule.head.terms.size == goal.known.size {
       guarded = specialize(rule, goal.known, derived)
       added.extend(demand_rules(guarded))
@@ -109,7 +138,9 @@ fn known_after(earlier: [Atom], terms: [Term]) -> Pattern {
 // A specialized condition is in demand wherever the conditions before it hold.
 fn demand_rules(guarded: Rule) -> List<Rule> {
   proved require passes_left_to_right(guarded.body)
-  claim every rule in result { respects_known(rule) }
+  claim every rule in result {
+    respects_known(rule) and rule.head.relation.role is :demand(_)
+  }
 
   var rules = List<Rule>()
   for at, atom in guarded.body {
