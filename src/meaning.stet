@@ -1,0 +1,159 @@
+// What facts and rules mean, for claims. None of this runs, and it knows nothing of the rewrite.
+import ./syntax { Atom, Fact, Relation, Rule, Term }
+
+// A value for every variable. Those past the end of the list have the empty text.
+pub spec data Assignment { values: List<List<u8>> }
+
+// One use of a rule, with values for its variables.
+pub spec data Step { rule: Rule, assignment: Assignment }
+
+pub spec data Derivation { steps: List<Step> }
+
+pub spec fn value_of(term: Term, assignment: Assignment) -> [u8] {
+  match term {
+    :constant(text) => text
+    :variable(number) => assignment.values.get(number) else ""
+  }
+}
+
+pub spec fn instance(terms: [Term], assignment: Assignment) -> [[u8]] {
+  terms.map(term => value_of(term, assignment))
+}
+
+pub spec fn is_given(facts: [Fact], relation: Relation, row: [[u8]]) -> Bool {
+  relation.role is :plain
+    and any fact in facts { fact.name == relation.name and fact.values == row }
+}
+
+pub spec fn concludes(step: Step, relation: Relation, row: [[u8]]) -> Bool {
+  step.rule.head.relation == relation and instance(step.rule.head.terms, step.assignment) == row
+}
+
+pub spec fn is_shown(facts: [Fact], steps: [Step], relation: Relation, row: [[u8]]) -> Bool {
+  is_given(facts, relation, row) or any step in steps { concludes(step, relation, row) }
+}
+
+pub spec fn are_shown(facts: [Fact], steps: [Step], atoms: [Atom], assignment: Assignment) -> Bool {
+  every atom in atoms {
+    is_shown(facts, steps, atom.relation, instance(atom.terms, assignment))
+  }
+}
+
+// Each step uses one of the rules, whose conditions are given or were concluded by earlier steps.
+// So nothing follows from itself, even in a circle.
+pub spec fn is_valid(facts: [Fact], rules: [Rule], steps: [Step]) -> Bool {
+  last = steps.last() else return true
+  earlier = steps[..steps.size - 1]
+  is_valid(facts, rules, earlier)
+    and rules.has(last.rule)
+    and are_shown(facts, earlier, last.rule.body, last.assignment)
+}
+
+pub spec fn follows(facts: [Fact], rules: [Rule], relation: Relation, row: [[u8]]) -> Bool {
+  any derivation: Derivation {
+    is_valid(facts, rules, derivation.steps) and is_shown(facts, derivation.steps, relation, row)
+  }
+}
+
+pub spec fn holds(facts: [Fact], rules: [Rule], atom: Atom, assignment: Assignment) -> Bool {
+  follows(facts, rules, atom.relation, instance(atom.terms, assignment))
+}
+
+pub proof fn follows_by(
+  facts: [Fact],
+  rules: [Rule],
+  relation: Relation,
+  row: [[u8]],
+  derivation: Derivation,
+) {
+  require is_valid(facts, rules, derivation.steps), is_shown(facts, derivation.steps, relation, row)
+  claim follows(facts, rules, relation, row)
+}
+
+pub proof fn given_follows(facts: [Fact], rules: [Rule], relation: Relation, row: [[u8]]) {
+  require is_given(facts, relation, row)
+  claim follows(facts, rules, relation, row)
+
+  follows_by(facts, rules, relation, row, Derivation { steps: [] })
+}
+
+proof fn still_shown(
+  facts: [Fact],
+  first: [Step],
+  second: [Step],
+  relation: Relation,
+  row: [[u8]],
+) {
+  require is_shown(facts, first, relation, row) or is_shown(facts, second, relation, row)
+  claim is_shown(facts, first + second, relation, row)
+}
+
+proof fn joined_is_valid(facts: [Fact], rules: [Rule], first: [Step], second: [Step]) {
+  require is_valid(facts, rules, first), is_valid(facts, rules, second)
+  decreases second.size
+  claim is_valid(facts, rules, first + second)
+
+  if second.last() is some(last) {
+    earlier = second[..second.size - 1]
+    joined_is_valid(facts, rules, first, earlier)
+    prove (first + second)[..first.size + second.size - 1] == first + earlier
+    prove every atom in last.rule.body {
+      is_shown(facts, first + earlier, atom.relation, instance(atom.terms, last.assignment))
+    } by {
+      still_shown(facts, first, earlier, atom.relation, instance(atom.terms, last.assignment))
+    }
+  }
+}
+
+// Where a rule's conditions hold, so does its head.
+pub proof fn rule_applies(facts: [Fact], rules: [Rule], rule: Rule, assignment: Assignment) {
+  require rules.has(rule), every atom in rule.body { holds(facts, rules, atom, assignment) }
+  claim holds(facts, rules, rule.head, assignment)
+
+  rule_applies_after(facts, rules, rule, assignment, 0, [])
+}
+
+// Joins the conditions' derivations, of which `steps` has the first `done`.
+proof fn rule_applies_after(
+  facts: [Fact],
+  rules: [Rule],
+  rule: Rule,
+  assignment: Assignment,
+  done: Int,
+  steps: [Step],
+) {
+  require rules.has(rule), every atom in rule.body { holds(facts, rules, atom, assignment) }
+  require 0 <= done <= rule.body.size, is_valid(facts, rules, steps)
+  require are_shown(facts, steps, rule.body[..done], assignment)
+  decreases rule.body.size - done
+  claim holds(facts, rules, rule.head, assignment)
+
+  if done == rule.body.size {
+    whole = steps + [Step { rule, assignment }]
+    prove whole[..steps.size] == steps
+    prove concludes(whole[steps.size], rule.head.relation, instance(rule.head.terms, assignment))
+    follows_by(facts, rules, rule.head.relation, instance(rule.head.terms, assignment), Derivation {
+      steps: whole,
+    })
+
+    return
+  }
+
+  next = rule.body[done]
+  prove holds(facts, rules, next, assignment)
+  prove every more: Derivation {
+    if is_valid(facts, rules, more.steps)
+        and is_shown(facts, more.steps, next.relation, instance(next.terms, assignment)) {
+      holds(facts, rules, rule.head, assignment)
+    }
+  } by {
+    joined_is_valid(facts, rules, steps, more.steps)
+    prove every atom in rule.body[..done + 1] {
+      is_shown(facts, steps + more.steps, atom.relation, instance(atom.terms, assignment))
+    } by {
+      still_shown(facts, steps, more.steps, atom.relation, instance(atom.terms, assignment))
+    }
+
+    rule_applies_after(facts, rules, rule, assignment, done + 1, steps + more.steps)
+  }
+}
