@@ -56,20 +56,20 @@ pub spec fn asks_for(out: [Rule], body: [Atom], at: Int) -> Bool {
   }
 }
 
-pub spec fn is_usable_copy(
-  out: [Rule],
-  new: Rule,
-  goal: Goal,
-  rule: Rule,
-  derived: Set<Text>,
-) -> Bool {
+spec fn is_usable_copy(out: [Rule], new: Rule, goal: Goal, rule: Rule, derived: Set<Text>) -> Bool {
   is_version(new.head.relation, goal)
     and is_copy(new, rule, derived)
     and every at in 0..new.body.size { asks_for(out, new.body, at) }
 }
 
-pub spec fn has_copy(out: [Rule], goal: Goal, rule: Rule, derived: Set<Text>) -> Bool {
+spec fn has_copy(out: [Rule], goal: Goal, rule: Rule, derived: Set<Text>) -> Bool {
   any new in out { is_usable_copy(out, new, goal, rule, derived) }
+}
+
+pub spec fn has_copies(out: [Rule], goal: Goal, rules: [Rule], derived: Set<Text>) -> Bool {
+  every rule in rules {
+    if is_rule_for(rule, goal) { has_copy(out, goal, rule, derived) }
+  }
 }
 
 pub spec fn has_facts_rule(out: [Rule], goal: Goal) -> Bool {
@@ -83,9 +83,7 @@ pub spec fn has_facts_rule(out: [Rule], goal: Goal) -> Bool {
 // None of the goal's rules or facts has been left out.
 pub spec fn serves(out: [Rule], goal: Goal, program: Program, derived: Set<Text>) -> Bool {
   (has_facts_rule(out, goal) or every fact in program.facts { fact.name != goal.name })
-    and every rule in program.rules {
-      if is_rule_for(rule, goal) { has_copy(out, goal, rule, derived) }
-    }
+    and has_copies(out, goal, program.rules, derived)
 }
 
 pub spec fn is_rewrite(out: [Rule], program: Program, derived: Set<Text>) -> Bool {
@@ -403,13 +401,7 @@ proof fn known_values(terms: [Term], known: [Bool], assignment: Assignment) {
   }
 }
 
-pub proof fn still_has_copy(
-  fewer: [Rule],
-  more: [Rule],
-  goal: Goal,
-  rule: Rule,
-  derived: Set<Text>,
-) {
+proof fn still_has_copy(fewer: [Rule], more: [Rule], goal: Goal, rule: Rule, derived: Set<Text>) {
   require every new in fewer { more.has(new) }
   claim if has_copy(fewer, goal, rule, derived) { has_copy(more, goal, rule, derived) }
 
@@ -438,5 +430,32 @@ pub proof fn still_serves(
     if has_copy(fewer, goal, rule, derived) { has_copy(more, goal, rule, derived) }
   } by {
     still_has_copy(fewer, more, goal, rule, derived)
+  }
+}
+
+// `new` is the copy of the last of `rules`, and `demands` puts its conditions in demand.
+pub proof fn copy_is_added(
+  out: [Rule],
+  demands: [Rule],
+  new: Rule,
+  goal: Goal,
+  rules: [Rule],
+  derived: Set<Text>,
+) {
+  require rules.size > 0, has_copies(out, goal, rules[..rules.size - 1], derived)
+  require is_version(new.head.relation, goal), is_copy(new, rules[rules.size - 1], derived)
+  require every at in 0..new.body.size { asks_for(demands, new.body, at) }
+  claim has_copies(out + demands + [new], goal, rules, derived)
+
+  more = out + demands + [new]
+  prove every at in 0..new.body.size { asks_for(more, new.body, at) } by {
+    prove asks_for(demands, new.body, at)
+  }
+
+  prove is_usable_copy(more, more[more.size - 1], goal, rules[rules.size - 1], derived)
+  prove every rule in rules[..rules.size - 1] {
+    if is_rule_for(rule, goal) { has_copy(more, goal, rule, derived) }
+  } by {
+    still_has_copy(out, more, goal, rule, derived)
   }
 }

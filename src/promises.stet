@@ -69,3 +69,14 @@ pub spec fn source_count(program: Program, goal: Goal) -> Int {
   program.rules.count(rule => is_rule_for(rule, goal))
     + if program.facts.any(fact => fact.name == goal.name) { 1 } else { 0 }
 }
+
+pub spec fn are_distinct(goals: [Goal]) -> Bool {
+  every i in 0..goals.size {
+    every j in 0..i { goals[j] != goals[i] }
+  }
+}
+
+// If the relation is a demand, it's for one of the goals.
+pub spec fn is_among(relation: Relation, goals: [Goal]) -> Bool {
+  if relation.role is :demand(known) { goals.has(Goal { name: relation.name, known }) }
+}

@@ -1,7 +1,12 @@
 // The magic sets rewrite, which passes known arguments through each rule from left to right.
+import ./equivalence {
+  asks_for, copy_is_added, has_copies, has_facts_rule, holds_if_given, is_copy, is_faithful,
+  is_rewrite, passes_on_facts, same_answers, serves, stands_for, still_serves,
+}
+import ./meaning { Assignment, holds }
 import ./promises {
-  demands_only_values, is_demand_for, is_supplied, known_only, knows_what_is_supplied,
-  passes_left_to_right, respects_known, is_rule_for, is_version, source_count, version_rule_count,
+  are_distinct, is_among, is_demand_for, is_rule_for, is_supplied, is_version, known_only,
+  passes_left_to_right, respects_known, source_count, version_rule_count,
 }
 import ./syntax { Atom, Pattern, Program, Question, Relation, Rule, Term }
 
@@ -14,9 +19,17 @@ pub data Rewritten { goals: List<Goal>, rules: List<Rule>, question: Question }
 pub fn rewrite(program: Program, question: Question) -> Rewritten {
   require question.atom.relation.role is :plain, program.rules.all(rule => rule.is_plain())
 
+  // Whatever values the question's variables have, it follows from both sets of rules or neither.
+  claim result.question.atom.terms == question.atom.terms
+  claim every assignment: Assignment {
+    holds(program.facts, result.rules, result.question.atom, assignment)
+      == holds(program.facts, program.rules, question.atom, assignment)
+  }
+
   // An argument is known just when the question or an earlier condition supplies it.
-  claim if result.question.atom.relation.role is :specialized(known) {
-    known == question.atom.terms.map(term => term is :constant(_))
+  claim if any rule in program.rules { rule.head.relation == question.atom.relation } {
+    result.question.atom.relation.role is :specialized(known)
+      and known == question.atom.terms.map(term => term is :constant(_))
   }
 
   claim every rule in result.rules { respects_known(rule) }
@@ -30,64 +43,119 @@ pub fn rewrite(program: Program, question: Question) -> Rewritten {
   derived = Set.of(program.rules.map(rule => copy rule.head.relation.name))
   stored = Set.of(program.facts.map(fact => copy fact.name))
   name = question.atom.relation.name
-  if not derived.has(name) { return Rewritten { goals: [], rules: [], question } }
+  if not derived.has(name) {
+    prove every assignment: Assignment {
+      holds(program.facts, [], question.atom, assignment)
+        == holds(program.facts, program.rules, question.atom, assignment)
+    } by {
+      holds_if_given(program, [], question.atom, assignment)
+      holds_if_given(program, program.rules, question.atom, assignment)
+    }
+
+    return Rewritten { goals: [], rules: [], question }
+  }
 
   known = question.atom.terms.map(term => term is :constant(_))
   seed = Rule { head: demand(question.atom, known), body: [], names: [] }
   var goals: List<Goal> = [Goal { name, known }], rules: List<Rule> = [seed], done = 0
   while done < goals.size {
     invariant 0 <= done <= goals.size
-    invariant every i in 0..goals.size {
-      every j in 0..i { goals[j] != goals[i] }
-    }
-
+    invariant are_distinct(goals)
     invariant every goal: Goal {
       version_rule_count(rules, goal)
         == if goals[..done].has(goal) { source_count(program, goal) } else { 0 }
     }
 
-    added = rules_for(goals[done], program.rules, derived, stored)
-    for rule in added {
-      if rule.head.relation.role is :demand(wanted) {
-        goals.push_unique(Goal { name: rule.head.relation.name, known: wanted })
-      }
+    invariant rules.size > 0,
+      rules[0].body.is_empty(),
+      is_demand_for(rules[0].head, question.atom, known)
+    invariant every rule in rules { is_faithful(rule, program.rules, derived) }
+    invariant every rule in rules { is_among(rule.head.relation, goals) }
+    invariant every at in 0..done { serves(rules, goals[at], program, derived) }
+
+    added = rules_for(goals[done], program, derived, stored)
+    add_demanded_goals(added, edit goals)
+    prove every at in 0..=done { serves(rules + added, goals[at], program, derived) } by {
+      still_serves(
+        if at < done { rules } else { added },
+        rules + added,
+        goals[at],
+        program,
+        derived,
+      )
     }
 
     rules.extend(added)
     done += 1
   }
 
-  Rewritten {
-    goals,
-    rules,
-    question: Question { ..question, atom: specialized(question.atom, known) },
+  atom = specialized(question.atom, known)
+  prove is_rewrite(rules, program, derived)
+  prove every assignment: Assignment {
+    holds(program.facts, rules, atom, assignment)
+      == holds(program.facts, program.rules, question.atom, assignment)
+  } by {
+    same_answers(
+      rules,
+      program,
+      derived,
+      question.atom,
+      atom,
+      Goal { name, known },
+      rules[0],
+      assignment,
+    )
+  }
+
+  Rewritten { goals, rules, question: Question { ..question, atom } }
+}
+
+fn add_demanded_goals(rules: [Rule], edit goals: List<Goal>) {
+  proved require are_distinct(goals)
+  claim are_distinct(goals), (old goals).is_prefix_of(goals)
+  claim every rule in rules { is_among(rule.head.relation, goals) }
+
+  for at, rule in rules {
+    invariant are_distinct(goals), (old goals).is_prefix_of(goals)
+    invariant every earlier in rules[..at] { is_among(earlier.head.relation, goals) }
+
+    if rule.head.relation.role is :demand(known) {
+      goals.push_unique(Goal { name: rule.head.relation.name, known })
+    }
   }
 }
 
 // `derived` names the relations that have rules, and `stored` those that have facts.
-fn rules_for(goal: Goal, rules: [Rule], derived: Set<Text>, stored: Set<Text>) -> List<Rule> {
-  proved require every rule in rules { rule.is_plain() }
+fn rules_for(goal: Goal, program: Program, derived: Set<Text>, stored: Set<Text>) -> List<Rule> {
+  proved require every rule in program.rules { rule.is_plain() }
+  proved require stored.has(goal.name) == program.facts.any(fact => fact.name == goal.name)
+  claim serves(result, goal, program, derived)
+  claim every rule in result { is_faithful(rule, program.rules, derived) }
   claim every rule in result { respects_known(rule) }
-  claim version_rule_count(result, goal)
-    == rules.count(rule => is_rule_for(rule, goal)) + if stored.has(goal.name) { 1 } else { 0 }
+  claim version_rule_count(result, goal) == source_count(program, goal)
   claim every rule in result {
     rule.head.relation.role is :demand(_) or is_version(rule.head.relation, goal)
   }
 
   var added = List<Rule>()
   if stored.has(goal.name) { added.push(stored_facts_rule(goal)) }
-  for at, rule in rules {
+  for at, rule in program.rules {
+    invariant every each in added { is_faithful(each, program.rules, derived) }
+    invariant if stored.has(goal.name) { has_facts_rule(added, goal) }
+    invariant has_copies(added, goal, program.rules[..at], derived)
     invariant every each in added {
       each.head.relation.role is :demand(_) or is_version(each.head.relation, goal)
     }
 
     invariant version_rule_count(added, goal)
-      == rules[..at].count(each => is_rule_for(each, goal))
+      == program.rules[..at].count(each => is_rule_for(each, goal))
         + if stored.has(goal.name) { 1 } else { 0 }
 
     if rule.head.relation.name == goal.name and rule.head.terms.size == goal.known.size {
       guarded = specialize(rule, goal.known, derived)
-      added.extend(demand_rules(guarded))
+      demands = demand_rules(guarded)
+      proof copy_is_added(added, demands, guarded, goal, program.rules[..=at], derived)
+      added.extend(demands)
       added.push(guarded)
     }
   }
@@ -97,7 +165,7 @@ fn rules_for(goal: Goal, rules: [Rule], derived: Set<Text>, stored: Set<Text>) -
 
 // A relation may have facts as well as rules. This rule passes on those that are in demand.
 fn stored_facts_rule(goal: Goal) -> Rule {
-  claim respects_known(result)
+  claim respects_known(result), passes_on_facts(result)
 
   terms = List.filled_by(goal.known.size, number => Term.variable(number))
   atom = Atom { relation: Relation { name: goal.name }, terms }
@@ -112,11 +180,13 @@ fn stored_facts_rule(goal: Goal) -> Rule {
 // first condition, and so it supplies the head's known variables just as any other condition would.
 fn specialize(rule: Rule, known: Pattern, derived: Set<Text>) -> Rule {
   proved require rule.is_plain(), known.size == rule.head.terms.size
-  claim respects_known(result)
+  claim respects_known(result), is_copy(result, rule, derived)
 
   var body: List<Atom> = [demand(rule.head, known)]
-  for atom in rule.body {
-    invariant body.size > 0, is_demand_for(body[0], rule.head, known), passes_left_to_right(body)
+  for done, atom in rule.body {
+    invariant body.size == done + 1,
+      every at in 0..done { stands_for(body[at + 1], rule.body[at], derived) }
+    invariant is_demand_for(body[0], rule.head, known), passes_left_to_right(body)
 
     if derived.has(atom.relation.name) {
       body.push(specialized(atom, known_after(body, atom.terms)))
@@ -138,12 +208,15 @@ fn known_after(earlier: [Atom], terms: [Term]) -> Pattern {
 // A specialized condition is in demand wherever the conditions before it hold.
 fn demand_rules(guarded: Rule) -> List<Rule> {
   proved require passes_left_to_right(guarded.body)
+  claim every at in 0..guarded.body.size { asks_for(result, guarded.body, at) }
   claim every rule in result {
     respects_known(rule) and rule.head.relation.role is :demand(_)
   }
 
   var rules = List<Rule>()
   for at, atom in guarded.body {
+    invariant every done in 0..at { asks_for(rules, guarded.body, done) }
+
     :specialized(known) = atom.relation.role else continue
     head = demand(atom, known)
 
