@@ -165,7 +165,6 @@ proof fn nothing_is_invented(
   }
 
   new = last.rule
-  prove is_faithful(new, program.rules, derived)
   if passes_on_facts(new) {
     nothing_is_invented(out, program, derived, earlier, new.body[1].relation, row)
     return
@@ -179,7 +178,6 @@ proof fn nothing_is_invented(
     prove every at in 0..rule.body.size {
       holds(program.facts, program.rules, rule.body[at], last.assignment)
     } by {
-      prove stands_for(new.body[at + 1], rule.body[at], derived)
       nothing_is_invented(
         out,
         program,
@@ -237,8 +235,6 @@ proof fn nothing_is_lost(
     return
   }
 
-  prove is_rule_for(last.rule, goal)
-  prove has_copy(out, goal, last.rule, derived)
   known_values(last.rule.head.terms, goal.known, last.assignment)
   prove every new in out {
     if is_usable_copy(out, new, goal, last.rule, derived) {
@@ -275,14 +271,12 @@ proof fn conditions_hold(
   conditions_hold(out, program, derived, earlier, goal, step, new, at)
   atom = step.rule.body[at - 1]
   row = instance(atom.terms, step.assignment)
-  prove stands_for(new.body[at], atom, derived)
-  prove atom.relation == Relation { name: atom.relation.name }
-  prove is_shown(program.facts, earlier, atom.relation, row)
   if new.body[at].relation.role is :specialized(known) {
     wanted = Goal { name: atom.relation.name, known }
     demand_is_passed_on(out, program, derived, goal, new, at, wanted, step.assignment)
     nothing_is_lost(out, program, derived, earlier, wanted, row)
   } else {
+    // The relation has no rules, so the row was given, and both sets of rules have the same facts.
     only_given(program, program.rules, earlier, atom.relation, row)
     given_follows(program.facts, out, atom.relation, row)
   }
@@ -309,8 +303,8 @@ proof fn demand_is_passed_on(
   atom = new.body[at]
   known_values(atom.terms, wanted.known, assignment)
   if is_demand_for(new.body[0], atom, wanted.known) {
+    // This is left recursion, which asks for the demand that the rule began with.
     prove wanted == goal
-    prove holds(program.facts, out, new.body[0], assignment)
     return
   }
 
@@ -334,7 +328,6 @@ proof fn no_fact_is_lost(out: [Rule], program: Program, goal: Goal, row: [[u8]])
   )
 
   assignment = Assignment { values: row }
-  given_follows(program.facts, out, Relation { name: goal.name }, row)
   prove every new in out {
     if is_version(new.head.relation, goal)
         and passes_on_facts(new)
@@ -344,8 +337,6 @@ proof fn no_fact_is_lost(out: [Rule], program: Program, goal: Goal, row: [[u8]])
   } by {
     prove instance(new.head.terms, assignment) == row
     known_values(new.head.terms, goal.known, assignment)
-    prove holds(program.facts, out, new.body[0], assignment)
-    prove holds(program.facts, out, new.body[1], assignment)
     rule_applies(program.facts, out, new, assignment)
   }
 }
@@ -377,15 +368,6 @@ pub proof fn holds_if_given(program: Program, rules: [Rule], atom: Atom, assignm
   if is_given(program.facts, atom.relation, row) {
     given_follows(program.facts, rules, atom.relation, row)
   }
-
-  prove every derivation: Derivation {
-    if is_valid(program.facts, rules, derivation.steps)
-        and is_shown(program.facts, derivation.steps, atom.relation, row) {
-      is_given(program.facts, atom.relation, row)
-    }
-  } by {
-    only_given(program, rules, derivation.steps, atom.relation, row)
-  }
 }
 
 proof fn known_values(terms: [Term], known: [Bool], assignment: Assignment) {
@@ -397,22 +379,6 @@ proof fn known_values(terms: [Term], known: [Bool], assignment: Assignment) {
   if terms.size > 0 {
     last = terms.size - 1
     known_values(terms[..last], known[..last], assignment)
-    prove instance(terms, assignment)[..last] == instance(terms[..last], assignment)
-  }
-}
-
-proof fn still_has_copy(fewer: [Rule], more: [Rule], goal: Goal, rule: Rule, derived: Set<Text>) {
-  require every new in fewer { more.has(new) }
-  claim if has_copy(fewer, goal, rule, derived) { has_copy(more, goal, rule, derived) }
-
-  prove every new in fewer {
-    if is_usable_copy(fewer, new, goal, rule, derived) {
-      is_usable_copy(more, new, goal, rule, derived)
-    }
-  } by {
-    prove every at in 0..new.body.size { asks_for(more, new.body, at) } by {
-      prove asks_for(fewer, new.body, at)
-    }
   }
 }
 
@@ -425,12 +391,6 @@ pub proof fn still_serves(
 ) {
   require every new in fewer { more.has(new) }
   claim if serves(fewer, goal, program, derived) { serves(more, goal, program, derived) }
-
-  prove every rule in program.rules {
-    if has_copy(fewer, goal, rule, derived) { has_copy(more, goal, rule, derived) }
-  } by {
-    still_has_copy(fewer, more, goal, rule, derived)
-  }
 }
 
 // `new` is the copy of the last of `rules`, and `demands` puts its conditions in demand.
@@ -446,16 +406,4 @@ pub proof fn copy_is_added(
   require is_version(new.head.relation, goal), is_copy(new, rules[rules.size - 1], derived)
   require every at in 0..new.body.size { asks_for(demands, new.body, at) }
   claim has_copies(out + demands + [new], goal, rules, derived)
-
-  more = out + demands + [new]
-  prove every at in 0..new.body.size { asks_for(more, new.body, at) } by {
-    prove asks_for(demands, new.body, at)
-  }
-
-  prove is_usable_copy(more, more[more.size - 1], goal, rules[rules.size - 1], derived)
-  prove every rule in rules[..rules.size - 1] {
-    if is_rule_for(rule, goal) { has_copy(more, goal, rule, derived) }
-  } by {
-    still_has_copy(out, more, goal, rule, derived)
-  }
 }

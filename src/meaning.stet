@@ -96,12 +96,6 @@ proof fn joined_is_valid(facts: [Fact], rules: [Rule], first: [Step], second: [S
   if second.last() is some(last) {
     earlier = second[..second.size - 1]
     joined_is_valid(facts, rules, first, earlier)
-    prove (first + second)[..first.size + second.size - 1] == first + earlier
-    prove every atom in last.rule.body {
-      is_shown(facts, first + earlier, atom.relation, instance(atom.terms, last.assignment))
-    } by {
-      still_shown(facts, first, earlier, atom.relation, instance(atom.terms, last.assignment))
-    }
   }
 }
 

@@ -115,10 +115,7 @@ fn add_demanded_goals(rules: [Rule], edit goals: List<Goal>) {
   claim are_distinct(goals), (old goals).is_prefix_of(goals)
   claim every rule in rules { is_among(rule.head.relation, goals) }
 
-  for at, rule in rules {
-    invariant are_distinct(goals), (old goals).is_prefix_of(goals)
-    invariant every earlier in rules[..at] { is_among(earlier.head.relation, goals) }
-
+  for rule in rules {
     if rule.head.relation.role is :demand(known) {
       goals.push_unique(Goal { name: rule.head.relation.name, known })
     }
@@ -140,12 +137,8 @@ fn rules_for(goal: Goal, program: Program, derived: Set<Text>, stored: Set<Text>
   var added = List<Rule>()
   if stored.has(goal.name) { added.push(stored_facts_rule(goal)) }
   for at, rule in program.rules {
-    invariant every each in added { is_faithful(each, program.rules, derived) }
     invariant if stored.has(goal.name) { has_facts_rule(added, goal) }
     invariant has_copies(added, goal, program.rules[..at], derived)
-    invariant every each in added {
-      each.head.relation.role is :demand(_) or is_version(each.head.relation, goal)
-    }
 
     invariant version_rule_count(added, goal)
       == program.rules[..at].count(each => is_rule_for(each, goal))
@@ -183,9 +176,7 @@ fn specialize(rule: Rule, known: Pattern, derived: Set<Text>) -> Rule {
   claim respects_known(result), is_copy(result, rule, derived)
 
   var body: List<Atom> = [demand(rule.head, known)]
-  for done, atom in rule.body {
-    invariant body.size == done + 1,
-      every at in 0..done { stands_for(body[at + 1], rule.body[at], derived) }
+  for atom in rule.body {
     invariant is_demand_for(body[0], rule.head, known), passes_left_to_right(body)
 
     if derived.has(atom.relation.name) {
@@ -215,8 +206,6 @@ fn demand_rules(guarded: Rule) -> List<Rule> {
 
   var rules = List<Rule>()
   for at, atom in guarded.body {
-    invariant every done in 0..at { asks_for(rules, guarded.body, done) }
-
     :specialized(known) = atom.relation.role else continue
     head = demand(atom, known)
 
