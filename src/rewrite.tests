@@ -61,3 +61,17 @@ test "the rewritten rules give the model's answers" (seed: u64) {
   sample = Sample.new(seed)
   expect solve(sample.source()).0 == sample.answers()
 }
+
+// Most samples have no answer that takes a rule, so this makes sure that enough of them do.
+test "hundreds of samples with derived answers keep them" {
+  set_time_limit(120s)
+  var derived_count = 0
+  for seed in 0..3000 {
+    sample = Sample.new(u64(seed))
+    expected = sample.answers()
+    expect solve(sample.source()).0 == expected
+    if expected != Sample { ..sample, clauses: [] }.answers() { derived_count += 1 }
+  }
+
+  expect derived_count >= 200
+}
