@@ -18,3 +18,17 @@
 5. The counts are honest: each fact that a rule set derived counts once, helper facts included.
 6. The rules that are printed are the rules that ran, and a helper never takes the name of one of my
    relations.
+
+## Other rules
+- Constants are compared as text. `smith` and `"smith"` are the same, and `7` and `007` are not.
+- A relation has the same number of arguments everywhere, and may have none, facts and rules
+  together, or neither. If it has neither, it never holds, and there's a warning. `not` is reserved.
+- There's one question, with one condition. Files with none or several need `--ask`.
+- Answers are printed as whole facts, sorted by their arguments' bytes. Characters that a terminal
+  would act on are escaped.
+- A fact that was given isn't counted as derived, but its copy in a specialized relation is, and so
+  is the question's own demand.
+- A relation with no rules isn't specialized, and rules that the question never reaches are left out.
+- If a helper's name is taken, it gets `_2`, `_3` and so on. With no arguments, the pattern is `0`.
+- A file is UTF-8, and only its first mistake is reported, with the line and column.
+- If the two sets' answers differ, that's a bug, so the command panics and prints no report.
