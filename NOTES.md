@@ -18,6 +18,9 @@
 5. The counts are honest: each fact that a rule set derived counts once, helper facts included.
 6. The rules that are printed are the rules that ran, and a helper never takes the name of one of my
    relations.
+7. The rewritten rules derive only what's relevant to the question. A value is in demand only if the
+   question asks for it, or a rule that's in demand gets to that condition with all the earlier ones
+   holding. Every other derived fact is a true answer to such a demand.
 
 ## Other rules
 - Constants are compared as text. `smith` and `"smith"` are the same, and `7` and `007` are not.

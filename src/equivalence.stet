@@ -139,7 +139,7 @@ pub proof fn same_answers(
 
 // By induction on the rewritten rules' derivation: drop each step's demand, and it's an original
 // step.
-proof fn nothing_is_invented(
+pub proof fn nothing_is_invented(
   out: [Rule],
   program: Program,
   derived: Set<Text>,
@@ -370,7 +370,7 @@ pub proof fn holds_if_given(program: Program, rules: [Rule], atom: Atom, assignm
   }
 }
 
-proof fn known_values(terms: [Term], known: [Bool], assignment: Assignment) {
+pub proof fn known_values(terms: [Term], known: [Bool], assignment: Assignment) {
   require terms.size == known.size
   decreases terms.size
   claim instance(known_only(terms, known), assignment)

@@ -36,7 +36,9 @@ pub spec fn passes_left_to_right(body: [Atom]) -> Bool {
 // others.
 pub spec fn starts_with_demand(rule: Rule) -> Bool {
   if rule.head.relation.role is :specialized(known) {
-    rule.body.size > 0 and is_demand_for(rule.body[0], rule.head, known)
+    known.size == rule.head.terms.size
+      and rule.body.size > 0
+      and is_demand_for(rule.body[0], rule.head, known)
   }
 }
 

@@ -1,13 +1,17 @@
 // The magic sets rewrite, which passes known arguments through each rule from left to right.
+import ./economy {
+  demand_is_for_condition, demands_condition, is_cut_from, is_sparing, only_relevant_follows,
+}
 import ./equivalence {
   asks_for, copy_is_added, has_copies, has_facts_rule, holds_if_given, is_copy, is_faithful,
   is_rewrite, passes_on_facts, same_answers, serves, stands_for, still_serves,
 }
-import ./meaning { Assignment, holds }
+import ./meaning { Assignment, follows, holds }
 import ./promises {
   are_distinct, is_among, is_demand_for, is_rule_for, is_supplied, is_version, known_only,
   passes_left_to_right, respects_known, source_count, version_rule_count,
 }
+import ./relevance { Row, is_relevant }
 import ./syntax { Atom, Pattern, Program, Question, Relation, Rule, Term }
 
 // A relation that's wanted with one pattern of known arguments.
@@ -24,6 +28,15 @@ pub fn rewrite(program: Program, question: Question) -> Rewritten {
   claim every assignment: Assignment {
     holds(program.facts, result.rules, result.question.atom, assignment)
       == holds(program.facts, program.rules, question.atom, assignment)
+  }
+
+  // Whatever follows from the new rules, helper facts included, is relevant to the question.
+  claim every relation: Relation {
+    every row: Row {
+      if follows(program.facts, result.rules, relation, row.values) {
+        is_relevant(program, question.atom, relation, row.values)
+      }
+    }
   }
 
   // An argument is known just when the question or an earlier condition supplies it.
@@ -70,6 +83,7 @@ pub fn rewrite(program: Program, question: Question) -> Rewritten {
       rules[0].body.is_empty(),
       is_demand_for(rules[0].head, question.atom, known)
     invariant every rule in rules { is_faithful(rule, program.rules, derived) }
+    invariant every rule in rules { is_sparing(rule, question.atom, program.rules, derived) }
     invariant every rule in rules { is_among(rule.head.relation, goals) }
     invariant every at in 0..done { serves(rules, goals[at], program, derived) }
 
@@ -107,6 +121,16 @@ pub fn rewrite(program: Program, question: Question) -> Rewritten {
     )
   }
 
+  prove every relation: Relation {
+    every row: Row {
+      if follows(program.facts, rules, relation, row.values) {
+        is_relevant(program, question.atom, relation, row.values)
+      }
+    }
+  } by {
+    only_relevant_follows(rules, program, derived, question.atom, relation, row.values)
+  }
+
   Rewritten { goals, rules, question: Question { ..question, atom } }
 }
 
@@ -134,6 +158,12 @@ fn rules_for(goal: Goal, program: Program, derived: Set<Text>, stored: Set<Text>
     rule.head.relation.role is :demand(_) or is_version(rule.head.relation, goal)
   }
 
+  claim every new in result {
+    if new.head.relation.role is :demand(_) {
+      any rule in program.rules { demands_condition(new, rule, derived) }
+    }
+  }
+
   var added = List<Rule>()
   if stored.has(goal.name) { added.push(stored_facts_rule(goal)) }
   for at, rule in program.rules {
@@ -147,6 +177,10 @@ fn rules_for(goal: Goal, program: Program, derived: Set<Text>, stored: Set<Text>
     if rule.head.relation.name == goal.name and rule.head.terms.size == goal.known.size {
       guarded = specialize(rule, goal.known, derived)
       demands = demand_rules(guarded)
+      prove every new in demands { demands_condition(new, rule, derived) } by {
+        demand_is_for_condition(new, guarded, rule, derived)
+      }
+
       proof copy_is_added(added, demands, guarded, goal, program.rules[..=at], derived)
       added.extend(demands)
       added.push(guarded)
@@ -200,6 +234,7 @@ fn known_after(earlier: [Atom], terms: [Term]) -> Pattern {
 fn demand_rules(guarded: Rule) -> List<Rule> {
   proved require passes_left_to_right(guarded.body)
   claim every at in 0..guarded.body.size { asks_for(result, guarded.body, at) }
+  claim every rule in result { is_cut_from(rule, guarded.body) }
   claim every rule in result {
     respects_known(rule) and rule.head.relation.role is :demand(_)
   }

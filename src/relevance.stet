@@ -1,0 +1,78 @@
+// What a question needs, for claims. It's defined from the user's own rules, by working back from
+// the question, and knows nothing of the rules that the rewrite writes. None of this runs.
+import ./meaning { Assignment, follows, holds, instance, is_given }
+import ./promises { is_supplied, known_only }
+import ./syntax { Atom, Program, Relation, Rule, Term }
+
+// A request for the facts of a relation that have `values` as their known arguments.
+pub spec data Request { name: List<u8>, known: List<Bool>, values: List<List<u8>> }
+
+// A rule is used for a request, and has got as far as its condition `at`.
+pub spec data Visit { request: Request, rule: Rule, assignment: Assignment, at: Int }
+
+pub spec data Trail { visits: List<Visit> }
+
+// The values of any fact.
+pub spec data Row { values: List<List<u8>> }
+
+pub spec fn is_request_for(request: Request, atom: Atom, assignment: Assignment) -> Bool {
+  request.name == atom.relation.name
+    and request.known.size == atom.terms.size
+    and request.values == known_only(instance(atom.terms, assignment), request.known)
+}
+
+// A question knows its constants.
+pub spec fn is_question_pattern(known: [Bool], question: Atom) -> Bool {
+  known == question.terms.map(term => term is :constant(_))
+}
+
+// A condition knows the variables that the head was given, and those of the conditions before it.
+pub spec fn is_condition_pattern(known: [Bool], rule: Rule, head_known: [Bool], at: Int) -> Bool {
+  if not (0 <= at < rule.body.size) { return false }
+  terms = rule.body[at].terms
+  known.size == terms.size and every column in 0..terms.size {
+    known[column]
+      == (terms[column] is :variable(_)
+          and known_only(rule.head.terms, head_known).has(terms[column])
+        or is_supplied(terms[column], rule.body[..at]))
+  }
+}
+
+// The rule's head fits the visit's request, and the conditions before `at` really hold, so the
+// next one is requested.
+pub spec fn makes_request(program: Program, visit: Visit, next: Request) -> Bool {
+  rule = visit.rule
+  program.rules.has(rule)
+    and 0 <= visit.at < rule.body.size
+    and is_request_for(visit.request, rule.head, visit.assignment)
+    and (every before in 0..visit.at {
+      holds(program.facts, program.rules, rule.body[before], visit.assignment)
+    })
+    and is_condition_pattern(next.known, rule, visit.request.known, visit.at)
+    and is_request_for(next, rule.body[visit.at], visit.assignment)
+}
+
+// The visits lead from the question to the request, so no circle of requests can justify itself.
+pub spec fn leads_to(program: Program, question: Atom, visits: [Visit], request: Request) -> Bool {
+  last = visits.last() else return is_question_pattern(request.known, question)
+    and is_request_for(request, question, Assignment { values: [] })
+
+  leads_to(program, question, visits[..visits.size - 1], last.request)
+    and makes_request(program, last, request)
+}
+
+pub spec fn is_needed(program: Program, question: Atom, request: Request) -> Bool {
+  any trail: Trail { leads_to(program, question, trail.visits, request) }
+}
+
+// A demand is relevant if the question needs it, and a specialized fact if it's a true answer to
+// something that the question needs. The user's own relations may have only what was given.
+pub spec fn is_relevant(program: Program, question: Atom, relation: Relation, row: [[u8]]) -> Bool {
+  name = relation.name
+  match relation.role {
+    :plain => is_given(program.facts, relation, row)
+    :demand(known) => is_needed(program, question, Request { name, known, values: row })
+    :specialized(known) => follows(program.facts, program.rules, Relation { name }, row)
+      and is_needed(program, question, Request { name, known, values: known_only(row, known) })
+  }
+}
