@@ -57,6 +57,10 @@ pub spec fn is_version(relation: Relation, goal: Goal) -> Bool {
   relation.name == goal.name and relation.role is :specialized(known) and known == goal.known
 }
 
+pub spec fn is_demand_of(relation: Relation, goal: Goal) -> Bool {
+  relation.name == goal.name and relation.role is :demand(known) and known == goal.known
+}
+
 pub spec fn is_rule_for(rule: Rule, goal: Goal) -> Bool {
   rule.head.relation.name == goal.name and rule.head.terms.size == goal.known.size
 }

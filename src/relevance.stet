@@ -1,7 +1,8 @@
 // What a question needs, for claims. It's defined from the user's own rules, by working back from
 // the question, and knows nothing of the rules that the rewrite writes. None of this runs.
 import ./meaning { Assignment, follows, holds, instance, is_given }
-import ./promises { is_supplied, known_only }
+import ./promises { is_rule_for, is_supplied, known_only }
+import ./rewrite { Goal }
 import ./syntax { Atom, Program, Relation, Rule, Term }
 
 // A request for the facts of a relation that have `values` as their known arguments.
@@ -75,4 +76,31 @@ pub spec fn is_relevant(program: Program, question: Atom, relation: Relation, ro
     :specialized(known) => follows(program.facts, program.rules, Relation { name }, row)
       and is_needed(program, question, Request { name, known, values: known_only(row, known) })
   }
+}
+
+// One of the goal's rules has a condition that wants `next`, whatever the facts are.
+pub spec fn calls(rules: [Rule], goal: Goal, next: Goal) -> Bool {
+  any rule in rules {
+    is_rule_for(rule, goal) and any at in 0..rule.body.size {
+      rule.body[at].relation.name == next.name
+        and is_condition_pattern(next.known, rule, goal.known, at)
+    }
+  }
+}
+
+// The first goal is the question's, and each of the others is called by an earlier one.
+pub spec fn are_reached(goals: [Goal], question: Atom, rules: [Rule]) -> Bool {
+  every at in 0..goals.size {
+    if at == 0 {
+      goals[at].name == question.relation.name and is_question_pattern(goals[at].known, question)
+    } else {
+      any before in 0..at { calls(rules, goals[before], goals[at]) }
+    }
+  }
+}
+
+// The rule is the question's own demand, or else it begins with the demand for one of the goals.
+pub spec fn works_for(rule: Rule, goals: [Goal]) -> Bool {
+  first = rule.body.first() else rule.head
+  first.relation.role is :demand(known) and goals.has(Goal { name: first.relation.name, known })
 }

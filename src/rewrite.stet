@@ -8,10 +8,10 @@ import ./equivalence {
 }
 import ./meaning { Assignment, follows, holds }
 import ./promises {
-  are_distinct, is_among, is_demand_for, is_rule_for, is_supplied, is_version, known_only,
-  passes_left_to_right, respects_known, source_count, version_rule_count,
+  are_distinct, is_among, is_demand_for, is_demand_of, is_rule_for, is_supplied, is_version,
+  known_only, passes_left_to_right, respects_known, source_count, version_rule_count,
 }
-import ./relevance { Row, is_relevant }
+import ./relevance { Row, are_reached, calls, is_relevant, works_for }
 import ./syntax { Atom, Pattern, Program, Question, Relation, Rule, Term }
 
 // A relation that's wanted with one pattern of known arguments.
@@ -38,6 +38,10 @@ pub fn rewrite(program: Program, question: Question) -> Rewritten {
       }
     }
   }
+
+  // Nothing is written for a goal that the question never reaches.
+  claim are_reached(result.goals, question.atom, program.rules)
+  claim every rule in result.rules { works_for(rule, result.goals) }
 
   // An argument is known just when the question or an earlier condition supplies it.
   claim if any rule in program.rules { rule.head.relation == question.atom.relation } {
@@ -73,7 +77,8 @@ pub fn rewrite(program: Program, question: Question) -> Rewritten {
   var goals: List<Goal> = [Goal { name, known }], rules: List<Rule> = [seed], done = 0
   while done < goals.size {
     invariant 0 <= done <= goals.size
-    invariant are_distinct(goals)
+    invariant are_distinct(goals), are_reached(goals, question.atom, program.rules)
+    invariant every rule in rules { works_for(rule, goals) }
     invariant every goal: Goal {
       version_rule_count(rules, goal)
         == if goals[..done].has(goal) { source_count(program, goal) } else { 0 }
@@ -88,7 +93,9 @@ pub fn rewrite(program: Program, question: Question) -> Rewritten {
     invariant every at in 0..done { serves(rules, goals[at], program, derived) }
 
     added = rules_for(goals[done], program, derived, stored)
+    spec before = goals
     add_demanded_goals(added, edit goals)
+    prove every at in before.size..goals.size { calls(program.rules, goals[done], goals[at]) }
     prove every at in 0..=done { serves(rules + added, goals[at], program, derived) } by {
       still_serves(
         if at < done { rules } else { added },
@@ -138,6 +145,9 @@ fn add_demanded_goals(rules: [Rule], edit goals: List<Goal>) {
   proved require are_distinct(goals)
   claim are_distinct(goals), (old goals).is_prefix_of(goals)
   claim every rule in rules { is_among(rule.head.relation, goals) }
+  claim every at in (old goals).size..goals.size {
+    any rule in rules { is_demand_of(rule.head.relation, goals[at]) }
+  }
 
   for rule in rules {
     if rule.head.relation.role is :demand(known) {
@@ -156,6 +166,10 @@ fn rules_for(goal: Goal, program: Program, derived: Set<Text>, stored: Set<Text>
   claim version_rule_count(result, goal) == source_count(program, goal)
   claim every rule in result {
     rule.head.relation.role is :demand(_) or is_version(rule.head.relation, goal)
+  }
+
+  claim every rule in result {
+    rule.body.size > 0 and is_demand_of(rule.body[0].relation, goal)
   }
 
   claim every new in result {
