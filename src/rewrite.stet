@@ -2,6 +2,7 @@
 import ./economy {
   demand_is_for_condition, demands_condition, is_cut_from, is_sparing, only_relevant_follows,
 }
+import ./ending { goals_are_bounded, possible_goals }
 import ./equivalence {
   asks_for, copy_is_added, has_copies, has_facts_rule, holds_if_given, is_copy, is_faithful,
   is_rewrite, passes_on_facts, same_answers, serves, stands_for, still_serves,
@@ -22,6 +23,10 @@ pub data Rewritten { goals: List<Goal>, rules: List<Rule>, question: Question }
 
 pub fn rewrite(program: Program, question: Question) -> Rewritten {
   require question.atom.relation.role is :plain, program.rules.all(rule => rule.is_plain())
+
+  // It always returns, so the claims below cover every call.
+  claim terminates
+  claim never panics
 
   // Whatever values the question's variables have, it follows from both sets of rules or neither.
   claim result.question.atom.terms == question.atom.terms
@@ -76,6 +81,7 @@ pub fn rewrite(program: Program, question: Question) -> Rewritten {
   seed = Rule { head: demand(question.atom, known), body: [], names: [] }
   var goals: List<Goal> = [Goal { name, known }], rules: List<Rule> = [seed], done = 0
   while done < goals.size {
+    decreases possible_goals(question.atom, program.rules).size - done
     invariant 0 <= done <= goals.size
     invariant are_distinct(goals), are_reached(goals, question.atom, program.rules)
     invariant every rule in rules { works_for(rule, goals) }
@@ -92,6 +98,7 @@ pub fn rewrite(program: Program, question: Question) -> Rewritten {
     invariant every rule in rules { is_among(rule.head.relation, goals) }
     invariant every at in 0..done { serves(rules, goals[at], program, derived) }
 
+    proof goals_are_bounded(goals, question.atom, program.rules)
     added = rules_for(goals[done], program, derived, stored)
     spec before = goals
     add_demanded_goals(added, edit goals)
