@@ -48,11 +48,16 @@ pub spec fn is_cut_from(new: Rule, body: [Atom]) -> Bool {
     and is_demand_for(new.head, body[at], known)
 }
 
-pub proof fn demand_is_for_condition(new: Rule, guarded: Rule, rule: Rule, derived: Set<Text>) {
+pub proof fn demands_are_for_conditions(
+  demands: [Rule],
+  guarded: Rule,
+  rule: Rule,
+  derived: Set<Text>,
+) {
   require is_copy(guarded, rule, derived), passes_left_to_right(guarded.body)
-  require guarded.head.relation.role is :specialized(known) and known.size == rule.head.terms.size
-  require is_cut_from(new, guarded.body)
-  claim demands_condition(new, rule, derived)
+  require guarded.head.relation.role is :specialized(_)
+  require every new in demands { is_cut_from(new, guarded.body) }
+  claim every new in demands { demands_condition(new, rule, derived) }
 }
 
 pub proof fn only_relevant_follows(

@@ -1,20 +1,40 @@
 // Chooses the names under which the rewrite's helper relations are printed.
 import ./rewrite { Goal }
 import ./syntax { Pattern, Program, Question, Relation }
+import ./vocabulary { has_name, is_in_use, is_mentioned }
 
 pub type Naming { helpers: Map<Relation, Text> = Map() }
 
-// Each name differs from the others, and from every relation that the user mentions.
 pub fn Naming.new(program: Program, question: Question, goals: [Goal]) -> Naming {
-  var taken = Set<Text>(), naming = Naming {}
-  taken.add(question.atom.relation.name)
-  for fact in program.facts { taken.add(fact.name) }
-  for rule in program.rules {
-    taken.add(rule.head.relation.name)
-    for atom in rule.body { taken.add(atom.relation.name) }
+  claim terminates
+  claim never panics
+
+  // Every relation in use has a name, and no two of them have the same one.
+  claim every relation: Relation {
+    if is_in_use(relation, program, question, goals) { result.knows(relation) }
   }
 
-  for goal in goals {
+  claim every one: Relation {
+    every other: Relation {
+      if is_in_use(one, program, question, goals)
+          and is_in_use(other, program, question, goals)
+          and one != other {
+        result.name_of(one) != result.name_of(other)
+      }
+    }
+  }
+
+  var taken = mentioned_names(program, question), naming = Naming {}
+  spec mentioned = taken
+  for at, goal in goals {
+    invariant every name in mentioned { taken.has(name) }
+    invariant every _, name in naming.helpers { taken.has(name) and not mentioned.has(name) }
+    invariant are_named_apart(naming.helpers)
+    invariant every done in goals[..at] {
+      naming.helpers.has(Relation { name: done.name, role: :specialized(done.known) })
+        and naming.helpers.has(Relation { name: done.name, role: :demand(done.known) })
+    }
+
     stem = "{goal.name}_{letters(goal.known)}"
     naming.helpers[Relation { name: goal.name, role: :specialized(goal.known) }] =
       reserve(stem, edit taken)
@@ -25,7 +45,42 @@ pub fn Naming.new(program: Program, question: Question, goals: [Goal]) -> Naming
   naming
 }
 
+spec fn are_named_apart(helpers: Map<Relation, Text>) -> Bool {
+  every one, name in helpers {
+    every other, other_name in helpers { one == other or name != other_name }
+  }
+}
+
+fn mentioned_names(program: Program, question: Question) -> Set<Text> {
+  claim every name: Text { result.has(name) == is_mentioned(name, program, question) }
+
+  var names = Set<Text>()
+  names.add(question.atom.relation.name)
+  for fact in program.facts { names.add(fact.name) }
+  for at, rule in program.rules {
+    invariant every name: Text {
+      names.has(name)
+        == (question.atom.relation.name == name
+          or (any fact in program.facts { fact.name == name })
+          or any earlier in program.rules[..at] { has_name(earlier, name) })
+    }
+
+    names.add(rule.head.relation.name)
+    names.extend(rule.body.map(atom => copy atom.relation.name))
+  }
+
+  names
+}
+
+pub spec fn Naming.knows(self, relation: Relation) -> Bool {
+  relation.role is :plain or @helpers.has(relation)
+}
+
 pub fn Naming.name_of(self, relation: Relation) -> Text {
+  proved require @knows(relation)
+  claim never panics
+  claim if relation.role is :plain { result == relation.name }
+
   if relation.role is :plain { relation.name } else { @helpers[relation] }
 }
 
@@ -36,12 +91,38 @@ fn letters(known: Pattern) -> Text {
 }
 
 fn reserve(wanted: Str, edit taken: Set<Text>) -> Text {
+  claim not (old taken).has(result)
+  claim every name: Text { taken.has(name) == (name == result or (old taken).has(name)) }
+
   var name = copy wanted, attempt = 1
   while taken.has(name) {
+    decreases taken.size + 2 - attempt
+    invariant attempt >= 1, attempt == 1 or name == numbered(wanted, attempt)
+    invariant every earlier in 2..attempt { taken.keys().has(numbered(wanted, earlier)) }
+
+    proof attempts_are_bounded(wanted, attempt, taken.keys())
     attempt += 1
     name = "{wanted}_{attempt}"
   }
 
   taken.add(name)
   name
+}
+
+spec fn numbered(wanted: [u8], attempt: Int) -> [u8] { wanted + "_" + signed_decimal(attempt) }
+
+// Each attempt gives a different name, so there can't be more that fail than names that are taken.
+proof fn attempts_are_bounded(wanted: [u8], count: Int, taken: [[u8]]) {
+  require every attempt in 2..count { taken.has(numbered(wanted, attempt)) }
+  claim count - 2 <= taken.size
+
+  prove every attempt in 2..count {
+    every other in 2..attempt { numbered(wanted, attempt) != numbered(wanted, other) }
+  } by {
+    distinct_ints_print_differently(attempt, other)
+    prove numbered(wanted, attempt)[wanted.size + 1..] == signed_decimal(attempt)
+    prove numbered(wanted, other)[wanted.size + 1..] == signed_decimal(other)
+  }
+
+  pigeonhole(range_list(2, count), attempt => numbered(wanted, attempt), taken)
 }

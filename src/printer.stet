@@ -7,16 +7,23 @@ pub fn fact_line(relation: Str, values: [Text]) -> Text {
 }
 
 pub fn rule_line(rule: Rule, naming: Naming) -> Text {
+  proved require naming.knows(rule.head.relation)
+  proved require every atom in rule.body { naming.knows(atom.relation) }
+
   head = atom_text(rule.head, rule.names, naming)
   if rule.body.is_empty() { return "{head}.\n" }
   "{head} :- {rule.body.map(atom => atom_text(atom, rule.names, naming)).join(", ")}.\n"
 }
 
 pub fn question_line(question: Question, naming: Naming) -> Text {
+  proved require naming.knows(question.atom.relation)
+
   "?- {atom_text(question.atom, question.names, naming)}.\n"
 }
 
 fn atom_text(atom: Atom, names: [Text], naming: Naming) -> Text {
+  proved require naming.knows(atom.relation)
+
   arguments = atom.terms.map(term => match term {
     :constant(text) => constant_text(text)
     :variable(number) => copy names[number]

@@ -1,6 +1,6 @@
 // The magic sets rewrite, which passes known arguments through each rule from left to right.
 import ./economy {
-  demand_is_for_condition, demands_condition, is_cut_from, is_sparing, only_relevant_follows,
+  demands_are_for_conditions, demands_condition, is_cut_from, is_sparing, only_relevant_follows,
 }
 import ./ending { goals_are_bounded, possible_goals }
 import ./equivalence {
@@ -14,6 +14,7 @@ import ./promises {
 }
 import ./relevance { Row, are_reached, calls, is_relevant, works_for }
 import ./syntax { Atom, Pattern, Program, Question, Relation, Rule, Term }
+import ./vocabulary { are_in_use, conditions_are_provided, is_in_use, is_provided }
 
 // A relation that's wanted with one pattern of known arguments.
 pub data Goal { name: Text, known: Pattern }
@@ -47,6 +48,10 @@ pub fn rewrite(program: Program, question: Question) -> Rewritten {
   // Nothing is written for a goal that the question never reaches.
   claim are_reached(result.goals, question.atom, program.rules)
   claim every rule in result.rules { works_for(rule, result.goals) }
+
+  // Each relation that will be printed is among those that `Naming.new` keeps apart.
+  claim is_in_use(result.question.atom.relation, program, question, result.goals)
+  claim every rule in result.rules { are_in_use(rule, program, question, result.goals) }
 
   // An argument is known just when the question or an earlier condition supplies it.
   claim if any rule in program.rules { rule.head.relation == question.atom.relation } {
@@ -85,6 +90,7 @@ pub fn rewrite(program: Program, question: Question) -> Rewritten {
     invariant 0 <= done <= goals.size
     invariant are_distinct(goals), are_reached(goals, question.atom, program.rules)
     invariant every rule in rules { works_for(rule, goals) }
+    invariant every rule in rules { are_in_use(rule, program, question, goals) }
     invariant every goal: Goal {
       version_rule_count(rules, goal)
         == if goals[..done].has(goal) { source_count(program, goal) } else { 0 }
@@ -103,6 +109,7 @@ pub fn rewrite(program: Program, question: Question) -> Rewritten {
     spec before = goals
     add_demanded_goals(added, edit goals)
     prove every at in before.size..goals.size { calls(program.rules, goals[done], goals[at]) }
+    prove every rule in added { are_in_use(rule, program, question, goals) }
     prove every at in 0..=done { serves(rules + added, goals[at], program, derived) } by {
       still_serves(
         if at < done { rules } else { added },
@@ -179,6 +186,10 @@ fn rules_for(goal: Goal, program: Program, derived: Set<Text>, stored: Set<Text>
     rule.body.size > 0 and is_demand_of(rule.body[0].relation, goal)
   }
 
+  claim every rule in result {
+    every atom in rule.body { is_provided(atom.relation, goal, result, program) }
+  }
+
   claim every new in result {
     if new.head.relation.role is :demand(_) {
       any rule in program.rules { demands_condition(new, rule, derived) }
@@ -190,6 +201,9 @@ fn rules_for(goal: Goal, program: Program, derived: Set<Text>, stored: Set<Text>
   for at, rule in program.rules {
     invariant if stored.has(goal.name) { has_facts_rule(added, goal) }
     invariant has_copies(added, goal, program.rules[..at], derived)
+    invariant every new in added {
+      every atom in new.body { is_provided(atom.relation, goal, added, program) }
+    }
 
     invariant version_rule_count(added, goal)
       == program.rules[..at].count(each => is_rule_for(each, goal))
@@ -198,10 +212,8 @@ fn rules_for(goal: Goal, program: Program, derived: Set<Text>, stored: Set<Text>
     if rule.head.relation.name == goal.name and rule.head.terms.size == goal.known.size {
       guarded = specialize(rule, goal.known, derived)
       demands = demand_rules(guarded)
-      prove every new in demands { demands_condition(new, rule, derived) } by {
-        demand_is_for_condition(new, guarded, rule, derived)
-      }
-
+      proof demands_are_for_conditions(demands, guarded, rule, derived)
+      proof conditions_are_provided(guarded, rule, demands, goal, program, derived)
       proof copy_is_added(added, demands, guarded, goal, program.rules[..=at], derived)
       added.extend(demands)
       added.push(guarded)
