@@ -1,5 +1,6 @@
-import ./model { Sample }
+import ./model { Literal, Sample }
 import ./parser { Document }
+import ./samples
 
 // Returns the answers to the text's question, and how many facts were derived.
 fn solve(text: Str) -> (List<List<Text>>, Int) {
@@ -32,7 +33,38 @@ test "a question about something that's never mentioned has no answers" {
   expect answers_to("{circle} ?- {each("path(nobody, X)", "other(X)")}.") == ""
 }
 
+test "constants are compared as text, and answers are sorted by their bytes" {
+  facts = `n(smith). n("smith"). n(7). n(007). n("Smith"). n("é"). n(10). n("").`
+  expect answers_to("{facts} ?- n(X).") == " 007 10 7 Smith smith é"
+  expect answers_to("{facts} ?- n(07).") == ""
+}
+
+// Compares all of every relation that has rules, since the question may see little of them.
+// Returns how many facts the model derived.
+fn check_against_model(sample: Sample) -> Int {
+  known = sample.consequences()
+  derived_count = known.size - Set.of(sample.facts).size
+  var questions = Set.of([sample.question])
+  for clause in sample.clauses {
+    questions.add(Literal { ..clause.head, arguments: clause.head.arguments.map(_ => copy "_") })
+  }
+
+  for question in questions {
+    expect solve(Sample { ..sample, question }.source())
+      == (question.matches_in(known).map(fact => fact.values()), derived_count)
+  }
+
+  derived_count
+}
+
 test "answers and counts match the model's" (seed: u64) {
-  sample = Sample.new(seed)
-  expect solve(sample.source()) == (sample.answers(), sample.derived_count())
+  set_time_limit(120s)
+  for sample in samples.both(seed) { _ = check_against_model(sample) }
+}
+
+// Small tables never make the engine plan again or extend an index, so enough have to be large.
+test "hundreds of linked samples match the model, and many have large tables" {
+  set_time_limit(120s)
+  counts = List.filled_by(300, seed => check_against_model(samples.linked(u64(seed))))
+  expect counts.count(count => count >= 100) >= 75
 }

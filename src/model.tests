@@ -1,64 +1,56 @@
-// Small random programs, and a slow, obvious way to run them that shares no code with the real one.
-import random
+// A slow, obvious way to run rules, which shares no code with the real one.
 
-// An argument is one of `constants` or one of `variables`.
+// An argument is spelled as the program would print it, so equal constants have equal spellings.
 pub data Literal { relation: Text, arguments: List<Text> }
 pub data Clause { head: Literal, body: List<Literal> }
 pub data Sample { facts: List<Literal>, clauses: List<Clause>, question: Literal }
 
-const constants: List<Text> = ["a", "b", "c"]
-const variables: List<Text> = ["X", "Y", "Z"]
-
-// Rules define all but the first two. The last has the name that a helper would like to have.
-const relations: List<(Text, Int)> = [
-  ("e", 2),
-  ("m", 1),
-  ("p", 2),
-  ("q", 2),
-  ("r", 1),
-  ("t", 3),
-  ("z", 0),
-  ("p_bf", 2),
+// Constants that need quotes, as their spelling and their text. Most could be taken for syntax.
+pub const quoted: List<(Text, Text)> = [
+  (`"X"`, "X"),
+  (`"_"`, "_"),
+  (`""`, ""),
+  (`"a "`, "a "),
+  (`"a, b"`, "a, b"),
+  (`"z). z :- z."`, "z). z :- z."),
+  (`"100% \"sure\""`, `100% "sure"`),
+  (`"\\"`, `\`),
+  (`"\\u000a"`, `\u000a`),
+  (`"\u000a"`, "\n"),
+  (`"Gödel"`, "Gödel"),
 ]
 
-pub fn Sample.new(seed: u64) -> Sample {
-  var rng = random.new(seed), facts = List<Literal>(), clauses = List<Clause>()
-  for _ in 0..rng.below(8) { facts.push(literal(edit rng, relations[..2], [])) }
-  for _ in 0..rng.below(6) { facts.push(literal(edit rng, relations, [])) }
-  for _ in 0..rng.below(12) {
-    body = List.filled_by(1 + rng.below(3), _ => literal(edit rng, relations, variables))
-    supplied = variables.filter(name => body.any(each => each.arguments.has(name)))
-    clauses.push(Clause { head: literal(edit rng, relations[2..], supplied), body })
-  }
+pub fn is_variable(argument: Str) -> Bool { argument[0] is 'A'..='Z' | '_' }
 
-  asked = if rng.chance(0.5) { variables } else { ["X", "a", "b"].map(name => copy name) }
-  Sample { facts, clauses, question: literal(edit rng, relations, asked) }
-}
-
-fn literal(edit rng: random.Rng, choices: [(Text, Int)], likely: [Text]) -> Literal {
-  (relation, arity) = choices[rng.below(choices.size)]
-  arguments = List.filled_by(arity, _ => {
-    pool = if likely.is_empty() or rng.chance(0.15) { constants[..] } else { likely }
-    copy pool[rng.below(pool.size)]
-  })
-
-  Literal { relation, arguments }
+// Returns the text of each of a fact's constants.
+pub fn Literal.values(self) -> List<Text> {
+  @arguments.map(argument => copy (quoted.first_where(each => each.0 == argument)?.1 else argument))
 }
 
 pub fn Literal.source(self) -> Text {
   if @arguments.is_empty() { @relation } else { "{@relation}({@arguments.join(", ")})" }
 }
 
-// Reads a rule that the program printed for a sample. Its X1, X2 and X3 become X, Y and Z.
+// Reads a rule that the program printed for a sample.
 pub fn Clause.from_source(line: Str) -> Clause {
-  text = line.replace("X1", "X").replace("X2", "Y").replace("X3", "Z").trim_suffix(".")
-  var literals = List<Literal>()
-  for word in text.replace("(", " ").split_in(ascii_set(" ,):-")) {
-    if variables.has(word) or constants.has(word) {
-      literals[literals.size - 1].arguments.push(word)
-    } else if not word.is_empty() {
-      literals.push(Literal { relation: word, arguments: [] })
+  var literals = List<Literal>(), rest = line, is_in_parentheses = false
+  while not rest.is_empty() {
+    word = rest[..rest.find_in(ascii_set(" ,():-.")) else rest.size]
+    token = if quoted.first_where(each => rest.starts_with(each.0)) is some(each) {
+      each.0[..]
+    } else {
+      word
     }
+
+    if token.is_empty() {
+      if rest[0] is '(' | ')' { is_in_parentheses = rest[0] == '(' }
+    } else if is_in_parentheses {
+      literals[literals.size - 1].arguments.push(token)
+    } else {
+      literals.push(Literal { relation: token, arguments: [] })
+    }
+
+    rest = rest[max(token.size, 1)..]
   }
 
   Clause { head: literals[0], body: literals[1..] }
@@ -73,27 +65,73 @@ pub fn Sample.source(self) -> Text {
   text + "?- {@question.source()}.\n"
 }
 
-// Returns the literal with the values that a number from 0 to 26 gives to X, Y and Z.
-fn Literal.instance(self, assignment: Int) -> Literal {
-  arguments = @arguments.map(argument => match variables.find(argument) {
-    some(at) => copy constants[assignment / 3.pow(at) % 3]
-    none => copy argument
-  })
+// Variables and their values.
+type Binding = List<(Text, Text)>
 
+fn lookup(binding: Binding, argument: Str) -> Str? {
+  if not is_variable(argument) { return argument }
+  (try binding.first_where(each => each.0 == argument)).1
+}
+
+// Returns the binding with what it takes for the arguments to have those values, if they can.
+fn unify(arguments: [Text], values: [Text], binding: Binding) -> Binding? {
+  var added: Binding = []
+  for at, argument in arguments {
+    if (lookup(binding, argument) else lookup(added, argument)) is some(value) {
+      if value != values[at] { return none }
+    } else if argument != "_" {
+      added.push((argument, values[at]))
+    }
+  }
+
+  binding + added
+}
+
+// Returns each way to extend one of the bindings so that the clause's condition is among the facts.
+// To save time, it forgets the variables that nothing will read.
+fn Clause.meet(self, at: Int, bindings: [Binding], facts: Set<Literal>) -> List<Binding> {
+  condition = @body[at]
+  first = bindings.first() else return []
+  is_known = condition.arguments.map(argument => lookup(first, argument) is not none)
+  rows = facts.keys()
+    .filter(fact => fact.relation == condition.relation)
+    .group_by(fact => chosen(fact.arguments, is_known))
+  wanted = @head.arguments + @body[at + 1..].flat_map(later => later.arguments)
+
+  var found = Set<Binding>()
+  for binding in bindings {
+    for row in rows.get(chosen(condition.instance(binding).arguments, is_known)) else continue {
+      longer = unify(condition.arguments, row.arguments, binding) else continue
+      found.add(longer.filter(each => wanted.has(each.0)))
+    }
+  }
+
+  found.keys()
+}
+
+fn chosen(arguments: [Text], is_chosen: [Bool]) -> List<Text> {
+  var kept = List<Text>()
+  for at, argument in arguments {
+    if is_chosen[at] { kept.push(argument) }
+  }
+
+  kept
+}
+
+fn Literal.instance(self, binding: Binding) -> Literal {
+  arguments = @arguments.map(argument => copy (lookup(binding, argument) else argument))
   Literal { relation: @relation, arguments }
 }
 
-// Tries every rule with every assignment, again and again, until nothing new follows.
+// Tries every rule on all the facts, again and again, until nothing new follows.
 pub fn Sample.consequences(self) -> Set<Literal> {
   var known = Set.of(@facts)
   loop {
     size_before = known.size
     for clause in @clauses {
-      for assignment in 0..27 {
-        if clause.body.all(each => known.has(each.instance(assignment))) {
-          known.add(clause.head.instance(assignment))
-        }
-      }
+      var bindings: List<Binding> = [[]]
+      for at in 0..clause.body.size { bindings = clause.meet(at, bindings, known) }
+      for binding in bindings { known.add(clause.head.instance(binding)) }
     }
 
     if known.size == size_before { return known }
@@ -102,9 +140,16 @@ pub fn Sample.consequences(self) -> Set<Literal> {
 
 pub fn Sample.derived_count(self) -> Int { @consequences().size - Set.of(@facts).size }
 
-// Returns the arguments of each answer, sorted.
+// Returns the facts that match the literal, sorted by their constants' text.
+pub fn Literal.matches_in(self, facts: Set<Literal>) -> List<Literal> {
+  facts.keys()
+    .filter(
+      fact => fact.relation == @relation and unify(@arguments, fact.arguments, []) is not none
+    )
+    .sorted_by(fact => fact.values())
+}
+
+// Returns the constants of each answer, sorted.
 pub fn Sample.answers(self) -> List<List<Text>> {
-  known = @consequences()
-  instances = Set.of(List.filled_by(27, assignment => @question.instance(assignment)))
-  instances.keys().filter(each => known.has(each)).map(each => copy each.arguments).sorted()
+  @question.matches_in(@consequences()).map(fact => fact.values())
 }

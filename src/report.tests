@@ -1,6 +1,7 @@
 import ./engine
 import ./model { Clause, Literal, Sample }
 import ./parser { Document }
+import ./samples
 
 fn parse(text: Str) -> (Program, Question) {
   var document = Document.new()
@@ -56,7 +57,8 @@ test "a helper takes no name of the user's, nor another helper's" {
 }
 
 test "a translation that's read back gives the model's answers" (seed: u64) {
-  sample = Sample.new(seed)
+  set_time_limit(120s)
+  sample = samples.both(seed)[each(0..2)]
   (program, question) = parse(translation_of(sample.source()))
   constants = engine.Constants.new(program, question)
   answers = engine.run(program, question, constants).answers
@@ -85,18 +87,18 @@ test "each relation's row adds up its patterns, even where the rewrite costs mor
 
 // The model runs the printed rules too, so this checks the rewritten count without the engine.
 test "the report has the model's answers and totals" (seed: u64) {
-  sample = Sample.new(seed)
+  set_time_limit(120s)
+  sample = samples.both(seed)[each(0..2)]
   [rules, answers, counts] =
     comparison_of(sample.source()).split_text("\n\n").list() else panic("a report has three parts")
 
-  expected = sample.answers()
-    .map(arguments => "  {Literal { relation: sample.question.relation, arguments }.source()}.")
+  expected = sample.question.matches_in(sample.consequences()).map(fact => "  {fact.source()}.")
   expect answers.lines().join("\n")
     == (["Answers: {expected.size}, the same from both sets of rules"] + expected).join("\n")
 
   printed = rules.lines()[1..].filter(line => not line.contains("?-"))
   rewritten = Sample { ..sample, clauses: printed.map(line => Clause.from_source(line)) }
   totals = counts.lines().last() else panic("the table has a total")
-  expect totals.words().list()[1..3].join(" ")
+  expect totals.words().list()[1..3].join(" ").replace(",", "")
     == "{sample.derived_count()} {rewritten.derived_count()}"
 }

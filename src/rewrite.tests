@@ -1,6 +1,7 @@
 import ./engine
 import ./model { Sample }
 import ./parser { Document }
+import ./samples
 
 fn parse(text: Str) -> (Program, Question) {
   var document = Document.new()
@@ -58,8 +59,8 @@ test "notes that the question doesn't reach cost nothing" {
 }
 
 test "the rewritten rules give the model's answers" (seed: u64) {
-  sample = Sample.new(seed)
-  expect solve(sample.source()).0 == sample.answers()
+  set_time_limit(120s)
+  for sample in samples.both(seed) { expect solve(sample.source()).0 == sample.answers() }
 }
 
 // Most samples have no answer that takes a rule, so this makes sure that enough of them do.
@@ -67,7 +68,7 @@ test "hundreds of samples with derived answers keep them" {
   set_time_limit(120s)
   var derived_count = 0
   for seed in 0..3000 {
-    sample = Sample.new(u64(seed))
+    sample = samples.sparse(u64(seed))
     expected = sample.answers()
     expect solve(sample.source()).0 == expected
     if expected != Sample { ..sample, clauses: [] }.answers() { derived_count += 1 }
