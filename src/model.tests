@@ -140,6 +140,64 @@ pub fn Sample.consequences(self) -> Set<Literal> {
 
 pub fn Sample.derived_count(self) -> Int { @consequences().size - Set.of(@facts).size }
 
+// Works back from the question through the user's own rules, as a person would, and returns all
+// that gets asked of the relations that have rules. An argument that isn't known is `_`.
+pub fn Sample.requests(self, known: Set<Literal>) -> List<Literal> {
+  has_rules = Set.of(@clauses.map(clause => copy clause.head.relation))
+  if not has_rules.has(@question.relation) { return [] }
+
+  asked = @question.arguments.map(argument => copy (lookup([], argument) else "_"))
+  var requests = Set.of([Literal { ..@question, arguments: asked }]), done = 0
+  while done < requests.size {
+    request = copy requests.key_at(done)
+    is_known = request.arguments.map(argument => argument != "_")
+    for clause in @clauses {
+      if clause.head.relation != request.relation { continue }
+      given =
+        unify(chosen(clause.head.arguments, is_known), chosen(request.arguments, is_known), [])
+      var bindings: List<Binding> = [given else continue]
+      for at, condition in clause.body {
+        if has_rules.has(condition.relation) {
+          requests.extend(bindings.map(binding => condition.request(binding)))
+        }
+
+        bindings = clause.meet(at, bindings, known)
+      }
+    }
+
+    done += 1
+  }
+
+  requests.keys()
+}
+
+// A constant that's written in a condition isn't known. NOTES.md says why.
+fn Literal.request(self, binding: Binding) -> Literal {
+  arguments = @arguments.map(argument => {
+    copy (if is_variable(argument) { lookup(binding, argument) else "_" } else { "_" })
+  })
+
+  Literal { relation: @relation, arguments }
+}
+
+// Counts the facts that answer a request, once for each pattern that asks for them.
+pub fn relevant_count(requests: [Literal], known: Set<Literal>) -> Int {
+  patterns = Set.of(
+    requests.map(request => (copy request.relation, request.arguments.map(each => each != "_")))
+  )
+  asked = Set.of(requests)
+  patterns.keys().sum(((relation, is_known)) => known.count(fact => {
+    fact.relation == relation and asked.has(Literal {
+      relation,
+      arguments: List.filled_by(is_known.size, at => if is_known[at] {
+        copy fact.arguments[at]
+      } else {
+        "_"
+      }),
+    })
+  }))
+}
+
 // Returns the facts that match the literal, sorted by their constants' text.
 pub fn Literal.matches_in(self, facts: Set<Literal>) -> List<Literal> {
   facts.keys()

@@ -1,5 +1,5 @@
 import ./engine
-import ./model { Clause, Literal, Sample }
+import ./model { Clause, Literal, Sample, relevant_count }
 import ./parser { Document }
 import ./samples
 
@@ -101,4 +101,24 @@ test "the report has the model's answers and totals" (seed: u64) {
   totals = counts.lines().last() else panic("the table has a total")
   expect totals.words().list()[1..3].join(" ").replace(",", "")
     == "{sample.derived_count()} {rewritten.derived_count()}"
+}
+
+// The model doesn't look at the rewritten rules here, so one fact more than the question needs
+// would show.
+test "each relation's counts are just what the question needs" (seed: u64) {
+  set_time_limit(120s)
+  sample = samples.both(seed)[each(0..2)]
+  known = sample.consequences()
+  requests = sample.requests(known)
+  var expected = List<Text>()
+  for name in Set.of(sample.clauses.map(clause => copy clause.head.relation)) {
+    original = known.count(fact => fact.relation == name and not sample.facts.has(fact))
+    demand = requests.filter(request => request.relation == name)
+    expected.push("{name} {original} {demand.size + relevant_count(demand, known)} {demand.size}")
+  }
+
+  lines = comparison_of(sample.source()).cut_text("of which demand\n").1?.lines()
+    else panic("a report has a table")
+  expect lines[..lines.size - 1].map(line => line.words().list().join(" ").replace(",", ""))
+    == expected
 }
