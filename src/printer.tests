@@ -20,6 +20,34 @@ test "the characters at the ends of Unicode read back too" {
   expect parse(fact_line("p", values)).program.facts[0].values == values
 }
 
+test "every character reads back, and none that a terminal would act on is printed" {
+  set_time_limit(120s)
+  for first in 0..0x11_0000 by 0x1000 {
+    var text = ""
+    for code in first..first + 0x1000 {
+      if Char.of(u32(code)) is some(char) { text.push_char(char) }
+    }
+
+    line = fact_line("p", [text])
+    expect parse(line).program.facts[0].values == [text]
+    expect not line.trim_suffix("\n").chars.any(char => char.is_unsafe_to_print())
+  }
+}
+
+// Quotes are left off by the first character and the rest, so this tries each ASCII one as both.
+test "every constant of one or two ASCII characters reads back" {
+  for first in 0..128 {
+    values =
+      List.filled_by(128, second => "{Char(u8(first))}{Char(u8(second))}") + ["{Char(u8(first))}"]
+    expect parse(fact_line("p", values)).program.facts[0].values == values
+  }
+}
+
+test "a character above U+FFFF would be escaped as a pair that the parser reads" {
+  expect unicode_escapes('😀') == `\ud83d\ude00`
+  expect parse(`p("\ud83d\ude00").`).program.facts[0].values == ["😀"]
+}
+
 test "a rule and a question print as they were written" {
   (rule, question) = ("p(X, \"A b\") :- q(X, _, _), done, r(c).\n", "?- p(a, Who).\n")
   document = parse(rule + question)

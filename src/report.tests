@@ -2,6 +2,7 @@ import ./engine
 import ./model { Clause, Literal, Sample, relevant_count }
 import ./parser { Document }
 import ./samples
+import ./syntax { Atom, Rule, Term }
 
 fn parse(text: Str) -> (Program, Question) {
   var document = Document.new()
@@ -65,6 +66,58 @@ test "a translation that's read back gives the model's answers" (seed: u64) {
   expect List.filled_by(answers.size, at => answers.values(at, constants)) == sample.answers()
 }
 
+// Returns the atoms as the parser should read them: under their printed names, and with their
+// variables numbered in the order that they appear.
+fn as_read(atoms: [Atom], naming: Naming) -> List<Atom> {
+  var seen = List<Term>()
+  atoms.map(atom => Atom {
+    relation: Relation { name: naming.name_of(atom.relation) },
+    terms: atom.terms.map(term => {
+      if term is :constant(_) { return copy term }
+      seen.push_unique(term)
+      Term.variable(seen.find(term) else panic("it was just added"))
+    }),
+  })
+}
+
+fn check_reads_back(program: Program, question: Question) {
+  var output = List<u8>()
+  write_translation(program, question, piece => output.extend(piece))
+  (read_program, read_question) = parse(output.utf8() else panic("the output isn't UTF-8"))
+
+  // The question's own demand has no conditions, so it reads back as one more fact.
+  read_facts = read_program.facts[program.facts.size..].map(fact => Atom {
+    relation: Relation { name: fact.name },
+    terms: fact.values.map(value => Term.constant(value)),
+  })
+
+  rewritten = rewrite(program, question)
+  naming = Naming.new(program, question, rewritten.goals)
+  expect read_program.facts[..program.facts.size] == program.facts
+  expect read_facts.map(head => copy [head][..]) + read_program.rules.map(rule => atoms_of(rule))
+    == rewritten.rules.map(rule => as_read(atoms_of(rule), naming))
+  expect read_question.atom == as_read([rewritten.question.atom], naming)[0]
+}
+
+fn atoms_of(rule: Rule) -> List<Atom> { [rule.head] + rule.body }
+
+test "a translation reads back as the very facts, rules and question that would run" (seed: u64) {
+  for sample in samples.both(seed) {
+    (program, question) = parse(sample.source())
+    check_reads_back(program, question)
+  }
+}
+
+test "so does one with any text in its facts, heads, conditions and question" (a: Text, b: Text) {
+  (program, question) = parse("e(c). p(c, X) :- e(X). p(X, Y) :- e(X), p(Y, c). ?- p(X, c).")
+  var changed = program, asked = question
+  changed.facts[0].values[0] = a
+  changed.rules[0].head.terms[0] = :constant(b)
+  changed.rules[1].body[1].terms[1] = :constant(a)
+  asked.atom.terms[1] = :constant(b)
+  check_reads_back(changed, asked)
+}
+
 fn comparison_of(text: Str) -> Text {
   (program, question) = parse(text)
   var output = List<u8>()
@@ -96,7 +149,11 @@ test "the report has the model's answers and totals" (seed: u64) {
   expect answers.lines().join("\n")
     == (["Answers: {expected.size}, the same from both sets of rules"] + expected).join("\n")
 
-  printed = rules.lines()[1..].filter(line => not line.contains("?-"))
+  // The rules in the report are those of the translation, which another test reads back.
+  lines = rules.lines()[1..].map(line => line.trim_prefix("  "))
+  expect lines.join("\n") == translation_of(sample.source()).lines()[sample.facts.size..].join("\n")
+
+  printed = lines[..lines.size - 1]
   rewritten = Sample { ..sample, clauses: printed.map(line => Clause.from_source(line)) }
   totals = counts.lines().last() else panic("the table has a total")
   expect totals.words().list()[1..3].join(" ").replace(",", "")
