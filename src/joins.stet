@@ -1,6 +1,8 @@
 // Applies one rule to the rows that are new in one of its conditions.
 import ./rows { RowSet }
 
+part proofs/plans
+
 // An atom whose relation is a position in a list of tables, and whose terms are registers.
 pub data Access { table: Size, registers: List<Size> }
 
@@ -14,7 +16,12 @@ pub data CompiledRule {
 
 // The order in which to look up a rule's conditions, once a row has matched `trigger`.
 // `sizes` has the number of settled rows that each step's table had when the plan was made.
-pub type Plan { trigger: Step, steps: List<Step>, sizes: List<Size> }
+pub type Plan {
+  trigger: Step,
+  steps: List<Step>,
+  sizes: List<Size>,
+  stages: ProofOnly<List<Stage>>,
+}
 
 type Step {
   access: Access,
@@ -43,11 +50,21 @@ pub fn Plan.new(
   tables: [RowSet],
   edit indexes: Indexes,
 ) -> Plan {
+  claim terminates
+  claim result.is_for(rule, trigger)
+
   var is_set = List.filled_by(rule.registers.size, register => register >= rule.variable_count)
   var waiting = copy rule.body, steps = List<Step>()
   first = waiting.remove(trigger)
+  prove is_set == first_stage(rule).is_set
   trigger_step = plan_step(first, rule, waiting, edit is_set)
+  spec var stages: List<Stage> = [Stage { is_set, waiting }]
+  prove trigger_step.leads(rule, first_stage(rule), stages[0])
   while not waiting.is_empty() {
+    invariant are_steps_for(steps, stages, rule), stages[steps.size] == Stage { is_set, waiting }
+    invariant trigger_step.leads(rule, first_stage(rule), stages[0])
+    invariant every access in waiting { rule.body.has(access) }
+
     // A plain test can't add matches, so nothing has to be measured to choose it.
     best = waiting.find_where(access => access.registers.all(register => is_set[register]))
       else waiting.find_min_by(access => {
@@ -56,9 +73,11 @@ pub fn Plan.new(
       else panic("a condition is waiting")
     next = waiting.remove(best)
     steps.push(plan_step(next, rule, waiting, edit is_set))
+    spec stages += [Stage { is_set, waiting }]
   }
 
-  Plan { trigger: trigger_step, steps, sizes: steps.map(step => settled[step.access.table]) }
+  sizes = steps.map(step => settled[step.access.table])
+  Plan { trigger: trigger_step, steps, sizes, stages: proof_only(stages) }
 }
 
 // Returns whether a table has more than doubled since the plan measured it.
@@ -71,8 +90,15 @@ pub fn Plan.is_stale(self, settled: [Size]) -> Bool {
 }
 
 fn key_columns(access: Access, is_set: [Bool]) -> List<Size> {
+  claim are_key_columns(result, access, is_set)
+
   var columns = List<Size>()
   for column, register in access.registers {
+    invariant columns.size <= column
+    invariant if columns.size == column {
+      every at, each in columns { each == at }
+    }
+
     if is_set[register] { columns.push(column) }
   }
 
@@ -80,6 +106,10 @@ fn key_columns(access: Access, is_set: [Bool]) -> List<Size> {
 }
 
 fn plan_step(access: Access, rule: CompiledRule, later: [Access], edit is_set: List<Bool>) -> Step {
+  claim result.access == access
+  claim result.sets_the_rest(rule, old is_set, Stage { is_set, waiting: later })
+
+  spec before = Stage { is_set, waiting: later }
   var step = Step {
     access,
     assigns: [],
@@ -87,7 +117,21 @@ fn plan_step(access: Access, rule: CompiledRule, later: [Access], edit is_set: L
     needs_one_match: true,
   }
 
-  for register in access.registers {
+  for column, register in access.registers {
+    invariant step.access == access, are_key_columns(step.key_columns, access, before.is_set)
+    invariant step.assigns.size == column, is_set.size == before.is_set.size
+    invariant every at in 0..column {
+      step.assigns[at]
+        == (not before.has_set(access.registers[at])
+          and not access.registers[..at].has(access.registers[at]))
+    }
+
+    invariant every each: Size {
+      (is_set.get(each) else false) == (before.has_set(each) or step.sets(each))
+        and step.sets(each) == (access.registers[..column].has(each) and not before.has_set(each))
+        and if step.needs_one_match and step.sets(each) { not before.reads(rule, each) }
+    }
+
     is_read = rule.head.registers.has(register) or later.any(each => each.registers.has(register))
     if is_read and not is_set[register] { step.needs_one_match = false }
     step.assigns.push(not is_set[register])
