@@ -1,7 +1,8 @@
 // Applies one rule to the rows that are new in one of its conditions.
-import ./rows { RowSet }
+import ./rows { RowSet, is_flattened, row_is_appended }
+import ./tables { are_counts_of, grows }
 
-part proofs/plans
+part proofs/indexes, proofs/plans
 
 // An atom whose relation is a position in a list of tables, and whose terms are registers.
 pub data Access { table: Size, registers: List<Size> }
@@ -52,6 +53,7 @@ pub fn Plan.new(
 ) -> Plan {
   claim terminates
   claim result.is_for(rule, trigger)
+  claim if (old indexes).are_of(tables, settled) { indexes.are_of(tables, settled) }
 
   var is_set = List.filled_by(rule.registers.size, register => register >= rule.variable_count)
   var waiting = copy rule.body, steps = List<Step>()
@@ -64,11 +66,14 @@ pub fn Plan.new(
     invariant are_steps_for(steps, stages, rule), stages[steps.size] == Stage { is_set, waiting }
     invariant trigger_step.leads(rule, first_stage(rule), stages[0])
     invariant every access in waiting { rule.body.has(access) }
+    invariant if (old indexes).are_of(tables, settled) { indexes.are_of(tables, settled) }
 
     // A plain test can't add matches, so nothing has to be measured to choose it.
     best = waiting.find_where(access => access.registers.all(register => is_set[register]))
       else waiting.find_min_by(access => {
-        indexes.matches_per_lookup(access, is_set, tables[access.table], settled[access.table])
+        invariant if (old indexes).are_of(tables, settled) { indexes.are_of(tables, settled) }
+
+        indexes.matches_per_lookup(access, is_set, tables, settled)
       })
       else panic("a condition is waiting")
     next = waiting.remove(best)
@@ -156,36 +161,73 @@ fn Step.matches(self, row: [u32], edit registers: List<u32>) -> Bool {
   true
 }
 
-// Returns the average over the first `size` rows.
+// Returns the average over the table's settled rows.
 fn Indexes.matches_per_lookup(
   edit self,
   access: Access,
   is_set: [Bool],
-  rows: RowSet,
-  size: Size,
+  tables: [RowSet],
+  settled: [Size],
 ) -> F64 {
-  require size > 0
+  require settled[access.table] > 0
+  claim if (old self).are_of(tables, settled) { @are_of(tables, settled) }
 
+  size = settled[access.table]
   columns = key_columns(access, is_set)
   if columns.is_empty() { return F64(size) }
-  position = @prepare(access.table, columns, rows, size)
+  position = @prepare(access.table, columns, tables, settled)
   F64(size) / F64(@all.value_at(position).groups.size)
 }
 
-// Returns the position of the table's index on those columns, which then has its first `size` rows.
-fn Indexes.prepare(edit self, table: Size, columns: List<Size>, rows: RowSet, size: Size) -> Int {
-  position = @all.position_or_insert((table, columns), Index {})
-  edit index = @all.value_at(position)
-  var key = List<u32>()
-  while index.size < size {
-    row = rows.row(index.size)
-    key.clear()
-    for column in columns { key.push(row[column]) }
-    index.groups.get_or_insert(key, []).extend(row)
-    index.size += 1
+// Returns the position of the table's index on those columns, which then has its settled rows.
+fn Indexes.prepare(
+  edit self,
+  table: Size,
+  columns: List<Size>,
+  tables: [RowSet],
+  settled: [Size],
+) -> Int {
+  claim if (old self).are_of(tables, settled) {
+    @are_of(tables, settled) and @is_ready(result, table, columns, settled)
   }
 
+  // An index that was ready still is.
+  claim @all.size >= old @all.size
+  claim every at in 0..old @all.size {
+    @all.key_at(at) == (old @all).key_at(at)
+      and @all.value_at(at).size >= (old @all).value_at(at).size
+  }
+
+  position = @all.position_or_insert((table, columns), Index {})
+  @all.value_at(position).catch_up(tables[table], columns, settled[table])
+  proof new_index_is_right(tables[table], columns)
   position
+}
+
+fn Index.catch_up(edit self, rows: RowSet, columns: [Size], size: Size) {
+  claim @size == max(old @size, size)
+  claim if (old self).is_of(rows, columns) and size <= rows.size { @is_of(rows, columns) }
+
+  var key = List<u32>()
+  while @size < size {
+    invariant old @size <= @size <= max(old @size, size)
+    invariant if (old self).is_of(rows, columns) and size <= rows.size { @is_of(rows, columns) }
+
+    spec before = self
+    row = rows.row(@size)
+    key.clear()
+    for at, column in columns {
+      invariant key == key_of(row, columns[..at])
+
+      key.push(row[column])
+    }
+
+    @groups.get_or_insert(key, []).extend(row)
+    @size += 1
+    prove if before.is_of(rows, columns) and size <= rows.size { @is_of(rows, columns) } by {
+      row_is_grouped(before, self, rows, columns, key)
+    }
+  }
 }
 
 // What stays the same throughout one application of a rule.
@@ -205,11 +247,7 @@ pub fn Plan.apply(
   for step in @steps {
     table = step.access.table
     positions.push(
-      if step.is_test() {
-        none
-      } else {
-        indexes.prepare(table, step.key_columns, tables[table], settled[table])
-      }
+      if step.is_test() { none } else { indexes.prepare(table, step.key_columns, tables, settled) }
     )
   }
 

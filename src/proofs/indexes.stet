@@ -1,0 +1,96 @@
+// What an index holds. None of this runs.
+part of joins
+
+spec fn key_of(row: [u32], columns: [Size]) -> [u32] {
+  columns.map(column => row.get(column) else 0)
+}
+
+spec fn rows_with(key: [u32], columns: [Size], rows: [[u32]]) -> [[u32]] {
+  rows.filter(row => key_of(row, columns) == key)
+}
+
+spec fn Index.cells_for(self, key: List<u32>) -> [u32] { @groups.get(key) else [] }
+
+// Each key's group has just those of the table's first `size` rows that have that key.
+spec fn Index.is_of(self, table: RowSet, columns: [Size]) -> Bool {
+  opaque
+  @size <= table.size and every key: List<u32> {
+    is_flattened(@cells_for(key), rows_with(key, columns, table.rows[..@size]), table.width)
+  }
+}
+
+// Every index is of rows that are settled, though perhaps not yet of all of them.
+pub spec fn Indexes.are_of(self, tables: [RowSet], settled: [Size]) -> Bool {
+  are_counts_of(settled, tables) and every at in 0..@all.size {
+    (table, columns) = @all.key_at(at)
+    table < tables.size
+      and @all.value_at(at).size <= settled[table]
+      and @all.value_at(at).is_of(tables[table], columns)
+  }
+}
+
+// The index at that position is on those columns, and has all of the table's settled rows.
+spec fn Indexes.is_ready(self, at: Int, table: Size, columns: [Size], settled: [Size]) -> Bool {
+  0 <= at < @all.size
+    and @all.key_at(at).0 == table
+    and @all.key_at(at).1 == columns
+    and settled.get(table) == @all.value_at(at).size
+}
+
+proof fn new_index_is_right(table: RowSet, columns: [Size]) { claim Index {}.is_of(table, columns) }
+
+proof fn row_is_grouped(
+  before: Index,
+  after: Index,
+  table: RowSet,
+  columns: [Size],
+  key: List<u32>,
+) {
+  require before.is_of(table, columns), after.size == before.size + 1, after.size <= table.size
+  require key == key_of(table.rows[before.size], columns)
+  require every other: List<u32> {
+    after.cells_for(other)
+      == if other == key {
+        before.cells_for(other) + table.rows[before.size]
+      } else {
+        before.cells_for(other)
+      }
+  }
+
+  claim after.is_of(table, columns)
+
+  row = table.rows[before.size]
+  prove table.rows[..after.size] == table.rows[..before.size] + [row]
+  prove every other: List<u32> {
+    is_flattened(
+      after.cells_for(other),
+      rows_with(other, columns, table.rows[..after.size]),
+      table.width,
+    )
+  } by {
+    earlier = rows_with(other, columns, table.rows[..before.size])
+    prove rows_with(other, columns, table.rows[..after.size])
+      == if other == key { earlier + [row] } else { earlier }
+    row_is_appended(before.cells_for(other), earlier, table.width, row)
+  }
+}
+
+// Adding rows, or settling more of them, leaves every index right.
+pub proof fn indexes_still_fit(
+  indexes: Indexes,
+  before: [RowSet],
+  after: [RowSet],
+  settled: [Size],
+  more: [Size],
+) {
+  require indexes.are_of(before, settled), grows(before, after), are_counts_of(more, after)
+  require every table in 0..settled.size { settled[table] <= more[table] }
+  claim indexes.are_of(after, more)
+
+  prove every at in 0..indexes.all.size {
+    indexes.all.value_at(at).is_of(after[indexes.all.key_at(at).0], indexes.all.key_at(at).1)
+  } by {
+    (table, size) = (indexes.all.key_at(at).0, indexes.all.value_at(at).size)
+    prove after[table].rows[..size] == before[table].rows[..size]
+  }
+}
