@@ -1,8 +1,11 @@
 // Applies one rule to the rows that are new in one of its conditions.
-import ./rows { RowSet, is_flattened, row_is_appended }
-import ./tables { are_counts_of, grows }
+import ./rows { RowSet, is_flattened, row_is_appended, row_is_in_cells }
+import ./tables {
+  Model, Valuation, adds_consequences, are_counts_of, conclusion_is_added, contents, first_rows,
+  fits, gains, grows, is_applied_to, is_runnable, project,
+}
 
-part proofs/indexes, proofs/plans
+part proofs/indexes, proofs/joins, proofs/plans
 
 // An atom whose relation is a position in a list of tables, and whose terms are registers.
 pub data Access { table: Size, registers: List<Size> }
@@ -41,6 +44,8 @@ type Index { size: Size = 0, groups: Map<List<u32>, List<u32>> = Map() }
 pub type Indexes { all: Map<(Size, List<Size>), Index> = Map() }
 
 pub fn Indexes.new() -> Indexes { Indexes {} }
+
+pub spec fn Plan.condition(self) -> Access { @trigger.access }
 
 // Takes the condition with the fewest matches first. That has to be measured, since a demand may
 // have the same value in every row, and a lookup by that column would then go through all of them.
@@ -150,7 +155,19 @@ fn Step.is_test(self) -> Bool { @key_columns.size == @access.registers.size }
 
 // Assigns the step's new variables from the row, and returns whether the rest of the row matches.
 fn Step.matches(self, row: [u32], edit registers: List<u32>) -> Bool {
+  claim if @assigns_once() and row.size == @assigns.size {
+    @has_compared(row, old registers, registers, result)
+  }
+
   for column, register in @access.registers {
+    invariant registers.size == old registers.size
+    invariant every at in 0..registers.size { @sets(at) or registers[at] == (old registers)[at] }
+    invariant if @assigns_once() {
+      every at in 0..column {
+        row.get(at) is not none and registers.get(@access.registers[at]) == row.get(at)
+      }
+    }
+
     if @assigns[column] {
       registers[register] = row[column]
     } else if registers[register] != row[column] {
@@ -231,7 +248,13 @@ fn Index.catch_up(edit self, rows: RowSet, columns: [Size], size: Size) {
 }
 
 // What stays the same throughout one application of a rule.
-type Join { head: read Access, steps: [Step], indexes: read Indexes, positions: [Int?] }
+type Join {
+  head: read Access,
+  steps: [Step],
+  indexes: read Indexes,
+  positions: [Int?],
+  task: ProofOnly<Task>,
+}
 
 // Adds all that the rule concludes when its trigger matches a row from `first_new` on, and its
 // other conditions match settled rows. `settled` says how many of those each table has.
@@ -243,22 +266,72 @@ pub fn Plan.apply(
   edit tables: List<RowSet>,
   edit indexes: Indexes,
 ) {
+  proved require any trigger in 0..rule.body.size { @is_for(rule, trigger) }
+  proved require is_runnable(rule, tables), indexes.are_of(tables, settled)
+  claim terminates
+  claim indexes.are_of(tables, settled)
+  claim adds_consequences(rule, old tables, tables)
+  claim is_applied_to(
+    rule,
+    @condition(),
+    first_new,
+    first_rows(old tables, settled),
+    contents(tables),
+  )
+
+  spec task = Task { rule, stages: @stages, settled: first_rows(tables, settled) }
+  positions = indexes.prepare_for(@steps, tables, settled)
+  join = Join { head: rule.head, steps: @steps, indexes, positions, task: proof_only(task) }
+  proof join_is_ready(join, tables, settled)
+
+  var registers = copy rule.registers, scratch = List<u32>()
+  source = @trigger.access.table
+  spec search = task.first_search(@trigger, first_new, tables)
+  proof first_search_opens(task, @trigger, first_new, tables)
+  for position in first_new..settled[source] {
+    invariant search.is_at(position - first_new, registers, tables)
+
+    spec before = registers
+    spec earlier = tables
+    prove tables[source].rows[position] == search.rows[position - first_new]
+    is_match = @trigger.matches(tables[source].row(position), edit registers)
+    proof row_is_compared(search, position - first_new, before, registers, is_match, tables)
+    if not is_match { continue }
+
+    spec matched = registers
+    proof still_ready(join, old tables, tables)
+    join.continue_from(0, edit registers, edit scratch, edit tables)
+    proof match_is_followed(search, position - first_new, matched, registers, earlier, tables)
+    if @trigger.needs_one_match { break }
+  }
+
+  proof first_search_ends(task, @trigger, first_new, registers, old tables, tables)
+  proof indexes_still_fit(indexes, old tables, tables, settled, settled)
+}
+
+// Returns the position of each step's index, or none for a plain test, which needs none.
+fn Indexes.prepare_for(edit self, steps: [Step], tables: [RowSet], settled: [Size]) -> List<Int?> {
+  proved require @are_of(tables, settled)
+  claim @are_of(tables, settled), result.size == steps.size
+  claim every at, step in steps { @is_ready_for(step, result[at], settled) }
+
   var positions = List<Int?>()
-  for step in @steps {
-    table = step.access.table
+  for step in steps {
+    invariant @are_of(tables, settled)
+    invariant every at, position in positions {
+      at < steps.size and @is_ready_for(steps[at], position, settled)
+    }
+
     positions.push(
-      if step.is_test() { none } else { indexes.prepare(table, step.key_columns, tables, settled) }
+      if step.is_test() {
+        none
+      } else {
+        @prepare(step.access.table, step.key_columns, tables, settled)
+      }
     )
   }
 
-  join = Join { head: rule.head, steps: @steps, indexes, positions }
-  var registers = copy rule.registers, scratch = List<u32>()
-  source = @trigger.access.table
-  for position in first_new..settled[source] {
-    if not @trigger.matches(tables[source].row(position), edit registers) { continue }
-    join.continue_from(0, edit registers, edit scratch, edit tables)
-    if @trigger.needs_one_match { break }
-  }
+  positions
 }
 
 fn Join.continue_from(
@@ -268,25 +341,74 @@ fn Join.continue_from(
   edit scratch: List<u32>,
   edit tables: List<RowSet>,
 ) {
+  proved require @is_ready(tables), depth <= @steps.size
+  proved require @task.stages[depth].is_reached(@task.rule, registers, contents(tables))
+  decreases @steps.size - depth
+  claim @task.stages[depth].keeps(old registers, registers)
+  claim adds_consequences(@task.rule, old tables, tables)
+  claim @task.stages[depth].is_finished(@task, old registers, contents(tables))
+
+  spec stage = @task.stages[depth]
   scratch.clear()
   step = @steps.get(depth) else {
     for register in @head.registers { scratch.push(registers[register]) }
-    return tables[@head.table].add(scratch)
+    prove scratch == project(@head, registers)
+    tables[@head.table].add(scratch)
+    proof head_is_added(stage, @task, registers, old tables, tables)
+    return
   }
 
-  for column in step.key_columns { scratch.push(registers[step.access.registers[column]]) }
+  spec next = @task.stages[depth + 1]
+  prove step.leads(@task.rule, stage, next), step.assigns_once()
+  for at, column in step.key_columns {
+    invariant scratch == key_of(project(step.access, registers), step.key_columns[..at])
+
+    scratch.push(registers[step.access.registers[column]])
+  }
+
   index = @positions[depth] else {
+    proof test_is_enough(step, stage, next, @task, registers, contents(tables))
     if tables[step.access.table].has(scratch) {
+      proof next_stage_is_reached(
+        step, stage, next, @task.rule, registers, registers, tables, tables,
+      )
       @continue_from(depth + 1, edit registers, edit scratch, edit tables)
+      proof match_is_tried(step, stage, next, @task, old registers, old registers, contents(tables))
+      proof test_is_enough(step, stage, next, @task, old registers, contents(tables))
     }
 
     return
   }
 
-  group = @indexes.all.value_at(index).groups.get(scratch) else return
+  prove step.access.registers.size > 0
+  spec search = @task.search(step, depth, registers, tables)
+  proof search_opens(self, depth, registers, tables)
+  proof group_has_rows(step, index, @indexes, @task, registers, scratch)
+  group = @indexes.all.value_at(index).groups.get(scratch) else {
+    proof search_ends(@task, step, depth, registers, registers, tables, tables)
+    return
+  }
+
+  spec var done = 0
+  proof chunks_are_rows(group, search.rows, step.assigns.size)
   for row in group.chunks(step.assigns.size) {
-    if not step.matches(row, edit registers) { continue }
+    invariant 0 <= done <= search.rows.size, _rest.remaining() == search.rows[done..]
+    invariant search.is_at(done, registers, tables)
+
+    spec before = registers
+    spec earlier = tables
+    prove row == search.rows[done], row.size == step.assigns.size
+    is_match = step.matches(row, edit registers)
+    proof row_is_compared(search, done, before, registers, is_match, tables)
+    spec done += 1
+    if not is_match { continue }
+
+    spec matched = registers
+    proof still_ready(self, old tables, tables)
     @continue_from(depth + 1, edit registers, edit scratch, edit tables)
+    proof match_is_followed(search, done - 1, matched, registers, earlier, tables)
     if step.needs_one_match { break }
   }
+
+  proof search_ends(@task, step, depth, old registers, registers, old tables, tables)
 }

@@ -37,6 +37,11 @@ spec fn Indexes.is_ready(self, at: Int, table: Size, columns: [Size], settled: [
     and settled.get(table) == @all.value_at(at).size
 }
 
+spec fn Indexes.is_ready_for(self, step: Step, position: Int?, settled: [Size]) -> Bool {
+  at = position else return step.is_test()
+  not step.is_test() and @is_ready(at, step.access.table, step.key_columns, settled)
+}
+
 proof fn new_index_is_right(table: RowSet, columns: [Size]) { claim Index {}.is_of(table, columns) }
 
 proof fn row_is_grouped(
