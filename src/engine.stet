@@ -1,7 +1,13 @@
 // Runs a set of rules bottom-up, until nothing new follows, and then answers a question.
-import ./joins { Access, CompiledRule, Indexes, Plan }
+import ./joins { Access, CompiledRule, Indexes, Plan, indexes_still_fit }
 import ./rows { RowSet }
 import ./syntax { Atom, Program, Question, Relation, Rule, Term }
+import ./tables {
+  Model, Valuation, adds_consequences, are_counts_of, conclusion_is_added, contents, first_rows,
+  grows, is_applied, is_applied_to, is_runnable, project,
+}
+
+part proofs/saturation
 
 // Numbers the constants in their sorted order. Runs that share this can compare their answers.
 pub type Constants { numbers: Map<Text, u32> }
@@ -94,44 +100,195 @@ type Reader { rule: Size, condition: Size, plan: Plan? = none }
 // Semi-naive evaluation, a table at a time. A row is *settled* once the rules that read its table
 // have been tried on it. So each combination of rows is tried when the last of them is settled.
 fn Database.saturate(edit self, rules: [CompiledRule]) {
-  var readers = List.filled(@tables.size, List<Reader>())
-  for number, rule in rules {
-    for condition, access in rule.body {
-      readers[access.table].push(Reader { rule: number, condition })
-    }
+  proved require are_runnable(rules, @tables)
+  claim terminates
+  claim identical(@positions, old @positions)
+  claim are_applied(rules, contents(@tables), contents(@tables))
+  claim are_forced(rules, old @tables, @tables)
 
-    if rule.body.is_empty() {
-      @tables[rule.head.table].add(rule.head.registers.map(register => rule.registers[register]))
-    }
-  }
-
+  add_unconditional(rules, edit @tables)
+  var readers = readers_by_table(rules, @tables.size)
   var settled = List.filled(@tables.size, Size(0)), indexes = Indexes.new()
 
   // A table is in the queue just when it has rows that aren't settled.
   var queue = Deque<Size>()
   for table, rows in @tables {
+    invariant queue.items().all_distinct(each => each)
+    invariant every each: Size {
+      queue.items().has(each) == (each < table and @tables[each].size > 0)
+    }
+
     if rows.size > 0 { queue.push_back(table) }
   }
 
-  while queue.pop_front() is some(table) {
+  proof nothing_else_applies(rules, @tables, settled)
+  while not queue.is_empty() {
+    decreases room_left(settled)
+    invariant are_forced(rules, old @tables, @tables), readers.size == @tables.size
+    invariant every table in 0..readers.size { are_readers_of(readers[table], table, rules) }
+    invariant lists_unsettled(queue.items(), @tables, settled), indexes.are_of(@tables, settled)
+    invariant are_applied(rules, first_rows(@tables, settled), contents(@tables))
+
+    spec earlier = settled
+    spec before = @tables
+    table = queue.pop_front() else panic("a table is queued")
     first_new = settled[table]
     settled[table] = @tables[table].size
-    for edit reader in readers[table] {
-      rule = rules[reader.rule]
-      if rule.body.any(access => settled[access.table] == 0) { continue }
+    proof room_is_used(earlier, settled, table, @tables)
+    proof indexes_still_fit(indexes, @tables, @tables, earlier, settled)
+    run_readers(
+      edit readers[table],
+      rules,
+      table,
+      first_new,
+      settled,
+      edit @tables,
+      edit indexes,
+      edit queue,
+    )
+    proof new_combinations_are_tried(
+      rules,
+      readers[table],
+      table,
+      earlier,
+      settled,
+      before,
+      @tables,
+    )
+  }
 
-      head = rule.head.table
-      was_queued = @tables[head].size > settled[head]
-      if reader.plan?.is_stale(settled) else true {
-        reader.plan = Plan.new(rule, reader.condition, settled, @tables, edit indexes)
-      }
+  proof all_are_settled(@tables, settled)
+}
 
-      if reader.plan is some(plan) {
-        plan.apply(rule, first_new, settled, edit @tables, edit indexes)
-      }
+// Adds the head of each rule that has no conditions, as the question's own demand hasn't.
+fn add_unconditional(rules: [CompiledRule], edit tables: List<RowSet>) {
+  proved require are_runnable(rules, tables)
+  claim are_forced(rules, old tables, tables)
+  claim every rule in rules {
+    if rule.body.is_empty() { contents(tables).meets(rule.head, rule.registers) }
+  }
 
-      if not was_queued and @tables[head].size > settled[head] { queue.push_back(head) }
+  for at, rule in rules {
+    invariant are_forced(rules, old tables, tables)
+    invariant every done in rules[..at] {
+      if done.body.is_empty() { contents(tables).meets(done.head, done.registers) }
     }
+
+    if not rule.body.is_empty() { continue }
+    spec before = tables
+    row = rule.head.registers.map(register => rule.registers[register])
+    prove row == project(rule.head, rule.registers)
+    tables[rule.head.table].add(row)
+    proof conclusion_is_added(rule, rule.registers, before, tables)
+    proof still_forced(rules, rule, old tables, before, tables)
+  }
+}
+
+fn readers_by_table(rules: [CompiledRule], table_count: Size) -> List<List<Reader>> {
+  claim result.size == table_count
+  claim every table in 0..table_count { are_readers_of(result[table], table, rules) }
+
+  var readers = List.filled(table_count, List<Reader>())
+  for number, rule in rules {
+    invariant readers.size == table_count
+    invariant every table in 0..table_count {
+      are_readers_of(readers[table], table, rules[..number])
+    }
+
+    spec before = readers
+    for condition, access in rule.body {
+      invariant readers.size == table_count
+      invariant every table in 0..table_count {
+        before[table].is_prefix_of(readers[table])
+          and every reader in readers[table] { reader.is_for(table, rules[..=number]) }
+      }
+
+      invariant every done in 0..condition {
+        rule.body[done].table < table_count
+          and has_reader(readers[rule.body[done].table], number, done)
+      }
+
+      readers[access.table].push(Reader { rule: number, condition })
+    }
+  }
+
+  readers
+}
+
+// Tries the table's readers on its rows from `first_new` on, and queues each table that gains rows.
+fn run_readers(
+  edit readers: List<Reader>,
+  rules: [CompiledRule],
+  table: Size,
+  first_new: Size,
+  settled: [Size],
+  edit tables: List<RowSet>,
+  edit indexes: Indexes,
+  edit queue: Deque<Size>,
+) {
+  proved require are_runnable(rules, tables), are_readers_of(readers, table, rules)
+  proved require lists_unsettled(queue.items(), tables, settled), indexes.are_of(tables, settled)
+  claim are_forced(rules, old tables, tables), are_readers_of(readers, table, rules)
+  claim lists_unsettled(queue.items(), tables, settled), indexes.are_of(tables, settled)
+  claim every reader in readers {
+    reader.is_done(rules, first_new, first_rows(old tables, settled), contents(tables))
+  }
+
+  for at in 0..readers.size {
+    invariant are_forced(rules, old tables, tables), readers.size == old readers.size
+    invariant every each, reader in readers {
+      reader.is_for(table, rules)
+        and reader.rule == (old readers)[each].rule
+        and reader.condition == (old readers)[each].condition
+    }
+
+    invariant lists_unsettled(queue.items(), tables, settled), indexes.are_of(tables, settled)
+    invariant every reader in readers[..at] {
+      reader.is_done(rules, first_new, first_rows(old tables, settled), contents(tables))
+    }
+
+    spec before = tables
+    rule = rules[readers[at].rule]
+    head = rule.head.table
+    was_queued = tables[head].size > settled[head]
+    proof growth_keeps_rows(old tables, tables, settled)
+    readers[at].run(rule, first_new, settled, edit tables, edit indexes)
+    proof growth_keeps_rows(before, tables, settled)
+    proof still_forced(rules, rule, old tables, before, tables)
+    if not was_queued and tables[head].size > settled[head] { queue.push_back(head) }
+  }
+}
+
+fn Reader.run(
+  edit self,
+  rule: CompiledRule,
+  first_new: Size,
+  settled: [Size],
+  edit tables: List<RowSet>,
+  edit indexes: Indexes,
+) {
+  proved require is_runnable(rule, tables),
+    indexes.are_of(tables, settled),
+    @condition < rule.body.size
+  proved require if @plan is some(plan) { plan.is_for(rule, @condition) }
+  claim @rule == old @rule, @condition == old @condition
+  claim if @plan is some(plan) { plan.is_for(rule, @condition) }
+  claim indexes.are_of(tables, settled), adds_consequences(rule, old tables, tables)
+  claim is_applied_to(
+    rule,
+    rule.body[@condition],
+    first_new,
+    first_rows(old tables, settled),
+    contents(tables),
+  )
+
+  if rule.body.any(access => settled[access.table] == 0) { return }
+  if @plan?.is_stale(settled) else true {
+    @plan = Plan.new(rule, @condition, settled, tables, edit indexes)
+  }
+
+  if @plan is some(plan) {
+    plan.apply(rule, first_new, settled, edit tables, edit indexes)
   }
 }
 
