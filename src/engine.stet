@@ -7,10 +7,11 @@ import ./tables {
   grows, is_applied, is_applied_to, is_runnable, project,
 }
 
-part proofs/saturation
+part proofs/encoding, proofs/saturation
 
 // Numbers the constants in their sorted order. Runs that share this can compare their answers.
 pub type Constants { numbers: Map<Text, u32> }
+  claim every at in 0..@numbers.size { @numbers.value_at(at) == at }
 
 pub fn Constants.new(program: Program, question: Question) -> Constants {
   var found = Set<Text>(), terms = copy question.atom.terms
@@ -24,8 +25,19 @@ pub fn Constants.new(program: Program, question: Question) -> Constants {
   }
 
   var numbers = Map<Text, u32>()
-  for number, text in found.keys().sorted() { numbers[text] = u32(number) }
+  for text in found.keys().sorted() {
+    invariant every at in 0..numbers.size { numbers.value_at(at) == at }
+
+    _ = numbers.get_or_insert(text, u32(numbers.size))
+  }
+
   Constants { numbers }
+}
+
+fn Constants.number_of(self, text: Str) -> u32 {
+  claim result < @texts().size, @texts()[result] == text
+
+  @numbers[text]
 }
 
 // The facts that match a question, sorted, with their values end to end.
@@ -43,10 +55,10 @@ pub fn run(program: Program, question: Question, constants: Constants) -> Outcom
   var database = Database {}
   for fact in program.facts {
     table = database.table_for(Relation { name: fact.name }, fact.values.size)
-    database.tables[table].add(fact.values.map(value => constants.numbers[value]))
+    database.tables[table].add(fact.values.map(value => constants.number_of(value)))
   }
 
-  rules = program.rules.map(rule => database.compile(rule, constants))
+  rules = database.compile_all(program.rules, constants)
   given = database.tables.map(table => table.size)
   database.saturate(rules)
 
@@ -60,33 +72,86 @@ pub fn run(program: Program, question: Question, constants: Constants) -> Outcom
 }
 
 type Database { positions: Map<Relation, Size> = Map(), tables: List<RowSet> = [] }
+  claim @positions.size == @tables.size
+  claim every at in 0..@positions.size { @positions.value_at(at) == at }
 
 fn Database.table_for(edit self, relation: Relation, width: Size) -> Size {
+  claim @extends(old self), result < @tables.size
+  claim @positions.keys()[result] == relation, @tables[result].width == width
+
   position = @positions.get_or_insert(relation, @tables.size)
   if position == @tables.size { @tables.push(RowSet.new(width)) }
+  if @tables[position].width != width { panic("a relation has two numbers of arguments") }
   position
 }
 
+fn Database.compile_all(edit self, rules: [Rule], constants: Constants) -> List<CompiledRule> {
+  claim @extends(old self), are_runnable(result, @tables)
+  claim are_compiled_from(result, rules, @encoding(constants))
+
+  var compiled = List<CompiledRule>()
+  for at, rule in rules {
+    invariant @extends(old self), are_runnable(compiled, @tables)
+    invariant are_compiled_from(compiled, rules[..at], @encoding(constants))
+
+    compiled.push(@compile(rule, constants))
+  }
+
+  compiled
+}
+
 fn Database.compile(edit self, rule: Rule, constants: Constants) -> CompiledRule {
-  var registers = List.filled(rule.names.size, u32(0))
-  head = @compile_atom(rule.head, constants, edit registers)
-  body = rule.body.map(atom => @compile_atom(atom, constants, edit registers))
-  CompiledRule { head, body, registers, variable_count: rule.names.size }
+  require rule.is_safe()
+  claim @extends(old self), is_runnable(result, @tables)
+  claim is_compiled_from(result, rule, @encoding(constants))
+
+  variable_count = rule.names.size
+  var registers = List.filled(variable_count, u32(0)), body = List<Access>()
+  head = @compile_atom(rule.head, proof_only(variable_count), constants, edit registers)
+  for at, atom in rule.body {
+    invariant @extends(old self), body.size == at, variable_count <= registers.size
+    invariant has_width_of(head, @tables), every access in body { has_width_of(access, @tables) }
+    invariant is_access_for(head, rule.head, variable_count, registers, @encoding(constants))
+    invariant every done, access in body {
+      is_access_for(access, rule.body[done], variable_count, registers, @encoding(constants))
+    }
+
+    body.push(@compile_atom(atom, proof_only(variable_count), constants, edit registers))
+  }
+
+  CompiledRule { head, body, registers, variable_count }
 }
 
 fn Database.compile_atom(
   edit self,
   atom: Atom,
+  variable_count: ProofOnly<Size>,
   constants: Constants,
   edit registers: List<u32>,
 ) -> Access {
-  var access = Access { table: @table_for(atom.relation, atom.terms.size), registers: [] }
-  for term in atom.terms {
+  proved require variable_count <= registers.size
+  proved require every term in atom.terms {
+    if term is :variable(number) { number < variable_count }
+  }
+
+  claim @extends(old self), (old registers).is_prefix_of(registers), has_width_of(result, @tables)
+  claim is_access_for(result, atom, variable_count, registers, @encoding(constants))
+
+  table = @table_for(atom.relation, atom.terms.size)
+  var access = Access { table, registers: [] }
+  for at, term in atom.terms {
+    invariant (old registers).is_prefix_of(registers),
+      access.table == table,
+      access.registers.size == at
+    invariant every done, register in access.registers {
+      is_register_for(register, atom.terms[done], variable_count, registers, constants.texts())
+    }
+
     match term {
       :variable(number) => access.registers.push(number)
       :constant(text) => {
         access.registers.push(registers.size)
-        registers.push(constants.numbers[text])
+        registers.push(constants.number_of(text))
       }
     }
   }
@@ -315,7 +380,7 @@ fn Database.answer(self, question: Question, constants: Constants) -> Answers {
 fn is_instance(row: [u32], terms: [Term], constants: Constants) -> Bool {
   for column, term in terms {
     wanted = match term {
-      :constant(text) => constants.numbers[text]
+      :constant(text) => constants.number_of(text)
       :variable(_) => row[terms[..column].find(term) else column]
     }
 

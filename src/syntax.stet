@@ -31,6 +31,16 @@ pub fn Rule.is_plain(self) -> Bool {
   @head.relation.role is :plain and @body.all(atom => atom.relation.role is :plain)
 }
 
+fn Term.is_among(self, names: [Text]) -> Bool {
+  if self is :variable(number) { number < names.size } else { true }
+}
+
+// Returns whether each variable has a name, and each in the head gets its value from a condition.
+pub fn Rule.is_safe(self) -> Bool {
+  @body.all(atom => atom.terms.all(term => term.is_among(@names)))
+    and @head.terms.all(term => term is :constant(_) or @body.any(atom => atom.terms.has(term)))
+}
+
 pub const word_bytes = ascii_set_where(c => c is 'a'..='z' | 'A'..='Z' | '0'..='9' | '_')
 
 // Returns whether the constant can be written without quotes.
