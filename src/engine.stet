@@ -1,13 +1,17 @@
 // Runs a set of rules bottom-up, until nothing new follows, and then answers a question.
 import ./joins { Access, CompiledRule, Indexes, Plan, indexes_still_fit }
+import ./meaning {
+  Assignment, Derivation, Row, Step, concludes, follows, given_follows, holds, instance, is_given,
+  is_shown, is_valid, rule_applies, value_of,
+}
 import ./rows { RowSet }
-import ./syntax { Atom, Program, Question, Relation, Rule, Term }
+import ./syntax { Atom, Fact, Program, Question, Relation, Rule, Term }
 import ./tables {
   Model, Valuation, adds_consequences, are_counts_of, conclusion_is_added, contents, first_rows,
-  grows, is_applied, is_applied_to, is_runnable, project,
+  fits, gains, grows, is_applied, is_applied_to, is_runnable, project,
 }
 
-part proofs/encoding, proofs/saturation
+part proofs/consequences, proofs/encoding, proofs/saturation
 
 // Numbers the constants in their sorted order. Runs that share this can compare their answers.
 pub type Constants { numbers: Map<Text, u32> }
@@ -52,15 +56,22 @@ pub fn Answers.values(self, position: Int, constants: Constants) -> List<Text> {
 pub data Outcome { answers: Answers, derived: Map<Relation, Int> }
 
 pub fn run(program: Program, question: Question, constants: Constants) -> Outcome {
-  var database = Database {}
-  for fact in program.facts {
-    table = database.table_for(Relation { name: fact.name }, fact.values.size)
-    database.tables[table].add(fact.values.map(value => constants.number_of(value)))
-  }
-
+  var database = Database.of(program.facts, constants)
+  spec loaded = database
   rules = database.compile_all(program.rules, constants)
+  proof still_given(loaded, database, program.facts, constants)
+
+  spec before = database.tables
   given = database.tables.map(table => table.size)
   database.saturate(rules)
+  proof saturation_finds_consequences(
+    database.encoding(constants),
+    program.facts,
+    program.rules,
+    rules,
+    before,
+    database.tables,
+  )
 
   var derived = Map<Relation, Int>()
   for rule in rules {
@@ -74,6 +85,32 @@ pub fn run(program: Program, question: Question, constants: Constants) -> Outcom
 type Database { positions: Map<Relation, Size> = Map(), tables: List<RowSet> = [] }
   claim @positions.size == @tables.size
   claim every at in 0..@positions.size { @positions.value_at(at) == at }
+
+fn Database.of(facts: [Fact], constants: Constants) -> Database {
+  claim result.encoding(constants).has_given(result.tables, facts)
+
+  var database = Database {}
+  for at, fact in facts {
+    invariant database.encoding(constants).has_given(database.tables, facts[..at])
+
+    spec earlier = database
+    table = database.table_for(Relation { name: fact.name }, fact.values.size)
+    proof still_given(earlier, database, facts[..at], constants)
+    spec before = database.tables
+    row = fact.values.map(value => constants.number_of(value))
+    database.tables[table].add(row)
+    proof fact_is_added(
+      database.encoding(constants),
+      facts[..=at],
+      table,
+      row,
+      before,
+      database.tables,
+    )
+  }
+
+  database
+}
 
 fn Database.table_for(edit self, relation: Relation, width: Size) -> Size {
   claim @extends(old self), result < @tables.size

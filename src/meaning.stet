@@ -4,6 +4,9 @@ import ./syntax { Atom, Fact, Relation, Rule, Term }
 // A value for every variable. Those past the end of the list have the empty text.
 pub spec data Assignment { values: List<List<u8>> }
 
+// The values of any fact.
+pub spec data Row { values: List<List<u8>> }
+
 // One use of a rule, with values for its variables.
 pub spec data Step { rule: Rule, assignment: Assignment }
 

@@ -13,9 +13,6 @@ pub spec data Visit { request: Request, rule: Rule, assignment: Assignment, at: 
 
 pub spec data Trail { visits: List<Visit> }
 
-// The values of any fact.
-pub spec data Row { values: List<List<u8>> }
-
 pub spec fn is_request_for(request: Request, atom: Atom, assignment: Assignment) -> Bool {
   request.name == atom.relation.name
     and request.known.size == atom.terms.size

@@ -7,12 +7,12 @@ import ./equivalence {
   asks_for, copy_is_added, has_copies, has_facts_rule, holds_if_given, is_copy, is_faithful,
   is_rewrite, passes_on_facts, same_answers, serves, stands_for, still_serves,
 }
-import ./meaning { Assignment, follows, holds }
+import ./meaning { Assignment, Row, follows, holds }
 import ./promises {
   are_distinct, is_among, is_demand_for, is_demand_of, is_rule_for, is_supplied, is_version,
   known_only, passes_left_to_right, respects_known, source_count, version_rule_count,
 }
-import ./relevance { Row, are_reached, calls, is_relevant, works_for }
+import ./relevance { are_reached, calls, is_relevant, works_for }
 import ./syntax { Atom, Pattern, Program, Question, Relation, Rule, Term }
 import ./vocabulary { are_in_use, conditions_are_provided, is_in_use, is_provided }
 
