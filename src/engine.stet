@@ -1,17 +1,17 @@
 // Runs a set of rules bottom-up, until nothing new follows, and then answers a question.
 import ./joins { Access, CompiledRule, Indexes, Plan, indexes_still_fit }
 import ./meaning {
-  Assignment, Derivation, Row, Step, concludes, follows, given_follows, holds, instance, is_given,
-  is_shown, is_valid, rule_applies, value_of,
+  Assignment, Derivation, Row, Step, are_answers, is_instance_of, concludes, follows, given_follows,
+  holds, instance, is_given, is_shown, is_valid, rule_applies, value_of,
 }
-import ./rows { RowSet }
+import ./rows { RowSet, is_flattened, row_is_appended, row_is_in_cells }
 import ./syntax { Atom, Fact, Program, Question, Relation, Rule, Term }
 import ./tables {
   Model, Valuation, adds_consequences, are_counts_of, conclusion_is_added, contents, first_rows,
   fits, gains, grows, is_applied, is_applied_to, is_runnable, project,
 }
 
-part proofs/consequences, proofs/encoding, proofs/saturation
+part proofs/consequences, proofs/encoding, proofs/outcome, proofs/saturation
 
 // Numbers the constants in their sorted order. Runs that share this can compare their answers.
 pub type Constants { numbers: Map<Text, u32> }
@@ -48,6 +48,8 @@ fn Constants.number_of(self, text: Str) -> u32 {
 pub type Answers { pub readonly size: Size, width: Size, cells: List<u32> }
 
 pub fn Answers.values(self, position: Int, constants: Constants) -> List<Text> {
+  claim if 0 <= position < @size { result == @rows(constants)[position] }
+
   row = @cells[position * @width..(position + 1) * @width]
   row.map(number => copy constants.numbers.key_at(number))
 }
@@ -56,6 +58,9 @@ pub fn Answers.values(self, position: Int, constants: Constants) -> List<Text> {
 pub data Outcome { answers: Answers, derived: Map<Relation, Int> }
 
 pub fn run(program: Program, question: Question, constants: Constants) -> Outcome {
+  claim terminates
+  claim are_answers(result.answers.rows(constants), program.facts, program.rules, question.atom)
+
   var database = Database.of(program.facts, constants)
   spec loaded = database
   rules = database.compile_all(program.rules, constants)
@@ -79,7 +84,16 @@ pub fn run(program: Program, question: Question, constants: Constants) -> Outcom
     derived[database.positions.key_at(table)] = database.tables[table].size - given[table]
   }
 
-  Outcome { answers: database.answer(question, constants), derived }
+  answers = database.answer(question, constants)
+  proof matches_are_answers(
+    database.encoding(constants),
+    database.tables,
+    program.facts,
+    program.rules,
+    question.atom,
+    answers.rows(constants),
+  )
+  Outcome { answers, derived }
 }
 
 type Database { positions: Map<Relation, Size> = Map(), tables: List<RowSet> = [] }
@@ -395,27 +409,56 @@ fn Reader.run(
 }
 
 fn Database.answer(self, question: Question, constants: Constants) -> Answers {
+  proved require @encoding(constants).numbers_all(@tables)
+  claim @encoding(constants).has_as_matches(@tables, question.atom, result.rows(constants))
+
   terms = question.atom.terms
   position = @positions.get(question.atom.relation)
     else return Answers { size: 0, width: terms.size, cells: [] }
   table = @tables[position]
+  if table.width != terms.size { panic("a relation has two numbers of arguments") }
 
   var found = List<u32>()
   for at in 0..table.size {
+    invariant are_matches(found, table.rows[..at], terms, constants.texts())
+
     if is_instance(table.row(at), terms, constants) { found.push(u32(at)) }
   }
 
   // The sort is stable, so this orders the rows by their first column, then their second, and so
   // on.
-  for column in reverse 0..terms.size { found.sort_by_int(at => table.row(at)[column]) }
+  for column in reverse 0..terms.size {
+    invariant are_matches(found, table.rows, terms, constants.texts())
+
+    spec before = found
+    found.sort_by_int(at => table.row(at)[column])
+    proof order_is_ignored(before, found, table.rows, terms, constants.texts())
+  }
+
   var cells = List<u32>()
-  for at in found { cells.extend(table.row(at)) }
-  Answers { size: found.size, width: terms.size, cells }
+  for done, at in found {
+    invariant is_flattened(cells, rows_at(found[..done], table.rows), terms.size)
+
+    proof row_is_appended(cells, rows_at(found[..done], table.rows), terms.size, table.rows[at])
+    prove rows_at(found[..=done], table.rows)
+      == rows_at(found[..done], table.rows) + [table.rows[at]]
+    cells.extend(table.row(at))
+  }
+
+  answers = Answers { size: found.size, width: terms.size, cells }
+  proof answers_have_rows(answers, rows_at(found, table.rows), constants)
+  proof matches_are_decoded(@encoding(constants), @tables, position, question.atom, found)
+  answers
 }
 
 // Returns whether the row has the terms' constants, and equal values where a variable is repeated.
 fn is_instance(row: [u32], terms: [Term], constants: Constants) -> Bool {
+  proved require row.size == terms.size, are_numbered(row, constants.texts())
+  claim result == has_shape(decode(row, constants.texts()), terms)
+
   for column, term in terms {
+    invariant has_shape(decode(row, constants.texts())[..column], terms[..column])
+
     wanted = match term {
       :constant(text) => constants.number_of(text)
       :variable(_) => row[terms[..column].find(term) else column]

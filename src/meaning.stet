@@ -62,6 +62,19 @@ pub spec fn holds(facts: [Fact], rules: [Rule], atom: Atom, assignment: Assignme
   follows(facts, rules, atom.relation, instance(atom.terms, assignment))
 }
 
+pub spec fn is_instance_of(row: [[u8]], terms: [Term]) -> Bool {
+  any assignment: Assignment { instance(terms, assignment) == row }
+}
+
+// The rows are all the facts that follow and that match the question, each once.
+pub spec fn are_answers(rows: [[[u8]]], facts: [Fact], rules: [Rule], question: Atom) -> Bool {
+  rows.all_distinct(row => row) and every row: Row {
+    rows.has(row.values)
+      == (follows(facts, rules, question.relation, row.values)
+        and is_instance_of(row.values, question.terms))
+  }
+}
+
 pub proof fn follows_by(
   facts: [Fact],
   rules: [Rule],
