@@ -1,8 +1,8 @@
 // Runs a set of rules bottom-up, until nothing new follows, and then answers a question.
 import ./joins { Access, CompiledRule, Indexes, Plan, indexes_still_fit }
 import ./meaning {
-  Assignment, Derivation, Row, Step, are_answers, is_instance_of, concludes, follows, given_follows,
-  holds, instance, is_given, is_shown, is_valid, rule_applies, value_of,
+  Assignment, Derivation, Row, Rows, Step, is_derived_count, are_answers, is_instance_of, concludes,
+  follows, given_follows, holds, instance, is_given, is_shown, is_valid, rule_applies, value_of,
 }
 import ./rows { RowSet, is_flattened, row_is_appended, row_is_in_cells }
 import ./syntax { Atom, Fact, Program, Question, Relation, Rule, Term }
@@ -60,6 +60,10 @@ pub data Outcome { answers: Answers, derived: Map<Relation, Int> }
 pub fn run(program: Program, question: Question, constants: Constants) -> Outcome {
   claim terminates
   claim are_answers(result.answers.rows(constants), program.facts, program.rules, question.atom)
+  claim every rule in program.rules { result.derived.has(rule.head.relation) }
+  claim every relation, count in result.derived {
+    is_derived_count(count, program.facts, program.rules, relation)
+  }
 
   var database = Database.of(program.facts, constants)
   spec loaded = database
@@ -79,8 +83,21 @@ pub fn run(program: Program, question: Question, constants: Constants) -> Outcom
   )
 
   var derived = Map<Relation, Int>()
-  for rule in rules {
+  for at, rule in rules {
+    invariant every done in program.rules[..at] { derived.has(done.head.relation) }
+    invariant every relation, count in derived {
+      is_derived_count(count, program.facts, program.rules, relation)
+    }
+
     table = rule.head.table
+    proof growth_is_derived(
+      database.encoding(constants),
+      program.facts,
+      program.rules,
+      before,
+      database.tables,
+      table,
+    )
     derived[database.positions.key_at(table)] = database.tables[table].size - given[table]
   }
 

@@ -75,6 +75,19 @@ pub spec fn are_answers(rows: [[[u8]]], facts: [Fact], rules: [Rule], question: 
   }
 }
 
+pub spec data Rows { items: List<List<List<u8>>> }
+
+// That many different facts of the relation follow, apart from those that were given.
+pub spec fn is_derived_count(count: Int, facts: [Fact], rules: [Rule], relation: Relation) -> Bool {
+  any rows: Rows {
+    rows.items.size == count and rows.items.all_distinct(row => row) and every row: Row {
+      rows.items.has(row.values)
+        == (follows(facts, rules, relation, row.values)
+          and not is_given(facts, relation, row.values))
+    }
+  }
+}
+
 pub proof fn follows_by(
   facts: [Fact],
   rules: [Rule],

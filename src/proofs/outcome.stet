@@ -141,3 +141,42 @@ proof fn matches_are_answers(
     shape_is_instance(row.values, atom.terms)
   }
 }
+
+// A table begins with its given rows, so the rest are the derived ones.
+proof fn growth_is_derived(
+  encoding: Encoding,
+  facts: [Fact],
+  rules: [Rule],
+  given: [RowSet],
+  tables: [RowSet],
+  table: Int,
+) {
+  require encoding.has_given(given, facts), encoding.has_consequences(tables, facts, rules)
+  require grows(given, tables), 0 <= table < tables.size
+  claim is_derived_count(
+    tables[table].size - given[table].size,
+    facts,
+    rules,
+    encoding.relations[table],
+  )
+
+  (stored, first, relation) = (tables[table].rows, given[table].size, encoding.relations[table])
+  rows = Rows { items: stored[first..].map(cells => decode(cells, encoding.texts)) }
+  prove every at in 0..stored.size {
+    every other in 0..at {
+      decode(stored[at], encoding.texts) != decode(stored[other], encoding.texts)
+    }
+  } by {
+    decoding_is_exact(stored[at], stored[other], encoding.texts)
+  }
+
+  prove every at in 0..stored.size {
+    is_given(facts, relation, decode(stored[at], encoding.texts)) == (at < first)
+  }
+
+  prove rows.items.all_distinct(row => row)
+  prove every row: Row {
+    rows.items.has(row.values)
+      == (follows(facts, rules, relation, row.values) and not is_given(facts, relation, row.values))
+  }
+}
