@@ -1,6 +1,7 @@
 // Writes what the command prints. It's passed to `add` in pieces, since it may be very long.
 import unicode
-import ./engine { Constants, Outcome }
+import ./engine { Answers, Constants, Outcome }
+import ./meaning { answers_carry_over, are_answers }
 import ./naming { Naming }
 import ./printer
 import ./rewrite { rewrite }
@@ -36,13 +37,35 @@ pub fn write_comparison<E>(
   add("  {printer.question_line(rewritten.question, naming)}")
 
   agreement = if before is none { "" } else { ", the same from both sets of rules" }
-  add("\nAnswers: {after.answers.size.with_commas()}{agreement}\n")
-  for at in 0..after.answers.size {
-    add("  {printer.fact_line(question.atom.relation.name, after.answers.values(at, constants))}")
-  }
+  proof answers_carry_over(
+    after.answers.rows(constants),
+    program.facts,
+    rewritten.rules,
+    rewritten.question.atom,
+    program.rules,
+    question.atom,
+  )
+  write_answers(after.answers, constants, proof_only(program), question, agreement, add)
 
   add("\nFacts derived:\n")
   for line in count_table(program, before, after).lines() { add("  {line}\n") }
+}
+
+fn write_answers<E>(
+  answers: Answers,
+  constants: Constants,
+  program: ProofOnly<Program>,
+  question: Question,
+  remark: Str,
+  add: fn([u8]) fails E,
+) {
+  // Whichever rules ran, only the answers of the user's own may be printed.
+  proved require are_answers(answers.rows(constants), program.facts, program.rules, question.atom)
+
+  add("\nAnswers: {answers.size.with_commas()}{remark}\n")
+  for at in 0..answers.size {
+    add("  {printer.fact_line(question.atom.relation.name, answers.values(at, constants))}")
+  }
 }
 
 // Has a row for each relation that has rules, which adds up all of that relation's helpers.
