@@ -29,16 +29,19 @@ pub fn Constants.new(program: Program, question: Question) -> Constants {
   }
 
   var numbers = Map<Text, u32>()
-  for text in found.keys().sorted() {
-    invariant every at in 0..numbers.size { numbers.value_at(at) == at }
+  sorted = found.keys().sorted()
+  proof permutation_distinct(found.keys(), sorted, text => text)
+  for number, text in sorted {
+    invariant numbers.keys() == sorted[..number],
+      every at in 0..numbers.size { numbers.value_at(at) == at }
 
-    _ = numbers.get_or_insert(text, u32(numbers.size))
+    numbers[text] = u32(number)
   }
 
   Constants { numbers }
 }
 
-fn Constants.number_of(self, text: Str) -> u32 {
+inline fn Constants.number_of(self, text: Str) -> u32 {
   claim result < @texts().size, @texts()[result] == text
 
   @numbers[text]
