@@ -10,11 +10,16 @@ pub type Document {
   pub readonly questions: List<Question> = [],
   arities: Map<Text, Size> = Map(),
 }
+  // The rewrite and the engine require these.
+  claim every rule in @program.rules { rule.is_plain() and rule.is_safe() }
+  claim every question in @questions { question.atom.relation.role is :plain }
 
 pub fn Document.new() -> Document { Document {} }
 
 // Adds the statements of one file.
 pub fn Document.add(edit self, text: Str) {
+  claim terminates
+
   var input = scanner(text.trim_prefix("\u{feff}"))
   while input.skip_to_token() is not none {
     if input.eat("?-") {
@@ -30,6 +35,9 @@ pub fn Document.add(edit self, text: Str) {
 
 // Reads a question that stands alone, so its `?-` and its period are optional.
 pub fn Document.parse_question(edit self, text: Str) -> Question {
+  claim terminates
+  claim if succeeds { result.atom.relation.role is :plain }
+
   var input = scanner(text)
   _ = input.eat_token("?-")
   question = @read_question(edit input)
@@ -46,9 +54,18 @@ pub fn Document.undefined_relations(self) -> List<Text> {
   @arities.keys().filter(name => not defined.has(name))
 }
 
+spec fn are_named(terms: [Term], name_count: Int) -> Bool {
+  every term in terms {
+    if term is :variable(number) { number < name_count }
+  }
+}
+
 fn scanner(text: Str) -> scan.Scanner { scan.new(text, scan.Comments { line: "%" }) }
 
 fn Document.read_question(edit self, edit input: scan.Scanner) -> Question {
+  claim input.remaining() <= old input.remaining()
+  claim if succeeds { result.atom.relation.role is :plain }
+
   var names = List<Text>()
   atom = @read_atom(edit input, edit names)
   if input.skip_to_token() == ',' {
@@ -59,11 +76,19 @@ fn Document.read_question(edit self, edit input: scan.Scanner) -> Question {
 }
 
 fn Document.read_fact_or_rule(edit self, edit input: scan.Scanner) {
+  claim input.remaining() <= old input.remaining()
+
   start = input.offset()
   var names = List<Text>(), body = List<Atom>()
   head = @read_atom(edit input, edit names)
   if input.eat_token(":-") {
     loop {
+      decreases input.remaining()
+      invariant input.remaining() <= old input.remaining()
+      invariant every atom in body {
+        atom.relation.role is :plain and are_named(atom.terms, names.size)
+      }
+
       body.push(@read_atom(edit input, edit names))
       if not input.eat_token(",") { break }
     }
@@ -85,6 +110,11 @@ fn Document.read_fact_or_rule(edit self, edit input: scan.Scanner) {
 }
 
 fn Document.read_atom(edit self, edit input: scan.Scanner, edit names: List<Text>) -> Atom {
+  claim input.remaining() <= old input.remaining(), names.size >= old names.size
+  claim if succeeds {
+    result.relation.role is :plain and are_named(result.terms, names.size)
+  }
+
   _ = input.skip_to_token()
   start = input.offset()
   name = input.eat_while(word_bytes)
@@ -99,6 +129,10 @@ fn Document.read_atom(edit self, edit input: scan.Scanner, edit names: List<Text
   var terms = List<Term>()
   if input.eat_token("(") {
     loop {
+      decreases input.remaining()
+      invariant input.remaining() <= old input.remaining(), names.size >= old names.size
+      invariant are_named(terms, names.size)
+
       terms.push(read_term(edit input, edit names))
       if input.eat_token(")") { break }
       if not input.eat_token(",") {
@@ -118,6 +152,9 @@ fn Document.read_atom(edit self, edit input: scan.Scanner, edit names: List<Text
 
 // Adds the term's name to `names` if it's a new variable.
 fn read_term(edit input: scan.Scanner, edit names: List<Text>) -> Term {
+  claim input.remaining() <= old input.remaining(), names.size >= old names.size
+  claim if succeeds { are_named([result], names.size) }
+
   if input.skip_to_token() == '"' { return :constant(read_quoted(edit input)) }
 
   word = input.eat_while(word_bytes)
@@ -132,6 +169,8 @@ fn read_term(edit input: scan.Scanner, edit names: List<Text>) -> Term {
 }
 
 fn read_quoted(edit input: scan.Scanner) -> Text {
+  claim input.remaining() <= old input.remaining()
+
   start = input.offset()
   _ = input.eat("\"")
   var text = ""
