@@ -1,5 +1,6 @@
 // Reads facts, rules and questions from text.
 import scan
+import ./quoting { Reading, constant_at, escape_at, plain_run_is_itself, prefixed, unquoted }
 import ./syntax {
   Atom, Fact, Program, Question, Relation, Rule, Term, is_bare_constant, word_bytes,
 }
@@ -133,6 +134,7 @@ fn Document.read_atom(edit self, edit input: scan.Scanner, edit names: List<Text
       invariant input.remaining() <= old input.remaining(), names.size >= old names.size
       invariant are_named(terms, names.size)
 
+      _ = input.skip_to_token()
       terms.push(read_term(edit input, edit names))
       if input.eat_token(")") { break }
       if not input.eat_token(",") {
@@ -154,8 +156,11 @@ fn Document.read_atom(edit self, edit input: scan.Scanner, edit names: List<Text
 fn read_term(edit input: scan.Scanner, edit names: List<Text>) -> Term {
   claim input.remaining() <= old input.remaining(), names.size >= old names.size
   claim if succeeds { are_named([result], names.size) }
+  claim if constant_at((old input).rest) is some(reading) {
+    succeeds and result is :constant(text) and text == reading.text and input.rest == reading.rest
+  }
 
-  if input.skip_to_token() == '"' { return :constant(read_quoted(edit input)) }
+  if input.peek_byte() == '"' { return :constant(read_quoted(edit input)) }
 
   word = input.eat_while(word_bytes)
   if word.is_empty() { fail input.error("expected a constant or a variable") }
@@ -170,12 +175,24 @@ fn read_term(edit input: scan.Scanner, edit names: List<Text>) -> Term {
 
 fn read_quoted(edit input: scan.Scanner) -> Text {
   claim input.remaining() <= old input.remaining()
+  spec source = (old input).rest.bytes
+  claim if source.get(0) == '"' and unquoted(source[1..]) is some(reading) {
+    succeeds and result == reading.text and input.rest == reading.rest
+  }
 
   start = input.offset()
   _ = input.eat("\"")
   var text = ""
   loop {
-    text.add(input.eat_until_one_of(ascii_set("\"\\\n")))
+    invariant if source.get(0) == '"' and unquoted(source[1..]) is some(reading) {
+      prefixed(text, unquoted(input.rest)) == reading
+    }
+
+    spec before = input.rest
+    run = input.eat_until_one_of(ascii_set("\"\\\n"))
+    prove before == run + input.rest
+    proof plain_run_is_itself(run, input.rest)
+    text.add(run)
     if input.eat("\"") { return text }
     if input.peek_byte() != '\\' { fail input.error_at(start, "this quote is never closed") }
     text.push_char(read_escape(edit input))
@@ -183,6 +200,10 @@ fn read_quoted(edit input: scan.Scanner) -> Text {
 }
 
 fn read_escape(edit input: scan.Scanner) -> Char {
+  claim if escape_at((old input).rest) is some(escape) {
+    succeeds and utf8_of(Int(result)) == escape.text and input.rest == escape.rest
+  }
+
   if input.eat(`\"`) { return '"' }
   if input.eat(`\\`) { return '\\' }
   (char, size) = scan.unicode_escape(input.rest)

@@ -1,5 +1,9 @@
 // Writes facts, rules and questions in the form that the parser reads.
 import ./naming { Naming }
+import ./quoting {
+  Reading, quotes_read_back, reads_back_as, word_reads_back, escape_at, escape_stands_for,
+  plain_run_is_itself, spellings_join, stands_for, Suffix, unquoted, prefixed,
+}
 import ./syntax { Atom, Question, Rule, is_bare_constant }
 
 pub fn fact_line(relation: Str, values: [Text]) -> Text {
@@ -38,23 +42,61 @@ fn with_arguments(relation: Str, arguments: [Text]) -> Text {
 
 // A note's title may come from anywhere, so whatever a terminal would act on is escaped.
 fn constant_text(text: Str) -> Text {
-  if is_bare_constant(text) { return text }
+  claim reads_back_as(result, text)
 
-  var quoted = "\""
-  for char in text.chars {
-    if char.is_unsafe_to_print() {
-      quoted.add(unicode_escapes(char))
-    } else {
-      if char is '"' | '\\' { quoted.push('\\') }
-      quoted.push_char(char)
-    }
+  if is_bare_constant(text) {
+    proof word_reads_back(text)
+    return text
   }
 
+  var quoted = "\""
+  spec var done: List<u8> = []
+  for char in text.chars {
+    invariant quoted.size >= 1,
+      quoted[0] == '"',
+      stands_for(quoted.bytes[1..], done),
+      done + _rest == text
+
+    spec before = quoted.bytes[1..]
+    add_char(char, edit quoted)
+    proof spellings_join(before, done, quoted.bytes[1 + before.size..], utf8_of(Int(char)))
+    prove quoted.bytes[1..] == before + quoted.bytes[1 + before.size..]
+    spec done += utf8_of(Int(char))
+  }
+
+  proof quotes_read_back(quoted.bytes[1..], text)
+  prove quoted == "\"" + quoted.bytes[1..]
   quoted + "\""
+}
+
+fn add_char(char: Char, edit quoted: Text) {
+  claim (old quoted).bytes.is_prefix_of(quoted.bytes)
+  claim stands_for(quoted.bytes[old quoted.size..], utf8_of(Int(char)))
+
+  spec start = quoted.size
+  if char.is_unsafe_to_print() {
+    quoted.add(unicode_escapes(char))
+    proof escape_stands_for(quoted.bytes[start..], utf8_of(Int(char)))
+  } else if char is '"' | '\\' {
+    quoted.push('\\')
+    quoted.push_char(char)
+    proof escape_stands_for(quoted.bytes[start..], utf8_of(Int(char)))
+  } else {
+    quoted.push_char(char)
+    prove quoted.bytes[start..] == utf8_of(Int(char))
+    prove every suffix: Suffix {
+      unquoted(utf8_of(Int(char)) + suffix.bytes)
+        == prefixed(utf8_of(Int(char)), unquoted(suffix.bytes))
+    } by {
+      plain_run_is_itself(utf8_of(Int(char)), suffix.bytes)
+    }
+  }
 }
 
 // As in JSON, a character above U+FFFF is written as a surrogate pair.
 fn unicode_escapes(char: Char) -> Text {
+  claim escape_at(result) == Reading { text: utf8_of(Int(char)), rest: [] }
+
   code = Int(char)
   if code <= 0xffff { return "\\u{code.hex(4)}" }
   offset = code - 0x10000
