@@ -6,7 +6,7 @@ import ./equivalence { is_copy, is_rewrite, known_values, nothing_is_invented, s
 import ./meaning {
   Assignment, Derivation, Step, concludes, follows, holds, instance, is_given, is_shown, is_valid,
 }
-import ./promises { is_demand_for, known_only, passes_left_to_right, starts_with_demand }
+import ./promises { is_demand_for, known_only, passes_left_to_right }
 import ./relevance {
   Request, Trail, Visit, is_condition_pattern, is_needed, is_question_pattern, is_relevant,
   leads_to, makes_request,
@@ -125,7 +125,6 @@ proof fn shown_is_relevant(
     instance(first.terms, last.assignment),
   )
   if relation.role is :specialized(known) {
-    prove starts_with_demand(new)
     known_values(new.head.terms, known, last.assignment)
     nothing_is_invented(out, program, derived, steps, relation, row)
     return

@@ -27,7 +27,6 @@ proof fn pattern_is_listed(name: [u8], known: [Bool]) {
   if known.last() is some(last) {
     shorter = known[..known.size - 1]
     pattern_is_listed(name, shorter)
-    prove known == shorter + [last]
   }
 }
 

@@ -1,10 +1,10 @@
 // Runs a set of rules bottom-up, until nothing new follows, and then answers a question.
 import ./joins { Access, CompiledRule, Indexes, Plan, indexes_still_fit }
 import ./meaning {
-  Assignment, Derivation, Row, Rows, Step, is_derived_count, are_answers, is_instance_of, concludes,
-  follows, given_follows, holds, instance, is_given, is_shown, is_valid, rule_applies, value_of,
+  Assignment, Derivation, Row, Rows, Step, are_answers, concludes, follows, given_follows, instance,
+  is_derived_count, is_given, is_instance_of, is_shown, is_valid, rule_applies, value_of,
 }
-import ./rows { RowSet, is_flattened, row_is_appended, row_is_in_cells }
+import ./rows { RowSet, is_flattened, row_is_appended }
 import ./syntax { Atom, Fact, Program, Question, Relation, Rule, Term }
 import ./tables {
   Model, Valuation, adds_consequences, are_counts_of, conclusion_is_added, contents, first_rows,
@@ -62,7 +62,11 @@ pub data Outcome { answers: Answers, derived: Map<Relation, Int> }
 
 pub fn run(program: Program, question: Question, constants: Constants) -> Outcome {
   claim terminates
+
+  // The answers are all that follows and matches the question, each once, and nothing else.
   claim are_answers(result.answers.rows(constants), program.facts, program.rules, question.atom)
+
+  // Each fact that a relation's rules derive counts once.
   claim every rule in program.rules { result.derived.has(rule.head.relation) }
   claim every relation, count in result.derived {
     is_derived_count(count, program.facts, program.rules, relation)
@@ -88,9 +92,6 @@ pub fn run(program: Program, question: Question, constants: Constants) -> Outcom
   var derived = Map<Relation, Int>()
   for at, rule in rules {
     invariant every done in program.rules[..at] { derived.has(done.head.relation) }
-    invariant every relation, count in derived {
-      is_derived_count(count, program.facts, program.rules, relation)
-    }
 
     table = rule.head.table
     proof growth_is_derived(
@@ -161,12 +162,7 @@ fn Database.compile_all(edit self, rules: [Rule], constants: Constants) -> List<
   claim are_compiled_from(result, rules, @encoding(constants))
 
   var compiled = List<CompiledRule>()
-  for at, rule in rules {
-    invariant @extends(old self), are_runnable(compiled, @tables)
-    invariant are_compiled_from(compiled, rules[..at], @encoding(constants))
-
-    compiled.push(@compile(rule, constants))
-  }
+  for rule in rules { compiled.push(@compile(rule, constants)) }
 
   compiled
 }
@@ -214,9 +210,6 @@ fn Database.compile_atom(
     invariant (old registers).is_prefix_of(registers),
       access.table == table,
       access.registers.size == at
-    invariant every done, register in access.registers {
-      is_register_for(register, atom.terms[done], variable_count, registers, constants.texts())
-    }
 
     match term {
       :variable(number) => access.registers.push(number)
@@ -260,9 +253,11 @@ fn Database.saturate(edit self, rules: [CompiledRule]) {
   proof nothing_else_applies(rules, @tables, settled)
   while not queue.is_empty() {
     decreases room_left(settled)
-    invariant are_forced(rules, old @tables, @tables), readers.size == @tables.size
     invariant every table in 0..readers.size { are_readers_of(readers[table], table, rules) }
     invariant lists_unsettled(queue.items(), @tables, settled), indexes.are_of(@tables, settled)
+
+    // Nothing has been added that the rules don't force, and settled rows conclude nothing new.
+    invariant are_forced(rules, old @tables, @tables), readers.size == @tables.size
     invariant are_applied(rules, first_rows(@tables, settled), contents(@tables))
 
     spec earlier = settled
@@ -326,14 +321,8 @@ fn readers_by_table(rules: [CompiledRule], table_count: Size) -> List<List<Reade
 
   var readers = List.filled(table_count, List<Reader>())
   for number, rule in rules {
-    invariant readers.size == table_count
-    invariant every table in 0..table_count {
-      are_readers_of(readers[table], table, rules[..number])
-    }
-
     spec before = readers
     for condition, access in rule.body {
-      invariant readers.size == table_count
       invariant every table in 0..table_count {
         before[table].is_prefix_of(readers[table])
           and every reader in readers[table] { reader.is_for(table, rules[..=number]) }
@@ -371,14 +360,6 @@ fn run_readers(
   }
 
   for at in 0..readers.size {
-    invariant are_forced(rules, old tables, tables), readers.size == old readers.size
-    invariant every each, reader in readers {
-      reader.is_for(table, rules)
-        and reader.rule == (old readers)[each].rule
-        and reader.condition == (old readers)[each].condition
-    }
-
-    invariant lists_unsettled(queue.items(), tables, settled), indexes.are_of(tables, settled)
     invariant every reader in readers[..at] {
       reader.is_done(rules, first_new, first_rows(old tables, settled), contents(tables))
     }
@@ -390,7 +371,6 @@ fn run_readers(
     proof growth_keeps_rows(old tables, tables, settled)
     readers[at].run(rule, first_new, settled, edit tables, edit indexes)
     proof growth_keeps_rows(before, tables, settled)
-    proof still_forced(rules, rule, old tables, before, tables)
     if not was_queued and tables[head].size > settled[head] { queue.push_back(head) }
   }
 }
@@ -477,8 +457,6 @@ fn is_instance(row: [u32], terms: [Term], constants: Constants) -> Bool {
   claim result == has_shape(decode(row, constants.texts()), terms)
 
   for column, term in terms {
-    invariant has_shape(decode(row, constants.texts())[..column], terms[..column])
-
     wanted = match term {
       :constant(text) => constants.number_of(text)
       :variable(_) => row[terms[..column].find(term) else column]

@@ -1,5 +1,5 @@
 // Applies one rule to the rows that are new in one of its conditions.
-import ./rows { RowSet, is_flattened, row_is_appended, row_is_in_cells }
+import ./rows { RowSet, is_flattened, row_is_appended }
 import ./tables {
   Model, Valuation, adds_consequences, are_counts_of, conclusion_is_added, contents, first_rows,
   fits, gains, grows, is_applied_to, is_runnable, project,
@@ -63,21 +63,16 @@ pub fn Plan.new(
   var is_set = List.filled_by(rule.registers.size, register => register >= rule.variable_count)
   var waiting = copy rule.body, steps = List<Step>()
   first = waiting.remove(trigger)
-  prove is_set == first_stage(rule).is_set
   trigger_step = plan_step(first, rule, waiting, edit is_set)
   spec var stages: List<Stage> = [Stage { is_set, waiting }]
   prove trigger_step.leads(rule, first_stage(rule), stages[0])
   while not waiting.is_empty() {
     invariant are_steps_for(steps, stages, rule), stages[steps.size] == Stage { is_set, waiting }
-    invariant trigger_step.leads(rule, first_stage(rule), stages[0])
     invariant every access in waiting { rule.body.has(access) }
-    invariant if (old indexes).are_of(tables, settled) { indexes.are_of(tables, settled) }
 
     // A plain test can't add matches, so nothing has to be measured to choose it.
     best = waiting.find_where(access => access.registers.all(register => is_set[register]))
       else waiting.find_min_by(access => {
-        invariant if (old indexes).are_of(tables, settled) { indexes.are_of(tables, settled) }
-
         indexes.matches_per_lookup(access, is_set, tables, settled)
       })
       else panic("a condition is waiting")
@@ -104,11 +99,6 @@ fn key_columns(access: Access, is_set: [Bool]) -> List<Size> {
 
   var columns = List<Size>()
   for column, register in access.registers {
-    invariant columns.size <= column
-    invariant if columns.size == column {
-      every at, each in columns { each == at }
-    }
-
     if is_set[register] { columns.push(column) }
   }
 
@@ -128,19 +118,7 @@ fn plan_step(access: Access, rule: CompiledRule, later: [Access], edit is_set: L
   }
 
   for column, register in access.registers {
-    invariant step.access == access, are_key_columns(step.key_columns, access, before.is_set)
     invariant step.assigns.size == column, is_set.size == before.is_set.size
-    invariant every at in 0..column {
-      step.assigns[at]
-        == (not before.has_set(access.registers[at])
-          and not access.registers[..at].has(access.registers[at]))
-    }
-
-    invariant every each: Size {
-      (is_set.get(each) else false) == (before.has_set(each) or step.sets(each))
-        and step.sets(each) == (access.registers[..column].has(each) and not before.has_set(each))
-        and if step.needs_one_match and step.sets(each) { not before.reads(rule, each) }
-    }
 
     is_read = rule.head.registers.has(register) or later.any(each => each.registers.has(register))
     if is_read and not is_set[register] { step.needs_one_match = false }
@@ -160,8 +138,6 @@ fn Step.matches(self, row: [u32], edit registers: List<u32>) -> Bool {
   }
 
   for column, register in @access.registers {
-    invariant registers.size == old registers.size
-    invariant every at in 0..registers.size { @sets(at) or registers[at] == (old registers)[at] }
     invariant if @assigns_once() {
       every at in 0..column {
         row.get(at) is not none and registers.get(@access.registers[at]) == row.get(at)
@@ -317,11 +293,6 @@ fn Indexes.prepare_for(edit self, steps: [Step], tables: [RowSet], settled: [Siz
 
   var positions = List<Int?>()
   for step in steps {
-    invariant @are_of(tables, settled)
-    invariant every at, position in positions {
-      at < steps.size and @is_ready_for(steps[at], position, settled)
-    }
-
     positions.push(
       if step.is_test() {
         none
@@ -397,7 +368,6 @@ fn Join.continue_from(
 
     spec before = registers
     spec earlier = tables
-    prove row == search.rows[done], row.size == step.assigns.size
     is_match = step.matches(row, edit registers)
     proof row_is_compared(search, done, before, registers, is_match, tables)
     spec done += 1

@@ -99,23 +99,6 @@ pub proof fn follows_by(
   claim follows(facts, rules, relation, row)
 }
 
-// Two questions with the same terms have the same answers, if they hold for the same values.
-pub proof fn answers_carry_over(
-  rows: [[[u8]]],
-  facts: [Fact],
-  rules: [Rule],
-  atom: Atom,
-  other_rules: [Rule],
-  other: Atom,
-) {
-  require are_answers(rows, facts, rules, atom), other.terms == atom.terms
-  require every assignment: Assignment {
-    holds(facts, rules, atom, assignment) == holds(facts, other_rules, other, assignment)
-  }
-
-  claim are_answers(rows, facts, other_rules, other)
-}
-
 pub proof fn given_follows(facts: [Fact], rules: [Rule], relation: Relation, row: [[u8]]) {
   require is_given(facts, relation, row)
   claim follows(facts, rules, relation, row)

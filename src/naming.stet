@@ -98,6 +98,8 @@ fn reserve(wanted: Str, edit taken: Set<Text>) -> Text {
   while taken.has(name) {
     decreases taken.size + 2 - attempt
     invariant attempt >= 1, attempt == 1 or name == numbered(wanted, attempt)
+
+    // Each failed attempt is another name that's taken.
     invariant every earlier in 2..attempt { taken.keys().has(numbered(wanted, earlier)) }
 
     proof attempts_are_bounded(wanted, attempt, taken.keys())
@@ -115,14 +117,6 @@ spec fn numbered(wanted: [u8], attempt: Int) -> [u8] { wanted + "_" + signed_dec
 proof fn attempts_are_bounded(wanted: [u8], count: Int, taken: [[u8]]) {
   require every attempt in 2..count { taken.has(numbered(wanted, attempt)) }
   claim count - 2 <= taken.size
-
-  prove every attempt in 2..count {
-    every other in 2..attempt { numbered(wanted, attempt) != numbered(wanted, other) }
-  } by {
-    distinct_ints_print_differently(attempt, other)
-    prove numbered(wanted, attempt)[wanted.size + 1..] == signed_decimal(attempt)
-    prove numbered(wanted, other)[wanted.size + 1..] == signed_decimal(other)
-  }
 
   pigeonhole(range_list(2, count), attempt => numbered(wanted, attempt), taken)
 }

@@ -1,6 +1,6 @@
 // Reads facts, rules and questions from text.
 import scan
-import ./quoting { Reading, constant_at, escape_at, plain_run_is_itself, prefixed, unquoted }
+import ./quoting { constant_at, escape_at, plain_run_is_itself, prefixed, unquoted }
 import ./syntax {
   Atom, Fact, Program, Question, Relation, Rule, Term, is_bare_constant, word_bytes,
 }
@@ -85,7 +85,6 @@ fn Document.read_fact_or_rule(edit self, edit input: scan.Scanner) {
   if input.eat_token(":-") {
     loop {
       decreases input.remaining()
-      invariant input.remaining() <= old input.remaining()
       invariant every atom in body {
         atom.relation.role is :plain and are_named(atom.terms, names.size)
       }

@@ -1,8 +1,8 @@
 // Writes facts, rules and questions in the form that the parser reads.
 import ./naming { Naming }
 import ./quoting {
-  Reading, quotes_read_back, reads_back_as, word_reads_back, escape_at, escape_stands_for,
-  plain_run_is_itself, spellings_join, stands_for, Suffix, unquoted, prefixed,
+  Reading, Suffix, escape_at, escape_stands_for, plain_run_is_itself, prefixed, quotes_read_back,
+  reads_back_as, spellings_join, stands_for, unquoted,
 }
 import ./syntax { Atom, Question, Rule, is_bare_constant }
 
@@ -44,10 +44,7 @@ fn with_arguments(relation: Str, arguments: [Text]) -> Text {
 fn constant_text(text: Str) -> Text {
   claim reads_back_as(result, text)
 
-  if is_bare_constant(text) {
-    proof word_reads_back(text)
-    return text
-  }
+  if is_bare_constant(text) { return text }
 
   var quoted = "\""
   spec var done: List<u8> = []
@@ -60,12 +57,10 @@ fn constant_text(text: Str) -> Text {
     spec before = quoted.bytes[1..]
     add_char(char, edit quoted)
     proof spellings_join(before, done, quoted.bytes[1 + before.size..], utf8_of(Int(char)))
-    prove quoted.bytes[1..] == before + quoted.bytes[1 + before.size..]
     spec done += utf8_of(Int(char))
   }
 
   proof quotes_read_back(quoted.bytes[1..], text)
-  prove quoted == "\"" + quoted.bytes[1..]
   quoted + "\""
 }
 
@@ -80,10 +75,8 @@ fn add_char(char: Char, edit quoted: Text) {
   } else if char is '"' | '\\' {
     quoted.push('\\')
     quoted.push_char(char)
-    proof escape_stands_for(quoted.bytes[start..], utf8_of(Int(char)))
   } else {
     quoted.push_char(char)
-    prove quoted.bytes[start..] == utf8_of(Int(char))
     prove every suffix: Suffix {
       unquoted(utf8_of(Int(char)) + suffix.bytes)
         == prefixed(utf8_of(Int(char)), unquoted(suffix.bytes))

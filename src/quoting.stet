@@ -78,15 +78,6 @@ pub spec fn stands_for(spelling: [u8], text: [u8]) -> Bool {
 pub proof fn spellings_join(first: [u8], first_text: [u8], second: [u8], second_text: [u8]) {
   require stands_for(first, first_text), stands_for(second, second_text)
   claim stands_for(first + second, first_text + second_text)
-
-  prove every suffix: Suffix {
-    unquoted(first + second + suffix.bytes)
-      == prefixed(first_text + second_text, unquoted(suffix.bytes))
-  } by {
-    longer = Suffix { bytes: second + suffix.bytes }
-    prove first + second + suffix.bytes == first + longer.bytes
-    prove unquoted(first + longer.bytes) == prefixed(first_text, unquoted(longer.bytes))
-  }
 }
 
 pub proof fn plain_run_is_itself(run: [u8], rest: [u8]) {
@@ -94,26 +85,12 @@ pub proof fn plain_run_is_itself(run: [u8], rest: [u8]) {
   decreases run.size
   claim unquoted(run + rest) == prefixed(run, unquoted(rest))
 
-  if run.size > 0 {
-    plain_run_is_itself(run[1..], rest)
-    prove (run + rest)[1..] == run[1..] + rest
-  }
+  if run.size > 0 { plain_run_is_itself(run[1..], rest) }
 }
 
 pub proof fn escape_stands_for(spelling: [u8], text: [u8]) {
   require escape_at(spelling) == Reading { text, rest: [] }
   claim stands_for(spelling, text)
-
-  prove every suffix: Suffix {
-    unquoted(spelling + suffix.bytes) == prefixed(text, unquoted(suffix.bytes))
-  } by {
-    prove escape_at(spelling + suffix.bytes) == Reading { text, rest: suffix.bytes }
-  }
-}
-
-pub proof fn word_reads_back(word: [u8]) {
-  require word.first() is some('a'..='z' | '0'..='9'), every byte in word { word_bytes.has(byte) }
-  claim reads_back_as(word, word)
 }
 
 pub proof fn quotes_read_back(spelling: [u8], text: [u8]) {
@@ -124,7 +101,6 @@ pub proof fn quotes_read_back(spelling: [u8], text: [u8]) {
     constant_at("\"" + spelling + "\"" + suffix.bytes) == Reading { text, rest: suffix.bytes }
   } by {
     closing = Suffix { bytes: "\"" + suffix.bytes }
-    prove ("\"" + spelling + "\"" + suffix.bytes)[1..] == spelling + closing.bytes
     prove unquoted(closing.bytes) == Reading { text: [], rest: suffix.bytes }
   }
 }

@@ -1,7 +1,7 @@
 // Writes what the command prints. It's passed to `add` in pieces, since it may be very long.
 import unicode
 import ./engine { Answers, Constants, Outcome }
-import ./meaning { answers_carry_over, are_answers }
+import ./meaning { are_answers }
 import ./naming { Naming }
 import ./printer
 import ./rewrite { rewrite }
@@ -37,14 +37,6 @@ pub fn write_comparison<E>(
   add("  {printer.question_line(rewritten.question, naming)}")
 
   agreement = if before is none { "" } else { ", the same from both sets of rules" }
-  proof answers_carry_over(
-    after.answers.rows(constants),
-    program.facts,
-    rewritten.rules,
-    rewritten.question.atom,
-    program.rules,
-    question.atom,
-  )
   write_answers(after.answers, constants, proof_only(program), question, agreement, add)
 
   add("\nFacts derived:\n")

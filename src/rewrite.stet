@@ -5,7 +5,7 @@ import ./economy {
 import ./ending { goals_are_bounded, possible_goals }
 import ./equivalence {
   asks_for, copy_is_added, has_copies, has_facts_rule, holds_if_given, is_copy, is_faithful,
-  is_rewrite, passes_on_facts, same_answers, serves, stands_for, still_serves,
+  is_rewrite, passes_on_facts, same_answers, serves, still_serves,
 }
 import ./meaning { Assignment, Row, follows, holds }
 import ./promises {

@@ -26,12 +26,6 @@ pub fn RowSet.new(width: Size) -> RowSet {
 pub fn RowSet.row(self, position: Int) -> [u32] {
   claim if 0 <= position < @size { result == @rows[position] }
 
-  prove if 0 <= position < @size {
-    @rows[position] == @cells[position * @width..(position + 1) * @width]
-  } by {
-    row_is_in_cells(@cells, @rows, @width, position)
-  }
-
   @cells[position * @width..(position + 1) * @width]
 }
 
@@ -50,7 +44,6 @@ pub fn RowSet.add(edit self, row: [u32]) {
 
   slot = @slot_for(row)
   if @slots[slot] != 0 { return }
-  proof row_is_appended(@cells, @rows, @width, row)
   @cells.extend(row)
   @size += 1
   number = u32(@size)
@@ -58,7 +51,6 @@ pub fn RowSet.add(edit self, row: [u32]) {
   @rows = proof_only(@rows + [row])
   @slots[slot] = number
   if @size * 2 > @slots.size {
-    proof doubling_keeps_power(@slots.size)
     @slots = List.filled(@slots.size * 2, u32(0))
     place_rows(edit @slots, @cells, @width, @size, @rows)
   }
@@ -76,7 +68,6 @@ fn RowSet.slot_for(self, row: [u32]) -> Int {
   spec first = slot
   while @slots[slot] != 0 and @row(@slots[slot] - 1) != row {
     decreases if slot <= free { free - slot } else { free + @slots.size - slot }
-    invariant 0 <= slot < @slots.size
     invariant every at in 0..@slots.size {
       if is_between(first, at, slot) { @slots[at] != 0 and @rows[@slots[at] - 1] != row }
     }
@@ -102,9 +93,6 @@ fn place_rows(
 
   mask = slots.size - 1
   for position in 0..size {
-    invariant slots.size == mask + 1, are_placed(slots, rows[..position])
-
-    proof row_is_in_cells(cells, rows, width, position)
     var slot = hash(cells[position * width..(position + 1) * width]) & mask
     proof has_free_slot(slots, rows[..position])
     spec free = slots.find(0) else 0
@@ -117,8 +105,6 @@ fn place_rows(
     }
 
     number = u32(position + 1)
-    proof filling_keeps_rows(slots, rows[..position], rows[position], slot, number)
-    prove rows[..position] + [rows[position]] == rows[..position + 1]
     slots[slot] = number
   }
 }

@@ -138,12 +138,9 @@ pub proof fn conclusion_is_added(
   require gains(before, after, rule.head.table, project(rule.head, values))
   claim adds_consequences(rule, before, after), contents(after).meets(rule.head, values)
 
-  valuation = Valuation { values }
   prove every model: Model {
     if is_applied(rule, model, model) and contents(before).is_within(model) {
       model.meets(rule.head, values)
     }
-  } by {
-    prove model.meets_body(rule, valuation.values)
   }
 }

@@ -1,8 +1,8 @@
 // Which relations the rewritten rules may use, for claims about their names. None of this runs.
-import ./equivalence { asks_for, is_copy, stands_for }
+import ./equivalence { asks_for, is_copy }
 import ./promises { is_demand_of, is_version }
 import ./rewrite { Goal }
-import ./syntax { Atom, Program, Question, Relation, Rule }
+import ./syntax { Program, Question, Relation, Rule }
 
 pub spec fn has_name(rule: Rule, name: [u8]) -> Bool {
   rule.head.relation.name == name or any atom in rule.body { atom.relation.name == name }
@@ -59,11 +59,4 @@ pub proof fn conditions_are_provided(
   require program.rules.has(rule), is_copy(new, rule, derived), is_version(new.head.relation, goal)
   require every at in 0..new.body.size { asks_for(demands, new.body, at) }
   claim every atom in new.body { is_provided(atom.relation, goal, demands, program) }
-
-  prove every at in 0..new.body.size {
-    is_provided(new.body[at].relation, goal, demands, program)
-  } by {
-    prove asks_for(demands, new.body, at)
-    if at > 0 { prove stands_for(new.body[at], rule.body[at - 1], derived) }
-  }
 }

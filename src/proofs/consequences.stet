@@ -105,9 +105,6 @@ proof fn saturation_finds_consequences(
   }
 
   prove contents(tables).is_within(model)
-  prove every fact in facts {
-    encoding.has_fact(tables, Relation { name: fact.name }, fact.values)
-  }
 
   prove every relation: Relation {
     every row: Row {
@@ -161,18 +158,8 @@ proof fn true_rows_obey(
     if model.meets_body(compiled, valuation.values) { model.meets(compiled.head, valuation.values) }
   } by {
     values = valuation.values
-    prove every access in compiled.body {
-      tables[access.table].rows.has(project(access, values))
-        and encoding.is_true(facts, rules, access.table, project(access, values))
-    } by {
-      row = Valuation { values: project(access, values) }
-      prove model.has(access.table, row.values)
-    }
 
-    prove contents(tables).meets_body(compiled, values)
     head_is_true(encoding, facts, rules, rule, compiled, tables, values)
-    head = Valuation { values: project(compiled.head, values) }
-    prove model.has(compiled.head.table, head.values)
   }
 }
 
@@ -196,13 +183,9 @@ proof fn head_is_true(
   claim encoding.is_true(facts, rules, compiled.head.table, project(compiled.head, values))
 
   assignment = Assignment { values: decode(values, encoding.texts) }
-  prove every at, atom in rule.body { holds(facts, rules, atom, assignment) } by {
-    access_decodes(encoding, compiled, compiled.body[at], atom, values)
-  }
 
   rule_applies(facts, rules, rule, assignment)
   access_decodes(encoding, compiled, compiled.head, rule.head, values)
-  head_is_numbered(encoding, compiled, rule, tables, values)
 }
 
 proof fn access_decodes(
@@ -319,10 +302,8 @@ proof fn head_is_found(
     condition_is_met(encoding, compiled, compiled.body[at], atom, tables, assignment)
   }
 
-  prove contents(tables).meets_body(compiled, valuation.values)
   head_is_numbered(encoding, compiled, rule, tables, values)
   head_decodes(encoding, compiled, rule, tables, values, assignment)
-  prove tables[compiled.head.table].rows.has(project(compiled.head, values))
 }
 
 proof fn head_decodes(
@@ -342,17 +323,6 @@ proof fn head_decodes(
 
   claim decode(project(compiled.head, values), encoding.texts)
     == instance(rule.head.terms, assignment)
-
-  prove every at, access in compiled.body {
-    every column, register in access.registers {
-      if register < compiled.variable_count {
-        (encoding.texts.get(values[register]) else []) == value_of(:variable(register), assignment)
-      }
-    }
-  } by {
-    prove decode(project(access, values), encoding.texts)[column]
-      == instance(rule.body[at].terms, assignment)[column]
-  }
 }
 
 proof fn condition_is_met(

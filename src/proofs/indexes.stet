@@ -65,7 +65,6 @@ proof fn row_is_grouped(
   claim after.is_of(table, columns)
 
   row = table.rows[before.size]
-  prove table.rows[..after.size] == table.rows[..before.size] + [row]
   prove every other: List<u32> {
     is_flattened(
       after.cells_for(other),
@@ -74,8 +73,6 @@ proof fn row_is_grouped(
     )
   } by {
     earlier = rows_with(other, columns, table.rows[..before.size])
-    prove rows_with(other, columns, table.rows[..after.size])
-      == if other == key { earlier + [row] } else { earlier }
     row_is_appended(before.cells_for(other), earlier, table.width, row)
   }
 }
@@ -91,11 +88,4 @@ pub proof fn indexes_still_fit(
   require indexes.are_of(before, settled), grows(before, after), are_counts_of(more, after)
   require every table in 0..settled.size { settled[table] <= more[table] }
   claim indexes.are_of(after, more)
-
-  prove every at in 0..indexes.all.size {
-    indexes.all.value_at(at).is_of(after[indexes.all.key_at(at).0], indexes.all.key_at(at).1)
-  } by {
-    (table, size) = (indexes.all.key_at(at).0, indexes.all.value_at(at).size)
-    prove after[table].rows[..size] == before[table].rows[..size]
-  }
 }

@@ -117,8 +117,6 @@ proof fn head_is_added(
   claim adds_consequences(task.rule, before, after)
   claim stage.is_finished(task, registers, contents(after))
 
-  prove contents(before).meets_body(task.rule, registers)
-
   conclusion_is_added(task.rule, registers, before, after)
   prove every valuation: Valuation {
     if stage.is_solved_by(task, registers, valuation.values) {
@@ -162,14 +160,6 @@ proof fn mismatch_is_tried(
   require step.leads(task.rule, stage, next), stage.keeps(start, before)
   require step.has_compared(row, before, after, false)
   claim stage.has_tried(task, step.access, [row], start, tables)
-
-  prove every valuation: Valuation {
-    if stage.is_solved_by(task, start, valuation.values) {
-      project(step.access, valuation.values) != row
-    }
-  } by {
-    prove not step.gives(row, before, valuation.values)
-  }
 }
 
 // A solution at this stage is one at the next, if it has the row that matched. If the step needs
@@ -187,14 +177,6 @@ proof fn match_is_tried(
   require next.is_finished(task, registers, tables)
   claim stage.has_tried(task, step.access, [project(step.access, registers)], start, tables)
   claim if step.needs_one_match { stage.is_finished(task, start, tables) }
-
-  prove every valuation: Valuation {
-    if stage.is_solved_by(task, start, valuation.values)
-        and (step.needs_one_match
-          or project(step.access, valuation.values) == project(step.access, registers)) {
-      next.is_solved_by(task, registers, valuation.values)
-    }
-  }
 }
 
 // Any solution's row is settled, and has the key that the registers give.
@@ -240,12 +222,6 @@ proof fn test_is_enough(
   claim if not task.settled.meets(step.access, registers)
       or stage.has_tried(task, step.access, [project(step.access, registers)], registers, tables) {
     stage.is_finished(task, registers, tables)
-  }
-
-  prove every valuation: Valuation {
-    if stage.is_solved_by(task, registers, valuation.values) {
-      project(step.access, valuation.values) == project(step.access, registers)
-    }
   }
 }
 
@@ -435,12 +411,6 @@ proof fn first_search_ends(
     .is_at(task.settled.rows_from(trigger.access.table, first_new).size, registers, tables)
   claim adds_consequences(task.rule, first, tables)
   claim is_applied_to(task.rule, trigger.access, first_new, task.settled, contents(tables))
-
-  prove every valuation: Valuation {
-    if task.settled.meets_body(task.rule, valuation.values) {
-      first_stage(task.rule).is_solved_by(task, task.rule.registers, valuation.values)
-    }
-  }
 }
 
 proof fn group_has_rows(
@@ -469,9 +439,7 @@ proof fn chunks_are_rows(cells: List<u32>, rows: [[u32]], width: Size) {
   claim cells.chunks(width).remaining() == rows, every row in rows { row.size == width }
 
   chunks = cells.chunks(width).remaining()
-  prove chunks.size == rows.size
   prove every at in 0..rows.size { chunks[at] == rows[at] and rows[at].size == width } by {
-    row_is_in_cells(cells, rows, width, at)
     chunk_is_whole(cells, width, at)
   }
 }
@@ -480,10 +448,6 @@ proof fn chunk_is_whole(cells: [u32], width: Size, at: Int) {
   require width > 0, at >= 0, (at + 1) * width <= cells.size <= Size.max_items()
   decreases at
   claim cells.chunks(width).remaining().get(at)?.size == width
-
-  prove width <= cells.size
-  prove cells.chunks(width).remaining()
-    == [cells[..width]] + cells[width..].chunks(width).remaining()
 
   if at > 0 { chunk_is_whole(cells[width..], width, at - 1) }
 }

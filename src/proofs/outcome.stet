@@ -38,12 +38,6 @@ proof fn shape_is_instance(row: [[u8]], terms: [Term]) {
 proof fn decoding_is_exact(one: [u32], other: [u32], texts: [[u8]]) {
   require texts.all_distinct(text => text), are_numbered(one, texts), are_numbered(other, texts)
   claim (decode(one, texts) == decode(other, texts)) == (one == other)
-
-  if decode(one, texts) == decode(other, texts) {
-    prove every at in 0..one.size { one[at] == other[at] } by {
-      prove decode(one, texts)[at] == decode(other, texts)[at]
-    }
-  }
 }
 
 // `found` has the position of each of the table's rows that has the terms' shape, once.
@@ -66,8 +60,6 @@ proof fn order_is_ignored(
 ) {
   require are_matches(before, rows, terms, texts), is_permutation(before, after)
   claim are_matches(after, rows, terms, texts)
-
-  permutation_distinct(before, after, at => at)
 }
 
 spec fn rows_at(positions: [u32], rows: [[u32]]) -> [[u32]] {
@@ -77,10 +69,6 @@ spec fn rows_at(positions: [u32], rows: [[u32]]) -> [[u32]] {
 proof fn answers_have_rows(answers: Answers, rows: [[u32]], constants: Constants) {
   require is_flattened(answers.cells, rows, answers.width), answers.size == rows.size
   claim answers.rows(constants) == rows.map(cells => decode(cells, constants.texts()))
-
-  prove every at in 0..rows.size { answers.row(at) == rows[at] } by {
-    row_is_in_cells(answers.cells, rows, answers.width, at)
-  }
 }
 
 // The rows are the facts in the tables that match the atom, each once.
@@ -170,11 +158,6 @@ proof fn growth_is_derived(
     decoding_is_exact(stored[at], stored[other], encoding.texts)
   }
 
-  prove every at in 0..stored.size {
-    is_given(facts, relation, decode(stored[at], encoding.texts)) == (at < first)
-  }
-
-  prove rows.items.all_distinct(row => row)
   prove every row: Row {
     rows.items.has(row.values)
       == (follows(facts, rules, relation, row.values) and not is_given(facts, relation, row.values))

@@ -10,12 +10,6 @@ pub spec fn is_flattened(cells: [u32], rows: [[u32]], width: Int) -> Bool {
   }
 }
 
-pub proof fn row_is_in_cells(cells: [u32], rows: [[u32]], width: Int, at: Int) {
-  require is_flattened(cells, rows, width), 0 <= at < rows.size
-  claim 0 <= at * width <= (at + 1) * width <= cells.size
-  claim rows[at] == cells[at * width..(at + 1) * width]
-}
-
 pub proof fn row_is_appended(cells: [u32], rows: [[u32]], width: Int, row: [u32]) {
   require is_flattened(cells, rows, width), row.size == width
   claim is_flattened(cells + row, rows + [row], width)
@@ -56,11 +50,6 @@ spec fn are_placed(slots: [u32], rows: [[u32]]) -> Bool {
 proof fn next_slot(slot: Int, size: Int) {
   require is_power_of_two(size), 0 <= slot < size
   claim ((slot + 1) & (size - 1)) == if slot + 1 == size { 0 } else { slot + 1 }
-}
-
-proof fn doubling_keeps_power(size: Int) {
-  require is_power_of_two(size), size <= 1 << 55
-  claim is_power_of_two(size * 2)
 }
 
 proof fn has_free_slot(slots: [u32], rows: [[u32]]) {

@@ -77,10 +77,6 @@ proof fn growth_keeps_rows(before: [RowSet], after: [RowSet], settled: [Size]) {
   require grows(before, after), are_counts_of(settled, before)
   claim contents(before).is_within(contents(after)), are_counts_of(settled, after)
   claim first_rows(before, settled) == first_rows(after, settled)
-
-  prove every at in 0..before.size {
-    before[at].rows.first_items(settled[at]) == after[at].rows.first_items(settled[at])
-  }
 }
 
 // A combination of settled rows either was settled before, or has one of the table's new rows.
@@ -124,7 +120,6 @@ proof fn new_combinations_are_tried(
     rule = rules[number]
     if rule.body.find_where(access => not was.meets(access, valuation.values)) is some(condition) {
       prove now.meets(rule.body[condition], valuation.values), rule.body[condition].table == table
-      prove has_reader(readers, number, condition)
       prove is_applied_to(rule, rule.body[condition], earlier[table], now, contents(after))
     } else {
       prove was.meets_body(rule, valuation.values)
@@ -150,8 +145,6 @@ proof fn nothing_else_applies(rules: [CompiledRule], tables: [RowSet], settled: 
   } by {
     if rule.body.size > 0 {
       prove not first_rows(tables, settled).meets(rule.body[0], valuation.values)
-    } else {
-      prove project(rule.head, valuation.values) == project(rule.head, rule.registers)
     }
   }
 }
@@ -159,8 +152,6 @@ proof fn nothing_else_applies(rules: [CompiledRule], tables: [RowSet], settled: 
 proof fn all_are_settled(tables: [RowSet], settled: [Size]) {
   require lists_unsettled([], tables, settled)
   claim first_rows(tables, settled) == contents(tables)
-
-  prove every at in 0..tables.size { tables[at].rows.first_items(settled[at]) == tables[at].rows }
 }
 
 // A table has fewer than 2^32 rows, and each round settles at least one.
