@@ -33,5 +33,6 @@
   is the question's own demand.
 - A relation with no rules isn't specialized, and rules that the question never reaches are left out.
 - If a helper's name is taken, it gets `_2`, `_3` and so on. With no arguments, the pattern is `0`.
+  A name that's only in a question which `--ask` replaced isn't taken.
 - A file is UTF-8, and only its first mistake is reported, with the line and column.
 - If the two sets' answers differ, that's a bug, so the command panics and prints no report.

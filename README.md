@@ -52,19 +52,56 @@ million facts, in about 20 s and 450 MB. The rewritten ones, asked about one not
 
 ## What's proved
 
-These hold for all facts, rules and questions, whenever the rewrite finishes. The claims are on
-`rewrite` in src/rewrite.stet, and src/meaning.stet defines what follows from a set of rules.
+These hold for all facts, rules and questions. src/meaning.stet defines what follows from a set of
+rules, and src/relevance.stet what a question needs. The claims take those definitions on trust.
 
+**The rewrite** (`rewrite` in src/rewrite.stet)
+- It always finishes, and never panics.
 - Exactly the same answers follow from the rewritten rules as from yours, circles included.
+- They derive only what's relevant. A value is in demand only if the question asks for it, or a rule
+  that's in demand gets to that condition with all the earlier ones holding. Every other derived
+  fact is a true answer to such a demand. That may still be everything, if the question needs it.
+- No rule is written for a relation and pattern that the question never reaches.
 - No relation is specialized twice for one pattern. Each specialized version has one rule for each of
   yours, and one more if the relation also has facts.
 - An argument is known just when it's a constant in the question, or a variable of an earlier
   condition, the first of which is the rule's demand. No demand has a variable that nothing supplies.
 
-## What's only checked or tested
+**Running either set of rules** (`run` in src/engine.stet)
+- The answers are all the facts that follow and match the question, each once, and nothing else. So
+  those that are passed to the report are the answers of your own rules, even with `--skip-original`.
+- The count for each relation and each helper is the number of different facts that follow, less
+  those that were given.
+- A run can't go on forever. It isn't proved never to panic, and the two claims above are about the
+  runs that don't. It would panic at about 4 billion facts in one relation, for example.
 
-- Each run of both sets checks that their answers agree, and stops if they don't.
-- That the engine finds just what follows, and counts it right, is tested against a plain model on
-  random programs. So is that the printed rules, with their helpers' names, give those answers.
-- Parsing, that every run ends, and that unrelated notes add no derived facts are tested by example.
-  test/scale.sh runs rings of up to 200,000 notes.
+**Names and text** (src/naming.stet, src/printer.stet and src/parser.stet)
+- Each relation in the rewritten rules gets a name. No helper gets that of another helper, or of a
+  relation in your facts, your rules or the question that's asked.
+- The spelling that's printed for a constant is read back as that constant, whatever its text. The
+  proof covers one argument, and stops short of the line around it.
+- Parsing ends, and accepts no rule with a head variable that no condition supplies.
+
+No proof says how much time or memory anything takes. A relation with n arguments can be reached with
+2^n patterns.
+
+## What's checked as it runs
+
+- When both sets of rules run, their answers have to agree.
+- The engine refuses a relation with two numbers of arguments, and a rule with a head variable that
+  nothing supplies. Either would be a bug in the parser or the rewrite, so it panics.
+
+## What's only tested
+
+The random programs have up to 20 notes, five conditions in a rule, `_`, quoted constants and names
+that helpers want. A plain model that shares no code with the program says what's right for them.
+
+- That a file's text is parsed as the facts, rules and question that it says, and the messages for
+  mistakes.
+- That whole printed lines read back as the facts, rules and question that ran, and that characters
+  which a terminal would act on are escaped. Every Unicode character is tried.
+- The order of the answers, the writing of the report, and the table's sums. On random programs, each
+  row has to be just what the model finds by working back from the question.
+- The options and exit codes.
+- Real sizes. test/network.sh compares the answers and totals for 3,000 irregularly linked notes with
+  a graph search's, and test/scale.sh runs rings of up to 200,000 notes.
