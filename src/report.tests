@@ -145,7 +145,8 @@ test "the report has the model's answers and totals" (seed: u64) {
   [rules, answers, counts] =
     comparison_of(sample.source()).split_text("\n\n").list() else panic("a report has three parts")
 
-  expected = sample.question.matches_in(sample.consequences()).map(fact => "  {fact.source()}.")
+  known = sample.consequences()
+  expected = sample.question.matches_in(known).map(fact => "  {fact.source()}.")
   expect answers.lines().join("\n")
     == (["Answers: {expected.size}, the same from both sets of rules"] + expected).join("\n")
 
@@ -157,7 +158,7 @@ test "the report has the model's answers and totals" (seed: u64) {
   rewritten = Sample { ..sample, clauses: printed.map(line => Clause.from_source(line)) }
   totals = counts.lines().last() else panic("the table has a total")
   expect totals.words().list()[1..3].join(" ").replace(",", "")
-    == "{sample.derived_count()} {rewritten.derived_count()}"
+    == "{known.size - Set.of(sample.facts).size} {rewritten.derived_count()}"
 }
 
 // The model doesn't look at the rewritten rules here, so one fact more than the question needs
