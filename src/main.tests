@@ -82,6 +82,13 @@ test "a relation with no facts or rules is empty, and gets a warning" with scena
   })
 }
 
+test "a comment ends with its line, even if that ends in a lone CR" with scenarios {
+  with_tool(() => {
+    result = run_command("rules -", input: "cites(a, b). % and the rest\rcites(b, c).\r")
+    expect result.stdout.contains("  rests_on(a, b).\n  rests_on(a, c).\n")
+  })
+}
+
 test "mistakes are reported, with an exit code for each kind" with scenarios {
   with_tool(() => {
     write_file("latin1", [u8(0xe9)])
