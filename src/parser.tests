@@ -1,4 +1,6 @@
+import random
 import tasks
+import ./samples
 
 fn parse(text: Str) -> Document {
   var document = Document.new()
@@ -38,6 +40,22 @@ test "quotes hold any text" {
 
 test "a byte-order mark and CR LF are accepted" {
   expect parse("\u{feff}p(a).\r\np(b).\r\n").program.facts.size == 2
+}
+
+test "comments and line endings never change what's read, or a mistake's line" (seed: u64) {
+  source = samples.linked(seed).source()
+  lines = source.replace(") :- ", ") :-\n  ").lines()
+  remarks: List<Str> = ["", "", " %", `% p(a). "é`]
+  endings: List<Str> = ["\n", "\r\n", "\r"]
+  var rng = random.new(seed), text = ""
+  for line in lines {
+    text.add(line + remarks[rng.below(remarks.size)] + endings[rng.below(endings.size)])
+  }
+
+  (actual, expected) = (parse(text), parse(source))
+  expect actual.program == expected.program and actual.questions == expected.questions
+  expect mistake_in(text + "new(a b).")
+    == "{lines.size + 1}:7: expected a comma or a closing parenthesis"
 }
 
 test "a question that stands alone needs no punctuation" {
