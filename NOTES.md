@@ -35,4 +35,5 @@
 - If a helper's name is taken, it gets `_2`, `_3` and so on. With no arguments, the pattern is `0`.
   A name that's only in a question which `--ask` replaced isn't taken.
 - A file is UTF-8, and only its first mistake is reported, with the line and column.
+- A line ends with LF, CR LF or CR. That ends a comment, and can't come between quotes.
 - If the two sets' answers differ, that's a bug, so the command panics and prints no report.

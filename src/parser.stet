@@ -21,7 +21,8 @@ pub fn Document.new() -> Document { Document {} }
 pub fn Document.add(edit self, text: Str) {
   claim terminates
 
-  var input = scanner(text.trim_prefix("\u{feff}"))
+  source = with_lf_endings(text.trim_prefix("\u{feff}"))
+  var input = scanner(source)
   while input.skip_to_token() is not none {
     if input.eat("?-") {
       question = @read_question(edit input)
@@ -39,7 +40,8 @@ pub fn Document.parse_question(edit self, text: Str) -> Question {
   claim terminates
   claim if succeeds { result.atom.relation.role is :plain }
 
-  var input = scanner(text)
+  source = with_lf_endings(text)
+  var input = scanner(source)
   _ = input.eat_token("?-")
   question = @read_question(edit input)
   _ = input.eat_token(".")
@@ -60,6 +62,9 @@ spec fn are_named(terms: [Term], name_count: Int) -> Bool {
     if term is :variable(number) { number < name_count }
   }
 }
+
+// The scanner ends a comment, and counts a line, only at an LF.
+fn with_lf_endings(text: Str) -> Text { text.replace("\r\n", "\n").replace("\r", "\n") }
 
 fn scanner(text: Str) -> scan.Scanner { scan.new(text, scan.Comments { line: "%" }) }
 
@@ -188,7 +193,7 @@ fn read_quoted(edit input: scan.Scanner) -> Text {
     }
 
     spec before = input.rest
-    run = input.eat_until_one_of(ascii_set("\"\\\n"))
+    run = input.eat_until_one_of(ascii_set("\"\\\n\r"))
     prove before == run + input.rest
     proof plain_run_is_itself(run, input.rest)
     text.add(run)

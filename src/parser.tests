@@ -60,7 +60,8 @@ test "comments and line endings never change what's read, or a mistake's line" (
 
 test "a question that stands alone needs no punctuation" {
   var document = parse("?- p(a, X).")
-  expect document.parse_question(each("p(a, X)", " ?- p(a,X). ")) == document.questions[0]
+  text = each("p(a, X)", " ?- p(a,X). ", "% why\rp(a, X)")
+  expect document.parse_question(text) == document.questions[0]
   expect document.parse_question("p(a, X). p(b, X)") fails scan.ParseError { column: 10, .. }
   expect document.parse_question("p(a)") fails scan.ParseError { column: 1, .. }
 }
@@ -70,7 +71,7 @@ test "a mistake is reported where it is" {
   expect mistake_in("p(a b).") == "1:5: expected a comma or a closing parenthesis"
   expect mistake_in("p(a,).") == "1:5: expected a constant or a variable"
   expect mistake_in("P(a).") == "1:1: expected a relation, whose name begins with a small letter"
-  expect mistake_in("p(\"a).\np(\"b\").") == "1:3: this quote is never closed"
+  expect mistake_in("p(\"a).{each("\n", "\r")}p(\"b\").") == "1:3: this quote is never closed"
   expect mistake_in(`p("\x").`) == `1:4: expected \", \\ or \u and four hex digits`
   expect mistake_in("p(a).\n p(a, b).") == "2:2: p had 1 argument earlier, but has 2 here"
   expect mistake_in("p(X).") == "1:1: no condition gives the variable X a value"

@@ -41,7 +41,7 @@ pub spec fn unquoted(source: [u8]) -> Reading? {
 
   match try source.first() {
     '"' => Reading { text: [], rest: source[1..] }
-    '\n' => none
+    '\n' | '\r' => none
     '\\' => {
       escape = try escape_at(source)
       prefixed(escape.text, unquoted(escape.rest))
@@ -81,7 +81,7 @@ pub proof fn spellings_join(first: [u8], first_text: [u8], second: [u8], second_
 }
 
 pub proof fn plain_run_is_itself(run: [u8], rest: [u8]) {
-  require every byte in run { byte is not '"' | '\\' | '\n' }
+  require every byte in run { byte is not '"' | '\\' | '\n' | '\r' }
   decreases run.size
   claim unquoted(run + rest) == prefixed(run, unquoted(rest))
 
