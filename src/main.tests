@@ -1,4 +1,5 @@
 // These tests run the real main on a simulated machine.
+import system
 import server/scenarios { CommandResult, run_command, start_command, write_file }
 
 const links = "cites(a, b). cites(b, a). cites(c, d). cites(d, e)."
@@ -104,6 +105,21 @@ test "mistakes are reported, with an exit code for each kind" with scenarios {
     expect run_command("x") == refusal(2, "\"x\": no such file or folder")
     expect run_command("").exit_code == 2
     expect run_command("--help").stdout.contains("usage")
+  })
+}
+
+test "a question that isn't UTF-8 is refused, and not answered for some other name" with scenarios {
+  with_tool(() => {
+    name = system.decode_file_name(concat(["G", [u8(0xf6)], "del"]))
+    expect run_command("- --ask 'wrote(\"{name}\", X)'", input: `wrote("Gödel", theorem).`)
+      == refusal(1, "--ask:1:9: the text isn't UTF-8")
+  })
+}
+
+test "a byte that isn't UTF-8 is reported where it is" with scenarios {
+  with_tool(() => {
+    input = concat(["cites(a, b).\ncites(b, \"G", [u8(0xf6)], "del\")."])
+    expect run_command("rules -", input) == refusal(1, "-:2:12: the text isn't UTF-8")
   })
 }
 
