@@ -123,6 +123,32 @@ test "a byte that isn't UTF-8 is reported where it is" with scenarios {
   })
 }
 
+test "any bytes mean the same in a file and in --ask" (choices: List<u8>) with scenarios {
+  // These make whole characters, cut ones and stray bytes, and the one that arguments use for 0xf6.
+  pieces: List<List<u8>> = [
+    ['a'],
+    [0xc3],
+    [0xa9],
+    [0xc3, 0xa9],
+    [0xf6],
+    [0xe2, 0x82],
+    [0xf4, 0x8f, 0xbb, 0xb6],
+  ]
+  name = concat(choices.first_items(4).map(choice => pieces[Int(choice) % pieces.size][..]))
+  atom = concat(["p(\"", name, "\")"])
+  with_tool(() => {
+    write_file("fact", concat([atom, "."]))
+    ask = "--ask '{system.decode_file_name(atom)}'"
+    if atom.utf8() is not none {
+      expect run_command("fact {ask}").stdout.contains("Answers: 1,")
+    } else {
+      column = atom.utf8_lossy().char_list().find('\u{fffd}') else panic("a byte is bad")
+      expect run_command("links {ask}") == refusal(1, "--ask:1:{column + 1}: the text isn't UTF-8")
+      expect run_command("fact") == refusal(1, "fact:1:{column + 1}: the text isn't UTF-8")
+    }
+  })
+}
+
 test "a reader that goes away ends the tool with 141" with scenarios {
   with_tool(() => {
     process = start_command("links rules")
