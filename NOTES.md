@@ -34,6 +34,7 @@
 - A relation with no rules isn't specialized, and rules that the question never reaches are left out.
 - If a helper's name is taken, it gets `_2`, `_3` and so on. With no arguments, the pattern is `0`.
   A name that's only in a question which `--ask` replaced isn't taken.
-- A file is UTF-8, and only its first mistake is reported, with the line and column.
+- Files and `--ask` are UTF-8. Only the first mistake is reported, with the line and column, and a
+  byte that isn't UTF-8 comes before any other in its file.
 - A line ends with LF, CR LF or CR. That ends a comment, and can't come between quotes.
 - If the two sets' answers differ, that's a bug, so the command panics and prints no report.

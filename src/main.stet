@@ -25,8 +25,7 @@ fn read_files(files: [cli.FileOrDash]) -> Document {
   var document = Document.new()
   for file in files {
     bytes = io.reader_or_stdin(file.path()).read_all() catch e { fail Failure.read_failed("{e}") }
-    text = bytes.utf8() else fail Failure.mistake("{file.text()}: the text isn't UTF-8")
-    document.add(text) catch e { fail mistake_in(file.text(), e) }
+    document.add(bytes) catch e { fail mistake_in(file.text(), e) }
   }
 
   document
@@ -38,7 +37,9 @@ fn mistake_in(source: Str, error: scan.ParseError) -> Failure {
 
 fn choose_question(edit document: Document, ask: Text?) -> Question {
   if ask is some(text) {
-    return document.parse_question(text) catch e { fail mistake_in("--ask", e) }
+    // In an argument, each byte that isn't UTF-8 has been given a character to stand for it.
+    bytes = system.raw_name_bytes(text)
+    return document.parse_question(bytes) catch e { fail mistake_in("--ask", e) }
   }
 
   match document.questions {

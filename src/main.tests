@@ -101,7 +101,7 @@ test "mistakes are reported, with an exit code for each kind" with scenarios {
       == refusal(1, "there's no question, so write one after ?- or pass --ask")
     expect run_command("rules rules")
       == refusal(1, "there's more than one question, so choose with --ask")
-    expect run_command("latin1") == refusal(1, "latin1: the text isn't UTF-8")
+    expect run_command("latin1") == refusal(1, "latin1:1:1: the text isn't UTF-8")
     expect run_command("x") == refusal(2, "\"x\": no such file or folder")
     expect run_command("").exit_code == 2
     expect run_command("--help").stdout.contains("usage")

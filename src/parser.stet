@@ -18,11 +18,11 @@ pub type Document {
 pub fn Document.new() -> Document { Document {} }
 
 // Adds the statements of one file.
-pub fn Document.add(edit self, text: Str) {
+pub fn Document.add(edit self, bytes: [u8]) {
   claim terminates
 
-  source = with_lf_endings(text.trim_prefix("\u{feff}"))
-  var input = scanner(source)
+  text = decode(bytes)
+  var input = scanner(text)
   while input.skip_to_token() is not none {
     if input.eat("?-") {
       question = @read_question(edit input)
@@ -36,12 +36,12 @@ pub fn Document.add(edit self, text: Str) {
 }
 
 // Reads a question that stands alone, so its `?-` and its period are optional.
-pub fn Document.parse_question(edit self, text: Str) -> Question {
+pub fn Document.parse_question(edit self, bytes: [u8]) -> Question {
   claim terminates
   claim if succeeds { result.atom.relation.role is :plain }
 
-  source = with_lf_endings(text)
-  var input = scanner(source)
+  text = decode(bytes)
+  var input = scanner(text)
   _ = input.eat_token("?-")
   question = @read_question(edit input)
   _ = input.eat_token(".")
@@ -63,8 +63,20 @@ spec fn are_named(terms: [Term], name_count: Int) -> Bool {
   }
 }
 
-// The scanner ends a comment, and counts a line, only at an LF.
-fn with_lf_endings(text: Str) -> Text { text.replace("\r\n", "\n").replace("\r", "\n") }
+// Returns the text that the bytes spell, or fails at the first one that isn't UTF-8.
+fn decode(bytes: [u8]) -> Text {
+  if bytes.utf8() is some(text) { return normalized(text) }
+
+  var valid_size = 0
+  while bytes.decode_char(valid_size) is some((_, size)) { valid_size += size }
+  valid = normalized(bytes[..valid_size].utf8_lossy())
+  fail scanner(valid).error_at(valid.size, "the text isn't UTF-8")
+}
+
+// The scanner knows no byte-order mark, and ends a comment or counts a line only at an LF.
+fn normalized(text: Str) -> Text {
+  text.trim_prefix("\u{feff}").replace("\r\n", "\n").replace("\r", "\n")
+}
 
 fn scanner(text: Str) -> scan.Scanner { scan.new(text, scan.Comments { line: "%" }) }
 
