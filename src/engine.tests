@@ -1,3 +1,5 @@
+import random
+import tasks
 import ./model { Literal, Sample }
 import ./parser { Document }
 import ./samples
@@ -67,4 +69,50 @@ test "hundreds of linked samples match the model, and many have large tables" {
   set_time_limit(120s)
   counts = List.filled_by(300, seed => check_against_model(samples.linked(u64(seed))))
   expect counts.count(count => count >= 100) >= 75
+}
+
+// Returns how many facts are derived, and fails unless that's quick. A test's CPU time is counted in
+// steps, so the limit is the same on any machine.
+fn count_in_time(text: Str) -> Int {
+  tasks.isolated(limits: tasks.Limits { cpu: :total(1s) }, () => solve(text).1)
+}
+
+fn shuffled_rule(edit rng: random.Rng, head: Str, conditions: [Str]) -> Text {
+  var body = copy conditions
+  rng.shuffle(edit body)
+  "{head} :- {body.join(", ")}.\n"
+}
+
+// Each note has a few links onward, and tags are rare on average, so tags look like the better way
+// to find the next note. They are for some notes, but the others all share one tag.
+test "a popular value doesn't make the work quadratic, wherever it comes from" {
+  set_time_limit(120s)
+  size = 10_000
+  (head, conditions) = each(
+    ("reach(C, hot)", "reach(B, _); tag(C, hot)"),
+    ("reach(C, T)", "reach(B, T); tag(C, T)"),
+    ("reach(C, hot)", "reach(B, _); wants(B, T); tag(C, T)"),
+    ("reach(C, hot)", "reach(B, _); wants(B, T); tag(B, T); link(B, D); tag(D, _); tag(C, T)"),
+  )
+
+  // A chain takes a round for each note, and a tree takes a few large ones.
+  branching = each(1, 2)
+  popular = each("all", "late", "alternate")
+  var rng = random.new(size + branching), text = "reach(0, hot). ?- reach(0, hot).\n"
+  for note in 1..size {
+    parent = (note - 1) / branching
+    is_popular = match popular {
+      "all" => true
+      "late" => parent > size / branching * 2 / 3
+      else => parent % 2 == 1
+    }
+
+    wanted = if is_popular { copy "hot" } else { "t{parent}" }
+    text.add("link({parent}, {note}). link({parent}, x). link({parent}, y). link({parent}, z).\n")
+    text.add("wants({parent}, {wanted}). tag({parent}, {wanted}).\n")
+    text.add("tag({note}, t{parent}). tag({note}, hot). tag({note}, u{note}).\n")
+  }
+
+  text.add(shuffled_rule(edit rng, head, conditions.split_text("; ").list() + ["link(B, C)"]))
+  expect count_in_time(text) == size - 1
 }
