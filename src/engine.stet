@@ -224,7 +224,7 @@ fn Database.compile_atom(
 }
 
 // A condition of a rule, which has to be tried whenever its table gains rows.
-type Reader { rule: Size, condition: Size, plan: Plan? = none }
+type Reader { rule: Size, condition: Size }
 
 // Semi-naive evaluation, a table at a time. A row is *settled* once the rules that read its table
 // have been tried on it. So each combination of rows is tried when the last of them is settled.
@@ -236,7 +236,7 @@ fn Database.saturate(edit self, rules: [CompiledRule]) {
   claim are_forced(rules, old @tables, @tables)
 
   add_unconditional(rules, edit @tables)
-  var readers = readers_by_table(rules, @tables.size)
+  readers = readers_by_table(rules, @tables.size)
   var settled = List.filled(@tables.size, Size(0)), indexes = Indexes.new()
 
   // A table is in the queue just when it has rows that aren't settled.
@@ -253,11 +253,10 @@ fn Database.saturate(edit self, rules: [CompiledRule]) {
   proof nothing_else_applies(rules, @tables, settled)
   while not queue.is_empty() {
     decreases room_left(settled)
-    invariant every table in 0..readers.size { are_readers_of(readers[table], table, rules) }
     invariant lists_unsettled(queue.items(), @tables, settled), indexes.are_of(@tables, settled)
 
     // Nothing has been added that the rules don't force, and settled rows conclude nothing new.
-    invariant are_forced(rules, old @tables, @tables), readers.size == @tables.size
+    invariant are_forced(rules, old @tables, @tables)
     invariant are_applied(rules, first_rows(@tables, settled), contents(@tables))
 
     spec earlier = settled
@@ -268,7 +267,7 @@ fn Database.saturate(edit self, rules: [CompiledRule]) {
     proof room_is_used(earlier, settled, table, @tables)
     proof indexes_still_fit(indexes, @tables, @tables, earlier, settled)
     run_readers(
-      edit readers[table],
+      readers[table],
       rules,
       table,
       first_new,
@@ -342,7 +341,7 @@ fn readers_by_table(rules: [CompiledRule], table_count: Size) -> List<List<Reade
 
 // Tries the table's readers on its rows from `first_new` on, and queues each table that gains rows.
 fn run_readers(
-  edit readers: List<Reader>,
+  readers: [Reader],
   rules: [CompiledRule],
   table: Size,
   first_new: Size,
@@ -353,7 +352,7 @@ fn run_readers(
 ) {
   proved require are_runnable(rules, tables), are_readers_of(readers, table, rules)
   proved require lists_unsettled(queue.items(), tables, settled), indexes.are_of(tables, settled)
-  claim are_forced(rules, old tables, tables), are_readers_of(readers, table, rules)
+  claim are_forced(rules, old tables, tables)
   claim lists_unsettled(queue.items(), tables, settled), indexes.are_of(tables, settled)
   claim every reader in readers {
     reader.is_done(rules, first_new, first_rows(old tables, settled), contents(tables))
@@ -376,7 +375,7 @@ fn run_readers(
 }
 
 fn Reader.run(
-  edit self,
+  self,
   rule: CompiledRule,
   first_new: Size,
   settled: [Size],
@@ -386,9 +385,6 @@ fn Reader.run(
   proved require is_runnable(rule, tables),
     indexes.are_of(tables, settled),
     @condition < rule.body.size
-  proved require if @plan is some(plan) { plan.is_for(rule, @condition) }
-  claim @rule == old @rule, @condition == old @condition
-  claim if @plan is some(plan) { plan.is_for(rule, @condition) }
   claim indexes.are_of(tables, settled), adds_consequences(rule, old tables, tables)
   claim is_applied_to(
     rule,
@@ -399,13 +395,14 @@ fn Reader.run(
   )
 
   if rule.body.any(access => settled[access.table] == 0) { return }
-  if @plan?.is_stale(settled) else true {
-    @plan = Plan.new(rule, @condition, settled, tables, edit indexes)
+  trigger = rule.body[@condition]
+  if not rule.may_match(trigger, tables[trigger.table], first_new, settled[trigger.table]) {
+    return
   }
 
-  if @plan is some(plan) {
-    plan.apply(rule, first_new, settled, edit tables, edit indexes)
-  }
+  // The best order depends on the new rows, so each round has a plan of its own.
+  plan = Plan.new(rule, @condition, first_new, settled, tables, edit indexes)
+  plan.apply(rule, first_new, settled, edit tables, edit indexes)
 }
 
 fn Database.answer(self, question: Question, constants: Constants) -> Answers {

@@ -71,8 +71,8 @@ test "hundreds of linked samples match the model, and many have large tables" {
   expect counts.count(count => count >= 100) >= 75
 }
 
-// Returns how many facts are derived, and fails unless that's quick. A test's CPU time is counted in
-// steps, so the limit is the same on any machine.
+// Returns how many facts are derived, and fails unless that's quick. A test's CPU time is counted
+// in steps, so the limit is the same on any machine.
 fn count_in_time(text: Str) -> Int {
   tasks.isolated(limits: tasks.Limits { cpu: :total(1s) }, () => solve(text).1)
 }

@@ -1,11 +1,12 @@
 // Applies one rule to the rows that are new in one of its conditions.
+import random
 import ./rows { RowSet, is_flattened, row_is_appended }
 import ./tables {
   Model, Valuation, adds_consequences, are_counts_of, conclusion_is_added, contents, first_rows,
   fits, gains, grows, is_applied_to, is_runnable, project,
 }
 
-part proofs/indexes, proofs/joins, proofs/plans
+part trials, proofs/indexes, proofs/joins, proofs/plans
 
 // An atom whose relation is a position in a list of tables, and whose terms are registers.
 pub data Access { table: Size, registers: List<Size> }
@@ -18,14 +19,39 @@ pub data CompiledRule {
   variable_count: Size,
 }
 
-// The order in which to look up a rule's conditions, once a row has matched `trigger`.
-// `sizes` has the number of settled rows that each step's table had when the plan was made.
-pub type Plan {
-  trigger: Step,
-  steps: List<Step>,
-  sizes: List<Size>,
-  stages: ProofOnly<List<Stage>>,
+// Returns whether a row from `first` up to `end` has the condition's constants.
+pub fn CompiledRule.may_match(
+  self,
+  condition: Access,
+  rows: RowSet,
+  first: Size,
+  end: Size,
+) -> Bool {
+  claim if not result and end <= rows.size {
+    every valuation: Valuation {
+      if fits(self, valuation.values) {
+        every at in first..end { rows.rows[at] != project(condition, valuation.values) }
+      }
+    }
+  }
+
+  for position in first..end {
+    if @has_constants(condition, rows.row(position)) { return true }
+  }
+
+  false
 }
+
+fn CompiledRule.has_constants(self, condition: Access, row: [u32]) -> Bool {
+  for column, register in condition.registers {
+    if register >= @variable_count and row[column] != @registers[register] { return false }
+  }
+
+  true
+}
+
+// The order in which to look up a rule's conditions, once a row has matched `trigger`.
+pub type Plan { trigger: Step, steps: List<Step>, stages: ProofOnly<List<Stage>> }
 
 type Step {
   access: Access,
@@ -47,11 +73,12 @@ pub fn Indexes.new() -> Indexes { Indexes {} }
 
 pub spec fn Plan.condition(self) -> Access { @trigger.access }
 
-// Takes the condition with the fewest matches first. That has to be measured, since a demand may
-// have the same value in every row, and a lookup by that column would then go through all of them.
+// Takes the condition with the fewest matches first, as measured on the trigger's rows from
+// `first_new` on. So a plan is right for any rows, but may be slow for others.
 pub fn Plan.new(
   rule: CompiledRule,
   trigger: Size,
+  first_new: Size,
   settled: [Size],
   tables: [RowSet],
   edit indexes: Indexes,
@@ -64,6 +91,11 @@ pub fn Plan.new(
   var waiting = copy rule.body, steps = List<Step>()
   first = waiting.remove(trigger)
   trigger_step = plan_step(first, rule, waiting, edit is_set)
+  var trials = Trials {}
+  if waiting.size > 1 {
+    trials = Trials.of(trigger_step, rule, tables[first.table], first_new, settled[first.table])
+  }
+
   spec var stages: List<Stage> = [Stage { is_set, waiting }]
   prove trigger_step.leads(rule, first_stage(rule), stages[0])
   while not waiting.is_empty() {
@@ -73,25 +105,21 @@ pub fn Plan.new(
     // A plain test can't add matches, so nothing has to be measured to choose it.
     best = waiting.find_where(access => access.registers.all(register => is_set[register]))
       else waiting.find_min_by(access => {
-        indexes.matches_per_lookup(access, is_set, tables, settled)
+        trials.matches_per_lookup(access, is_set, tables, settled, edit indexes)
       })
       else panic("a condition is waiting")
     next = waiting.remove(best)
-    steps.push(plan_step(next, rule, waiting, edit is_set))
+    step = plan_step(next, rule, waiting, edit is_set)
+    if waiting.size > 1 and not step.is_test() {
+      position = indexes.prepare(next.table, step.key_columns, tables, settled)
+      trials.advance(step, indexes.all.value_at(position))
+    }
+
+    steps.push(step)
     spec stages += [Stage { is_set, waiting }]
   }
 
-  sizes = steps.map(step => settled[step.access.table])
-  Plan { trigger: trigger_step, steps, sizes, stages: proof_only(stages) }
-}
-
-// Returns whether a table has more than doubled since the plan measured it.
-pub fn Plan.is_stale(self, settled: [Size]) -> Bool {
-  for at, step in @steps {
-    if settled[step.access.table] > 2 * @sizes[at] { return true }
-  }
-
-  false
+  Plan { trigger: trigger_step, steps, stages: proof_only(stages) }
 }
 
 fn key_columns(access: Access, is_set: [Bool]) -> List<Size> {
@@ -152,24 +180,6 @@ fn Step.matches(self, row: [u32], edit registers: List<u32>) -> Bool {
   }
 
   true
-}
-
-// Returns the average over the table's settled rows.
-fn Indexes.matches_per_lookup(
-  edit self,
-  access: Access,
-  is_set: [Bool],
-  tables: [RowSet],
-  settled: [Size],
-) -> F64 {
-  require settled[access.table] > 0
-  claim if (old self).are_of(tables, settled) { @are_of(tables, settled) }
-
-  size = settled[access.table]
-  columns = key_columns(access, is_set)
-  if columns.is_empty() { return F64(size) }
-  position = @prepare(access.table, columns, tables, settled)
-  F64(size) / F64(@all.value_at(position).groups.size)
 }
 
 // Returns the position of the table's index on those columns, which then has its settled rows.

@@ -5,7 +5,6 @@ spec fn Reader.is_for(self, table: Int, rules: [CompiledRule]) -> Bool {
   @rule < rules.size
     and @condition < rules[@rule].body.size
     and rules[@rule].body[@condition].table == table
-    and if @plan is some(plan) { plan.is_for(rules[@rule], @condition) }
 }
 
 // The readers are just the conditions on that table.
