@@ -36,3 +36,11 @@ expect_same 'trusts(n3999, X)' '
   trusts(A, B) :- cites(A, B).
   trusts(A, C) :- trusts(A, B), cites_reviewed(B, C).
   cites_reviewed(B, C) :- cites(B, C), tag(C, reviewed).'
+
+rests_on='rests_on(A, B) :- cites(A, B). rests_on(A, C) :- rests_on(A, B), cites(B, C).'
+
+# Which notes share a source with a reviewed one?
+expect_same 'grounded(X)' "$rests_on
+  grounded(A) :- rests_on(A, B), rests_on(C, B), tag(C, reviewed)." "$rests_on
+  grounded(A) :- rests_on(A, B), vetted(B).
+  vetted(B) :- rests_on(C, B), tag(C, reviewed)."
