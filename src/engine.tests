@@ -116,3 +116,34 @@ test "a popular value doesn't make the work quadratic, wherever it comes from" {
   text.add(shuffled_rule(edit rng, head, conditions.split_text("; ").list() + ["link(B, C)"]))
   expect count_in_time(text) == size - 1
 }
+
+// Every note links to every note, so going through two links at once is already too much. The
+// conditions branch out from the head's variables, or from none, and end in a test or in nothing.
+test "conditions that only have to hold somehow don't multiply the work" (seed: u64) {
+  set_time_limit(120s)
+  size = 250
+  var rng = random.new(seed), text = "link(A, B) :- note(A), note(B). ?- note(0).\n"
+  for note in 0..size {
+    text.add("note({note}). late(other{note}). absent(other{note}).\n")
+  }
+
+  text.add("late({size - 1}).\n")
+
+  var conditions: List<Text> = ["link(V0, V1)"], is_met = true
+  for new in 2..rng.between(3, 6) {
+    earlier = if rng.chance(0.1) { copy "_" } else { "V{rng.below(new)}" }
+    conditions.push(
+      if rng.chance(0.5) { "link({earlier}, V{new})" } else { "link(V{new}, {earlier})" }
+    )
+    if rng.chance(0.4) {
+      is_absent = rng.chance(0.3)
+      conditions.push(if is_absent { "absent(V{new})" } else { "late(V{new})" })
+      is_met = is_met and not is_absent
+    }
+  }
+
+  width = rng.below(3)
+  heads: List<Str> = ["found", "found(V0)", "found(V0, V1)"]
+  text.add(shuffled_rule(edit rng, heads[width], conditions.map(condition => condition[..])))
+  expect count_in_time(text) == size * size + if is_met { size.pow(width) } else { 0 }
+}
