@@ -31,6 +31,8 @@
   would act on are escaped.
 - A fact that was given isn't counted as derived, but its copy in a specialized relation is, and so
   is the question's own demand.
+- The engine's own working tables, which are its indexes and the parts of rules that it works out
+  separately, aren't printed or counted. They may cover all of a relation's given facts.
 - A relation with no rules isn't specialized, and rules that the question never reaches are left out.
 - If a helper's name is taken, it gets `_2`, `_3` and so on. With no arguments, the pattern is `0`.
   A name that's only in a question which `--ask` replaced isn't taken.

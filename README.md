@@ -72,7 +72,8 @@ rules, and src/relevance.stet what a question needs. The claims take those defin
   those that are passed to the report are the answers of your own rules, even with `--skip-original`.
 - The count for each relation and each helper is the number of different facts that follow, less
   those that were given.
-- A run can't go on forever. It isn't proved never to panic, and the two claims above are about the
+- Both claims are about the rules as they're printed, though the engine splits some to save work.
+- A run can't go on forever. It isn't proved never to panic, and the claims above are about the
   runs that don't. It would panic at about 4 billion facts in one relation, for example.
 
 **Names and text** (src/naming.stet, src/printer.stet and src/parser.stet)

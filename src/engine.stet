@@ -5,6 +5,7 @@ import ./meaning {
   is_derived_count, is_given, is_instance_of, is_shown, is_valid, rule_applies, value_of,
 }
 import ./rows { RowSet, is_flattened, row_is_appended }
+import ./splitting { split_rules }
 import ./syntax { Atom, Fact, Program, Question, Relation, Rule, Term }
 import ./tables {
   Model, Valuation, adds_consequences, are_counts_of, conclusion_is_added, contents, first_rows,
@@ -61,6 +62,7 @@ pub fn Answers.values(self, position: Int, constants: Constants) -> List<Text> {
 pub data Outcome { answers: Answers, derived: Map<Relation, Int> }
 
 pub fn run(program: Program, question: Question, constants: Constants) -> Outcome {
+  require question.atom.relation.role is not :partial(_)
   claim terminates
 
   // The answers are all that follows and matches the question, each once, and nothing else.
@@ -72,32 +74,47 @@ pub fn run(program: Program, question: Question, constants: Constants) -> Outcom
     is_derived_count(count, program.facts, program.rules, relation)
   }
 
-  var database = Database.of(program.facts, constants)
+  var outcome = run_as_written(program.facts, split_rules(program), question, constants)
+  outcome.derived.retain((relation, _) => relation.role is not :partial(_))
+  outcome
+}
+
+fn run_as_written(
+  facts: [Fact],
+  rules: [Rule],
+  question: Question,
+  constants: Constants,
+) -> Outcome {
+  claim are_answers(result.answers.rows(constants), facts, rules, question.atom)
+  claim every rule in rules { result.derived.has(rule.head.relation) }
+  claim every relation, count in result.derived { is_derived_count(count, facts, rules, relation) }
+
+  var database = Database.of(facts, constants)
   spec loaded = database
-  rules = database.compile_all(program.rules, constants)
-  proof still_given(loaded, database, program.facts, constants)
+  compiled = database.compile_all(rules, constants)
+  proof still_given(loaded, database, facts, constants)
 
   spec before = database.tables
   given = database.tables.map(table => table.size)
-  database.saturate(rules)
+  database.saturate(compiled)
   proof saturation_finds_consequences(
     database.encoding(constants),
-    program.facts,
-    program.rules,
+    facts,
     rules,
+    compiled,
     before,
     database.tables,
   )
 
   var derived = Map<Relation, Int>()
-  for at, rule in rules {
-    invariant every done in program.rules[..at] { derived.has(done.head.relation) }
+  for at, rule in compiled {
+    invariant every done in rules[..at] { derived.has(done.head.relation) }
 
     table = rule.head.table
     proof growth_is_derived(
       database.encoding(constants),
-      program.facts,
-      program.rules,
+      facts,
+      rules,
       before,
       database.tables,
       table,
@@ -109,8 +126,8 @@ pub fn run(program: Program, question: Question, constants: Constants) -> Outcom
   proof matches_are_answers(
     database.encoding(constants),
     database.tables,
-    program.facts,
-    program.rules,
+    facts,
+    rules,
     question.atom,
     answers.rows(constants),
   )

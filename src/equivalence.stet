@@ -41,7 +41,7 @@ pub spec fn passes_on_facts(new: Rule) -> Bool {
 // The rule concludes nothing that the user's rules wouldn't, apart from demands.
 pub spec fn is_faithful(new: Rule, rules: [Rule], derived: Set<Text>) -> Bool {
   match new.head.relation.role {
-    :plain => false
+    :plain | :partial(_) => false
     :demand(_) => true
     :specialized(_) => passes_on_facts(new) or any rule in rules { is_copy(new, rule, derived) }
   }

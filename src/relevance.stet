@@ -72,6 +72,7 @@ pub spec fn is_relevant(program: Program, question: Atom, relation: Relation, ro
     :demand(known) => is_needed(program, question, Request { name, known, values: row })
     :specialized(known) => follows(program.facts, program.rules, Relation { name }, row)
       and is_needed(program, question, Request { name, known, values: known_only(row, known) })
+    :partial(_) => false
   }
 }
 

@@ -6,11 +6,12 @@ pub type Term = constant(Text) | variable(Size)
 // For each of a relation's arguments, whether it's known.
 pub type Pattern = List<Bool>
 
-// The user's own relations are plain. The rewrite adds the others.
+// The user's own relations are plain. The rewrite adds the next two, and the engine the last.
 pub type Role =
   | plain
   | specialized(Pattern)  // the facts that match some demand
   | demand(Pattern)       // the known arguments that facts are wanted for
+  | partial(Size)         // some of a rule's conditions, which are worked out on their own
 
 pub data Relation { name: Text, role: Role = :plain }
 
@@ -29,6 +30,12 @@ pub data Program { facts: List<Fact> = [], rules: List<Rule> = [] }
 // Returns whether the rule is about the user's own relations, as every rule that's parsed is.
 pub fn Rule.is_plain(self) -> Bool {
   @head.relation.role is :plain and @body.all(atom => atom.relation.role is :plain)
+}
+
+// Returns whether the rule has no partial relation, as only those that the engine has split do.
+pub fn Rule.is_whole(self) -> Bool {
+  @head.relation.role is not :partial(_)
+    and @body.all(atom => atom.relation.role is not :partial(_))
 }
 
 fn Term.is_among(self, names: [Text]) -> Bool {

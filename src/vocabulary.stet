@@ -28,6 +28,7 @@ pub spec fn is_in_use(
   match relation.role {
     :plain => is_mentioned(relation.name, program, question)
     :specialized(known) | :demand(known) => goals.has(Goal { name: relation.name, known })
+    :partial(_) => false
   }
 }
 
@@ -44,6 +45,7 @@ pub spec fn is_provided(relation: Relation, goal: Goal, rules: [Rule], program: 
     :specialized(known) => is_version(relation, goal) or any rule in rules {
       is_demand_of(rule.head.relation, Goal { name: relation.name, known })
     }
+    :partial(_) => false
   }
 }
 
