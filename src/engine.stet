@@ -223,11 +223,7 @@ fn Database.compile_atom(
 
   table = @table_for(atom.relation, atom.terms.size)
   var access = Access { table, registers: [] }
-  for at, term in atom.terms {
-    invariant (old registers).is_prefix_of(registers),
-      access.table == table,
-      access.registers.size == at
-
+  for term in atom.terms {
     match term {
       :variable(number) => access.registers.push(number)
       :constant(text) => {
@@ -272,8 +268,10 @@ fn Database.saturate(edit self, rules: [CompiledRule]) {
     decreases room_left(settled)
     invariant lists_unsettled(queue.items(), @tables, settled), indexes.are_of(@tables, settled)
 
-    // Nothing has been added that the rules don't force, and settled rows conclude nothing new.
+    // Nothing has been added that the rules don't force.
     invariant are_forced(rules, old @tables, @tables)
+
+    // Settled rows conclude nothing new.
     invariant are_applied(rules, first_rows(@tables, settled), contents(@tables))
 
     spec earlier = settled
@@ -337,13 +335,7 @@ fn readers_by_table(rules: [CompiledRule], table_count: Size) -> List<List<Reade
 
   var readers = List.filled(table_count, List<Reader>())
   for number, rule in rules {
-    spec before = readers
     for condition, access in rule.body {
-      invariant every table in 0..table_count {
-        before[table].is_prefix_of(readers[table])
-          and every reader in readers[table] { reader.is_for(table, rules[..=number]) }
-      }
-
       invariant every done in 0..condition {
         rule.body[done].table < table_count
           and has_reader(readers[rule.body[done].table], number, done)

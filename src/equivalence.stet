@@ -278,7 +278,6 @@ proof fn conditions_hold(
   } else {
     // The relation has no rules, so the row was given, and both sets of rules have the same facts.
     only_given(program, program.rules, earlier, atom.relation, row)
-    given_follows(program.facts, out, atom.relation, row)
   }
 }
 
@@ -335,7 +334,6 @@ proof fn no_fact_is_lost(out: [Rule], program: Program, goal: Goal, row: [[u8]])
       follows(program.facts, out, Relation { name: goal.name, role: :specialized(goal.known) }, row)
     }
   } by {
-    prove instance(new.head.terms, assignment) == row
     known_values(new.head.terms, goal.known, assignment)
     rule_applies(program.facts, out, new, assignment)
   }

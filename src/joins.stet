@@ -137,7 +137,6 @@ fn plan_step(access: Access, rule: CompiledRule, later: [Access], edit is_set: L
   claim result.access == access
   claim result.sets_the_rest(rule, old is_set, Stage { is_set, waiting: later })
 
-  spec before = Stage { is_set, waiting: later }
   var step = Step {
     access,
     assigns: [],
@@ -145,9 +144,7 @@ fn plan_step(access: Access, rule: CompiledRule, later: [Access], edit is_set: L
     needs_one_match: true,
   }
 
-  for column, register in access.registers {
-    invariant step.assigns.size == column, is_set.size == before.is_set.size
-
+  for register in access.registers {
     is_read = rule.head.registers.has(register) or later.any(each => each.registers.has(register))
     if is_read and not is_set[register] { step.needs_one_match = false }
     step.assigns.push(not is_set[register])

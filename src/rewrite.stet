@@ -200,11 +200,9 @@ fn rules_for(goal: Goal, program: Program, derived: Set<Text>, stored: Set<Text>
   if stored.has(goal.name) { added.push(stored_facts_rule(goal)) }
   for at, rule in program.rules {
     invariant if stored.has(goal.name) { has_facts_rule(added, goal) }
-    invariant has_copies(added, goal, program.rules[..at], derived)
-    invariant every new in added {
-      every atom in new.body { is_provided(atom.relation, goal, added, program) }
-    }
 
+    // Each of the goal's rules so far has its copy, with the demands for its conditions.
+    invariant has_copies(added, goal, program.rules[..at], derived)
     invariant version_rule_count(added, goal)
       == program.rules[..at].count(each => is_rule_for(each, goal))
         + if stored.has(goal.name) { 1 } else { 0 }

@@ -29,8 +29,6 @@ pub fn split_rules(program: Program) -> List<Rule> {
 
     // Each split takes at least one variable out of the trunk.
     for _ in whole.names {
-      invariant is_split_from(rules, program)
-
       anchor = rules[at].body.first_where(atom => is_anchor(atom, rules[at])) else break
       split = split_at(anchor, rules[at], Relation { name: "", role: :partial(rules.size) })
       proof split_keeps_consequences(program.facts, rules, at, split)

@@ -63,18 +63,6 @@ proof fn row_is_grouped(
   }
 
   claim after.is_of(table, columns)
-
-  row = table.rows[before.size]
-  prove every other: List<u32> {
-    is_flattened(
-      after.cells_for(other),
-      rows_with(other, columns, table.rows[..after.size]),
-      table.width,
-    )
-  } by {
-    earlier = rows_with(other, columns, table.rows[..before.size])
-    row_is_appended(before.cells_for(other), earlier, table.width, row)
-  }
 }
 
 // Adding rows, or settling more of them, leaves every index right.

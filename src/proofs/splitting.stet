@@ -241,7 +241,6 @@ proof fn whole_rule_applies(
   claim holds(facts, rules, rule.head, outer)
 
   both = merged(split.branch.body, inner, outer)
-  prove every term in split.branch.head.terms { value_of(term, inner) == value_of(term, outer) }
   prove every atom in split.branch.body {
     instance(atom.terms, both) == instance(atom.terms, inner)
   }
