@@ -5,9 +5,17 @@
   "only when the question or an earlier condition supplies it", so here it isn't, though textbooks
   say it is. In `tainted(X) :- rests_on(X, smith).` all of `rests_on` may be computed and then
   filtered. To pass the value on, supply it first: `retracted(S), rests_on(X, S)`. The answers are
-  the same either way.
+  the same either way, but on 3,000 notes one such question derived 8.8 million facts with the
+  constant in the condition, and 5,876 with it supplied first.
 - **Do rules need `not`, comparisons or arithmetic?** The spec names none, so they're refused.
   Disagreement is a link like any other.
+- **Should a rule that uses itself twice be made quick?** `r(A, C) :- r(A, B), r(B, C).` is run as
+  it's written, so it tries every A, B and C. On 1,000 notes in circles that takes minutes, and the
+  rewritten rules still need nearly every fact. With `cites(B, C)` as its last condition it takes
+  under a second. The command could look for this one shape, and either warn or swap the condition.
+- **Should the rewrite reorder conditions?** It takes "earlier" to mean as written. So with
+  `r(A, C) :- r(A, B), cites(B, C).`, asking `r(X, smith)` derives all of `r`. On 3,000 notes that's
+  8.8 million facts, and 8,887 if the rule is `r(A, C) :- cites(A, B), r(B, C).`
 
 ## Rules that must always hold
 1. The rewritten rules give exactly the answers that my own rules give, even when notes link in

@@ -27,6 +27,8 @@ program without running anything:
     out/demand examples/*.dl --skip-original
     out/demand examples/*.dl --translate
 
+A translation holds only what its own question needs, so don't ask it another.
+
 A file named `-` is standard input. The exit code is 1 for a mistake in the rules or the question, 2
 for a wrong option or a file that can't be read, and 3 if the output couldn't be written.
 
@@ -47,6 +49,11 @@ rewritten rules, `rests_on_bf` is `rests_on` with its first argument known (boun
 free, and `demand_rests_on_bf` holds the values that it's wanted for. A question that needs nearly
 everything may derive more facts than before, and the table shows that too.
 
+Follow links one at a time, as above. A rule that uses itself twice, such as
+`rests_on(A, C) :- rests_on(A, B), rests_on(B, C).`, has the same answers, but can take minutes on
+1,000 notes, with or without the rewrite. So can any rule that lists pairs of notes by joining two
+relations as large as `rests_on`.
+
 The original rules take most of the time. On 5,000 notes with 20,000 random citations they derive 24
 million facts, in about 20 s and 450 MB. The rewritten ones, asked about one note, derive 4,901.
 
@@ -61,6 +68,7 @@ rules, and src/relevance.stet what a question needs. The claims take those defin
 - They derive only what's relevant. A value is in demand only if the question asks for it, or a rule
   that's in demand gets to that condition with all the earlier ones holding. Every other derived
   fact is a true answer to such a demand. That may still be everything, if the question needs it.
+  This is about derived facts, and not work: the engine may still read all the facts that you gave.
 - No rule is written for a relation and pattern that the question never reaches.
 - No relation is specialized twice for one pattern. Each specialized version has one rule for each of
   yours, and one more if the relation also has facts.
@@ -98,7 +106,7 @@ The random programs have up to 20 notes, five conditions in a rule, `_`, quoted 
 that helpers want. A plain model that shares no code with the program says what's right for them.
 
 - That a file's text is parsed as the facts, rules and question that it says, and the messages for
-  mistakes.
+  mistakes. That includes the three line endings, and bytes that aren't UTF-8 in a file or `--ask`.
 - That whole printed lines read back as the facts, rules and question that ran, and that characters
   which a terminal would act on are escaped. Every Unicode character is tried.
 - The order of the answers, the writing of the report, and the table's sums. On random programs, each
@@ -106,3 +114,5 @@ that helpers want. A plain model that shares no code with the program says what'
 - The options and exit codes.
 - Real sizes. test/network.sh compares the answers and totals for 3,000 irregularly linked notes with
   a graph search's, and test/scale.sh runs rings of up to 200,000 notes.
+- That two kinds of rule stay quick: those that meet a very common value, such as a tag on most
+  notes, and those with a chain or a tree of conditions whose variables the head doesn't use.
