@@ -11,6 +11,7 @@ import ./syntax { Question }
 data Options {
   files: Files,         // facts, rules and perhaps a question; - is standard input
   ask: Text?,           // the question, in place of any in the files
+  arrange: Bool,        // arrange each rule for the arguments that are known
   translate: Bool,      // print the facts and the rewritten rules as a program, and run nothing
   skip_original: Bool,  // run only the rewritten rules
 }
@@ -58,9 +59,11 @@ fn run(options: Options) {
 
   io.with_stdout(add => {
     if options.translate {
-      report.write_translation(document.program, question, add)
+      report.write_translation(document.program, question, options.arrange, add)
     } else {
-      report.write_comparison(document.program, question, options.skip_original, add)
+      report.write_comparison(
+        document.program, question, options.arrange, options.skip_original, add,
+      )
     }
   }) catch e {
     fail Failure.write_failed("the output is incomplete: {e.text()}")

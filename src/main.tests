@@ -156,3 +156,89 @@ test "a reader that goes away ends the tool with 141" with scenarios {
     expect process.wait_for_exit(1m) == 141
   })
 }
+
+fn check_output(options: Str, input: Str, stdout: Str) {
+  with_tool(() => {
+    expect run_command("- {options}", input) == CommandResult { stdout }
+  })
+}
+
+test "--arrange orders a translation's conditions, and constants still aren't known"
+    with scenarios {
+  input = """
+    cites(a, b). tag(b, draft). wrote(kim, b, 2014). strict.
+    uses(A, B) :- cites(A, B).
+    flag(A) :- uses(A, smith), wrote(_, B, _), cites(A, B), tag(B, draft), strict.
+    ?- flag(X).
+    """
+
+  check_output("--arrange --translate", input, """
+    cites(a, b).
+    tag(b, draft).
+    wrote(kim, b, 2014).
+    strict.
+    demand_flag_f.
+    demand_uses_bf(A) :- demand_flag_f, strict, tag(B, draft), cites(A, B), wrote(_, B, _).
+    flag_f(A) :- demand_flag_f, strict, tag(B, draft), cites(A, B), wrote(_, B, _), uses_bf(A, smith).
+    uses_bf(A, B) :- demand_uses_bf(A), cites(A, B).
+    ?- flag_f(X).
+
+    """)
+}
+
+test "a relation with given facts isn't a chain" with scenarios {
+  input = """
+    e(a, b). e(c, d). r(b, c).
+    r(A, B) :- e(A, B).
+    r(A, C) :- r(A, B), e(B, C).
+    ?- r(X, d).
+    """
+
+  check_output("--arrange", input, """
+    Rewritten rules:
+      demand_r_fb(d).
+      r_fb(X1, X2) :- demand_r_fb(X2), r(X1, X2).
+      r_fb(A, B) :- demand_r_fb(B), e(A, B).
+      demand_r_fb(B) :- demand_r_fb(C), e(B, C).
+      r_fb(A, C) :- demand_r_fb(C), e(B, C), r_fb(A, B).
+      ?- r_fb(X, d).
+
+    Answers: 2, the same from both sets of rules
+      r(b, d).
+      r(c, d).
+
+    Facts derived:
+      relation  original  rewritten  of which demand
+      r                3          5                2
+      (total)          3          5                2
+
+    """)
+}
+
+test "a relation whose rules have different links isn't a chain" with scenarios {
+  input = """
+    supports(b, c). cites(a, b). cites(z, a). cites(c, d).
+    r(A, B) :- supports(A, B).
+    r(A, C) :- cites(A, B), r(B, C).
+    ?- r(X, Y).
+    """
+
+  check_output("--arrange", input, """
+    Rewritten rules:
+      demand_r_ff.
+      r_ff(A, B) :- demand_r_ff, supports(A, B).
+      r_ff(A, C) :- demand_r_ff, r_ff(B, C), cites(A, B).
+      ?- r_ff(X, Y).
+
+    Answers: 3, the same from both sets of rules
+      r(a, c).
+      r(b, c).
+      r(z, c).
+
+    Facts derived:
+      relation  original  rewritten  of which demand
+      r                3          4                1
+      (total)          3          4                1
+
+    """)
+}

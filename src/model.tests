@@ -142,7 +142,7 @@ pub fn Sample.derived_count(self) -> Int { @consequences().size - Set.of(@facts)
 
 // Works back from the question through the user's own rules, as a person would, and returns all
 // that gets asked of the relations that have rules. An argument that isn't known is `_`.
-pub fn Sample.requests(self, known: Set<Literal>) -> List<Literal> {
+pub fn Sample.requests(self, known: Set<Literal>, arranges: Bool) -> List<Literal> {
   has_rules = Set.of(@clauses.map(clause => copy clause.head.relation))
   if not has_rules.has(@question.relation) { return [] }
 
@@ -151,8 +151,9 @@ pub fn Sample.requests(self, known: Set<Literal>) -> List<Literal> {
   while done < requests.size {
     request = copy requests.key_at(done)
     is_known = request.arguments.map(argument => argument != "_")
-    for clause in @clauses {
-      if clause.head.relation != request.relation { continue }
+    for written in @clauses {
+      if written.head.relation != request.relation { continue }
+      clause = if arranges { @arranged(written, is_known) } else { written }
       given =
         unify(chosen(clause.head.arguments, is_known), chosen(request.arguments, is_known), [])
       var bindings: List<Binding> = [given else continue]
@@ -171,7 +172,45 @@ pub fn Sample.requests(self, known: Set<Literal>) -> List<Literal> {
   requests.keys()
 }
 
-// A constant that's written in a condition isn't known. NOTES.md says why.
+// Returns the clause as --arrange should have it, when those of its head's arguments are known.
+pub fn Sample.arranged(self, clause: Clause, is_known: [Bool]) -> Clause {
+  demanded = chosen(clause.head.arguments, is_known)
+  var body = List<Literal>(), left = copy clause.body
+  while not left.is_empty() {
+    known = (demanded + body.flat_map(each => each.arguments)).filter(
+      argument => is_variable(argument) and argument != "_"
+    )
+    var best = preferred(
+      left,
+      each => each.relation == clause.head.relation
+        and each.arguments.map(argument => known.has(argument)) == is_known
+        and chosen(each.arguments, is_known) == demanded,
+    )
+    best = preferred(
+      best,
+      each => each.arguments.any(argument => known.has(argument))
+        or not each.arguments.any(argument => is_variable(argument)),
+    )
+    best = preferred(best, each => not @clauses.any(rule => rule.head.relation == each.relation))
+    fewest = best.map(each => each.unknown_count(known)).min()
+    best = preferred(best, each => each.unknown_count(known) == fewest)
+    body.push(left.remove(left.find(best[0]) else panic("it's one of those left")))
+  }
+
+  Clause { head: clause.head, body }
+}
+
+// Keeps the conditions that meet a preference, unless none does.
+fn preferred(conditions: [Literal], meets: fn(Literal) -> Bool) -> List<Literal> {
+  if conditions.any(meets) { conditions.filter(meets) } else { conditions }
+}
+
+fn Literal.unknown_count(self, known: [Text]) -> Int {
+  named = @arguments.filter(each => is_variable(each) and each != "_" and not known.has(each))
+  Set.of(named).size + @arguments.count(each => each == "_")
+}
+
+// A constant that's written in a condition isn't known.
 fn Literal.request(self, binding: Binding) -> Literal {
   arguments = @arguments.map(argument => {
     copy (if is_variable(argument) { lookup(binding, argument) else "_" } else { "_" })

@@ -8,8 +8,13 @@ import ./rewrite { rewrite }
 import ./syntax { Program, Question, Relation }
 
 // Writes a whole program that needs no other file: the facts, the new rules and the new question.
-pub fn write_translation<E>(program: Program, question: Question, add: fn([u8]) fails E) {
-  rewritten = rewrite(program, question)
+pub fn write_translation<E>(
+  program: Program,
+  question: Question,
+  arranges: Bool,
+  add: fn([u8]) fails E,
+) {
+  rewritten = rewrite(program, question, arranges)
   naming = Naming.new(program, question, rewritten.goals)
   for fact in program.facts { add(printer.fact_line(fact.name, fact.values)) }
   for rule in rewritten.rules { add(printer.rule_line(rule, naming)) }
@@ -20,10 +25,11 @@ pub fn write_translation<E>(program: Program, question: Question, add: fn([u8]) 
 pub fn write_comparison<E>(
   program: Program,
   question: Question,
+  arranges: Bool,
   skips_original: Bool,
   add: fn([u8]) fails E,
 ) {
-  rewritten = rewrite(program, question)
+  rewritten = rewrite(program, question, arranges)
   constants = Constants.new(program, question)
   after = engine.run(Program { ..program, rules: rewritten.rules }, rewritten.question, constants)
   before: Outcome? = if skips_original { none } else { engine.run(program, question, constants) }

@@ -10,10 +10,10 @@ fn parse(text: Str) -> (Program, Question) {
   (document.program, document.questions[0])
 }
 
-fn translation_of(text: Str) -> Text {
+fn translation_of(text: Str, arranges: Bool = false) -> Text {
   (program, question) = parse(text)
   var output = List<u8>()
-  write_translation(program, question, piece => output.extend(piece))
+  write_translation(program, question, arranges, piece => output.extend(piece))
   output.utf8_lossy()
 }
 
@@ -60,7 +60,7 @@ test "a helper takes no name of the user's, nor another helper's" {
 test "a translation that's read back gives the model's answers" (seed: u64) {
   set_time_limit(120s)
   sample = samples.both(seed)[each(0..2)]
-  (program, question) = parse(translation_of(sample.source()))
+  (program, question) = parse(translation_of(sample.source(), arranges: each(false, true)))
   constants = engine.Constants.new(program, question)
   answers = engine.run(program, question, constants).answers
   expect List.filled_by(answers.size, at => answers.values(at, constants)) == sample.answers()
@@ -80,9 +80,9 @@ fn as_read(atoms: [Atom], naming: Naming) -> List<Atom> {
   })
 }
 
-fn check_reads_back(program: Program, question: Question) {
+fn check_reads_back(program: Program, question: Question, arranges: Bool) {
   var output = List<u8>()
-  write_translation(program, question, piece => output.extend(piece))
+  write_translation(program, question, arranges, piece => output.extend(piece))
   (read_program, read_question) = parse(output.utf8() else panic("the output isn't UTF-8"))
 
   // The question's own demand has no conditions, so it reads back as one more fact.
@@ -91,7 +91,7 @@ fn check_reads_back(program: Program, question: Question) {
     terms: fact.values.map(value => Term.constant(value)),
   })
 
-  rewritten = rewrite(program, question)
+  rewritten = rewrite(program, question, arranges)
   naming = Naming.new(program, question, rewritten.goals)
   expect read_program.facts[..program.facts.size] == program.facts
   expect read_facts.map(head => copy [head][..]) + read_program.rules.map(rule => atoms_of(rule))
@@ -104,7 +104,7 @@ fn atoms_of(rule: Rule) -> List<Atom> { [rule.head] + rule.body }
 test "a translation reads back as the very facts, rules and question that would run" (seed: u64) {
   for sample in samples.both(seed) {
     (program, question) = parse(sample.source())
-    check_reads_back(program, question)
+    for arranges in [false, true] { check_reads_back(program, question, arranges) }
   }
 }
 
@@ -115,13 +115,19 @@ test "so does one with any text in its facts, heads, conditions and question" (a
   changed.rules[0].head.terms[0] = :constant(b)
   changed.rules[1].body[1].terms[1] = :constant(a)
   asked.atom.terms[1] = :constant(b)
-  check_reads_back(changed, asked)
+  check_reads_back(changed, asked, arranges: each(false, true))
 }
 
-fn comparison_of(text: Str) -> Text {
+fn comparison_of(text: Str, arranges: Bool = false) -> Text {
   (program, question) = parse(text)
   var output = List<u8>()
-  write_comparison(program, question, skips_original: false, piece => output.extend(piece))
+  write_comparison(
+    program,
+    question,
+    arranges,
+    skips_original: false,
+    piece => output.extend(piece),
+  )
   output.utf8_lossy()
 }
 
@@ -142,8 +148,9 @@ test "each relation's row adds up its patterns, even where the rewrite costs mor
 test "the report has the model's answers and totals" (seed: u64) {
   set_time_limit(120s)
   sample = samples.both(seed)[each(0..2)]
-  [rules, answers, counts] =
-    comparison_of(sample.source()).split_text("\n\n").list() else panic("a report has three parts")
+  arranges = each(false, true)
+  [rules, answers, counts] = comparison_of(sample.source(), arranges).split_text("\n\n").list()
+    else panic("a report has three parts")
 
   known = sample.consequences()
   expected = sample.question.matches_in(known).map(fact => "  {fact.source()}.")
@@ -152,7 +159,8 @@ test "the report has the model's answers and totals" (seed: u64) {
 
   // The rules in the report are those of the translation, which another test reads back.
   lines = rules.lines()[1..].map(line => line.trim_prefix("  "))
-  expect lines.join("\n") == translation_of(sample.source()).lines()[sample.facts.size..].join("\n")
+  expect lines.join("\n")
+    == translation_of(sample.source(), arranges).lines()[sample.facts.size..].join("\n")
 
   printed = lines[..lines.size - 1]
   rewritten = Sample { ..sample, clauses: printed.map(line => Clause.from_source(line)) }
@@ -167,7 +175,8 @@ test "each relation's counts are just what the question needs" (seed: u64) {
   set_time_limit(120s)
   sample = samples.both(seed)[each(0..2)]
   known = sample.consequences()
-  requests = sample.requests(known)
+  arranges = each(false, true)
+  requests = sample.requests(known, arranges)
   var expected = List<Text>()
   for name in Set.of(sample.clauses.map(clause => copy clause.head.relation)) {
     original = known.count(fact => fact.relation == name and not sample.facts.has(fact))
@@ -175,8 +184,43 @@ test "each relation's counts are just what the question needs" (seed: u64) {
     expected.push("{name} {original} {demand.size + relevant_count(demand, known)} {demand.size}")
   }
 
-  lines = comparison_of(sample.source()).cut_text("of which demand\n").1?.lines()
+  lines = comparison_of(sample.source(), arranges).cut_text("of which demand\n").1?.lines()
     else panic("a report has a table")
   expect lines[..lines.size - 1].map(line => line.words().list().join(" ").replace(",", ""))
     == expected
+}
+
+// Returns the atom as the user would have written it, under its relation's own name.
+fn literal_of(atom: Atom, names: [Text]) -> Literal {
+  line = printer.rule_line(
+    Rule {
+      head: Atom { ..atom, relation: Relation { name: atom.relation.name } },
+      body: [],
+      names,
+    },
+    Naming.new(Program {}, Question { atom, names }, []),
+  )
+
+  Clause.from_source(line.trim()).head
+}
+
+test "each version's rules are the model's arrangement of the user's, in their places" (seed: u64) {
+  for sample in samples.both(seed) {
+    (program, question) = parse(sample.source())
+    rewritten = rewrite(program, question, arranges: true)
+    for goal in rewritten.goals {
+      version = Relation { name: goal.name, role: :specialized(goal.known) }
+      clauses = rewritten.rules.filter(rule => rule.head.relation == version).map(rule => Clause {
+        head: literal_of(rule.head, rule.names),
+        body: rule.body[1..].map(atom => literal_of(atom, rule.names)),
+      })
+
+      // The rule that passes on a relation's facts comes before the user's.
+      first = if sample.facts.any(fact => fact.relation == goal.name) { 1 } else { 0 }
+      expect clauses[first..]
+        == sample.clauses
+          .filter(clause => clause.head.relation == goal.name)
+          .map(clause => sample.arranged(clause, goal.known))
+    }
+  }
 }

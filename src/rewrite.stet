@@ -1,4 +1,5 @@
 // The magic sets rewrite, which passes known arguments through each rule from left to right.
+import ./arranging { in_preferred_order }
 import ./economy {
   demands_are_for_conditions, demands_condition, is_cut_from, is_sparing, only_relevant_follows,
 }
@@ -22,7 +23,8 @@ pub data Goal { name: Text, known: Pattern }
 // The rules run on the same facts as the original ones. `goals` is in the order of discovery.
 pub data Rewritten { goals: List<Goal>, rules: List<Rule>, question: Question }
 
-pub fn rewrite(program: Program, question: Question) -> Rewritten {
+// If `arranges` is set, each goal's rules are first arranged for its pattern.
+pub fn rewrite(program: Program, question: Question, arranges: Bool) -> Rewritten {
   require question.atom.relation.role is :plain, program.rules.all(rule => rule.is_plain())
 
   // It always returns, so the claims below cover every call.
@@ -105,7 +107,7 @@ pub fn rewrite(program: Program, question: Question) -> Rewritten {
     invariant every at in 0..done { serves(rules, goals[at], program, derived) }
 
     proof goals_are_bounded(goals, question.atom, program.rules)
-    added = rules_for(goals[done], program, derived, stored)
+    added = rules_for(goals[done], program, derived, stored, arranges)
     spec before = goals
     add_demanded_goals(added, edit goals)
     prove every at in before.size..goals.size { calls(program.rules, goals[done], goals[at]) }
@@ -171,7 +173,13 @@ fn add_demanded_goals(rules: [Rule], edit goals: List<Goal>) {
 }
 
 // `derived` names the relations that have rules, and `stored` those that have facts.
-fn rules_for(goal: Goal, program: Program, derived: Set<Text>, stored: Set<Text>) -> List<Rule> {
+fn rules_for(
+  goal: Goal,
+  program: Program,
+  derived: Set<Text>,
+  stored: Set<Text>,
+  arranges: Bool,
+) -> List<Rule> {
   proved require every rule in program.rules { rule.is_plain() }
   proved require stored.has(goal.name) == program.facts.any(fact => fact.name == goal.name)
   claim serves(result, goal, program, derived)
@@ -208,7 +216,8 @@ fn rules_for(goal: Goal, program: Program, derived: Set<Text>, stored: Set<Text>
         + if stored.has(goal.name) { 1 } else { 0 }
 
     if rule.head.relation.name == goal.name and rule.head.terms.size == goal.known.size {
-      guarded = specialize(rule, goal.known, derived)
+      source = if arranges { in_preferred_order(rule, goal.known, derived) } else { rule }
+      guarded = specialize(source, goal.known, derived)
       demands = demand_rules(guarded)
       proof demands_are_for_conditions(demands, guarded, rule, derived)
       proof conditions_are_provided(guarded, rule, demands, goal, program, derived)
@@ -291,7 +300,7 @@ fn specialized(atom: Atom, known: Pattern) -> Atom {
   }
 }
 
-fn demand(atom: Atom, known: Pattern) -> Atom {
+pub fn demand(atom: Atom, known: Pattern) -> Atom {
   proved require known.size == atom.terms.size
   claim is_demand_for(result, atom, known)
   claim every term in result.terms {

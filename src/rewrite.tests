@@ -12,15 +12,15 @@ fn parse(text: Str) -> (Program, Question) {
 // Returns each goal's name and pattern, with b for a known argument and f for a free one.
 fn goals_of(text: Str) -> Text {
   (program, question) = parse(text)
-  rewrite(program, question).goals
+  rewrite(program, question, arranges: false).goals
     .map(goal => "{goal.name}:{goal.known.map(known => if known { "b" } else { "f" }).join("")}")
     .join(" ")
 }
 
 // Returns the rewritten rules' answers, and how many facts they derived.
-fn solve(text: Str) -> (List<List<Text>>, Int) {
+fn solve(text: Str, arranges: Bool = false) -> (List<List<Text>>, Int) {
   (program, question) = parse(text)
-  rewritten = rewrite(program, question)
+  rewritten = rewrite(program, question, arranges)
   constants = engine.Constants.new(program, question)
   outcome = engine.run(Program { ..program, rules: rewritten.rules }, rewritten.question, constants)
   answers = List.filled_by(outcome.answers.size, at => outcome.answers.values(at, constants))
@@ -60,7 +60,10 @@ test "notes that the question doesn't reach cost nothing" {
 
 test "the rewritten rules give the model's answers" (seed: u64) {
   set_time_limit(120s)
-  for sample in samples.both(seed) { expect solve(sample.source()).0 == sample.answers() }
+  for sample in samples.both(seed) {
+    expected = sample.answers()
+    for arranges in [false, true] { expect solve(sample.source(), arranges).0 == expected }
+  }
 }
 
 // Most samples have no answer that takes a rule, so this makes sure that enough of them do.
@@ -70,7 +73,7 @@ test "hundreds of samples with derived answers keep them" {
   for seed in 0..3000 {
     sample = samples.sparse(u64(seed))
     expected = sample.answers()
-    expect solve(sample.source()).0 == expected
+    for arranges in [false, true] { expect solve(sample.source(), arranges).0 == expected }
     if expected != Sample { ..sample, clauses: [] }.answers() { derived_count += 1 }
   }
 
