@@ -1,9 +1,17 @@
 // Arranges a rule for the arguments that its demand knows, as --arrange asks.
+import ./chains { from_known_end }
 import ./rewrite { demand }
-import ./syntax { Atom, Pattern, Rule, Term }
+import ./syntax { Atom, Pattern, Relation, Rule, Term }
 
-// Places the conditions one at a time. `derived` names the relations that have rules.
-pub fn in_preferred_order(rule: Rule, known: Pattern, derived: Set<Text>) -> Rule {
+// `link` is the link of the rule's relation, if that's a chain. `derived` names the relations that
+// have rules.
+pub fn arrange(rule: Rule, known: Pattern, link: Relation?, derived: Set<Text>) -> Rule {
+  if link is some(relation) { return from_known_end(rule, relation, known) }
+  in_preferred_order(rule, known, derived)
+}
+
+// Places the conditions one at a time.
+fn in_preferred_order(rule: Rule, known: Pattern, derived: Set<Text>) -> Rule {
   own = demand(rule.head, known)
   var supplied = Set.of(own.terms), left = copy rule.body, body = List<Atom>()
   while not left.is_empty() {

@@ -56,3 +56,56 @@ test "then the one with the fewest different variables that aren't known" {
 test "and then the one that's written first" {
   expect order_of("p(X) :- f(X, Y), e(X, Z), f(X, W)", "p(a)") == "f(X, Y), e(X, Z), f(X, W)"
 }
+
+// Returns the last of r's rules, as it's printed for the question.
+fn last_rule_of(rules: Str, question: Str) -> Text {
+  lines = arranged_lines("{rules} ?- {question}.")
+  version = lines.first_where(line => line.starts_with("r_"))?.cut('(').0 else panic("r has rules")
+  lines.last_where(line => line.starts_with(version)) else panic("r has rules")
+}
+
+test "a chain's step has one form for each pattern, however it's written" {
+  (one, other) = each(("r(A, B)", "e(B, C)"), ("e(A, B)", "r(B, C)"), ("r(A, B)", "r(B, C)"))
+  rules = "r(C, A) :- e(C, A). r(A, C) :- {each("{one}, {other}", "{other}, {one}")}."
+  expect last_rule_of(rules, "r(X, c)") == "r_fb(A, C) :- demand_r_fb(C), r_fb(B, C), e(A, B)."
+  expect last_rule_of(rules, "r(a, Y)") == "r_bf(A, C) :- demand_r_bf(A), r_bf(A, B), e(B, C)."
+  expect last_rule_of(rules, "r(a, c)") == "r_bb(A, C) :- demand_r_bb(A, C), r_bf(A, B), e(B, C)."
+  expect last_rule_of(rules, "r(X, X)") == "r_ff(A, C) :- demand_r_ff, r_ff(A, B), e(B, C)."
+}
+
+test "a step keeps its conditions unless the relation's only other rule is its link" {
+  others = each(
+    "",
+    "r(A, B) :- f(A, B).",
+    "r(A, B) :- e(B, A).",
+    "r(A, A) :- e(A, A).",
+    "r(A, b) :- e(A, b).",
+    "r(A, B) :- e(A, B), z.",
+    "r(A, B) :- e(A, B). r(A, B) :- e(A, B).",
+    "r(A, B) :- e(A, B). r(a, b).",
+  )
+
+  expect last_rule_of("{others} r(A, C) :- r(A, B), e(B, C).", "r(X, c)")
+    == "r_fb(A, C) :- demand_r_fb(C), e(B, C), r_fb(A, B)."
+}
+
+test "a relation isn't its own link" {
+  expect last_rule_of("r(A, B) :- r(A, B). r(A, C) :- r(B, C), r(A, B).", "r(X, Y)")
+    == "r_ff(A, C) :- demand_r_ff, r_ff(B, C), r_fb(A, B)."
+}
+
+test "a rule that's only like a step keeps its conditions" {
+  (step, expected) = each(
+    ("r(A, C) :- e(A, B), e(B, C).", "e(B, C), e(A, B)."),
+    ("r(A, C) :- r(A, B), e(C, B).", "e(C, B), r_fb(A, B)."),
+    ("r(A, C) :- r(A, _), e(_, C).", "e(_, C), r_ff(A, _)."),
+    ("r(A, C) :- r(A, b), e(b, C).", "e(b, C), r_ff(A, b)."),
+    ("r(A, C) :- r(A, A), e(A, C).", "e(A, C), r_bb(A, A)."),
+    ("r(A, C) :- r(A, C), e(C, C).", "r_fb(A, C), e(C, C)."),
+    ("r(C, C) :- r(C, B), e(B, C).", "e(B, C), r_bb(C, B)."),
+    ("r(A, C) :- r(A, B), e(B, C), z.", "z, e(B, C), r_fb(A, B)."),
+  )
+
+  expect last_rule_of("r(A, B) :- e(A, B). {step}", "r(X, c)").cut_text("demand_r_fb(C), ").1
+    == expected
+}

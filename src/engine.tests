@@ -61,7 +61,7 @@ fn check_against_model(sample: Sample) -> Int {
 
 test "answers and counts match the model's" (seed: u64) {
   set_time_limit(120s)
-  for sample in samples.both(seed) { _ = check_against_model(sample) }
+  for sample in samples.all(seed) { _ = check_against_model(sample) }
 }
 
 // Small tables never make the engine plan again or extend an index, so enough have to be large.

@@ -174,6 +174,8 @@ pub fn Sample.requests(self, known: Set<Literal>, arranges: Bool) -> List<Litera
 
 // Returns the clause as --arrange should have it, when those of its head's arguments are known.
 pub fn Sample.arranged(self, clause: Clause, is_known: [Bool]) -> Clause {
+  if @chain_step(clause, is_known) is some(step) { return step }
+
   demanded = chosen(clause.head.arguments, is_known)
   var body = List<Literal>(), left = copy clause.body
   while not left.is_empty() {
@@ -198,6 +200,51 @@ pub fn Sample.arranged(self, clause: Clause, is_known: [Bool]) -> Clause {
   }
 
   Clause { head: clause.head, body }
+}
+
+// Returns the clause's arranged form if it's a chain's step. To find out, this writes the ticket's
+// rules with every choice of link and variables, and compares their text.
+pub fn Sample.chain_step(self, clause: Clause, is_known: [Bool]) -> Clause? {
+  r = clause.head.relation
+  own = @clauses.filter(each => each.head.relation == r)
+  if own.size != 2 or @facts.any(fact => fact.relation == r) { return none }
+
+  base = try own.first_where(each => each != clause and each.body.size == 1)
+  link = base.body[0].relation
+  is_base = link != r
+    and base.namings(2).any(
+      names => base == Clause.from_source("{r}({names.join(", ")}) :- {link}({names.join(", ")}).")
+    )
+  if not is_base { return none }
+
+  for names in clause.namings(3) {
+    (a, b, c) = (names[0], names[1], names[2])
+    head = "{r}({a}, {c})"
+    for (first, second) in [(r, link), (link, r), (r, r)] {
+      (one, other) = ("{first}({a}, {b})", "{second}({b}, {c})")
+      if clause == Clause.from_source("{head} :- {one}, {other}.")
+          or clause == Clause.from_source("{head} :- {other}, {one}.") {
+        if is_known == [false, true] {
+          return Clause.from_source("{head} :- {r}({b}, {c}), {link}({a}, {b}).")
+        }
+
+        return Clause.from_source("{head} :- {r}({a}, {b}), {link}({b}, {c}).")
+      }
+    }
+  }
+
+  none
+}
+
+// Returns each way to list that many different named variables of the clause.
+fn Clause.namings(self, count: Int) -> List<List<Text>> {
+  if count == 0 { return [[]] }
+  variables = Set.of(@body.flat_map(each => each.arguments))
+    .keys()
+    .filter(argument => is_variable(argument) and argument != "_")
+  @namings(count - 1).flat_map(
+    names => variables.filter(name => not names.has(name)).map(name => names + [copy name])
+  )
 }
 
 // Keeps the conditions that meet a preference, unless none does.

@@ -59,7 +59,7 @@ test "a helper takes no name of the user's, nor another helper's" {
 
 test "a translation that's read back gives the model's answers" (seed: u64) {
   set_time_limit(120s)
-  sample = samples.both(seed)[each(0..2)]
+  sample = samples.all(seed)[each(0..3)]
   (program, question) = parse(translation_of(sample.source(), arranges: each(false, true)))
   constants = engine.Constants.new(program, question)
   answers = engine.run(program, question, constants).answers
@@ -102,7 +102,7 @@ fn check_reads_back(program: Program, question: Question, arranges: Bool) {
 fn atoms_of(rule: Rule) -> List<Atom> { [rule.head] + rule.body }
 
 test "a translation reads back as the very facts, rules and question that would run" (seed: u64) {
-  for sample in samples.both(seed) {
+  for sample in samples.all(seed) {
     (program, question) = parse(sample.source())
     for arranges in [false, true] { check_reads_back(program, question, arranges) }
   }
@@ -147,7 +147,7 @@ test "each relation's row adds up its patterns, even where the rewrite costs mor
 // The model runs the printed rules too, so this checks the rewritten count without the engine.
 test "the report has the model's answers and totals" (seed: u64) {
   set_time_limit(120s)
-  sample = samples.both(seed)[each(0..2)]
+  sample = samples.all(seed)[each(0..3)]
   arranges = each(false, true)
   [rules, answers, counts] = comparison_of(sample.source(), arranges).split_text("\n\n").list()
     else panic("a report has three parts")
@@ -173,7 +173,7 @@ test "the report has the model's answers and totals" (seed: u64) {
 // would show.
 test "each relation's counts are just what the question needs" (seed: u64) {
   set_time_limit(120s)
-  sample = samples.both(seed)[each(0..2)]
+  sample = samples.all(seed)[each(0..3)]
   known = sample.consequences()
   arranges = each(false, true)
   requests = sample.requests(known, arranges)
@@ -205,7 +205,7 @@ fn literal_of(atom: Atom, names: [Text]) -> Literal {
 }
 
 test "each version's rules are the model's arrangement of the user's, in their places" (seed: u64) {
-  for sample in samples.both(seed) {
+  for sample in samples.all(seed) {
     (program, question) = parse(sample.source())
     rewritten = rewrite(program, question, arranges: true)
     for goal in rewritten.goals {

@@ -1,5 +1,6 @@
 // The magic sets rewrite, which passes known arguments through each rule from left to right.
-import ./arranging { in_preferred_order }
+import ./arranging { arrange }
+import ./chains { chain_link }
 import ./economy {
   demands_are_for_conditions, demands_condition, is_cut_from, is_sparing, only_relevant_follows,
 }
@@ -204,6 +205,7 @@ fn rules_for(
     }
   }
 
+  link: Relation? = if arranges { chain_link(goal.name, program, stored) } else { none }
   var added = List<Rule>()
   if stored.has(goal.name) { added.push(stored_facts_rule(goal)) }
   for at, rule in program.rules {
@@ -216,7 +218,7 @@ fn rules_for(
         + if stored.has(goal.name) { 1 } else { 0 }
 
     if rule.head.relation.name == goal.name and rule.head.terms.size == goal.known.size {
-      source = if arranges { in_preferred_order(rule, goal.known, derived) } else { rule }
+      source = if arranges { arrange(rule, goal.known, link, derived) } else { rule }
       guarded = specialize(source, goal.known, derived)
       demands = demand_rules(guarded)
       proof demands_are_for_conditions(demands, guarded, rule, derived)

@@ -60,7 +60,7 @@ test "notes that the question doesn't reach cost nothing" {
 
 test "the rewritten rules give the model's answers" (seed: u64) {
   set_time_limit(120s)
-  for sample in samples.both(seed) {
+  for sample in samples.all(seed) {
     expected = sample.answers()
     for arranges in [false, true] { expect solve(sample.source(), arranges).0 == expected }
   }
@@ -78,4 +78,27 @@ test "hundreds of samples with derived answers keep them" {
   }
 
   expect derived_count >= 200
+}
+
+// This makes sure that enough samples have a chain whose step matters, and enough only nearly do.
+test "hundreds of chains and near misses keep their answers when they're arranged" {
+  set_time_limit(120s)
+  var chain_count = 0, miss_count = 0
+  for seed in 0..1500 {
+    sample = samples.chained(u64(seed))
+    expected = sample.answers()
+    expect solve(sample.source(), arranges: true).0 == expected
+
+    step = sample.clauses.first_where(
+      clause => clause.head.relation == "p" and clause.body.size > 1
+    ) else continue
+    if expected
+        == Sample { ..sample, clauses: sample.clauses.filter(each => each != step) }.answers() {
+      continue
+    }
+
+    if sample.chain_step(step, [true, false]) is none { miss_count += 1 } else { chain_count += 1 }
+  }
+
+  expect chain_count >= 100 and miss_count >= 20
 }

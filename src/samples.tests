@@ -184,4 +184,99 @@ const names: List<Text> = ["X", "X2", "_x", "Note", "X1"]
 
 fn pick<T: Copy>(edit rng: random.Rng, items: [T]) -> T { copy items[rng.below(items.size)] }
 
-pub fn both(seed: u64) -> List<Sample> { [sparse(seed), linked(seed)] }
+// In these, @ is the relation and # is its link.
+const steps: List<Text> = [
+  "@(X, Z) :- @(X, Y), #(Y, Z).",
+  "@(X, Z) :- #(X, Y), @(Y, Z).",
+  "@(X, Z) :- @(X, Y), @(Y, Z).",
+]
+
+// These make the link `l` depend on the chains, or use them with other patterns.
+const around_chains: List<Text> = [
+  "l(Y, X) :- p(X, Y), p_bb(Y).",
+  "l(X, Z) :- q(Y, Z), f(X, Y).",
+  "l(X, Y) :- p(Y, X), q(X, _).",
+  "s(X, Y) :- p(Y, Z), q(X, Z).",
+  "s(X, Y) :- q(X, Y), p_bb(Y), p(Y, X).",
+]
+
+// Linked notes with two chains, p and q. Some have one slip, which seldom leaves them chains.
+pub fn chained(seed: u64) -> Sample {
+  var rng = random.new(seed)
+  notes = List.filled_by(rng.between(2, 7), number => "n{number}")
+  var facts = links(edit rng, notes).filter(_ => rng.chance(0.7))
+  var clauses = [Clause.from_source("l(X, Y) :- e(X, Y).")].map(clause => copy clause)
+  for line in rng.sample(around_chains, rng.below(4)) { clauses.push(Clause.from_source(line)) }
+  for relation in ["p", "q"] {
+    link = pick(edit rng, ["e", "f", "l", "l", "p", "q"])
+    var own = ["@(X, Y) :- #(X, Y).", pick(edit rng, steps)].map(
+      line => Clause.from_source(line.replace("@", relation).replace("#", link))
+    )
+    if rng.chance(0.3) { slip(edit rng, edit own, edit facts, notes) }
+    clauses.extend(own.map(clause => disguised(edit rng, clause)))
+  }
+
+  rng.shuffle(edit clauses)
+  question = Literal {
+    relation: pick(edit rng, clauses).head.relation,
+    arguments: List.filled_by(
+      2,
+      _ => pick(edit rng, if rng.chance(0.5) { notes[..] } else { letters }),
+    ),
+  }
+
+  Sample { facts, clauses, question }
+}
+
+// Changes one thing about a chain's two rules, or gives it a fact.
+fn slip(edit rng: random.Rng, edit own: List<Clause>, edit facts: List<Literal>, notes: [Text]) {
+  at = rng.below(2)
+  var clause = copy own[at]
+  condition = rng.below(clause.body.size)
+  argument = pick(edit rng, letters + [pick(edit rng, notes)])
+  match rng.below(8) {
+    0 => facts.push(Literal { ..clause.head, arguments: [pick(edit rng, notes), notes[0]] })
+    1 => own.push(
+      Clause.from_source("{clause.head.source()} :- f({clause.head.arguments.join(", ")}).")
+    )
+    2 => clause.body.push(Literal { relation: "p_bb", arguments: [argument] })
+    3 => clause.body[condition].relation = pick(edit rng, ["e", "f", "p", "q"])
+    4 => clause.body[condition].arguments.reverse()
+    5 => clause.body[condition].arguments[rng.below(2)] = argument
+    6 => clause.head.arguments[rng.below(2)] = argument
+    else => {
+      variable = pick(edit rng, letters)
+      clause = renamed(clause, name => if name == variable { copy argument } else { copy name })
+    }
+  }
+
+  // The parser refuses a rule whose head has a variable that no condition supplies.
+  supplied = notes + clause.body.flat_map(each => each.arguments)
+  if clause.head.arguments.all(each => supplied.has(each)) { own[at] = clause }
+}
+
+// Gives the clause's variables other names, and its conditions any order.
+fn disguised(edit rng: random.Rng, clause: Clause) -> Clause {
+  var others = copy names
+  rng.shuffle(edit others)
+  var changed = renamed(clause, name => if letters.find(name) is some(at) {
+    copy others[at]
+  } else {
+    copy name
+  })
+
+  rng.shuffle(edit changed.body)
+  changed
+}
+
+fn renamed(clause: Clause, rename: fn(Text) -> Text) -> Clause {
+  literals = ([clause.head] + clause.body).map(each => Literal {
+    ..each,
+    arguments: each.arguments.map(rename),
+  })
+
+  Clause { head: literals[0], body: literals[1..] }
+}
+
+// Returns one sample of each kind.
+pub fn all(seed: u64) -> List<Sample> { [sparse(seed), linked(seed), chained(seed)] }
