@@ -65,13 +65,15 @@ expect_equal() {
   [ "$2" = "$3" ] || { echo "$1: expected '$3', but got '$2'"; exit 1; }
 }
 
-# Asks a question, whose answers are the true facts that match a pattern.
+# Asks a question with and without --arrange. Its answers are the true facts that match a pattern.
 check() {
-  timeout 120 "$PROGRAM" notes common "$1" --ask "$2" > out
-  sed -n '/^Answers/,/^$/s/^  //p' out > actual
   grep -- "$3" truth > expected || { echo "$2 was meant to have answers"; exit 1; }
-  cmp -s expected actual || { echo "$1, $2:"; diff expected actual | head; exit 1; }
-  expect_equal "$1, $2, original total" "$(total 2)" "$(grep -c . truth)"
+  for option in --arrange ''; do
+    timeout 120 "$PROGRAM" notes common "$1" --ask "$2" $option > out
+    sed -n '/^Answers/,/^$/s/^  //p' out > actual
+    cmp -s expected actual || { echo "$1, $2 $option:"; diff expected actual | head; exit 1; }
+    expect_equal "$1, $2 $option, original total" "$(total 2)" "$(grep -c . truth)"
+  done
 }
 
 # Prints a column of the last report's totals.

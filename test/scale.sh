@@ -29,3 +29,30 @@ ring n 200000 > long
 expect_counts 200,000 'not run 200,001 1' long left --skip-original --ask 'path(n0, X)'
 expect_counts 1 'not run 400,000 200,000' long right --skip-original --ask 'path(n5, n1)'
 expect_counts 200,000 'not run 600,001 200,001' long right --skip-original --ask 'path(X, n1)'
+
+# With --arrange, a chain grows from the end that's known, however its step is written.
+echo 'path(X, Y) :- cites(X, Y). path(X, Z) :- path(X, Y), path(Y, Z).' > double
+for rules in left right double; do
+  for question in 'path(n0, X)' 'path(X, n1)'; do
+    expect_counts 200,000 'not run 200,001 1' long $rules --arrange --skip-original --ask "$question"
+  done
+done
+
+# A line of notes that ends in a retracted one takes four facts for each, with the example's rules.
+awk 'BEGIN { for (i = 1; i < 100000; i++) printf "cites(n%d, n%d).\n", i, i + 1 }' > line
+cat >> line <<'RULES'
+retracted(n100000).
+depends_on(Note, Source) :- cites(Note, Source).
+depends_on(Note, Evidence) :- supports(Evidence, Note).
+rests_on(Note, Source) :- depends_on(Note, Source).
+tainted(Note, Source) :- rests_on(Note, Source), retracted(Source).
+?- tainted(X, S).
+RULES
+for step in \
+  'rests_on(A, B), depends_on(B, C)' 'depends_on(B, C), rests_on(A, B)' \
+  'depends_on(A, B), rests_on(B, C)' 'rests_on(B, C), depends_on(A, B)' \
+  'rests_on(A, B), rests_on(B, C)' 'rests_on(B, C), rests_on(A, B)'
+do
+  echo "rests_on(A, C) :- $step." > step
+  expect_counts 99,999 'not run 399,999 100,002' line step --arrange --skip-original
+done
