@@ -1,23 +1,64 @@
 // Arranges a rule for the arguments that its demand knows, as --arrange asks.
+import ./arrangement { Placing, has_rules, is_arranged, link_of }
 import ./chains { from_known_end }
+import ./promises { is_demand_for }
 import ./rewrite { demand }
-import ./syntax { Atom, Pattern, Relation, Rule, Term }
+import ./syntax { Atom, Pattern, Program, Relation, Rule, Term }
 
 // `link` is the link of the rule's relation, if that's a chain. `derived` names the relations that
 // have rules.
-pub fn arrange(rule: Rule, known: Pattern, link: Relation?, derived: Set<Text>) -> Rule {
+pub fn arrange(
+  rule: Rule,
+  known: Pattern,
+  link: Relation?,
+  derived: Set<Text>,
+  program: ProofOnly<Program>,
+) -> Rule {
+  proved require known.size == rule.head.terms.size,
+    link == link_of(program, rule.head.relation.name)
+  proved require every name: Text { derived.has(name) == has_rules(program, name) }
+  claim is_arranged(result, rule, known, program)
+
   if link is some(relation) { return from_known_end(rule, relation, known) }
-  in_preferred_order(rule, known, derived)
+  in_preferred_order(rule, known, derived, program)
 }
 
 // Places the conditions one at a time.
-fn in_preferred_order(rule: Rule, known: Pattern, derived: Set<Text>) -> Rule {
+fn in_preferred_order(
+  rule: Rule,
+  known: Pattern,
+  derived: Set<Text>,
+  program: ProofOnly<Program>,
+) -> Rule {
+  proved require known.size == rule.head.terms.size
+  proved require every name: Text { derived.has(name) == has_rules(program, name) }
+  claim terminates
+  claim never panics
+  claim result.head == rule.head, result.names == rule.names
+  claim result.body == Placing { head: rule.head, known, placed: [] }.completed(rule.body, program)
+
   own = demand(rule.head, known)
   var supplied = Set.of(own.terms), left = copy rule.body, body = List<Atom>()
   while not left.is_empty() {
+    decreases left.size
+    invariant body.size + left.size == rule.body.size
+    invariant every term: Term {
+      supplied.has(term) == (own.terms.has(term) or any atom in body { atom.terms.has(term) })
+    }
+
+    invariant Placing { head: rule.head, known, placed: body }.completed(left, program)
+      == Placing { head: rule.head, known, placed: [] }.completed(rule.body, program)
+
+    spec placing = Placing { head: rule.head, known, placed: body }
+    prove is_kept_as(placing, own, supplied)
+
     // Of those that tie, this finds the one that was written first.
     best =
       left.find_min_by(atom => rank(atom, own, supplied, derived)) else panic("a condition is left")
+    prove every at in 0..left.size { not placing.prefers(left[at], left[best], program) }
+    prove every at in 0..best { placing.prefers(left[best], left[at], program) }
+    prove left.find_where(atom => not left.any(other => placing.prefers(other, atom, program)))
+      == best
     next = left.remove(best)
     supplied.extend(next.terms)
     body.push(next)
@@ -29,6 +70,16 @@ fn in_preferred_order(rule: Rule, known: Pattern, derived: Set<Text>) -> Rule {
 // Has a part for each preference, and the lowest goes first. `own` is the rule's demand, and
 // `supplied` has its terms and those of the conditions that are placed.
 fn rank(atom: Atom, own: Atom, supplied: Set<Term>, derived: Set<Text>) -> (Bool, Bool, Bool, Int) {
+  claim every placing: Placing {
+    if is_kept_as(placing, own, supplied) {
+      result.0 == not placing.asks_for_own_demand(atom)
+        and result.1 == not placing.is_joined_to(atom)
+        and result.3 == placing.unknown_count(atom)
+    }
+  }
+
+  claim result.2 == derived.has(atom.relation.name)
+
   known = atom.terms.map(term => term is :variable(_) and supplied.has(term))
   unknown = Set.of(atom.terms.filter(term => term is :variable(_) and not supplied.has(term)))
   (
@@ -37,4 +88,10 @@ fn rank(atom: Atom, own: Atom, supplied: Set<Term>, derived: Set<Text>) -> (Bool
     derived.has(atom.relation.name),
     unknown.size,
   )
+}
+
+spec fn is_kept_as(placing: Placing, own: Atom, supplied: Set<Term>) -> Bool {
+  is_demand_for(own, placing.head, placing.known) and every term: Term {
+    placing.knows(term) == (term is :variable(_) and supplied.has(term))
+  }
 }

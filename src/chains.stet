@@ -1,8 +1,14 @@
 // Finds the relations that only follow a link again and again, which can be done from either end.
+import ./arrangement {
+  has_form, is_arranged_step, is_base, is_pair, is_step, is_step_through, link_of,
+}
 import ./syntax { Atom, Pattern, Program, Relation, Rule, Term }
 
 // Returns the relation's link if it's a chain. `stored` names the relations that have facts.
 pub fn chain_link(name: Str, program: Program, stored: Set<Text>) -> Relation? {
+  proved require stored.has(name) == program.facts.any(fact => fact.name == name)
+  claim result == link_of(program, name)
+
   if stored.has(name) { return none }
   [one, other] = program.rules.filter(rule => rule.head.relation.name == name) else return none
   shared_link(one, other) else shared_link(other, one)
@@ -10,15 +16,27 @@ pub fn chain_link(name: Str, program: Program, stored: Set<Text>) -> Relation? {
 
 // Returns the link if `base` is `r(A, B) :- link(A, B).` and `step` is a step along that link.
 fn shared_link(base: Rule, step: Rule) -> Relation? {
+  claim result
+    == if base.body.first() is some(first)
+        and is_base(base, first.relation)
+        and is_step(step, first.relation) {
+          some(first.relation)
+        } else {
+          none
+        }
+
   [condition] = base.body else return none
   [a, b] = base.head.terms else return none
   link = condition.relation
-  is_base = link != base.head.relation and condition.terms == base.head.terms and are_apart(a, b)
-  if is_base and middle_of(step, link) is not none { link } else { none }
+  is_plain_link =
+    link != base.head.relation and condition.terms == base.head.terms and are_apart(a, b)
+  if is_plain_link and middle_of(step, link) is not none { link } else { none }
 }
 
 // Returns B if the rule is a step from A through B to C, with its conditions in either order.
 fn middle_of(rule: Rule, link: Relation) -> Term? {
+  claim if result is some(b) { is_step_through(rule, link, b) } else { not is_step(rule, link) }
+
   [one, other] = rule.body else return none
   joined_at(rule.head, one, other, link) else joined_at(rule.head, other, one, link)
 }
@@ -28,14 +46,14 @@ fn joined_at(head: Atom, first: Atom, second: Atom, link: Relation) -> Term? {
   [start, b] = first.terms else return none
   [middle, end] = second.terms else return none
   own = head.relation
-  is_step = start == a
+  is_joined = start == a
     and middle == b
     and end == c
     and are_apart(a, b)
     and are_apart(b, c)
     and are_apart(a, c)
     and [(own, link), (link, own), (own, own)].has((first.relation, second.relation))
-  if is_step { b } else { none }
+  if is_joined { b } else { none }
 }
 
 fn are_apart(one: Term, other: Term) -> Bool {
@@ -45,6 +63,13 @@ fn are_apart(one: Term, other: Term) -> Bool {
 // Returns a chain's rule as it's run for that pattern. The step then grows from an end that's
 // known, and the other rule has nothing to arrange.
 pub fn from_known_end(rule: Rule, link: Relation, known: Pattern) -> Rule {
+  claim result.head == rule.head, result.names == rule.names
+  claim if is_step(rule, link) {
+    is_arranged_step(result, rule, link, known)
+  } else {
+    result.body == rule.body
+  }
+
   b = middle_of(rule, link) else return rule
   (own, a, c) = (rule.head.relation, rule.head.terms[0], rule.head.terms[1])
   body: List<Atom> = if known == [false, true] {

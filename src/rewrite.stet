@@ -218,7 +218,12 @@ fn rules_for(
         + if stored.has(goal.name) { 1 } else { 0 }
 
     if rule.head.relation.name == goal.name and rule.head.terms.size == goal.known.size {
-      source = if arranges { arrange(rule, goal.known, link, derived) } else { rule }
+      source = if arranges {
+        arrange(rule, goal.known, link, derived, proof_only(program))
+      } else {
+        rule
+      }
+
       guarded = specialize(source, goal.known, derived)
       demands = demand_rules(guarded)
       proof demands_are_for_conditions(demands, guarded, rule, derived)
