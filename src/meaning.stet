@@ -133,50 +133,80 @@ pub proof fn rule_applies(facts: [Fact], rules: [Rule], rule: Rule, assignment: 
   require rules.has(rule), every atom in rule.body { holds(facts, rules, atom, assignment) }
   claim holds(facts, rules, rule.head, assignment)
 
-  rule_applies_after(facts, rules, rule, assignment, 0, [])
-}
-
-// Joins the conditions' derivations, of which `steps` has the first `done`.
-proof fn rule_applies_after(
-  facts: [Fact],
-  rules: [Rule],
-  rule: Rule,
-  assignment: Assignment,
-  done: Int,
-  steps: [Step],
-) {
-  require rules.has(rule), every atom in rule.body { holds(facts, rules, atom, assignment) }
-  require 0 <= done <= rule.body.size, is_valid(facts, rules, steps)
-  require are_shown(facts, steps, rule.body[..done], assignment)
-  decreases rule.body.size - done
-  claim holds(facts, rules, rule.head, assignment)
-
-  if done == rule.body.size {
+  conditions_are_shown(facts, rules, rule.body, assignment)
+  prove every derivation: Derivation {
+    if is_valid(facts, rules, derivation.steps)
+        and are_shown(facts, derivation.steps, rule.body, assignment) {
+      holds(facts, rules, rule.head, assignment)
+    }
+  } by {
+    steps = derivation.steps
     whole = steps + [Step { rule, assignment }]
     prove whole[..steps.size] == steps
     prove concludes(whole[steps.size], rule.head.relation, instance(rule.head.terms, assignment))
     follows_by(facts, rules, rule.head.relation, instance(rule.head.terms, assignment), Derivation {
       steps: whole,
     })
-
-    return
   }
+}
 
-  next = rule.body[done]
+pub spec fn are_shown_together(
+  facts: [Fact],
+  rules: [Rule],
+  atoms: [Atom],
+  assignment: Assignment,
+) -> Bool {
+  any derivation: Derivation {
+    is_valid(facts, rules, derivation.steps)
+      and are_shown(facts, derivation.steps, atoms, assignment)
+  }
+}
+
+// Conditions that each hold can all be shown by one derivation.
+pub proof fn conditions_are_shown(
+  facts: [Fact],
+  rules: [Rule],
+  atoms: [Atom],
+  assignment: Assignment,
+) {
+  require every atom in atoms { holds(facts, rules, atom, assignment) }
+  claim are_shown_together(facts, rules, atoms, assignment)
+
+  shown_after(facts, rules, atoms, assignment, 0, Derivation { steps: [] })
+}
+
+// Joins the conditions' derivations, of which `start` has the first `done`.
+proof fn shown_after(
+  facts: [Fact],
+  rules: [Rule],
+  atoms: [Atom],
+  assignment: Assignment,
+  done: Int,
+  start: Derivation,
+) {
+  require every atom in atoms { holds(facts, rules, atom, assignment) }
+  require 0 <= done <= atoms.size, is_valid(facts, rules, start.steps)
+  require are_shown(facts, start.steps, atoms[..done], assignment)
+  decreases atoms.size - done
+  claim are_shown_together(facts, rules, atoms, assignment)
+
+  if done == atoms.size { return }
+  steps = start.steps
+  next = atoms[done]
   prove holds(facts, rules, next, assignment)
   prove every more: Derivation {
     if is_valid(facts, rules, more.steps)
         and is_shown(facts, more.steps, next.relation, instance(next.terms, assignment)) {
-      holds(facts, rules, rule.head, assignment)
+      are_shown_together(facts, rules, atoms, assignment)
     }
   } by {
     joined_is_valid(facts, rules, steps, more.steps)
-    prove every atom in rule.body[..done + 1] {
+    prove every atom in atoms[..done + 1] {
       is_shown(facts, steps + more.steps, atom.relation, instance(atom.terms, assignment))
     } by {
       still_shown(facts, steps, more.steps, atom.relation, instance(atom.terms, assignment))
     }
 
-    rule_applies_after(facts, rules, rule, assignment, done + 1, steps + more.steps)
+    shown_after(facts, rules, atoms, assignment, done + 1, Derivation { steps: steps + more.steps })
   }
 }
