@@ -118,6 +118,7 @@ pub spec fn Placing.completed(self, left: [Atom], program: Program) -> [Atom] {
 }
 
 pub spec fn is_arranged(new: Rule, rule: Rule, known: [Bool], program: Program) -> Bool {
+  opaque
   new.head == rule.head
     and new.names == rule.names
     and if link_of(program, rule.head.relation.name) is some(link) {
@@ -129,4 +130,11 @@ pub spec fn is_arranged(new: Rule, rule: Rule, known: [Bool], program: Program) 
     } else {
       new.body == Placing { head: rule.head, known, placed: [] }.completed(rule.body, program)
     }
+}
+
+// The rule is one of the user's, as it's used for that pattern with or without --arrange.
+pub spec fn is_used_for(rule: Rule, known: [Bool], program: Program, arranges: Bool) -> Bool {
+  any written in program.rules {
+    if arranges { is_arranged(rule, written, known, program) } else { rule == written }
+  }
 }

@@ -2,10 +2,12 @@
 // this runs.
 //
 // `out` is the rewritten rules, and `derived` has the name of each relation that has rules.
+import ./arrangement { is_used_for }
 import ./equivalence { is_copy, is_rewrite, known_values, nothing_is_invented, stands_for }
 import ./meaning {
   Assignment, Derivation, Step, concludes, follows, holds, instance, is_given, is_shown, is_valid,
 }
+import ./paths { used_rule_is_familiar }
 import ./promises { is_demand_for, known_only, passes_left_to_right }
 import ./relevance {
   Request, Trail, Visit, is_condition_pattern, is_needed, is_question_pattern, is_relevant,
@@ -33,9 +35,27 @@ pub spec fn demands_condition(new: Rule, rule: Rule, derived: Set<Text>) -> Bool
     and is_demand_for(new.head, rule.body[at], known)
 }
 
-pub spec fn is_sparing(new: Rule, question: Atom, rules: [Rule], derived: Set<Text>) -> Bool {
+// It does that for one of the user's rules, as that's used for the pattern of the head's demand.
+pub spec fn demands_used_condition(
+  new: Rule,
+  program: Program,
+  arranges: Bool,
+  derived: Set<Text>,
+) -> Bool {
+  new.body.size > 0 and new.body[0].relation.role is :demand(known) and any rule: Rule {
+    is_used_for(rule, known, program, arranges) and demands_condition(new, rule, derived)
+  }
+}
+
+pub spec fn is_sparing(
+  new: Rule,
+  question: Atom,
+  program: Program,
+  arranges: Bool,
+  derived: Set<Text>,
+) -> Bool {
   if new.head.relation.role is :demand(_) {
-    demands_question(new, question) or any rule in rules { demands_condition(new, rule, derived) }
+    demands_question(new, question) or demands_used_condition(new, program, arranges, derived)
   }
 }
 
@@ -63,24 +83,25 @@ pub proof fn demands_are_for_conditions(
 pub proof fn only_relevant_follows(
   out: [Rule],
   program: Program,
+  arranges: Bool,
   derived: Set<Text>,
   question: Atom,
   relation: Relation,
   row: [[u8]],
 ) {
   require is_rewrite(out, program, derived)
-  require every new in out { is_sparing(new, question, program.rules, derived) }
+  require every new in out { is_sparing(new, question, program, arranges, derived) }
   claim if follows(program.facts, out, relation, row) {
-    is_relevant(program, question, relation, row)
+    is_relevant(program, arranges, question, relation, row)
   }
 
   prove every derivation: Derivation {
     if is_valid(program.facts, out, derivation.steps)
         and is_shown(program.facts, derivation.steps, relation, row) {
-      is_relevant(program, question, relation, row)
+      is_relevant(program, arranges, question, relation, row)
     }
   } by {
-    shown_is_relevant(out, program, derived, question, derivation.steps, relation, row)
+    shown_is_relevant(out, program, arranges, derived, question, derivation.steps, relation, row)
   }
 }
 
@@ -88,6 +109,7 @@ pub proof fn only_relevant_follows(
 proof fn shown_is_relevant(
   out: [Rule],
   program: Program,
+  arranges: Bool,
   derived: Set<Text>,
   question: Atom,
   steps: [Step],
@@ -95,22 +117,22 @@ proof fn shown_is_relevant(
   row: [[u8]],
 ) {
   require is_rewrite(out, program, derived)
-  require every new in out { is_sparing(new, question, program.rules, derived) }
+  require every new in out { is_sparing(new, question, program, arranges, derived) }
   require is_valid(program.facts, out, steps), is_shown(program.facts, steps, relation, row)
   decreases steps.size
-  claim is_relevant(program, question, relation, row)
+  claim is_relevant(program, arranges, question, relation, row)
 
   if is_given(program.facts, relation, row) { return }
   last = steps[steps.size - 1]
   earlier = steps[..steps.size - 1]
   if not concludes(last, relation, row) {
-    shown_is_relevant(out, program, derived, question, earlier, relation, row)
+    shown_is_relevant(out, program, arranges, derived, question, earlier, relation, row)
     return
   }
 
   new = last.rule
   if demands_question(new, question) {
-    question_is_needed(program, question, new, last.assignment)
+    question_is_needed(program, arranges, question, new, last.assignment)
     return
   }
 
@@ -118,6 +140,7 @@ proof fn shown_is_relevant(
   shown_is_relevant(
     out,
     program,
+    arranges,
     derived,
     question,
     earlier,
@@ -130,9 +153,13 @@ proof fn shown_is_relevant(
     return
   }
 
-  prove every rule in program.rules {
-    if demands_condition(new, rule, derived) { is_relevant(program, question, relation, row) }
+  :demand(head_known) = first.relation.role else return
+  prove every rule: Rule {
+    if is_used_for(rule, head_known, program, arranges) and demands_condition(new, rule, derived) {
+      is_relevant(program, arranges, question, relation, row)
+    }
   } by {
+    used_rule_is_familiar(rule, head_known, program, arranges)
     prove every before in 0..new.body.size - 1 {
       holds(program.facts, program.rules, rule.body[before], last.assignment)
     } by {
@@ -146,13 +173,25 @@ proof fn shown_is_relevant(
       )
     }
 
-    condition_is_needed(program, derived, question, new, rule, last.assignment)
+    condition_is_needed(program, arranges, derived, question, new, rule, last.assignment)
   }
 }
 
-proof fn question_is_needed(program: Program, question: Atom, new: Rule, assignment: Assignment) {
+proof fn question_is_needed(
+  program: Program,
+  arranges: Bool,
+  question: Atom,
+  new: Rule,
+  assignment: Assignment,
+) {
   require demands_question(new, question)
-  claim is_relevant(program, question, new.head.relation, instance(new.head.terms, assignment))
+  claim is_relevant(
+    program,
+    arranges,
+    question,
+    new.head.relation,
+    instance(new.head.terms, assignment),
+  )
 
   :demand(known) = new.head.relation.role else return
   request = Request {
@@ -163,7 +202,7 @@ proof fn question_is_needed(program: Program, question: Atom, new: Rule, assignm
 
   known_values(question.terms, known, assignment)
   constants_are_fixed(question.terms, known, assignment)
-  needed_by(program, question, request, Trail { visits: [] })
+  needed_by(program, arranges, question, request, Trail { visits: [] })
 }
 
 proof fn constants_are_fixed(terms: [Term], known: [Bool], assignment: Assignment) {
@@ -181,15 +220,19 @@ proof fn constants_are_fixed(terms: [Term], known: [Bool], assignment: Assignmen
 
 proof fn condition_is_needed(
   program: Program,
+  arranges: Bool,
   derived: Set<Text>,
   question: Atom,
   new: Rule,
   rule: Rule,
   assignment: Assignment,
 ) {
-  require program.rules.has(rule), demands_condition(new, rule, derived)
+  require demands_condition(new, rule, derived)
+  require new.body[0].relation.role is :demand(pattern)
+    and is_used_for(rule, pattern, program, arranges)
   require is_relevant(
     program,
+    arranges,
     question,
     new.body[0].relation,
     instance(new.body[0].terms, assignment),
@@ -198,7 +241,13 @@ proof fn condition_is_needed(
     holds(program.facts, program.rules, rule.body[before], assignment)
   }
 
-  claim is_relevant(program, question, new.head.relation, instance(new.head.terms, assignment))
+  claim is_relevant(
+    program,
+    arranges,
+    question,
+    new.head.relation,
+    instance(new.head.terms, assignment),
+  )
 
   :demand(head_known) = new.body[0].relation.role else return
   :demand(known) = new.head.relation.role else return
@@ -218,17 +267,25 @@ proof fn condition_is_needed(
   visit = Visit { request, rule, assignment, at }
   known_values(rule.head.terms, head_known, assignment)
   known_values(rule.body[at].terms, known, assignment)
-  prove makes_request(program, visit, next)
+  prove makes_request(program, arranges, visit, next)
   prove every trail: Trail {
-    if leads_to(program, question, trail.visits, request) { is_needed(program, question, next) }
+    if leads_to(program, arranges, question, trail.visits, request) {
+      is_needed(program, arranges, question, next)
+    }
   } by {
     longer = trail.visits + [visit]
     prove longer[..trail.visits.size] == trail.visits
-    needed_by(program, question, next, Trail { visits: longer })
+    needed_by(program, arranges, question, next, Trail { visits: longer })
   }
 }
 
-proof fn needed_by(program: Program, question: Atom, request: Request, trail: Trail) {
-  require leads_to(program, question, trail.visits, request)
-  claim is_needed(program, question, request)
+proof fn needed_by(
+  program: Program,
+  arranges: Bool,
+  question: Atom,
+  request: Request,
+  trail: Trail,
+) {
+  require leads_to(program, arranges, question, trail.visits, request)
+  claim is_needed(program, arranges, question, request)
 }

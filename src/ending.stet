@@ -1,9 +1,11 @@
 // The proof that the rewrite ends: no goal is found twice, and there are only so many that it could
 // find. None of this runs.
+import ./arrangement { is_used_for }
+import ./paths { is_familiar, used_rule_is_familiar }
 import ./promises { are_distinct }
 import ./relevance { are_reached }
 import ./rewrite { Goal }
-import ./syntax { Atom, Rule }
+import ./syntax { Atom, Program, Rule }
 
 spec data PossibleGoal { name: List<u8>, known: List<Bool> }
 
@@ -30,9 +32,20 @@ proof fn pattern_is_listed(name: [u8], known: [Bool]) {
   }
 }
 
-pub proof fn goals_are_bounded(goals: [Goal], question: Atom, rules: [Rule]) {
-  require are_distinct(goals), are_reached(goals, question, rules)
-  claim goals.size <= possible_goals(question, rules).size
+pub proof fn goals_are_bounded(goals: [Goal], question: Atom, program: Program, arranges: Bool) {
+  require are_distinct(goals), are_reached(goals, question, program, arranges)
+  claim goals.size <= possible_goals(question, program.rules).size
+
+  rules = program.rules
+  prove every rule: Rule {
+    every goal in goals {
+      if is_used_for(rule, goal.known, program, arranges) {
+        every atom in rule.body { is_familiar(atom, rules) }
+      }
+    }
+  } by {
+    used_rule_is_familiar(rule, goal.known, program, arranges)
+  }
 
   prove every goal in goals {
     possible_goals(question, rules).has(PossibleGoal { name: goal.name, known: goal.known })

@@ -1,10 +1,16 @@
 // The proof that rules with the shape of a magic sets rewrite give the original rules' answers.
-// It doesn't depend on which arguments were taken to be known. None of this runs.
+// It doesn't depend on which arguments were taken to be known, on the order of a rule's conditions
+// or on the form that a chain's step was given. None of this runs.
 //
 // `out` is the rewritten rules, and `derived` has the name of each relation that has rules.
+import ./arrangement { link_of }
 import ./meaning {
   Assignment, Derivation, Step, are_shown, concludes, follows, given_follows, holds, instance,
   is_given, is_shown, is_valid, rule_applies,
+}
+import ./paths {
+  Path, any_form_builds, builds, can_replace, chain_has_path, conditions_are_familiar, connects,
+  is_chain, is_part_of, replacement_applies, some_rule_suits, suits,
 }
 import ./promises { is_demand_for, is_rule_for, is_version, known_only, starts_with_demand }
 import ./rewrite { Goal }
@@ -39,11 +45,15 @@ pub spec fn passes_on_facts(new: Rule) -> Bool {
 }
 
 // The rule concludes nothing that the user's rules wouldn't, apart from demands.
-pub spec fn is_faithful(new: Rule, rules: [Rule], derived: Set<Text>) -> Bool {
+pub spec fn is_faithful(new: Rule, program: Program, derived: Set<Text>) -> Bool {
   match new.head.relation.role {
     :plain | :partial(_) => false
     :demand(_) => true
-    :specialized(_) => passes_on_facts(new) or any rule in rules { is_copy(new, rule, derived) }
+    :specialized(_) => passes_on_facts(new) or any rule in program.rules {
+      any form: Rule {
+        can_replace(form, rule, program) and is_copy(new, form, derived)
+      }
+    }
   }
 }
 
@@ -66,9 +76,19 @@ spec fn has_copy(out: [Rule], goal: Goal, rule: Rule, derived: Set<Text>) -> Boo
   any new in out { is_usable_copy(out, new, goal, rule, derived) }
 }
 
-pub spec fn has_copies(out: [Rule], goal: Goal, rules: [Rule], derived: Set<Text>) -> Bool {
+pub spec fn has_copies(
+  out: [Rule],
+  goal: Goal,
+  rules: [Rule],
+  program: Program,
+  derived: Set<Text>,
+) -> Bool {
   every rule in rules {
-    if is_rule_for(rule, goal) { has_copy(out, goal, rule, derived) }
+    if is_rule_for(rule, goal) {
+      any form: Rule {
+        can_replace(form, rule, program) and has_copy(out, goal, form, derived)
+      }
+    }
   }
 }
 
@@ -83,12 +103,12 @@ pub spec fn has_facts_rule(out: [Rule], goal: Goal) -> Bool {
 // None of the goal's rules or facts has been left out.
 pub spec fn serves(out: [Rule], goal: Goal, program: Program, derived: Set<Text>) -> Bool {
   (has_facts_rule(out, goal) or every fact in program.facts { fact.name != goal.name })
-    and has_copies(out, goal, program.rules, derived)
+    and has_copies(out, goal, program.rules, program, derived)
 }
 
 pub spec fn is_rewrite(out: [Rule], program: Program, derived: Set<Text>) -> Bool {
   (every rule in program.rules { rule.is_plain() and derived.has(rule.head.relation.name) })
-    and (every new in out { is_faithful(new, program.rules, derived) })
+    and (every new in out { is_faithful(new, program, derived) })
     and every new in out {
       if new.head.relation.role is :demand(known) {
         serves(out, Goal { name: new.head.relation.name, known }, program, derived)
@@ -137,8 +157,8 @@ pub proof fn same_answers(
   }
 }
 
-// By induction on the rewritten rules' derivation: drop each step's demand, and it's an original
-// step.
+// By induction on the rewritten rules' derivation: drop each step's demand, and it's a step by
+// an original rule, or by one that can replace it.
 pub proof fn nothing_is_invented(
   out: [Rule],
   program: Program,
@@ -171,12 +191,15 @@ pub proof fn nothing_is_invented(
   }
 
   prove every rule in program.rules {
-    if is_copy(new, rule, derived) {
-      follows(program.facts, program.rules, Relation { name: relation.name }, row)
+    every form: Rule {
+      if can_replace(form, rule, program) and is_copy(new, form, derived) {
+        follows(program.facts, program.rules, Relation { name: relation.name }, row)
+      }
     }
   } by {
-    prove every at in 0..rule.body.size {
-      holds(program.facts, program.rules, rule.body[at], last.assignment)
+    conditions_are_familiar(form, rule, program)
+    prove every at in 0..form.body.size {
+      holds(program.facts, program.rules, form.body[at], last.assignment)
     } by {
       nothing_is_invented(
         out,
@@ -184,11 +207,11 @@ pub proof fn nothing_is_invented(
         derived,
         earlier,
         new.body[at + 1].relation,
-        instance(rule.body[at].terms, last.assignment),
+        instance(form.body[at].terms, last.assignment),
       )
     }
 
-    rule_applies(program.facts, program.rules, rule, last.assignment)
+    replacement_applies(form, rule, program, last.assignment)
   }
 }
 
@@ -200,6 +223,28 @@ spec fn is_in_demand(out: [Rule], program: Program, goal: Goal, row: [[u8]]) -> 
       Relation { name: goal.name, role: :demand(goal.known) },
       known_only(row, goal.known),
     )
+}
+
+spec fn is_delivered(out: [Rule], program: Program, goal: Goal, row: [[u8]]) -> Bool {
+  follows(program.facts, out, Relation { name: goal.name, role: :specialized(goal.known) }, row)
+}
+
+// The rewritten rules have the row wherever they ask for it, with any pattern.
+spec fn is_available(
+  out: [Rule],
+  program: Program,
+  derived: Set<Text>,
+  relation: Relation,
+  row: [[u8]],
+) -> Bool {
+  if not derived.has(relation.name) { return is_given(program.facts, relation, row) }
+  every goal: Goal {
+    if goal.name == relation.name
+        and serves(out, goal, program, derived)
+        and is_in_demand(out, program, goal, row) {
+      is_delivered(out, program, goal, row)
+    }
+  }
 }
 
 // By induction on the original rules' derivation: a row that's in demand still follows.
@@ -216,12 +261,7 @@ proof fn nothing_is_lost(
   require is_shown(program.facts, steps, Relation { name: goal.name }, row)
   require is_in_demand(out, program, goal, row)
   decreases (steps.size, 0)
-  claim follows(
-    program.facts,
-    out,
-    Relation { name: goal.name, role: :specialized(goal.known) },
-    row,
-  )
+  claim is_delivered(out, program, goal, row)
 
   if is_given(program.facts, Relation { name: goal.name }, row) {
     no_fact_is_lost(out, program, goal, row)
@@ -235,14 +275,195 @@ proof fn nothing_is_lost(
     return
   }
 
-  known_values(last.rule.head.terms, goal.known, last.assignment)
-  prove every new in out {
-    if is_usable_copy(out, new, goal, last.rule, derived) {
-      follows(program.facts, out, Relation { name: goal.name, role: :specialized(goal.known) }, row)
+  // A chain's step may have another form here, which needs other facts of the chain. But every
+  // form can build the row from the same links.
+  relation = Relation { name: goal.name }
+  if link_of(program, goal.name) is some(link) {
+    chain_has_path(program, relation, link, steps, row)
+    prove every path: Path {
+      if connects(path.links, row)
+          and (every pair in path.links { is_shown(program.facts, earlier, link, pair) }) {
+        is_delivered(out, program, goal, row)
+      }
+    } by {
+      prove every pair in path.links { is_available(out, program, derived, link, pair) } by {
+        shown_is_available(out, program, derived, earlier, link, pair)
+      }
+
+      no_path_is_lost(out, program, derived, goal, link, path.links, row)
+    }
+
+    return
+  }
+
+  prove every atom in last.rule.body {
+    is_available(out, program, derived, atom.relation, instance(atom.terms, last.assignment))
+  } by {
+    shown_is_available(
+      out,
+      program,
+      derived,
+      earlier,
+      atom.relation,
+      instance(atom.terms, last.assignment),
+    )
+  }
+
+  prove every form: Rule {
+    if can_replace(form, last.rule, program) and has_copy(out, goal, form, derived) {
+      is_delivered(out, program, goal, row)
     }
   } by {
-    conditions_hold(out, program, derived, earlier, goal, last, new, new.body.size)
-    rule_applies(program.facts, out, new, last.assignment)
+    copy_applies(out, program, derived, goal, form, last.assignment)
+  }
+}
+
+proof fn shown_is_available(
+  out: [Rule],
+  program: Program,
+  derived: Set<Text>,
+  steps: [Step],
+  relation: Relation,
+  row: [[u8]],
+) {
+  require is_rewrite(out, program, derived), relation.role is :plain
+  require is_valid(program.facts, program.rules, steps),
+    is_shown(program.facts, steps, relation, row)
+  decreases (steps.size, 1)
+  claim is_available(out, program, derived, relation, row)
+
+  if not derived.has(relation.name) {
+    only_given(program, program.rules, steps, relation, row)
+    return
+  }
+
+  prove every goal: Goal {
+    if goal.name == relation.name
+        and serves(out, goal, program, derived)
+        and is_in_demand(out, program, goal, row) {
+      is_delivered(out, program, goal, row)
+    }
+  } by {
+    nothing_is_lost(out, program, derived, steps, goal, row)
+  }
+}
+
+// By induction on the path, whichever form each pattern's step has.
+proof fn no_path_is_lost(
+  out: [Rule],
+  program: Program,
+  derived: Set<Text>,
+  goal: Goal,
+  link: Relation,
+  links: [[[u8]]],
+  row: [[u8]],
+) {
+  require is_rewrite(out, program, derived), serves(out, goal, program, derived)
+  require is_chain(program, Relation { name: goal.name }, link), connects(links, row)
+  require every pair in links { is_available(out, program, derived, link, pair) }
+  require is_in_demand(out, program, goal, row)
+  decreases (links.size, 1)
+  claim is_delivered(out, program, goal, row)
+
+  chain = Relation { name: goal.name }
+  some_rule_suits(program, chain, link, links.size)
+  rule = program.rules.first_where(
+    each => each.head.relation == chain
+      and each.head.terms.size == 2
+      and suits(each, link, links.size)
+  ) else return
+  prove is_rule_for(rule, goal), derived.has(goal.name)
+  prove every form: Rule {
+    if can_replace(form, rule, program) and has_copy(out, goal, form, derived) {
+      is_delivered(out, program, goal, row)
+    }
+  } by {
+    any_form_builds(form, rule, program, link, links, row)
+    prove every assignment: Assignment {
+      if builds(form, assignment, links, link, row) { is_delivered(out, program, goal, row) }
+    } by {
+      prove every atom in form.body {
+        is_available(out, program, derived, atom.relation, instance(atom.terms, assignment))
+      } by {
+        part_is_available(
+          out,
+          program,
+          derived,
+          chain,
+          link,
+          links,
+          atom.relation,
+          instance(atom.terms, assignment),
+        )
+      }
+
+      copy_applies(out, program, derived, goal, form, assignment)
+    }
+  }
+}
+
+proof fn part_is_available(
+  out: [Rule],
+  program: Program,
+  derived: Set<Text>,
+  chain: Relation,
+  link: Relation,
+  links: [[[u8]]],
+  relation: Relation,
+  row: [[u8]],
+) {
+  require is_rewrite(out, program, derived), is_chain(program, chain, link), derived.has(chain.name)
+  require every pair in links { is_available(out, program, derived, link, pair) }
+  require is_part_of(links, link, chain, relation, row)
+  decreases (links.size, 0)
+  claim is_available(out, program, derived, relation, row)
+
+  if relation == link and links.has(row) { return }
+  prove every part: Path {
+    if connects(part.links, row)
+        and part.links.size < links.size
+        and (every pair in part.links { links.has(pair) }) {
+      is_available(out, program, derived, chain, row)
+    }
+  } by {
+    prove every goal: Goal {
+      if goal.name == chain.name
+          and serves(out, goal, program, derived)
+          and is_in_demand(out, program, goal, row) {
+        is_delivered(out, program, goal, row)
+      }
+    } by {
+      no_path_is_lost(out, program, derived, goal, link, part.links, row)
+    }
+  }
+}
+
+// A rule's copy concludes what's in demand, if each of the rule's conditions is available.
+proof fn copy_applies(
+  out: [Rule],
+  program: Program,
+  derived: Set<Text>,
+  goal: Goal,
+  rule: Rule,
+  assignment: Assignment,
+) {
+  require is_rewrite(out, program, derived), serves(out, goal, program, derived)
+  require has_copy(out, goal, rule, derived)
+  require every atom in rule.body {
+    is_available(out, program, derived, atom.relation, instance(atom.terms, assignment))
+  }
+
+  require is_in_demand(out, program, goal, instance(rule.head.terms, assignment))
+  claim is_delivered(out, program, goal, instance(rule.head.terms, assignment))
+
+  known_values(rule.head.terms, goal.known, assignment)
+  prove every new in out {
+    if is_usable_copy(out, new, goal, rule, derived) {
+      is_delivered(out, program, goal, instance(rule.head.terms, assignment))
+    }
+  } by {
+    conditions_hold(out, program, derived, goal, rule, assignment, new, new.body.size)
+    rule_applies(program.facts, out, new, assignment)
   }
 }
 
@@ -252,32 +473,35 @@ proof fn conditions_hold(
   out: [Rule],
   program: Program,
   derived: Set<Text>,
-  earlier: [Step],
   goal: Goal,
-  step: Step,
+  rule: Rule,
+  assignment: Assignment,
   new: Rule,
   count: Int,
 ) {
   require is_rewrite(out, program, derived), serves(out, goal, program, derived)
-  require is_valid(program.facts, program.rules, earlier), step.rule.is_plain()
-  require are_shown(program.facts, earlier, step.rule.body, step.assignment)
-  require is_usable_copy(out, new, goal, step.rule, derived), 1 <= count <= new.body.size
-  require holds(program.facts, out, new.body[0], step.assignment)
-  decreases (earlier.size, count)
-  claim every at in 0..count { holds(program.facts, out, new.body[at], step.assignment) }
+  require every atom in rule.body {
+    is_available(out, program, derived, atom.relation, instance(atom.terms, assignment))
+  }
+
+  require is_usable_copy(out, new, goal, rule, derived), 1 <= count <= new.body.size
+  require holds(program.facts, out, new.body[0], assignment)
+  decreases count
+  claim every at in 0..count { holds(program.facts, out, new.body[at], assignment) }
 
   if count == 1 { return }
   at = count - 1
-  conditions_hold(out, program, derived, earlier, goal, step, new, at)
-  atom = step.rule.body[at - 1]
-  row = instance(atom.terms, step.assignment)
+  conditions_hold(out, program, derived, goal, rule, assignment, new, at)
+  atom = rule.body[at - 1]
+  row = instance(atom.terms, assignment)
+  prove is_available(out, program, derived, atom.relation, row)
   if new.body[at].relation.role is :specialized(known) {
     wanted = Goal { name: atom.relation.name, known }
-    demand_is_passed_on(out, program, derived, goal, new, at, wanted, step.assignment)
-    nothing_is_lost(out, program, derived, earlier, wanted, row)
+    demand_is_passed_on(out, program, derived, goal, new, at, wanted, assignment)
+    prove is_delivered(out, program, wanted, row)
   } else {
     // The relation has no rules, so the row was given, and both sets of rules have the same facts.
-    only_given(program, program.rules, earlier, atom.relation, row)
+    given_follows(program.facts, out, atom.relation, row)
   }
 }
 
@@ -319,19 +543,14 @@ proof fn demand_is_passed_on(
 proof fn no_fact_is_lost(out: [Rule], program: Program, goal: Goal, row: [[u8]]) {
   require has_facts_rule(out, goal), is_in_demand(out, program, goal, row)
   require is_given(program.facts, Relation { name: goal.name }, row)
-  claim follows(
-    program.facts,
-    out,
-    Relation { name: goal.name, role: :specialized(goal.known) },
-    row,
-  )
+  claim is_delivered(out, program, goal, row)
 
   assignment = Assignment { values: row }
   prove every new in out {
     if is_version(new.head.relation, goal)
         and passes_on_facts(new)
         and new.head.terms.size == goal.known.size {
-      follows(program.facts, out, Relation { name: goal.name, role: :specialized(goal.known) }, row)
+      is_delivered(out, program, goal, row)
     }
   } by {
     known_values(new.head.terms, goal.known, assignment)
@@ -391,17 +610,22 @@ pub proof fn still_serves(
   claim if serves(fewer, goal, program, derived) { serves(more, goal, program, derived) }
 }
 
-// `new` is the copy of the last of `rules`, and `demands` puts its conditions in demand.
+// `new` is the copy of a form of the last of `rules`, and `demands` puts its conditions in demand.
 pub proof fn copy_is_added(
   out: [Rule],
   demands: [Rule],
   new: Rule,
   goal: Goal,
+  form: Rule,
   rules: [Rule],
+  program: Program,
   derived: Set<Text>,
 ) {
-  require rules.size > 0, has_copies(out, goal, rules[..rules.size - 1], derived)
-  require is_version(new.head.relation, goal), is_copy(new, rules[rules.size - 1], derived)
+  require rules.size > 0, has_copies(out, goal, rules[..rules.size - 1], program, derived)
+  require can_replace(form, rules[rules.size - 1], program)
+  require is_version(new.head.relation, goal), is_copy(new, form, derived)
   require every at in 0..new.body.size { asks_for(demands, new.body, at) }
-  claim has_copies(out + demands + [new], goal, rules, derived)
+  claim has_copies(out + demands + [new], goal, rules, program, derived)
+
+  prove has_copy(out + demands + [new], goal, form, derived)
 }

@@ -1,6 +1,8 @@
 // Why an arranged rule can replace the one that was written. A chain holds just where a path of its
 // links does, and each form of step can build any path from shorter ones. None of this runs.
-import ./arrangement { has_form, is_arranged, is_base, is_step, is_step_through, link_of }
+import ./arrangement {
+  has_form, is_arranged, is_base, is_step, is_step_through, is_used_for, link_of,
+}
 import ./meaning {
   Assignment, Derivation, are_shown, conditions_are_shown, concludes, follows, follows_by, holds,
   instance, is_given, is_shown, is_valid, rule_applies, value_of, Step,
@@ -25,6 +27,20 @@ pub proof fn arranged_can_replace(new: Rule, rule: Rule, known: [Bool], program:
 pub proof fn conditions_are_familiar(new: Rule, rule: Rule, program: Program) {
   require program.rules.has(rule), can_replace(new, rule, program)
   claim every atom in new.body { is_familiar(atom, program.rules) }
+}
+
+pub proof fn used_rule_is_familiar(new: Rule, known: [Bool], program: Program, arranges: Bool) {
+  require is_used_for(new, known, program, arranges)
+  claim every atom in new.body { is_familiar(atom, program.rules) }
+
+  prove every rule in program.rules {
+    if is_arranged(new, rule, known, program) {
+      every atom in new.body { is_familiar(atom, program.rules) }
+    }
+  } by {
+    arranged_can_replace(new, rule, known, program)
+    conditions_are_familiar(new, rule, program)
+  }
 }
 
 pub spec fn is_familiar(atom: Atom, rules: [Rule]) -> Bool {

@@ -1,5 +1,7 @@
 // What a question needs, for claims. It's defined from the user's own rules, by working back from
-// the question, and knows nothing of the rules that the rewrite writes. None of this runs.
+// the question, and knows nothing of the rules that the rewrite writes. If `arranges` is set, each
+// rule is taken as it's arranged for the request. None of this runs.
+import ./arrangement { is_used_for }
 import ./meaning { Assignment, follows, holds, instance, is_given }
 import ./promises { is_rule_for, is_supplied, known_only }
 import ./rewrite { Goal }
@@ -38,9 +40,9 @@ pub spec fn is_condition_pattern(known: [Bool], rule: Rule, head_known: [Bool], 
 
 // The rule's head fits the visit's request, and the conditions before `at` really hold, so the
 // next one is requested.
-pub spec fn makes_request(program: Program, visit: Visit, next: Request) -> Bool {
+pub spec fn makes_request(program: Program, arranges: Bool, visit: Visit, next: Request) -> Bool {
   rule = visit.rule
-  program.rules.has(rule)
+  is_used_for(rule, visit.request.known, program, arranges)
     and 0 <= visit.at < rule.body.size
     and is_request_for(visit.request, rule.head, visit.assignment)
     and (every before in 0..visit.at {
@@ -51,48 +53,66 @@ pub spec fn makes_request(program: Program, visit: Visit, next: Request) -> Bool
 }
 
 // The visits lead from the question to the request, so no circle of requests can justify itself.
-pub spec fn leads_to(program: Program, question: Atom, visits: [Visit], request: Request) -> Bool {
+pub spec fn leads_to(
+  program: Program,
+  arranges: Bool,
+  question: Atom,
+  visits: [Visit],
+  request: Request,
+) -> Bool {
   last = visits.last() else return is_question_pattern(request.known, question)
     and is_request_for(request, question, Assignment { values: [] })
 
-  leads_to(program, question, visits[..visits.size - 1], last.request)
-    and makes_request(program, last, request)
+  leads_to(program, arranges, question, visits[..visits.size - 1], last.request)
+    and makes_request(program, arranges, last, request)
 }
 
-pub spec fn is_needed(program: Program, question: Atom, request: Request) -> Bool {
-  any trail: Trail { leads_to(program, question, trail.visits, request) }
+pub spec fn is_needed(program: Program, arranges: Bool, question: Atom, request: Request) -> Bool {
+  any trail: Trail { leads_to(program, arranges, question, trail.visits, request) }
 }
 
 // A demand is relevant if the question needs it, and a specialized fact if it's a true answer to
 // something that the question needs. The user's own relations may have only what was given.
-pub spec fn is_relevant(program: Program, question: Atom, relation: Relation, row: [[u8]]) -> Bool {
+pub spec fn is_relevant(
+  program: Program,
+  arranges: Bool,
+  question: Atom,
+  relation: Relation,
+  row: [[u8]],
+) -> Bool {
   name = relation.name
   match relation.role {
     :plain => is_given(program.facts, relation, row)
-    :demand(known) => is_needed(program, question, Request { name, known, values: row })
+    :demand(known) => is_needed(program, arranges, question, Request { name, known, values: row })
     :specialized(known) => follows(program.facts, program.rules, Relation { name }, row)
-      and is_needed(program, question, Request { name, known, values: known_only(row, known) })
+      and is_needed(program, arranges, question, Request {
+        name,
+        known,
+        values: known_only(row, known),
+      })
     :partial(_) => false
   }
 }
 
 // One of the goal's rules has a condition that wants `next`, whatever the facts are.
-pub spec fn calls(rules: [Rule], goal: Goal, next: Goal) -> Bool {
-  any rule in rules {
-    is_rule_for(rule, goal) and any at in 0..rule.body.size {
-      rule.body[at].relation.name == next.name
-        and is_condition_pattern(next.known, rule, goal.known, at)
-    }
+pub spec fn calls(program: Program, arranges: Bool, goal: Goal, next: Goal) -> Bool {
+  any rule: Rule {
+    is_used_for(rule, goal.known, program, arranges)
+      and is_rule_for(rule, goal)
+      and any at in 0..rule.body.size {
+        rule.body[at].relation.name == next.name
+          and is_condition_pattern(next.known, rule, goal.known, at)
+      }
   }
 }
 
 // The first goal is the question's, and each of the others is called by an earlier one.
-pub spec fn are_reached(goals: [Goal], question: Atom, rules: [Rule]) -> Bool {
+pub spec fn are_reached(goals: [Goal], question: Atom, program: Program, arranges: Bool) -> Bool {
   every at in 0..goals.size {
     if at == 0 {
       goals[at].name == question.relation.name and is_question_pattern(goals[at].known, question)
     } else {
-      any before in 0..at { calls(rules, goals[before], goals[at]) }
+      any before in 0..at { calls(program, arranges, goals[before], goals[at]) }
     }
   }
 }

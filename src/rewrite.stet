@@ -1,8 +1,10 @@
 // The magic sets rewrite, which passes known arguments through each rule from left to right.
+import ./arrangement { has_rules, is_used_for }
 import ./arranging { arrange }
 import ./chains { chain_link }
 import ./economy {
-  demands_are_for_conditions, demands_condition, is_cut_from, is_sparing, only_relevant_follows,
+  demands_are_for_conditions, demands_used_condition, is_cut_from, is_sparing,
+  only_relevant_follows,
 }
 import ./ending { goals_are_bounded, possible_goals }
 import ./equivalence {
@@ -10,6 +12,7 @@ import ./equivalence {
   is_rewrite, passes_on_facts, same_answers, serves, still_serves,
 }
 import ./meaning { Assignment, Row, follows, holds }
+import ./paths { arranged_can_replace, can_replace, conditions_are_familiar }
 import ./promises {
   are_distinct, is_among, is_demand_for, is_demand_of, is_rule_for, is_supplied, is_version,
   known_only, passes_left_to_right, respects_known, source_count, version_rule_count,
@@ -43,13 +46,13 @@ pub fn rewrite(program: Program, question: Question, arranges: Bool) -> Rewritte
   claim every relation: Relation {
     every row: Row {
       if follows(program.facts, result.rules, relation, row.values) {
-        is_relevant(program, question.atom, relation, row.values)
+        is_relevant(program, arranges, question.atom, relation, row.values)
       }
     }
   }
 
   // Nothing is written for a goal that the question never reaches.
-  claim are_reached(result.goals, question.atom, program.rules)
+  claim are_reached(result.goals, question.atom, program, arranges)
   claim every rule in result.rules { works_for(rule, result.goals) }
 
   // Each relation that will be printed is among those that `Naming.new` keeps apart.
@@ -91,7 +94,7 @@ pub fn rewrite(program: Program, question: Question, arranges: Bool) -> Rewritte
   while done < goals.size {
     decreases possible_goals(question.atom, program.rules).size - done
     invariant 0 <= done <= goals.size
-    invariant are_distinct(goals), are_reached(goals, question.atom, program.rules)
+    invariant are_distinct(goals), are_reached(goals, question.atom, program, arranges)
     invariant every rule in rules { works_for(rule, goals) }
     invariant every rule in rules { are_in_use(rule, program, question, goals) }
     invariant every goal: Goal {
@@ -102,16 +105,16 @@ pub fn rewrite(program: Program, question: Question, arranges: Bool) -> Rewritte
     invariant rules.size > 0,
       rules[0].body.is_empty(),
       is_demand_for(rules[0].head, question.atom, known)
-    invariant every rule in rules { is_faithful(rule, program.rules, derived) }
-    invariant every rule in rules { is_sparing(rule, question.atom, program.rules, derived) }
+    invariant every rule in rules { is_faithful(rule, program, derived) }
+    invariant every rule in rules { is_sparing(rule, question.atom, program, arranges, derived) }
     invariant every rule in rules { is_among(rule.head.relation, goals) }
     invariant every at in 0..done { serves(rules, goals[at], program, derived) }
 
-    proof goals_are_bounded(goals, question.atom, program.rules)
+    proof goals_are_bounded(goals, question.atom, program, arranges)
     added = rules_for(goals[done], program, derived, stored, arranges)
     spec before = goals
     add_demanded_goals(added, edit goals)
-    prove every at in before.size..goals.size { calls(program.rules, goals[done], goals[at]) }
+    prove every at in before.size..goals.size { calls(program, arranges, goals[done], goals[at]) }
     prove every rule in added { are_in_use(rule, program, question, goals) }
     prove every at in 0..=done { serves(rules + added, goals[at], program, derived) } by {
       still_serves(
@@ -148,11 +151,11 @@ pub fn rewrite(program: Program, question: Question, arranges: Bool) -> Rewritte
   prove every relation: Relation {
     every row: Row {
       if follows(program.facts, rules, relation, row.values) {
-        is_relevant(program, question.atom, relation, row.values)
+        is_relevant(program, arranges, question.atom, relation, row.values)
       }
     }
   } by {
-    only_relevant_follows(rules, program, derived, question.atom, relation, row.values)
+    only_relevant_follows(rules, program, arranges, derived, question.atom, relation, row.values)
   }
 
   Rewritten { goals, rules, question: Question { ..question, atom } }
@@ -183,8 +186,9 @@ fn rules_for(
 ) -> List<Rule> {
   proved require every rule in program.rules { rule.is_plain() }
   proved require stored.has(goal.name) == program.facts.any(fact => fact.name == goal.name)
+  proved require every name: Text { derived.has(name) == has_rules(program, name) }
   claim serves(result, goal, program, derived)
-  claim every rule in result { is_faithful(rule, program.rules, derived) }
+  claim every rule in result { is_faithful(rule, program, derived) }
   claim every rule in result { respects_known(rule) }
   claim version_rule_count(result, goal) == source_count(program, goal)
   claim every rule in result {
@@ -201,7 +205,7 @@ fn rules_for(
 
   claim every new in result {
     if new.head.relation.role is :demand(_) {
-      any rule in program.rules { demands_condition(new, rule, derived) }
+      demands_used_condition(new, program, arranges, derived)
     }
   }
 
@@ -212,7 +216,7 @@ fn rules_for(
     invariant if stored.has(goal.name) { has_facts_rule(added, goal) }
 
     // Each of the goal's rules so far has its copy, with the demands for its conditions.
-    invariant has_copies(added, goal, program.rules[..at], derived)
+    invariant has_copies(added, goal, program.rules[..at], program, derived)
     invariant version_rule_count(added, goal)
       == program.rules[..at].count(each => is_rule_for(each, goal))
         + if stored.has(goal.name) { 1 } else { 0 }
@@ -224,11 +228,26 @@ fn rules_for(
         rule
       }
 
+      prove can_replace(source, rule, program) by {
+        if arranges { arranged_can_replace(source, rule, goal.known, program) }
+      }
+
+      prove is_used_for(source, goal.known, program, arranges)
+      proof conditions_are_familiar(source, rule, program)
       guarded = specialize(source, goal.known, derived)
       demands = demand_rules(guarded)
-      proof demands_are_for_conditions(demands, guarded, rule, derived)
-      proof conditions_are_provided(guarded, rule, demands, goal, program, derived)
-      proof copy_is_added(added, demands, guarded, goal, program.rules[..=at], derived)
+      proof demands_are_for_conditions(demands, guarded, source, derived)
+      proof conditions_are_provided(guarded, source, demands, goal, program, derived)
+      proof copy_is_added(
+        added,
+        demands,
+        guarded,
+        goal,
+        source,
+        program.rules[..=at],
+        program,
+        derived,
+      )
       added.extend(demands)
       added.push(guarded)
     }

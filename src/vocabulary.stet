@@ -1,5 +1,6 @@
 // Which relations the rewritten rules may use, for claims about their names. None of this runs.
 import ./equivalence { asks_for, is_copy }
+import ./paths { is_familiar }
 import ./promises { is_demand_of, is_version }
 import ./rewrite { Goal }
 import ./syntax { Program, Question, Relation, Rule }
@@ -58,7 +59,8 @@ pub proof fn conditions_are_provided(
   program: Program,
   derived: Set<Text>,
 ) {
-  require program.rules.has(rule), is_copy(new, rule, derived), is_version(new.head.relation, goal)
+  require every atom in rule.body { is_familiar(atom, program.rules) }
+  require is_copy(new, rule, derived), is_version(new.head.relation, goal)
   require every at in 0..new.body.size { asks_for(demands, new.body, at) }
   claim every atom in new.body { is_provided(atom.relation, goal, demands, program) }
 }
