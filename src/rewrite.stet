@@ -1,5 +1,5 @@
 // The magic sets rewrite, which passes known arguments through each rule from left to right.
-import ./arrangement { has_rules, is_used_for }
+import ./arrangement { has_rules, is_used_for, keeps_arrangement, mirrors }
 import ./arranging { arrange }
 import ./chains { chain_link }
 import ./economy {
@@ -66,6 +66,9 @@ pub fn rewrite(program: Program, question: Question, arranges: Bool) -> Rewritte
   }
 
   claim every rule in result.rules { respects_known(rule) }
+
+  // Each version's rules are as they were written, or else as they're arranged for its pattern.
+  claim every rule in result.rules { keeps_arrangement(rule, program, arranges) }
 
   // A relation is specialized once for each pattern among the goals, and not at all for any other.
   claim every goal: Goal {
@@ -190,6 +193,7 @@ fn rules_for(
   claim serves(result, goal, program, derived)
   claim every rule in result { is_faithful(rule, program, derived) }
   claim every rule in result { respects_known(rule) }
+  claim every rule in result { keeps_arrangement(rule, program, arranges) }
   claim version_rule_count(result, goal) == source_count(program, goal)
   claim every rule in result {
     rule.head.relation.role is :demand(_) or is_version(rule.head.relation, goal)
@@ -273,7 +277,7 @@ fn stored_facts_rule(goal: Goal) -> Rule {
 // first condition, and so it supplies the head's known variables just as any other condition would.
 fn specialize(rule: Rule, known: Pattern, derived: Set<Text>) -> Rule {
   proved require rule.is_plain(), known.size == rule.head.terms.size
-  claim respects_known(result), is_copy(result, rule, derived)
+  claim respects_known(result), is_copy(result, rule, derived), mirrors(result, rule)
 
   var body: List<Atom> = [demand(rule.head, known)]
   for atom in rule.body {
