@@ -5,8 +5,8 @@
 // `out` is the rewritten rules, and `derived` has the name of each relation that has rules.
 import ./arrangement { link_of }
 import ./meaning {
-  Assignment, Derivation, Step, are_shown, concludes, follows, given_follows, holds, instance,
-  is_given, is_shown, is_valid, rule_applies,
+  Assignment, Derivation, Step, concludes, follows, given_follows, holds, instance, is_given,
+  is_shown, is_valid, rule_applies,
 }
 import ./paths {
   Path, any_form_builds, builds, can_replace, chain_has_path, conditions_are_familiar, connects,
@@ -172,10 +172,7 @@ pub proof fn nothing_is_invented(
   decreases steps.size
   claim follows(program.facts, program.rules, Relation { name: relation.name }, row)
 
-  if is_given(program.facts, relation, row) {
-    given_follows(program.facts, program.rules, relation, row)
-    return
-  }
+  if is_given(program.facts, relation, row) { return }
 
   last = steps[steps.size - 1]
   earlier = steps[..steps.size - 1]
@@ -332,10 +329,7 @@ proof fn shown_is_available(
   decreases (steps.size, 1)
   claim is_available(out, program, derived, relation, row)
 
-  if not derived.has(relation.name) {
-    only_given(program, program.rules, steps, relation, row)
-    return
-  }
+  if not derived.has(relation.name) { return }
 
   prove every goal: Goal {
     if goal.name == relation.name
@@ -372,7 +366,6 @@ proof fn no_path_is_lost(
       and each.head.terms.size == 2
       and suits(each, link, links.size)
   ) else return
-  prove is_rule_for(rule, goal), derived.has(goal.name)
   prove every form: Rule {
     if can_replace(form, rule, program) and has_copy(out, goal, form, derived) {
       is_delivered(out, program, goal, row)
@@ -494,11 +487,9 @@ proof fn conditions_hold(
   conditions_hold(out, program, derived, goal, rule, assignment, new, at)
   atom = rule.body[at - 1]
   row = instance(atom.terms, assignment)
-  prove is_available(out, program, derived, atom.relation, row)
   if new.body[at].relation.role is :specialized(known) {
     wanted = Goal { name: atom.relation.name, known }
     demand_is_passed_on(out, program, derived, goal, new, at, wanted, assignment)
-    prove is_delivered(out, program, wanted, row)
   } else {
     // The relation has no rules, so the row was given, and both sets of rules have the same facts.
     given_follows(program.facts, out, atom.relation, row)
@@ -558,23 +549,6 @@ proof fn no_fact_is_lost(out: [Rule], program: Program, goal: Goal, row: [[u8]])
   }
 }
 
-proof fn only_given(
-  program: Program,
-  rules: [Rule],
-  steps: [Step],
-  relation: Relation,
-  row: [[u8]],
-) {
-  require every rule in rules { rule.head.relation != relation }
-  require is_valid(program.facts, rules, steps), is_shown(program.facts, steps, relation, row)
-  decreases steps.size
-  claim is_given(program.facts, relation, row)
-
-  if not is_given(program.facts, relation, row) {
-    only_given(program, rules, steps[..steps.size - 1], relation, row)
-  }
-}
-
 // A relation that has no rules holds just where it's given.
 pub proof fn holds_if_given(program: Program, rules: [Rule], atom: Atom, assignment: Assignment) {
   require every rule in rules { rule.head.relation != atom.relation }
@@ -626,6 +600,4 @@ pub proof fn copy_is_added(
   require is_version(new.head.relation, goal), is_copy(new, form, derived)
   require every at in 0..new.body.size { asks_for(demands, new.body, at) }
   claim has_copies(out + demands + [new], goal, rules, program, derived)
-
-  prove has_copy(out + demands + [new], goal, form, derived)
 }

@@ -106,17 +106,6 @@ pub proof fn given_follows(facts: [Fact], rules: [Rule], relation: Relation, row
   follows_by(facts, rules, relation, row, Derivation { steps: [] })
 }
 
-proof fn still_shown(
-  facts: [Fact],
-  first: [Step],
-  second: [Step],
-  relation: Relation,
-  row: [[u8]],
-) {
-  require is_shown(facts, first, relation, row) or is_shown(facts, second, relation, row)
-  claim is_shown(facts, first + second, relation, row)
-}
-
 proof fn joined_is_valid(facts: [Fact], rules: [Rule], first: [Step], second: [Step]) {
   require is_valid(facts, rules, first), is_valid(facts, rules, second)
   decreases second.size
@@ -193,7 +182,6 @@ proof fn shown_after(
   if done == atoms.size { return }
   steps = start.steps
   next = atoms[done]
-  prove holds(facts, rules, next, assignment)
   prove every more: Derivation {
     if is_valid(facts, rules, more.steps)
         and is_shown(facts, more.steps, next.relation, instance(next.terms, assignment)) {
@@ -201,11 +189,6 @@ proof fn shown_after(
     }
   } by {
     joined_is_valid(facts, rules, steps, more.steps)
-    prove every atom in atoms[..done + 1] {
-      is_shown(facts, steps + more.steps, atom.relation, instance(atom.terms, assignment))
-    } by {
-      still_shown(facts, steps, more.steps, atom.relation, instance(atom.terms, assignment))
-    }
 
     shown_after(facts, rules, atoms, assignment, done + 1, Derivation { steps: steps + more.steps })
   }

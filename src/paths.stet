@@ -4,8 +4,8 @@ import ./arrangement {
   has_form, is_arranged, is_base, is_step, is_step_through, is_used_for, link_of,
 }
 import ./meaning {
-  Assignment, Derivation, are_shown, conditions_are_shown, concludes, follows, follows_by, holds,
-  instance, is_given, is_shown, is_valid, rule_applies, value_of, Step,
+  Assignment, Derivation, Step, are_shown, concludes, conditions_are_shown, follows, holds,
+  instance, is_shown, is_valid, rule_applies, value_of,
 }
 import ./syntax { Atom, Fact, Program, Relation, Rule, Term }
 
@@ -32,15 +32,6 @@ pub proof fn conditions_are_familiar(new: Rule, rule: Rule, program: Program) {
 pub proof fn used_rule_is_familiar(new: Rule, known: [Bool], program: Program, arranges: Bool) {
   require is_used_for(new, known, program, arranges)
   claim every atom in new.body { is_familiar(atom, program.rules) }
-
-  prove every rule in program.rules {
-    if is_arranged(new, rule, known, program) {
-      every atom in new.body { is_familiar(atom, program.rules) }
-    }
-  } by {
-    arranged_can_replace(new, rule, known, program)
-    conditions_are_familiar(new, rule, program)
-  }
 }
 
 pub spec fn is_familiar(atom: Atom, rules: [Rule]) -> Bool {
@@ -100,15 +91,6 @@ proof fn shown_by(facts: [Fact], steps: [Step], link: Relation, row: [[u8]], pat
 proof fn path_is_still_shown(facts: [Fact], steps: [Step], link: Relation, row: [[u8]]) {
   require steps.size > 0, has_shown_path(facts, steps[..steps.size - 1], link, row)
   claim has_shown_path(facts, steps, link, row)
-
-  prove every path: Path {
-    if connects(path.links, row)
-        and (every pair in path.links { is_shown(facts, steps[..steps.size - 1], link, pair) }) {
-      has_shown_path(facts, steps, link, row)
-    }
-  } by {
-    shown_by(facts, steps, link, row, path)
-  }
 }
 
 proof fn shown_paths_join(facts: [Fact], steps: [Step], link: Relation, a: [u8], b: [u8], c: [u8]) {
@@ -148,6 +130,7 @@ pub proof fn chain_has_path(
   decreases (steps.size, 0)
   claim steps.size > 0, has_shown_path(program.facts, steps[..steps.size - 1], link, row)
 
+  // The row wasn't given, so the base or the step concluded it.
   chain_has_two_rules(program, relation, link)
   last = steps[steps.size - 1]
   earlier = steps[..steps.size - 1]
@@ -170,10 +153,7 @@ pub proof fn chain_has_path(
     )
   }
 
-  if is_base(rule, link) {
-    prove instance(rule.body[0].terms, last.assignment) == row
-    return
-  }
+  if is_base(rule, link) { return }
 
   step_joins_paths(program.facts, earlier, link, rule, last.assignment)
 }
@@ -221,10 +201,6 @@ proof fn step_joins_paths(
     a = value_of(rule.head.terms[0], assignment)
     b = value_of(middle, assignment)
     c = value_of(rule.head.terms[1], assignment)
-    one = instance(rule.body[0].terms, assignment)
-    other = instance(rule.body[1].terms, assignment)
-    prove one == [a, b] and other == [b, c] or other == [a, b] and one == [b, c]
-    prove instance(rule.head.terms, assignment) == [a, c]
     shown_paths_join(facts, steps, link, a, b, c)
   }
 }
@@ -268,8 +244,6 @@ pub proof fn some_rule_suits(program: Program, relation: Relation, link: Relatio
   claim any rule in program.rules {
     rule.head.relation == relation and rule.head.terms.size == 2 and suits(rule, link, length)
   }
-
-  chain_has_two_rules(program, relation, link)
 }
 
 // Gives a and c the row's values, and every other variable up to b the middle one.
@@ -392,12 +366,6 @@ proof fn slice_is_part(
   require 0 <= start < end <= links.size, end - start < links.size, connects(links[start..end], row)
   require relation == chain or relation == link and end - start == 1
   claim is_part_of(links, link, chain, relation, row)
-
-  part = Path { links: links[start..end] }
-  prove connects(part.links, row)
-    and part.links.size < links.size
-    and every pair in part.links { links.has(pair) }
-  prove if end - start == 1 { links[start] == row }
 }
 
 spec fn all_follow(program: Program, link: Relation, links: [[[u8]]]) -> Bool {
@@ -416,6 +384,7 @@ proof fn path_follows(
   decreases (links.size, 1)
   claim follows(program.facts, program.rules, relation, row)
 
+  // One of the user's own two rules builds the row from shorter paths.
   some_rule_suits(program, relation, link, links.size)
   prove every rule in program.rules {
     if rule.head.relation == relation and suits(rule, link, links.size) {
@@ -510,10 +479,6 @@ pub proof fn replacement_applies(new: Rule, rule: Rule, program: Program, assign
         follows(program.facts, program.rules, relation, row)
       }
     } by {
-      prove every pair in path.links { follows(program.facts, program.rules, link, pair) } by {
-        follows_by(program.facts, program.rules, link, pair, derivation)
-      }
-
       path_follows(program, relation, link, path.links, row)
     }
   }

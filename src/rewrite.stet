@@ -1,5 +1,5 @@
 // The magic sets rewrite, which passes known arguments through each rule from left to right.
-import ./arrangement { has_rules, is_used_for, keeps_arrangement, mirrors }
+import ./arrangement { has_rules, keeps_arrangement, mirrors }
 import ./arranging { arrange }
 import ./chains { chain_link }
 import ./economy {
@@ -236,7 +236,6 @@ fn rules_for(
         if arranges { arranged_can_replace(source, rule, goal.known, program) }
       }
 
-      prove is_used_for(source, goal.known, program, arranges)
       proof conditions_are_familiar(source, rule, program)
       guarded = specialize(source, goal.known, derived)
       demands = demand_rules(guarded)
