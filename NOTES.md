@@ -23,8 +23,8 @@ None.
 - A constant that's written in a condition isn't known, even with `--arrange`. So a condition never
   asks for its rule's own demand if that has a constant in it.
 - `--arrange` arranges each specialized version's rules for its own pattern. A chain's step takes a
-  fixed form, and every other rule has its conditions put in order. Rules keep their places and their
-  variables' names, and the original rules still run as written.
+  fixed form, and every other rule has its conditions put in order. Rules keep their places and
+  their variables' names, and the original rules still run as written.
 - A rule that's written twice counts as two, so a relation that has one isn't a chain.
 - A rule that uses itself twice gets no warning.
 - Constants are compared as text. `smith` and `"smith"` are the same, and `7` and `007` are not.

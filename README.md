@@ -44,36 +44,87 @@ begins with a small letter or a digit, or any text in quotes, with the escapes `
 `\u00e9`. Each variable in a rule's head has to appear in one of its conditions. There's no negation,
 comparison or arithmetic.
 
-Known arguments pass from left to right, so put first the condition that uses what you know. In the
-rewritten rules, `rests_on_bf` is `rests_on` with its first argument known (bound) and its second
-free, and `demand_rests_on_bf` holds the values that it's wanted for. A question that needs nearly
-everything may derive more facts than before, and the table shows that too.
+Known arguments pass from left to right, so put first the condition that uses what you know, or use
+`--arrange`. A constant that's written in a condition isn't known, so to pass one on, supply it
+first: `retracted(S), rests_on(X, S)`. In the rewritten rules, `rests_on_bf` is `rests_on` with its
+first argument known (bound) and its second free, and `demand_rests_on_bf` holds the values that
+it's wanted for. A question that needs nearly everything may derive more facts than before, and the
+table shows that too.
 
 Follow links one at a time, as above. A rule that uses itself twice, such as
 `rests_on(A, C) :- rests_on(A, B), rests_on(B, C).`, has the same answers, but can take minutes on
-1,000 notes, with or without the rewrite. So can any rule that lists pairs of notes by joining two
-relations as large as `rests_on`.
+1,000 notes. So can any rule that lists pairs of notes by joining two relations as large as
+`rests_on`. The rewrite only cures that for a chain, with `--arrange`, and the original rules stay
+slow unless you skip them.
 
 The original rules take most of the time. On 5,000 notes with 20,000 random citations they derive 24
 million facts, in about 20 s and 450 MB. The rewritten ones, asked about one note, derive 4,901.
 
+## Arranging the rules for the question
+
+With `--arrange`, you write your rules once, and each specialized version gets them arranged for the
+arguments that it knows. It works with all the other options. The answers are the same, and the
+original rules still run as written. To ask which notes rest on a retracted source:
+
+    out/demand examples/*.dl --arrange --ask 'tainted(X, S)'
+
+The rules now start from the retracted end. These are two of the nine:
+
+    tainted_ff(Note, Source) :- demand_tainted_ff, retracted(Source), rests_on_fb(Note, Source).
+    rests_on_fb(Note, Source) :- demand_rests_on_fb(Source), rests_on_fb(Middle, Source), depends_on_fb(Note, Middle).
+
+They derive 42 facts, against 90 without the option. On a line of 100,000 notes whose last is
+retracted, they derive four for each note, in under a second with `--skip-original`.
+
+**Chains.** A relation `r` is a chain if it has no given facts and just two rules, in either order.
+One is `r(A, B) :- link(A, B).`, where `link` is any other relation, with or without rules. The
+other, its step, is one of these, with the same `link`:
+
+    r(A, C) :- r(A, B), link(B, C).
+    r(A, C) :- link(A, B), r(B, C).
+    r(A, C) :- r(A, B), r(B, C).
+
+The step's conditions may be in either order, and A, B and C may be any three different variables.
+Nothing else is a chain, so to follow two kinds of link, give them one name, as the example's
+`depends_on` does. Where only the second argument is known, the step becomes
+`r(A, C) :- r(B, C), link(A, B).` For every other pattern it takes the first form above.
+
+**Every other rule** keeps its conditions, which are placed one at a time. A variable is known if
+the rule's demand or a condition that's already placed has it. Each of these preferences only breaks
+the ties of those before it:
+
+1. A condition on the rule's own relation that would ask for exactly the rule's own demand.
+2. One that has a known variable, or no variables at all.
+3. One whose relation has no rules.
+4. The fewest different variables that aren't yet known. Each `_` is a variable of its own.
+5. The one written first.
+
+The order doesn't depend on how many facts there are, so it may sometimes derive more than the
+written one. Compare the table with and without the option.
+
 ## What's proved
 
-These hold for all facts, rules and questions. src/meaning.stet defines what follows from a set of
-rules, and src/relevance.stet what a question needs. The claims take those definitions on trust.
+These hold for all facts, rules and questions, with and without `--arrange`. src/meaning.stet
+defines what follows from a set of rules, src/relevance.stet what a question needs, and
+src/arrangement.stet how a rule is arranged. The claims take those definitions on trust.
 
 **The rewrite** (`rewrite` in src/rewrite.stet)
 - It always finishes, and never panics.
-- Exactly the same answers follow from the rewritten rules as from yours, circles included.
+- Exactly the same answers follow from the rewritten rules as from yours as you wrote them, even if
+  notes link in circles or a chain's link depends on the chain.
+- Each specialized rule either passes on given facts, or has the conditions and the variables' names
+  of one of yours: as written, or with `--arrange` just as the section above says.
 - They derive only what's relevant. A value is in demand only if the question asks for it, or a rule
   that's in demand gets to that condition with all the earlier ones holding. Every other derived
   fact is a true answer to such a demand. That may still be everything, if the question needs it.
   This is about derived facts, and not work: the engine may still read all the facts that you gave.
+  With `--arrange`, it's about your rules as they're arranged for each demand.
 - No rule is written for a relation and pattern that the question never reaches.
 - No relation is specialized twice for one pattern. Each specialized version has one rule for each of
   yours, and one more if the relation also has facts.
 - An argument is known just when it's a constant in the question, or a variable of an earlier
-  condition, the first of which is the rule's demand. No demand has a variable that nothing supplies.
+  printed condition, the first of which is the rule's demand. No demand has a variable that nothing
+  supplies.
 
 **Running either set of rules** (`run` in src/engine.stet)
 - The answers are all the facts that follow and match the question, each once, and nothing else. So
@@ -103,7 +154,8 @@ No proof says how much time or memory anything takes. A relation with n argument
 ## What's only tested
 
 The random programs have up to 20 notes, five conditions in a rule, `_`, quoted constants and names
-that helpers want. A plain model that shares no code with the program says what's right for them.
+that helpers want. Some have chains, or rules that only just fail to be chains. A plain model that
+shares no code with the program says what's right for them, with and without `--arrange`.
 
 - That a file's text is parsed as the facts, rules and question that it says, and the messages for
   mistakes. That includes the three line endings, and bytes that aren't UTF-8 in a file or `--ask`.
@@ -111,8 +163,10 @@ that helpers want. A plain model that shares no code with the program says what'
   which a terminal would act on are escaped. Every Unicode character is tried.
 - The order of the answers, the writing of the report, and the table's sums. On random programs, each
   row has to be just what the model finds by working back from the question.
+- That arranged rules keep their places.
 - The options and exit codes.
 - Real sizes. test/network.sh compares the answers and totals for 3,000 irregularly linked notes with
-  a graph search's, and test/scale.sh runs rings of up to 200,000 notes.
+  a graph search's, and test/scale.sh runs rings of up to 200,000 notes, and the line of 100,000
+  with each form of step.
 - That two kinds of rule stay quick: those that meet a very common value, such as a tag on most
   notes, and those with a chain or a tree of conditions whose variables the head doesn't use.
