@@ -1,7 +1,10 @@
 # Notes
 
 ## Open questions
-None.
+- Is it right that a rule which the question rules out stays where another rule may need it? With
+  `flag(N, tainted) :- cites(N, S), flag(S, withdrawn).`, the question `flag(X, tainted)` would lose
+  answers without the rule for `withdrawn`. The ticket says to leave that rule out, and rule 1 below
+  says to keep the answers. Rule 1 wins, so it stays, in just the versions that may need it.
 
 ## Rules that must always hold
 1. The rewritten rules give exactly the answers that my own rules give, even when notes link in
@@ -20,6 +23,18 @@ None.
    about the rules as they're arranged for that demand's pattern.
 
 ## Other rules
+- The question rules out a rule for the asked relation whose head has a constant where the question
+  has a different one. A variable rules nothing out, even if it's repeated. Such a rule is left out
+  of each version of that relation, with its demand rules and any version that only it reached,
+  unless a condition may need it from that version.
+- What a condition may need goes by constants alone, and never by the facts. Working back from the
+  question, through each rule whose head fits what's needed, a condition needs the constants that
+  are written in it, and those that its variables get from the head. Any other argument may be
+  anything.
+- Versions come in the order in which the remaining rules first ask for them. The rule that passes
+  on given facts is never left out, and nor are the question's demand and the rewritten question.
+- Rules that are left out still count towards what's a chain, which relations have rules and which
+  names are taken.
 - A constant that's written in a condition isn't known, even with `--arrange`. So a condition never
   asks for its rule's own demand if that has a constant in it.
 - `--arrange` arranges each specialized version's rules for its own pattern. A chain's step takes a
