@@ -140,25 +140,83 @@ pub fn Sample.consequences(self) -> Set<Literal> {
 
 pub fn Sample.derived_count(self) -> Int { @consequences().size - Set.of(@facts).size }
 
-// Works back from the question through the user's own rules, as a person would, and returns all
-// that gets asked of the relations that have rules. An argument that isn't known is `_`.
-pub fn Sample.requests(self, known: Set<Literal>, arranges: Bool) -> List<Literal> {
-  has_rules = Set.of(@clauses.map(clause => copy clause.head.relation))
-  if not has_rules.has(@question.relation) { return [] }
+// A version of a relation has a name such as p/bf.
+pub fn version_name(relation: Str, is_known: [Bool]) -> Text {
+  "{relation}/{is_known.map(each => if each { "b" } else { "f" }).join("")}"
+}
+
+fn is_version(name: Str) -> Bool { name.has('/') }
+
+pub fn relation_of(version: Str) -> Str { version.cut('/').0 }
+
+fn pattern_of(version: Str) -> List<Bool> {
+  (version.cut('/').1 else panic("it's a version")).bytes.map(letter => letter == 'b')
+}
+
+// Returns the literal under its version's name, if its relation has rules.
+fn Sample.in_version(self, literal: Literal, is_known: fn(Text) -> Bool) -> Literal {
+  if not @clauses.any(clause => clause.head.relation == literal.relation) { return literal }
+  Literal { ..literal, relation: version_name(literal.relation, literal.arguments.map(is_known)) }
+}
+
+// Returns the version's own rules, in which each condition names the version that it asks.
+fn Sample.clauses_of(self, version: Str, arranges: Bool) -> List<Clause> {
+  is_known = pattern_of(version)
+  @clauses.filter(written => written.head.relation == relation_of(version)).map(written => {
+    clause = if arranges { @arranged(written, is_known) } else { written }
+    var seen = chosen(clause.head.arguments, is_known), body = List<Literal>()
+    for condition in clause.body {
+      body.push(
+        @in_version(condition, each => is_variable(each) and each != "_" and seen.has(each))
+      )
+      seen.extend(condition.arguments)
+    }
+
+    Clause { head: Literal { ..clause.head, relation: version }, body }
+  })
+}
+
+// Returns a sample with a relation for each version that the question reaches. It has no demands,
+// so each version derives all that its rules allow.
+pub fn Sample.specialized(self, arranges: Bool) -> Sample {
+  question = @in_version(@question, argument => not is_variable(argument))
+  var sample = Sample { facts: @facts, clauses: [], question }, done = 0
+  while sample.versions().get(done) is some(next) {
+    version = copy next
+    for fact in @facts.filter(each => each.relation == relation_of(version)) {
+      sample.facts.push(Literal { ..fact, relation: version })
+    }
+
+    sample.clauses.extend(@clauses_of(version, arranges))
+    done += 1
+  }
+
+  sample
+}
+
+// Returns a specialized sample's versions, in the order that they're first asked for.
+pub fn Sample.versions(self) -> List<Text> {
+  asked = [@question] + @clauses.flat_map(clause => clause.body)
+  Set.of(asked.map(each => copy each.relation).filter(name => is_version(name))).keys()
+}
+
+// Works back from a specialized sample's question, as a person would, and returns all that gets
+// asked of its versions. An argument that isn't known is `_`.
+pub fn Sample.requests(self, known: Set<Literal>) -> List<Literal> {
+  if not is_version(@question.relation) { return [] }
 
   asked = @question.arguments.map(argument => copy (lookup([], argument) else "_"))
   var requests = Set.of([Literal { ..@question, arguments: asked }]), done = 0
   while done < requests.size {
     request = copy requests.key_at(done)
     is_known = request.arguments.map(argument => argument != "_")
-    for written in @clauses {
-      if written.head.relation != request.relation { continue }
-      clause = if arranges { @arranged(written, is_known) } else { written }
+    for clause in @clauses {
+      if clause.head.relation != request.relation { continue }
       given =
         unify(chosen(clause.head.arguments, is_known), chosen(request.arguments, is_known), [])
       var bindings: List<Binding> = [given else continue]
       for at, condition in clause.body {
-        if has_rules.has(condition.relation) {
+        if is_version(condition.relation) {
           requests.extend(bindings.map(binding => condition.request(binding)))
         }
 

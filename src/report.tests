@@ -1,5 +1,5 @@
 import ./engine
-import ./model { Clause, Literal, Sample, relevant_count }
+import ./model { Clause, Literal, Sample, relation_of, relevant_count, version_name }
 import ./parser { Document }
 import ./samples
 import ./syntax { Atom, Rule, Term }
@@ -176,12 +176,15 @@ test "each relation's counts are just what the question needs" (seed: u64) {
   sample = samples.all(seed)[each(0..3)]
   known = sample.consequences()
   arranges = each(false, true)
-  requests = sample.requests(known, arranges)
+  specialized = sample.specialized(arranges)
+  in_versions = specialized.consequences()
+  requests = specialized.requests(in_versions)
   var expected = List<Text>()
   for name in Set.of(sample.clauses.map(clause => copy clause.head.relation)) {
     original = known.count(fact => fact.relation == name and not sample.facts.has(fact))
-    demand = requests.filter(request => request.relation == name)
-    expected.push("{name} {original} {demand.size + relevant_count(demand, known)} {demand.size}")
+    demand = requests.filter(request => relation_of(request.relation) == name)
+    rewritten = demand.size + relevant_count(demand, in_versions)
+    expected.push("{name} {original} {rewritten} {demand.size}")
   }
 
   lines = comparison_of(sample.source(), arranges).cut_text("of which demand\n").1?.lines()
@@ -190,7 +193,7 @@ test "each relation's counts are just what the question needs" (seed: u64) {
     == expected
 }
 
-// Returns the atom as the user would have written it, under its relation's own name.
+// Returns the atom as the user would have written it, under the model's name for its version.
 fn literal_of(atom: Atom, names: [Text]) -> Literal {
   line = printer.rule_line(
     Rule {
@@ -201,26 +204,33 @@ fn literal_of(atom: Atom, names: [Text]) -> Literal {
     Naming.new(Program {}, Question { atom, names }, []),
   )
 
-  Clause.from_source(line.trim()).head
+  literal = Clause.from_source(line.trim()).head
+  :specialized(known) = atom.relation.role else return literal
+  Literal { ..literal, relation: version_name(literal.relation, known) }
 }
 
-test "each version's rules are the model's arrangement of the user's, in their places" (seed: u64) {
+test "the versions and their rules are the model's, in their places" (seed: u64) {
+  arranges = each(false, true)
   for sample in samples.all(seed) {
     (program, question) = parse(sample.source())
-    rewritten = rewrite(program, question, arranges: true)
+    rewritten = rewrite(program, question, arranges)
+    specialized = sample.specialized(arranges)
+    expect rewritten.goals.map(goal => version_name(goal.name, goal.known))
+      == specialized.versions()
+
+    var clauses = List<Clause>()
     for goal in rewritten.goals {
       version = Relation { name: goal.name, role: :specialized(goal.known) }
-      clauses = rewritten.rules.filter(rule => rule.head.relation == version).map(rule => Clause {
-        head: literal_of(rule.head, rule.names),
-        body: rule.body[1..].map(atom => literal_of(atom, rule.names)),
-      })
+      own = rewritten.rules.filter(rule => rule.head.relation == version)
 
       // The rule that passes on a relation's facts comes before the user's.
       first = if sample.facts.any(fact => fact.relation == goal.name) { 1 } else { 0 }
-      expect clauses[first..]
-        == sample.clauses
-          .filter(clause => clause.head.relation == goal.name)
-          .map(clause => sample.arranged(clause, goal.known))
+      clauses.extend(own[first..].map(rule => Clause {
+        head: literal_of(rule.head, rule.names),
+        body: rule.body[1..].map(atom => literal_of(atom, rule.names)),
+      }))
     }
+
+    expect clauses == specialized.clauses
   }
 }
