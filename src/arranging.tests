@@ -89,6 +89,11 @@ test "a step keeps its conditions unless the relation's only other rule is its l
     == "r_fb(A, C) :- demand_r_fb(C), e(B, C), r_fb(A, B)."
 }
 
+test "a rule that the question rules out still keeps its relation from being a chain" {
+  rules = "r(A, b) :- m(A). r(A, B) :- e(A, B). r(A, C) :- r(A, B), e(B, C)."
+  expect last_rule_of(rules, "r(X, c)") == "r_fb(A, C) :- demand_r_fb(C), e(B, C), r_fb(A, B)."
+}
+
 test "a relation isn't its own link" {
   expect last_rule_of("r(A, B) :- r(A, B). r(A, C) :- r(B, C), r(A, B).", "r(X, Y)")
     == "r_ff(A, C) :- demand_r_ff, r_ff(B, C), r_fb(A, B)."

@@ -177,9 +177,11 @@ fn Sample.clauses_of(self, version: Str, arranges: Bool) -> List<Clause> {
 }
 
 // Returns a sample with a relation for each version that the question reaches. It has no demands,
-// so each version derives all that its rules allow.
+// so each version derives all that its rules allow. It lacks the rules that the question rules out,
+// except where they fit something that may be needed.
 pub fn Sample.specialized(self, arranges: Bool) -> Sample {
   question = @in_version(@question, argument => not is_variable(argument))
+  needs = @needs(question, arranges)
   var sample = Sample { facts: @facts, clauses: [], question }, done = 0
   while sample.versions().get(done) is some(next) {
     version = copy next
@@ -187,11 +189,52 @@ pub fn Sample.specialized(self, arranges: Bool) -> Sample {
       sample.facts.push(Literal { ..fact, relation: version })
     }
 
-    sample.clauses.extend(@clauses_of(version, arranges))
+    for clause in @clauses_of(version, arranges) {
+      is_ruled_out =
+        relation_of(version) == @question.relation and clause.head.clashes_with(question)
+      if not is_ruled_out
+          or needs.any(need => need.relation == version and not clause.head.clashes_with(need)) {
+        sample.clauses.push(clause)
+      }
+    }
+
     done += 1
   }
 
   sample
+}
+
+fn Literal.clashes_with(self, other: Literal) -> Bool {
+  for at, one in @arguments {
+    if not is_variable(one)
+        and not is_variable(other.arguments[at])
+        and one != other.arguments[at] {
+      return true
+    }
+  }
+
+  false
+}
+
+// Returns the question and each condition that it leads to, with the constants that get that far.
+fn Sample.needs(self, question: Literal, arranges: Bool) -> Set<Literal> {
+  var needs = Set.of([question]), done = 0
+  while done < needs.size {
+    need = copy needs.key_at(done)
+    done += 1
+    if not is_version(need.relation) { continue }
+    for clause in @clauses_of(need.relation, arranges) {
+      if clause.head.clashes_with(need) { continue }
+      var binding: Binding = []
+      for at, argument in need.arguments {
+        if not is_variable(argument) { binding.push((clause.head.arguments[at], argument)) }
+      }
+
+      needs.extend(clause.body.map(condition => condition.instance(binding)))
+    }
+  }
+
+  needs
 }
 
 // Returns a specialized sample's versions, in the order that they're first asked for.

@@ -12,6 +12,7 @@ import ./equivalence {
   is_rewrite, passes_on_facts, same_answers, serves, still_serves,
 }
 import ./meaning { Assignment, Row, follows, holds }
+import ./omitting { Omissions }
 import ./paths { arranged_can_replace, can_replace, conditions_are_familiar }
 import ./promises {
   are_distinct, is_among, is_demand_for, is_demand_of, is_rule_for, is_supplied, is_version,
@@ -93,6 +94,7 @@ pub fn rewrite(program: Program, question: Question, arranges: Bool) -> Rewritte
 
   known = question.atom.terms.map(term => term is :constant(_))
   seed = Rule { head: demand(question.atom, known), body: [], names: [] }
+  omissions = Omissions.new(program, question.atom, Goal { name, known }, derived, stored, arranges)
   var goals: List<Goal> = [Goal { name, known }], rules: List<Rule> = [seed], done = 0
   while done < goals.size {
     decreases possible_goals(question.atom, program.rules).size - done
@@ -114,7 +116,7 @@ pub fn rewrite(program: Program, question: Question, arranges: Bool) -> Rewritte
     invariant every at in 0..done { serves(rules, goals[at], program, derived) }
 
     proof goals_are_bounded(goals, question.atom, program, arranges)
-    added = rules_for(goals[done], program, derived, stored, arranges)
+    added = rules_for(goals[done], program, derived, stored, omissions, arranges)
     spec before = goals
     add_demanded_goals(added, edit goals)
     prove every at in before.size..goals.size { calls(program, arranges, goals[done], goals[at]) }
@@ -185,6 +187,7 @@ fn rules_for(
   program: Program,
   derived: Set<Text>,
   stored: Set<Text>,
+  omissions: Omissions,
   arranges: Bool,
 ) -> List<Rule> {
   proved require every rule in program.rules { rule.is_plain() }
@@ -225,7 +228,9 @@ fn rules_for(
       == program.rules[..at].count(each => is_rule_for(each, goal))
         + if stored.has(goal.name) { 1 } else { 0 }
 
-    if rule.head.relation.name == goal.name and rule.head.terms.size == goal.known.size {
+    if rule.head.relation.name == goal.name
+        and rule.head.terms.size == goal.known.size
+        and not omissions.has(rule.head, goal) {
       source = if arranges {
         arrange(rule, goal.known, link, derived, proof_only(program))
       } else {
@@ -274,7 +279,7 @@ fn stored_facts_rule(goal: Goal) -> Rule {
 
 // Returns a copy of the rule that only applies where its head is in demand. That demand is its
 // first condition, and so it supplies the head's known variables just as any other condition would.
-fn specialize(rule: Rule, known: Pattern, derived: Set<Text>) -> Rule {
+pub fn specialize(rule: Rule, known: Pattern, derived: Set<Text>) -> Rule {
   proved require rule.is_plain(), known.size == rule.head.terms.size
   claim respects_known(result), is_copy(result, rule, derived), mirrors(result, rule)
 
