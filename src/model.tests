@@ -204,7 +204,7 @@ pub fn Sample.specialized(self, arranges: Bool) -> Sample {
   sample
 }
 
-fn Literal.clashes_with(self, other: Literal) -> Bool {
+pub fn Literal.clashes_with(self, other: Literal) -> Bool {
   for at, one in @arguments {
     if not is_variable(one)
         and not is_variable(other.arguments[at])

@@ -59,7 +59,7 @@ test "a helper takes no name of the user's, nor another helper's" {
 
 test "a translation that's read back gives the model's answers" (seed: u64) {
   set_time_limit(120s)
-  sample = samples.all(seed)[each(0..3)]
+  sample = samples.all(seed)[each(0..4)]
   (program, question) = parse(translation_of(sample.source(), arranges: each(false, true)))
   constants = engine.Constants.new(program, question)
   answers = engine.run(program, question, constants).answers
@@ -147,7 +147,7 @@ test "each relation's row adds up its patterns, even where the rewrite costs mor
 // The model runs the printed rules too, so this checks the rewritten count without the engine.
 test "the report has the model's answers and totals" (seed: u64) {
   set_time_limit(120s)
-  sample = samples.all(seed)[each(0..3)]
+  sample = samples.all(seed)[each(0..4)]
   arranges = each(false, true)
   [rules, answers, counts] = comparison_of(sample.source(), arranges).split_text("\n\n").list()
     else panic("a report has three parts")
@@ -173,7 +173,7 @@ test "the report has the model's answers and totals" (seed: u64) {
 // would show.
 test "each relation's counts are just what the question needs" (seed: u64) {
   set_time_limit(120s)
-  sample = samples.all(seed)[each(0..3)]
+  sample = samples.all(seed)[each(0..4)]
   known = sample.consequences()
   arranges = each(false, true)
   specialized = sample.specialized(arranges)

@@ -102,3 +102,27 @@ test "hundreds of chains and near misses keep their answers when they're arrange
 
   expect chain_count >= 100 and miss_count >= 20
 }
+
+// This makes sure that enough samples lose a rule, and that enough would lose answers if they lost
+// every rule that the question rules out.
+test "hundreds of samples keep their answers when the question rules out some of their rules" {
+  set_time_limit(120s)
+  var shorter_count = 0, needed_count = 0
+  for seed in 0..1000 {
+    sample = samples.sorted(u64(seed))
+    expected = sample.answers()
+    for arranges in [false, true] { expect solve(sample.source(), arranges).0 == expected }
+
+    clauses = sample.clauses.filter(
+      clause => clause.head.relation != "k" or not clause.head.clashes_with(sample.question)
+    )
+    if expected != Sample { ..sample, clauses }.answers() { needed_count += 1 }
+
+    (program, question) = parse(sample.source())
+    rewritten = rewrite(program, question, arranges: false)
+    printed = rewritten.rules.count(rule => rule.head.relation == rewritten.question.atom.relation)
+    if printed < sample.clauses.count(clause => clause.head.relation == "k") { shorter_count += 1 }
+  }
+
+  expect shorter_count >= 500 and needed_count >= 100
+}

@@ -278,5 +278,55 @@ fn renamed(clause: Clause, rename: fn(Text) -> Text) -> Clause {
   Clause { head: literals[0], body: literals[1..] }
 }
 
+// In these, each # is a kind. Some pass a kind on, some name another, and some look one up.
+const sortings: List<Text> = [
+  "k(X, #) :- p_bb(X).",
+  "k(X, #) :- f(X, _).",
+  "k(X, #) :- p(X, X).",
+  "k(X, #) :- e(X, Y), k(Y, #).",
+  "k(X, #) :- k(Y, #), f(X, Y).",
+  "k(X, #) :- e(X, Y), h(Y, #).",
+  "k(X, #) :- p(X, #).",
+  "k(X, K) :- k(Y, K), e(Y, X).",
+  "k(X, K) :- f(X, Y), h(Y, K).",
+  "k(X, K) :- implies(J, K), k(X, J).",
+  "k(X, Y) :- k(Y, X).",
+  "k(X, X) :- k(X, #).",
+  "k(#, Y) :- e(_, Y).",
+  "k(n1, #) :- k(n0, #).",
+  "h(X, K) :- k(X, K).",
+  "h(X, #) :- k(X, #).",
+  "h(X, #) :- e(X, _).",
+]
+
+const kinds: List<Text> = ["7", "007", "n0", `"X"`]
+
+// Linked notes that `k` sorts into kinds, and a question about one kind. The chain p may have k as
+// its link.
+pub fn sorted(seed: u64) -> Sample {
+  var rng = random.new(seed)
+  notes = List.filled_by(rng.between(2, 5), number => "n{number}")
+  var facts = links(edit rng, notes)
+  for relation in ["implies", "implies", "k"] {
+    arguments: List<Text> = [pick(edit rng, kinds), pick(edit rng, kinds)]
+    if rng.chance(0.5) { facts.push(Literal { relation, arguments }) }
+  }
+
+  link = pick(edit rng, ["e", "k"])
+  var clauses = ["@(X, Y) :- #(X, Y).", pick(edit rng, steps)].map(
+    line => Clause.from_source(line.replace("@", "p").replace("#", link))
+  )
+  for line in sortings[..2] + rng.sample(sortings, rng.between(1, 7)) {
+    clauses.push(renamed(Clause.from_source(line), name => {
+      if name == "#" { pick(edit rng, kinds) } else { copy name }
+    }))
+  }
+
+  rng.shuffle(edit clauses)
+  note = pick(edit rng, if rng.chance(0.3) { notes[..] } else { letters })
+  question = Literal { relation: "k", arguments: [note, pick(edit rng, kinds)] }
+  Sample { facts, clauses, question }
+}
+
 // Returns one sample of each kind.
-pub fn all(seed: u64) -> List<Sample> { [sparse(seed), linked(seed), chained(seed)] }
+pub fn all(seed: u64) -> List<Sample> { [sparse(seed), linked(seed), chained(seed), sorted(seed)] }
