@@ -8,6 +8,9 @@ pub fn chain_link(name: Str, program: Program, stored: Set<Text>) -> Relation? {
   claim result == link_of(program, name)
 
   if stored.has(name) { return none }
+
+  // This is asked for each need, so it mustn't copy a relation's rules if there are thousands.
+  if program.rules.count(rule => rule.head.relation.name == name) != 2 { return none }
   [one, other] = program.rules.filter(rule => rule.head.relation.name == name) else return none
   shared_link(one, other) else shared_link(other, one)
 }

@@ -56,3 +56,17 @@ do
   echo "rests_on(A, C) :- $step." > step
   expect_counts 99,999 'not run 399,999 100,002' line step --arrange --skip-original
 done
+
+# A question about one kind costs nothing for the others, but keeps the kinds that it rests on.
+cat > flags <<'RULES'
+flag(Note, withdrawn) :- retracted(Note).
+flag(Note, circular) :- rests_on(Note, Note).
+flag(Note, suspect) :- cites(Note, Source), flag(Source, withdrawn).
+RULES
+expect_counts 1 'not run 2 1' line step flags --skip-original --ask 'flag(X, withdrawn)'
+expect_counts 1 'not run 100,003 100,000' line step flags --skip-original --ask 'flag(X, suspect)'
+
+# Each of 10,000 kinds needs the next. Those before the one that's asked for are left out.
+awk 'BEGIN { for (i = 1; i < 10000; i++) printf "flag(N, k%d) :- flag(N, k%d).\n", i, i + 1 }' > kinds
+echo 'flag(N, k10000) :- retracted(N). retracted(hale).' >> kinds
+expect_counts 1 'not run 8,003 2' kinds --arrange --skip-original --ask 'flag(X, k2001)'
