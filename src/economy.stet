@@ -3,16 +3,18 @@
 //
 // `out` is the rewritten rules, and `derived` has the name of each relation that has rules.
 import ./arrangement { is_used_for }
-import ./equivalence { is_copy, is_rewrite, known_values, nothing_is_invented, stands_for }
+import ./equivalence { is_copy, are_faithful, known_values, nothing_is_invented, stands_for }
 import ./meaning {
   Assignment, Derivation, Step, concludes, follows, holds, instance, is_given, is_shown, is_valid,
 }
+import ./omission { Asking, is_left_out }
 import ./paths { used_rule_is_familiar }
 import ./promises { is_demand_for, known_only, passes_left_to_right }
 import ./relevance {
   Request, Trail, Visit, is_condition_pattern, is_needed, is_question_pattern, is_relevant,
   leads_to, makes_request,
 }
+import ./rewrite { Goal }
 import ./syntax { Atom, Program, Relation, Rule, Term }
 
 pub spec fn demands_question(new: Rule, question: Atom) -> Bool {
@@ -35,15 +37,18 @@ pub spec fn demands_condition(new: Rule, rule: Rule, derived: Set<Text>) -> Bool
     and is_demand_for(new.head, rule.body[at], known)
 }
 
-// It does that for one of the user's rules, as that's used for the pattern of the head's demand.
+// It does that for one of the user's rules, as that's used for the pattern of the head's demand,
+// and not for one that's left out.
 pub spec fn demands_used_condition(
   new: Rule,
   program: Program,
-  arranges: Bool,
+  asking: Asking,
   derived: Set<Text>,
 ) -> Bool {
   new.body.size > 0 and new.body[0].relation.role is :demand(known) and any rule: Rule {
-    is_used_for(rule, known, program, arranges) and demands_condition(new, rule, derived)
+    is_used_for(rule, known, program, asking.arranges)
+      and not is_left_out(rule.head, Goal { name: rule.head.relation.name, known }, program, asking)
+      and demands_condition(new, rule, derived)
   }
 }
 
@@ -55,7 +60,8 @@ pub spec fn is_sparing(
   derived: Set<Text>,
 ) -> Bool {
   if new.head.relation.role is :demand(_) {
-    demands_question(new, question) or demands_used_condition(new, program, arranges, derived)
+    demands_question(new, question)
+      or demands_used_condition(new, program, Asking { question, arranges }, derived)
   }
 }
 
@@ -66,6 +72,15 @@ pub spec fn is_cut_from(new: Rule, body: [Atom]) -> Bool {
     and new.body == body[..at]
     and body[at].relation.role is :specialized(known)
     and is_demand_for(new.head, body[at], known)
+}
+
+// If the new rule is a demand, it's for a condition of one of the specialized rules.
+pub spec fn has_owner(new: Rule, out: [Rule]) -> Bool {
+  if new.head.relation.role is :demand(_) {
+    any owner in out {
+      owner.head.relation.role is :specialized(_) and is_cut_from(new, owner.body)
+    }
+  }
 }
 
 pub proof fn demands_are_for_conditions(
@@ -89,7 +104,7 @@ pub proof fn only_relevant_follows(
   relation: Relation,
   row: [[u8]],
 ) {
-  require is_rewrite(out, program, derived)
+  require are_faithful(out, program, derived)
   require every new in out { is_sparing(new, question, program, arranges, derived) }
   claim if follows(program.facts, out, relation, row) {
     is_relevant(program, arranges, question, relation, row)
@@ -116,7 +131,7 @@ proof fn shown_is_relevant(
   relation: Relation,
   row: [[u8]],
 ) {
-  require is_rewrite(out, program, derived)
+  require are_faithful(out, program, derived)
   require every new in out { is_sparing(new, question, program, arranges, derived) }
   require is_valid(program.facts, out, steps), is_shown(program.facts, steps, relation, row)
   decreases steps.size

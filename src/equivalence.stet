@@ -8,11 +8,14 @@ import ./meaning {
   Assignment, Derivation, Step, concludes, follows, given_follows, holds, instance, is_given,
   is_shown, is_valid, rule_applies,
 }
+import ./needs { answer_matters, matters, needed_rule_stays, passes_on_needs }
+import ./omission { Asking, is_left_out }
 import ./paths {
   Path, any_form_builds, builds, can_replace, chain_has_path, conditions_are_familiar, connects,
   is_chain, is_part_of, replacement_applies, some_rule_suits, suits,
 }
 import ./promises { is_demand_for, is_rule_for, is_version, known_only, starts_with_demand }
+import ./relevance { is_question_pattern }
 import ./rewrite { Goal }
 import ./syntax { Atom, Program, Relation, Rule, Term }
 
@@ -66,14 +69,32 @@ pub spec fn asks_for(out: [Rule], body: [Atom], at: Int) -> Bool {
   }
 }
 
-spec fn is_usable_copy(out: [Rule], new: Rule, goal: Goal, rule: Rule, derived: Set<Text>) -> Bool {
+spec fn is_usable_copy(
+  out: [Rule],
+  new: Rule,
+  goal: Goal,
+  rule: Rule,
+  derived: Set<Text>,
+  program: Program,
+  asking: Asking,
+) -> Bool {
   is_version(new.head.relation, goal)
     and is_copy(new, rule, derived)
+    and passes_on_needs(new, goal, program, asking)
     and every at in 0..new.body.size { asks_for(out, new.body, at) }
 }
 
-spec fn has_copy(out: [Rule], goal: Goal, rule: Rule, derived: Set<Text>) -> Bool {
-  any new in out { is_usable_copy(out, new, goal, rule, derived) }
+spec fn has_copy(
+  out: [Rule],
+  goal: Goal,
+  rule: Rule,
+  derived: Set<Text>,
+  program: Program,
+  asking: Asking,
+) -> Bool {
+  any new in out {
+    is_usable_copy(out, new, goal, rule, derived, program, asking)
+  }
 }
 
 pub spec fn has_copies(
@@ -82,11 +103,12 @@ pub spec fn has_copies(
   rules: [Rule],
   program: Program,
   derived: Set<Text>,
+  asking: Asking,
 ) -> Bool {
   every rule in rules {
-    if is_rule_for(rule, goal) {
+    if is_rule_for(rule, goal) and not is_left_out(rule.head, goal, program, asking) {
       any form: Rule {
-        can_replace(form, rule, program) and has_copy(out, goal, form, derived)
+        can_replace(form, rule, program) and has_copy(out, goal, form, derived, program, asking)
       }
     }
   }
@@ -100,20 +122,29 @@ pub spec fn has_facts_rule(out: [Rule], goal: Goal) -> Bool {
   }
 }
 
-// None of the goal's rules or facts has been left out.
-pub spec fn serves(out: [Rule], goal: Goal, program: Program, derived: Set<Text>) -> Bool {
+// None of the goal's facts has been left out, and none of its rules that should stay.
+pub spec fn serves(
+  out: [Rule],
+  goal: Goal,
+  program: Program,
+  derived: Set<Text>,
+  asking: Asking,
+) -> Bool {
   (has_facts_rule(out, goal) or every fact in program.facts { fact.name != goal.name })
-    and has_copies(out, goal, program.rules, program, derived)
+    and has_copies(out, goal, program.rules, program, derived, asking)
 }
 
-pub spec fn is_rewrite(out: [Rule], program: Program, derived: Set<Text>) -> Bool {
+pub spec fn are_faithful(out: [Rule], program: Program, derived: Set<Text>) -> Bool {
   (every rule in program.rules { rule.is_plain() and derived.has(rule.head.relation.name) })
-    and (every new in out { is_faithful(new, program, derived) })
-    and every new in out {
-      if new.head.relation.role is :demand(known) {
-        serves(out, Goal { name: new.head.relation.name, known }, program, derived)
-      }
+    and every new in out { is_faithful(new, program, derived) }
+}
+
+pub spec fn is_rewrite(out: [Rule], program: Program, derived: Set<Text>, asking: Asking) -> Bool {
+  are_faithful(out, program, derived) and every new in out {
+    if new.head.relation.role is :demand(known) {
+      serves(out, Goal { name: new.head.relation.name, known }, program, derived, asking)
     }
+  }
 }
 
 // If a question has been made a demand, it has the same answers as before.
@@ -126,11 +157,13 @@ pub proof fn same_answers(
   goal: Goal,
   seed: Rule,
   assignment: Assignment,
+  asking: Asking,
 ) {
-  require is_rewrite(out, program, derived), atom.relation == Relation { name: goal.name }
+  require is_rewrite(out, program, derived, asking), atom.relation == Relation { name: goal.name }
   require is_version(new.relation, goal),
     new.terms == atom.terms,
     goal.known.size == atom.terms.size
+  require atom == asking.question, is_question_pattern(goal.known, atom)
   require out.has(seed), seed.body.size == 0, is_demand_for(seed.head, atom, goal.known)
   claim holds(program.facts, program.rules, atom, assignment)
     == holds(program.facts, out, new, assignment)
@@ -138,13 +171,14 @@ pub proof fn same_answers(
   row = instance(atom.terms, assignment)
   rule_applies(program.facts, out, seed, assignment)
   known_values(atom.terms, goal.known, assignment)
+  answer_matters(goal, program, asking, assignment)
   prove every derivation: Derivation {
     if is_valid(program.facts, program.rules, derivation.steps)
         and is_shown(program.facts, derivation.steps, atom.relation, row) {
       follows(program.facts, out, new.relation, row)
     }
   } by {
-    nothing_is_lost(out, program, derived, derivation.steps, goal, row)
+    nothing_is_lost(out, program, derived, derivation.steps, goal, row, asking)
   }
 
   prove every derivation: Derivation {
@@ -167,7 +201,7 @@ pub proof fn nothing_is_invented(
   relation: Relation,
   row: [[u8]],
 ) {
-  require is_rewrite(out, program, derived), relation.role is not :demand(_)
+  require are_faithful(out, program, derived), relation.role is not :demand(_)
   require is_valid(program.facts, out, steps), is_shown(program.facts, steps, relation, row)
   decreases steps.size
   claim follows(program.facts, program.rules, Relation { name: relation.name }, row)
@@ -212,8 +246,16 @@ pub proof fn nothing_is_invented(
   }
 }
 
-spec fn is_in_demand(out: [Rule], program: Program, goal: Goal, row: [[u8]]) -> Bool {
+// Only a demand for a row that matters has to be met.
+spec fn is_in_demand(
+  out: [Rule],
+  program: Program,
+  goal: Goal,
+  row: [[u8]],
+  asking: Asking,
+) -> Bool {
   row.size == goal.known.size
+    and matters(row, goal, program, asking)
     and follows(
       program.facts,
       out,
@@ -233,12 +275,13 @@ spec fn is_available(
   derived: Set<Text>,
   relation: Relation,
   row: [[u8]],
+  asking: Asking,
 ) -> Bool {
   if not derived.has(relation.name) { return is_given(program.facts, relation, row) }
   every goal: Goal {
     if goal.name == relation.name
-        and serves(out, goal, program, derived)
-        and is_in_demand(out, program, goal, row) {
+        and serves(out, goal, program, derived, asking)
+        and is_in_demand(out, program, goal, row, asking) {
       is_delivered(out, program, goal, row)
     }
   }
@@ -252,23 +295,24 @@ proof fn nothing_is_lost(
   steps: [Step],
   goal: Goal,
   row: [[u8]],
+  asking: Asking,
 ) {
-  require is_rewrite(out, program, derived), serves(out, goal, program, derived)
+  require is_rewrite(out, program, derived, asking), serves(out, goal, program, derived, asking)
   require is_valid(program.facts, program.rules, steps)
   require is_shown(program.facts, steps, Relation { name: goal.name }, row)
-  require is_in_demand(out, program, goal, row)
+  require is_in_demand(out, program, goal, row, asking)
   decreases (steps.size, 0)
   claim is_delivered(out, program, goal, row)
 
   if is_given(program.facts, Relation { name: goal.name }, row) {
-    no_fact_is_lost(out, program, goal, row)
+    no_fact_is_lost(out, program, goal, row, asking)
     return
   }
 
   last = steps[steps.size - 1]
   earlier = steps[..steps.size - 1]
   if not concludes(last, Relation { name: goal.name }, row) {
-    nothing_is_lost(out, program, derived, earlier, goal, row)
+    nothing_is_lost(out, program, derived, earlier, goal, row, asking)
     return
   }
 
@@ -283,18 +327,27 @@ proof fn nothing_is_lost(
         is_delivered(out, program, goal, row)
       }
     } by {
-      prove every pair in path.links { is_available(out, program, derived, link, pair) } by {
-        shown_is_available(out, program, derived, earlier, link, pair)
+      prove every pair in path.links {
+        is_available(out, program, derived, link, pair, asking)
+      } by {
+        shown_is_available(out, program, derived, earlier, link, pair, asking)
       }
 
-      no_path_is_lost(out, program, derived, goal, link, path.links, row)
+      no_path_is_lost(out, program, derived, goal, link, path.links, row, asking)
     }
 
     return
   }
 
   prove every atom in last.rule.body {
-    is_available(out, program, derived, atom.relation, instance(atom.terms, last.assignment))
+    is_available(
+      out,
+      program,
+      derived,
+      atom.relation,
+      instance(atom.terms, last.assignment),
+      asking,
+    )
   } by {
     shown_is_available(
       out,
@@ -303,15 +356,18 @@ proof fn nothing_is_lost(
       earlier,
       atom.relation,
       instance(atom.terms, last.assignment),
+      asking,
     )
   }
 
+  needed_rule_stays(last.rule.head, goal, program, asking, last.assignment)
   prove every form: Rule {
-    if can_replace(form, last.rule, program) and has_copy(out, goal, form, derived) {
+    if can_replace(form, last.rule, program)
+        and has_copy(out, goal, form, derived, program, asking) {
       is_delivered(out, program, goal, row)
     }
   } by {
-    copy_applies(out, program, derived, goal, form, last.assignment)
+    copy_applies(out, program, derived, goal, form, last.assignment, asking)
   }
 }
 
@@ -322,23 +378,24 @@ proof fn shown_is_available(
   steps: [Step],
   relation: Relation,
   row: [[u8]],
+  asking: Asking,
 ) {
-  require is_rewrite(out, program, derived), relation.role is :plain
+  require is_rewrite(out, program, derived, asking), relation.role is :plain
   require is_valid(program.facts, program.rules, steps),
     is_shown(program.facts, steps, relation, row)
   decreases (steps.size, 1)
-  claim is_available(out, program, derived, relation, row)
+  claim is_available(out, program, derived, relation, row, asking)
 
   if not derived.has(relation.name) { return }
 
   prove every goal: Goal {
     if goal.name == relation.name
-        and serves(out, goal, program, derived)
-        and is_in_demand(out, program, goal, row) {
+        and serves(out, goal, program, derived, asking)
+        and is_in_demand(out, program, goal, row, asking) {
       is_delivered(out, program, goal, row)
     }
   } by {
-    nothing_is_lost(out, program, derived, steps, goal, row)
+    nothing_is_lost(out, program, derived, steps, goal, row, asking)
   }
 }
 
@@ -351,11 +408,12 @@ proof fn no_path_is_lost(
   link: Relation,
   links: [[[u8]]],
   row: [[u8]],
+  asking: Asking,
 ) {
-  require is_rewrite(out, program, derived), serves(out, goal, program, derived)
+  require is_rewrite(out, program, derived, asking), serves(out, goal, program, derived, asking)
   require is_chain(program, Relation { name: goal.name }, link), connects(links, row)
-  require every pair in links { is_available(out, program, derived, link, pair) }
-  require is_in_demand(out, program, goal, row)
+  require every pair in links { is_available(out, program, derived, link, pair, asking) }
+  require is_in_demand(out, program, goal, row, asking)
   decreases (links.size, 1)
   claim is_delivered(out, program, goal, row)
 
@@ -366,8 +424,9 @@ proof fn no_path_is_lost(
       and each.head.terms.size == 2
       and suits(each, link, links.size)
   ) else return
+  prove not is_left_out(rule.head, goal, program, asking)
   prove every form: Rule {
-    if can_replace(form, rule, program) and has_copy(out, goal, form, derived) {
+    if can_replace(form, rule, program) and has_copy(out, goal, form, derived, program, asking) {
       is_delivered(out, program, goal, row)
     }
   } by {
@@ -376,7 +435,7 @@ proof fn no_path_is_lost(
       if builds(form, assignment, links, link, row) { is_delivered(out, program, goal, row) }
     } by {
       prove every atom in form.body {
-        is_available(out, program, derived, atom.relation, instance(atom.terms, assignment))
+        is_available(out, program, derived, atom.relation, instance(atom.terms, assignment), asking)
       } by {
         part_is_available(
           out,
@@ -387,10 +446,11 @@ proof fn no_path_is_lost(
           links,
           atom.relation,
           instance(atom.terms, assignment),
+          asking,
         )
       }
 
-      copy_applies(out, program, derived, goal, form, assignment)
+      copy_applies(out, program, derived, goal, form, assignment, asking)
     }
   }
 }
@@ -404,29 +464,32 @@ proof fn part_is_available(
   links: [[[u8]]],
   relation: Relation,
   row: [[u8]],
+  asking: Asking,
 ) {
-  require is_rewrite(out, program, derived), is_chain(program, chain, link), derived.has(chain.name)
-  require every pair in links { is_available(out, program, derived, link, pair) }
+  require is_rewrite(out, program, derived, asking),
+    is_chain(program, chain, link),
+    derived.has(chain.name)
+  require every pair in links { is_available(out, program, derived, link, pair, asking) }
   require is_part_of(links, link, chain, relation, row)
   decreases (links.size, 0)
-  claim is_available(out, program, derived, relation, row)
+  claim is_available(out, program, derived, relation, row, asking)
 
   if relation == link and links.has(row) { return }
   prove every part: Path {
     if connects(part.links, row)
         and part.links.size < links.size
         and (every pair in part.links { links.has(pair) }) {
-      is_available(out, program, derived, chain, row)
+      is_available(out, program, derived, chain, row, asking)
     }
   } by {
     prove every goal: Goal {
       if goal.name == chain.name
-          and serves(out, goal, program, derived)
-          and is_in_demand(out, program, goal, row) {
+          and serves(out, goal, program, derived, asking)
+          and is_in_demand(out, program, goal, row, asking) {
         is_delivered(out, program, goal, row)
       }
     } by {
-      no_path_is_lost(out, program, derived, goal, link, part.links, row)
+      no_path_is_lost(out, program, derived, goal, link, part.links, row, asking)
     }
   }
 }
@@ -439,23 +502,24 @@ proof fn copy_applies(
   goal: Goal,
   rule: Rule,
   assignment: Assignment,
+  asking: Asking,
 ) {
-  require is_rewrite(out, program, derived), serves(out, goal, program, derived)
-  require has_copy(out, goal, rule, derived)
+  require is_rewrite(out, program, derived, asking), serves(out, goal, program, derived, asking)
+  require has_copy(out, goal, rule, derived, program, asking)
   require every atom in rule.body {
-    is_available(out, program, derived, atom.relation, instance(atom.terms, assignment))
+    is_available(out, program, derived, atom.relation, instance(atom.terms, assignment), asking)
   }
 
-  require is_in_demand(out, program, goal, instance(rule.head.terms, assignment))
+  require is_in_demand(out, program, goal, instance(rule.head.terms, assignment), asking)
   claim is_delivered(out, program, goal, instance(rule.head.terms, assignment))
 
   known_values(rule.head.terms, goal.known, assignment)
   prove every new in out {
-    if is_usable_copy(out, new, goal, rule, derived) {
+    if is_usable_copy(out, new, goal, rule, derived, program, asking) {
       is_delivered(out, program, goal, instance(rule.head.terms, assignment))
     }
   } by {
-    conditions_hold(out, program, derived, goal, rule, assignment, new, new.body.size)
+    conditions_hold(out, program, derived, goal, rule, assignment, new, new.body.size, asking)
     rule_applies(program.facts, out, new, assignment)
   }
 }
@@ -471,25 +535,28 @@ proof fn conditions_hold(
   assignment: Assignment,
   new: Rule,
   count: Int,
+  asking: Asking,
 ) {
-  require is_rewrite(out, program, derived), serves(out, goal, program, derived)
+  require is_rewrite(out, program, derived, asking), serves(out, goal, program, derived, asking)
   require every atom in rule.body {
-    is_available(out, program, derived, atom.relation, instance(atom.terms, assignment))
+    is_available(out, program, derived, atom.relation, instance(atom.terms, assignment), asking)
   }
 
-  require is_usable_copy(out, new, goal, rule, derived), 1 <= count <= new.body.size
+  require is_usable_copy(out, new, goal, rule, derived, program, asking),
+    1 <= count <= new.body.size
   require holds(program.facts, out, new.body[0], assignment)
+  require matters(instance(new.head.terms, assignment), goal, program, asking)
   decreases count
   claim every at in 0..count { holds(program.facts, out, new.body[at], assignment) }
 
   if count == 1 { return }
   at = count - 1
-  conditions_hold(out, program, derived, goal, rule, assignment, new, at)
+  conditions_hold(out, program, derived, goal, rule, assignment, new, at, asking)
   atom = rule.body[at - 1]
   row = instance(atom.terms, assignment)
   if new.body[at].relation.role is :specialized(known) {
     wanted = Goal { name: atom.relation.name, known }
-    demand_is_passed_on(out, program, derived, goal, new, at, wanted, assignment)
+    demand_is_passed_on(out, program, derived, goal, new, at, wanted, assignment, asking)
   } else {
     // The relation has no rules, so the row was given, and both sets of rules have the same facts.
     given_follows(program.facts, out, atom.relation, row)
@@ -505,14 +572,16 @@ proof fn demand_is_passed_on(
   at: Int,
   wanted: Goal,
   assignment: Assignment,
+  asking: Asking,
 ) {
-  require is_rewrite(out, program, derived), serves(out, goal, program, derived)
+  require is_rewrite(out, program, derived, asking), serves(out, goal, program, derived, asking)
   require is_version(new.head.relation, goal), starts_with_demand(new)
   require 1 <= at < new.body.size, asks_for(out, new.body, at)
   require is_version(new.body[at].relation, wanted), wanted.known.size == new.body[at].terms.size
   require every before in 0..at { holds(program.facts, out, new.body[before], assignment) }
-  claim serves(out, wanted, program, derived)
-  claim is_in_demand(out, program, wanted, instance(new.body[at].terms, assignment))
+  require matters(instance(new.body[at].terms, assignment), wanted, program, asking)
+  claim serves(out, wanted, program, derived, asking)
+  claim is_in_demand(out, program, wanted, instance(new.body[at].terms, assignment), asking)
 
   atom = new.body[at]
   known_values(atom.terms, wanted.known, assignment)
@@ -524,15 +593,15 @@ proof fn demand_is_passed_on(
 
   prove every rule in out {
     if is_demand_for(rule.head, atom, wanted.known) and rule.body == new.body[..at] {
-      is_in_demand(out, program, wanted, instance(atom.terms, assignment))
+      is_in_demand(out, program, wanted, instance(atom.terms, assignment), asking)
     }
   } by {
     rule_applies(program.facts, out, rule, assignment)
   }
 }
 
-proof fn no_fact_is_lost(out: [Rule], program: Program, goal: Goal, row: [[u8]]) {
-  require has_facts_rule(out, goal), is_in_demand(out, program, goal, row)
+proof fn no_fact_is_lost(out: [Rule], program: Program, goal: Goal, row: [[u8]], asking: Asking) {
+  require has_facts_rule(out, goal), is_in_demand(out, program, goal, row, asking)
   require is_given(program.facts, Relation { name: goal.name }, row)
   claim is_delivered(out, program, goal, row)
 
@@ -579,9 +648,12 @@ pub proof fn still_serves(
   goal: Goal,
   program: Program,
   derived: Set<Text>,
+  asking: Asking,
 ) {
   require every new in fewer { more.has(new) }
-  claim if serves(fewer, goal, program, derived) { serves(more, goal, program, derived) }
+  claim if serves(fewer, goal, program, derived, asking) {
+    serves(more, goal, program, derived, asking)
+  }
 }
 
 // `new` is the copy of a form of the last of `rules`, and `demands` puts its conditions in demand.
@@ -594,10 +666,12 @@ pub proof fn copy_is_added(
   rules: [Rule],
   program: Program,
   derived: Set<Text>,
+  asking: Asking,
 ) {
-  require rules.size > 0, has_copies(out, goal, rules[..rules.size - 1], program, derived)
+  require rules.size > 0, has_copies(out, goal, rules[..rules.size - 1], program, derived, asking)
   require can_replace(form, rules[rules.size - 1], program)
   require is_version(new.head.relation, goal), is_copy(new, form, derived)
+  require passes_on_needs(new, goal, program, asking)
   require every at in 0..new.body.size { asks_for(demands, new.body, at) }
-  claim has_copies(out + demands + [new], goal, rules, program, derived)
+  claim has_copies(out + demands + [new], goal, rules, program, derived, asking)
 }

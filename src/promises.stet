@@ -1,4 +1,5 @@
 // The words in which rewrite.stet makes its claims. None of this runs.
+import ./omission { Asking, is_left_out }
 import ./rewrite { Goal }
 import ./syntax { Atom, Program, Relation, Rule, Term }
 
@@ -70,8 +71,24 @@ pub spec fn version_rule_count(rules: [Rule], goal: Goal) -> Int {
   rules.count(rule => is_version(rule.head.relation, goal))
 }
 
-// One for each of the user's rules for the goal's relation, and one for all of its facts.
-pub spec fn source_count(program: Program, goal: Goal) -> Int {
+pub spec fn stays_in(rule: Rule, goal: Goal, program: Program, asking: Asking) -> Bool {
+  is_rule_for(rule, goal) and not is_left_out(rule.head, goal, program, asking)
+}
+
+pub spec fn should_stay(new: Rule, program: Program, asking: Asking) -> Bool {
+  if new.head.relation.role is :specialized(known) {
+    not is_left_out(new.head, Goal { name: new.head.relation.name, known }, program, asking)
+  }
+}
+
+// One for each of the user's rules that stays in the goal's version, and one for all of its facts.
+pub spec fn source_count(program: Program, goal: Goal, asking: Asking) -> Int {
+  program.rules.count(rule => stays_in(rule, goal, program, asking))
+    + if program.facts.any(fact => fact.name == goal.name) { 1 } else { 0 }
+}
+
+// The same, if no rule were left out.
+pub spec fn full_count(program: Program, goal: Goal) -> Int {
   program.rules.count(rule => is_rule_for(rule, goal))
     + if program.facts.any(fact => fact.name == goal.name) { 1 } else { 0 }
 }

@@ -3,6 +3,7 @@
 // rule is taken as it's arranged for the request. None of this runs.
 import ./arrangement { is_used_for }
 import ./meaning { Assignment, follows, holds, instance, is_given }
+import ./omission { Asking, is_left_out }
 import ./promises { is_rule_for, is_supplied, known_only }
 import ./rewrite { Goal }
 import ./syntax { Atom, Program, Relation, Rule }
@@ -94,11 +95,12 @@ pub spec fn is_relevant(
   }
 }
 
-// One of the goal's rules has a condition that wants `next`, whatever the facts are.
-pub spec fn calls(program: Program, arranges: Bool, goal: Goal, next: Goal) -> Bool {
+// One of the goal's remaining rules has a condition that wants `next`, whatever the facts are.
+pub spec fn calls(program: Program, asking: Asking, goal: Goal, next: Goal) -> Bool {
   any rule: Rule {
-    is_used_for(rule, goal.known, program, arranges)
+    is_used_for(rule, goal.known, program, asking.arranges)
       and is_rule_for(rule, goal)
+      and not is_left_out(rule.head, goal, program, asking)
       and any at in 0..rule.body.size {
         rule.body[at].relation.name == next.name
           and is_condition_pattern(next.known, rule, goal.known, at)
@@ -112,7 +114,9 @@ pub spec fn are_reached(goals: [Goal], question: Atom, program: Program, arrange
     if at == 0 {
       goals[at].name == question.relation.name and is_question_pattern(goals[at].known, question)
     } else {
-      any before in 0..at { calls(program, arranges, goals[before], goals[at]) }
+      any before in 0..at {
+        calls(program, Asking { question, arranges }, goals[before], goals[at])
+      }
     }
   }
 }

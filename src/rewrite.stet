@@ -3,7 +3,7 @@ import ./arrangement { has_rules, keeps_arrangement, mirrors }
 import ./arranging { arrange }
 import ./chains { chain_link }
 import ./economy {
-  demands_are_for_conditions, demands_used_condition, is_cut_from, is_sparing,
+  demands_are_for_conditions, demands_used_condition, has_owner, is_cut_from, is_sparing,
   only_relevant_follows,
 }
 import ./ending { goals_are_bounded, possible_goals }
@@ -12,11 +12,14 @@ import ./equivalence {
   is_rewrite, passes_on_facts, same_answers, serves, still_serves,
 }
 import ./meaning { Assignment, Row, follows, holds }
+import ./needs { copy_passes_on_needs, only_question_is_needed }
+import ./omission { Asking, is_left_out, is_ruled_out }
 import ./omitting { Omissions }
 import ./paths { arranged_can_replace, can_replace, conditions_are_familiar }
 import ./promises {
-  are_distinct, is_among, is_demand_for, is_demand_of, is_rule_for, is_supplied, is_version,
-  known_only, passes_left_to_right, respects_known, source_count, version_rule_count,
+  are_distinct, full_count, is_among, is_demand_for, is_demand_of, is_rule_for, is_supplied,
+  is_version, known_only, passes_left_to_right, respects_known, should_stay, source_count, stays_in,
+  version_rule_count,
 }
 import ./relevance { are_reached, calls, is_relevant, works_for }
 import ./syntax { Atom, Pattern, Program, Question, Relation, Rule, Term }
@@ -31,6 +34,8 @@ pub data Rewritten { goals: List<Goal>, rules: List<Rule>, question: Question }
 // If `arranges` is set, each goal's rules are first arranged for its pattern.
 pub fn rewrite(program: Program, question: Question, arranges: Bool) -> Rewritten {
   require question.atom.relation.role is :plain, program.rules.all(rule => rule.is_plain())
+
+  spec asking = Asking { question: question.atom, arranges }
 
   // It always returns, so the claims below cover every call.
   claim terminates
@@ -52,7 +57,7 @@ pub fn rewrite(program: Program, question: Question, arranges: Bool) -> Rewritte
     }
   }
 
-  // Nothing is written for a goal that the question never reaches.
+  // Nothing is written for a goal that the question never reaches through the rules that stay.
   claim are_reached(result.goals, question.atom, program, arranges)
   claim every rule in result.rules { works_for(rule, result.goals) }
 
@@ -74,7 +79,29 @@ pub fn rewrite(program: Program, question: Question, arranges: Bool) -> Rewritte
   // A relation is specialized once for each pattern among the goals, and not at all for any other.
   claim every goal: Goal {
     version_rule_count(result.rules, goal)
-      == if result.goals.has(goal) { source_count(program, goal) } else { 0 }
+      == if result.goals.has(goal) { source_count(program, goal, asking) } else { 0 }
+  }
+
+  // No version has a rule that should be left out of it.
+  claim every rule in result.rules { should_stay(rule, program, asking) }
+
+  // Each demand rule but the question's own is for a condition of a rule that's written out too.
+  claim every at in 1..result.rules.size { has_owner(result.rules[at], result.rules) }
+
+  // If no condition uses the asked relation, no rule that the question rules out is left.
+  claim if every rule in program.rules {
+    every atom in rule.body { atom.relation.name != question.atom.relation.name }
+  } {
+    every rule in result.rules {
+      if rule.head.relation.role is :specialized(_) { not is_ruled_out(rule.head, question.atom) }
+    }
+  }
+
+  // A question with no constants leaves nothing out.
+  claim if every term in question.atom.terms { term is :variable(_) } {
+    every goal in result.goals {
+      version_rule_count(result.rules, goal) == full_count(program, goal)
+    }
   }
 
   derived = Set.of(program.rules.map(rule => copy rule.head.relation.name))
@@ -104,7 +131,7 @@ pub fn rewrite(program: Program, question: Question, arranges: Bool) -> Rewritte
     invariant every rule in rules { are_in_use(rule, program, question, goals) }
     invariant every goal: Goal {
       version_rule_count(rules, goal)
-        == if goals[..done].has(goal) { source_count(program, goal) } else { 0 }
+        == if goals[..done].has(goal) { source_count(program, goal, asking) } else { 0 }
     }
 
     invariant rules.size > 0,
@@ -112,22 +139,25 @@ pub fn rewrite(program: Program, question: Question, arranges: Bool) -> Rewritte
       is_demand_for(rules[0].head, question.atom, known)
     invariant every rule in rules { is_faithful(rule, program, derived) }
     invariant every rule in rules { is_sparing(rule, question.atom, program, arranges, derived) }
+    invariant every at in 1..rules.size { has_owner(rules[at], rules) }
     invariant every rule in rules { is_among(rule.head.relation, goals) }
-    invariant every at in 0..done { serves(rules, goals[at], program, derived) }
+    invariant every at in 0..done { serves(rules, goals[at], program, derived, asking) }
 
     proof goals_are_bounded(goals, question.atom, program, arranges)
-    added = rules_for(goals[done], program, derived, stored, omissions, arranges)
+    added =
+      rules_for(goals[done], program, derived, stored, omissions, arranges, proof_only(asking))
     spec before = goals
     add_demanded_goals(added, edit goals)
-    prove every at in before.size..goals.size { calls(program, arranges, goals[done], goals[at]) }
+    prove every at in before.size..goals.size { calls(program, asking, goals[done], goals[at]) }
     prove every rule in added { are_in_use(rule, program, question, goals) }
-    prove every at in 0..=done { serves(rules + added, goals[at], program, derived) } by {
+    prove every at in 0..=done { serves(rules + added, goals[at], program, derived, asking) } by {
       still_serves(
         if at < done { rules } else { added },
         rules + added,
         goals[at],
         program,
         derived,
+        asking,
       )
     }
 
@@ -136,7 +166,7 @@ pub fn rewrite(program: Program, question: Question, arranges: Bool) -> Rewritte
   }
 
   atom = specialized(question.atom, known)
-  prove is_rewrite(rules, program, derived)
+  prove is_rewrite(rules, program, derived, asking)
   prove every assignment: Assignment {
     holds(program.facts, rules, atom, assignment)
       == holds(program.facts, program.rules, question.atom, assignment)
@@ -150,6 +180,7 @@ pub fn rewrite(program: Program, question: Question, arranges: Bool) -> Rewritte
       Goal { name, known },
       rules[0],
       assignment,
+      asking,
     )
   }
 
@@ -163,6 +194,7 @@ pub fn rewrite(program: Program, question: Question, arranges: Bool) -> Rewritte
     only_relevant_follows(rules, program, arranges, derived, question.atom, relation, row.values)
   }
 
+  proof only_question_is_needed(program, asking)
   Rewritten { goals, rules, question: Question { ..question, atom } }
 }
 
@@ -189,15 +221,19 @@ fn rules_for(
   stored: Set<Text>,
   omissions: Omissions,
   arranges: Bool,
+  asking: ProofOnly<Asking>,
 ) -> List<Rule> {
+  proved require asking.arranges == arranges, omissions.are_right(program, asking)
   proved require every rule in program.rules { rule.is_plain() }
   proved require stored.has(goal.name) == program.facts.any(fact => fact.name == goal.name)
   proved require every name: Text { derived.has(name) == has_rules(program, name) }
-  claim serves(result, goal, program, derived)
+  claim serves(result, goal, program, derived, asking)
   claim every rule in result { is_faithful(rule, program, derived) }
   claim every rule in result { respects_known(rule) }
   claim every rule in result { keeps_arrangement(rule, program, arranges) }
-  claim version_rule_count(result, goal) == source_count(program, goal)
+  claim every rule in result { should_stay(rule, program, asking) }
+  claim every rule in result { has_owner(rule, result) }
+  claim version_rule_count(result, goal) == source_count(program, goal, asking)
   claim every rule in result {
     rule.head.relation.role is :demand(_) or is_version(rule.head.relation, goal)
   }
@@ -212,7 +248,7 @@ fn rules_for(
 
   claim every new in result {
     if new.head.relation.role is :demand(_) {
-      demands_used_condition(new, program, arranges, derived)
+      demands_used_condition(new, program, asking, derived)
     }
   }
 
@@ -223,9 +259,9 @@ fn rules_for(
     invariant if stored.has(goal.name) { has_facts_rule(added, goal) }
 
     // Each of the goal's rules so far has its copy, with the demands for its conditions.
-    invariant has_copies(added, goal, program.rules[..at], program, derived)
+    invariant has_copies(added, goal, program.rules[..at], program, derived, asking)
     invariant version_rule_count(added, goal)
-      == program.rules[..at].count(each => is_rule_for(each, goal))
+      == program.rules[..at].count(each => stays_in(each, goal, program, asking))
         + if stored.has(goal.name) { 1 } else { 0 }
 
     if rule.head.relation.name == goal.name
@@ -246,6 +282,7 @@ fn rules_for(
       demands = demand_rules(guarded)
       proof demands_are_for_conditions(demands, guarded, source, derived)
       proof conditions_are_provided(guarded, source, demands, goal, program, derived)
+      proof copy_passes_on_needs(guarded, source, goal, program, derived, asking)
       proof copy_is_added(
         added,
         demands,
@@ -255,6 +292,7 @@ fn rules_for(
         program.rules[..=at],
         program,
         derived,
+        asking,
       )
       added.extend(demands)
       added.push(guarded)
@@ -282,6 +320,7 @@ fn stored_facts_rule(goal: Goal) -> Rule {
 pub fn specialize(rule: Rule, known: Pattern, derived: Set<Text>) -> Rule {
   proved require rule.is_plain(), known.size == rule.head.terms.size
   claim respects_known(result), is_copy(result, rule, derived), mirrors(result, rule)
+  claim result.head.relation.role is :specialized(pattern) and pattern == known
 
   var body: List<Atom> = [demand(rule.head, known)]
   for atom in rule.body {
