@@ -3,7 +3,7 @@
 //
 // `out` is the rewritten rules, and `derived` has the name of each relation that has rules.
 import ./arrangement { is_used_for }
-import ./equivalence { is_copy, are_faithful, known_values, nothing_is_invented, stands_for }
+import ./equivalence { are_faithful, is_copy, known_values, nothing_is_invented, stands_for }
 import ./meaning {
   Assignment, Derivation, Step, concludes, follows, holds, instance, is_given, is_shown, is_valid,
 }

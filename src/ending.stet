@@ -1,9 +1,9 @@
 // The proof that the rewrite ends: no goal or need is found twice, and there are only so many that
 // it could find. None of this runs.
 import ./arrangement { is_used_for }
-import ./omission { Asking, Needs, arises, arises_from, fits, is_condition_need, value_from }
+import ./omission { Asking, Needs, arises, arises_from, is_condition_need, value_from }
 import ./omitting { Need }
-import ./paths { can_replace, arranged_can_replace, is_familiar, used_rule_is_familiar }
+import ./paths { is_familiar, used_rule_is_familiar }
 import ./promises { are_distinct }
 import ./relevance { are_reached }
 import ./rewrite { Goal }
@@ -123,7 +123,6 @@ proof fn constant_is_possible(term: Term, atom: Atom, question: Atom, rules: [Ru
 
   atoms = [question] + rules.flat_map(rule => rule.body)
   prove atoms.has(atom)
-  prove atoms.flat_map(each => each.terms).has(term)
 }
 
 proof fn condition_is_possible(
@@ -150,7 +149,6 @@ proof fn condition_is_possible(
       variable_has_given_value(term, rule.head.terms, need.values)
     } else {
       constant_is_possible(term, rule.body[at], asking.question, program.rules)
-      prove value_from(term, rule.head.terms, need.values) == value_from(term, [], [])
     }
   }
 }

@@ -1,6 +1,6 @@
 // The proof that rules with the shape of a magic sets rewrite give the original rules' answers.
-// It doesn't depend on which arguments were taken to be known, on the order of a rule's conditions
-// or on the form that a chain's step was given. None of this runs.
+// It holds for any order of a rule's conditions and any form of a chain's step, and needs.stet says
+// why it survives the rules that are left out. None of this runs.
 //
 // `out` is the rewritten rules, and `derived` has the name of each relation that has rules.
 import ./arrangement { link_of }

@@ -4,11 +4,10 @@ import ./arrangement { has_rules, is_arranged, is_used_for }
 import ./equivalence { is_copy }
 import ./meaning { Assignment, instance, value_of }
 import ./omission {
-  Asking, Needs, arises, arises_from, fits, gives_rise, is_condition_need, is_left_out,
-  is_question_need, is_ruled_out, value_from,
+  Asking, Needs, arises, arises_from, gives_rise, is_left_out, is_question_need, is_ruled_out,
+  value_from,
 }
 import ./omitting { Need }
-import ./paths { used_rule_is_familiar }
 import ./promises { is_version, passes_left_to_right }
 import ./relevance { is_condition_pattern, is_question_pattern }
 import ./rewrite { Goal }
@@ -112,7 +111,6 @@ pub proof fn answer_matters(goal: Goal, program: Program, asking: Asking, assign
 
   need = Need { goal, values: asking.question.terms.map(term => value_from(term, [], [])) }
   first_arises(need, program, asking)
-  prove has_values(instance(asking.question.terms, assignment), need.values)
 }
 
 pub proof fn needed_rule_stays(
@@ -202,8 +200,6 @@ proof fn condition_matters(
     values: atom.terms.map(term => value_from(term, rule.head.terms, need.values)),
   }
 
-  prove fits(rule.head, need)
-  prove is_condition_need(next, rule, at, need, program)
   next_arises(need, next, program, asking)
   prove every term in atom.terms {
     if value_from(term, rule.head.terms, need.values) is some(value) {
@@ -212,8 +208,6 @@ proof fn condition_matters(
   } by {
     value_is_right(term, rule.head.terms, need.values, assignment)
   }
-
-  prove has_values(instance(atom.terms, assignment), next.values)
 }
 
 spec fn is_unused(name: [u8], program: Program) -> Bool {
@@ -239,8 +233,6 @@ pub proof fn only_question_is_needed(program: Program, asking: Asking) {
         every atom in rule.body { atom.relation.name != asking.question.relation.name }
       }
     }
-  } by {
-    used_rule_is_familiar(rule, need.goal.known, program, asking.arranges)
   }
 
   prove every need: Need {

@@ -1,6 +1,6 @@
 // Finds the rules that the question rules out. A condition may ask the same relation for other
 // constants than the question does, so such a rule is only left out where nothing may need it.
-import ./arrangement { has_rules, is_arranged, is_used_for }
+import ./arrangement { has_rules, is_arranged }
 import ./arranging { arrange }
 import ./chains { chain_link }
 import ./ending { needs_are_bounded, possible_needs }
@@ -181,12 +181,6 @@ fn condition_needs(
   var found = List<Need>()
   guarded = specialize(rule, need.goal.known, derived)
   for at, atom in guarded.body[1..] {
-    invariant every before in 0..at {
-      every next: Need {
-        if is_condition_need(next, rule, before, need, program) { found.has(next) }
-      }
-    }
-
     :specialized(known) = atom.relation.role else continue
     values = atom.terms.map(term => need.value_for(term, rule.head))
     next = Need { goal: Goal { name: atom.relation.name, known }, values }
@@ -223,9 +217,6 @@ fn Need.value_for(self, term: Term, head: Atom) -> Text? {
 
   if term is :constant(text) { return text }
   for at, other in head.terms {
-    invariant value_from(term, head.terms[at..], @values[at..])
-      == value_from(term, head.terms, @values)
-
     if other == term and @values[at] is some(value) { return value }
   }
 

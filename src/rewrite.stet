@@ -13,12 +13,12 @@ import ./equivalence {
 }
 import ./meaning { Assignment, Row, follows, holds }
 import ./needs { copy_passes_on_needs, only_question_is_needed }
-import ./omission { Asking, is_left_out, is_ruled_out }
+import ./omission { Asking, is_ruled_out }
 import ./omitting { Omissions }
 import ./paths { arranged_can_replace, can_replace, conditions_are_familiar }
 import ./promises {
-  are_distinct, full_count, is_among, is_demand_for, is_demand_of, is_rule_for, is_supplied,
-  is_version, known_only, passes_left_to_right, respects_known, should_stay, source_count, stays_in,
+  are_distinct, full_count, is_among, is_demand_for, is_demand_of, is_supplied, is_version,
+  known_only, passes_left_to_right, respects_known, should_stay, source_count, stays_in,
   version_rule_count,
 }
 import ./relevance { are_reached, calls, is_relevant, works_for }
