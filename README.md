@@ -51,6 +51,10 @@ first argument known (bound) and its second free, and `demand_rests_on_bf` holds
 it's wanted for. A question that needs nearly everything may derive more facts than before, and the
 table shows that too.
 
+A rule for the asked relation is left out if its head has a constant where the question has a
+different one, and so are the demand rules and versions that only it needed. It stays in a version
+where a condition may need it, as when the rule for `flag(N, tainted)` uses `flag(S, withdrawn)`.
+
 Follow links one at a time, as above. A rule that uses itself twice, such as
 `rests_on(A, C) :- rests_on(A, B), rests_on(B, C).`, has the same answers, but can take minutes on
 1,000 notes. So can any rule that lists pairs of notes by joining two relations as large as
@@ -105,13 +109,14 @@ written one. Compare the table with and without the option.
 ## What's proved
 
 These hold for all facts, rules and questions, with and without `--arrange`. src/meaning.stet
-defines what follows from a set of rules, src/relevance.stet what a question needs, and
-src/arrangement.stet how a rule is arranged. The claims take those definitions on trust.
+defines what follows from a set of rules, src/relevance.stet what a question needs,
+src/arrangement.stet how a rule is arranged, and src/omission.stet which rules are left out. The
+claims take those definitions on trust.
 
 **The rewrite** (`rewrite` in src/rewrite.stet)
 - It always finishes, and never panics.
 - Exactly the same answers follow from the rewritten rules as from yours as you wrote them, even if
-  notes link in circles or a chain's link depends on the chain.
+  notes link in circles, a chain's link depends on the chain, or rules are left out.
 - Each specialized rule either passes on given facts, or has the conditions and the variables' names
   of one of yours: as written, or with `--arrange` just as the section above says.
 - They derive only what's relevant. A value is in demand only if the question asks for it, or a rule
@@ -119,9 +124,12 @@ src/arrangement.stet how a rule is arranged. The claims take those definitions o
   fact is a true answer to such a demand. That may still be everything, if the question needs it.
   This is about derived facts, and not work: the engine may still read all the facts that you gave.
   With `--arrange`, it's about your rules as they're arranged for each demand.
-- No rule is written for a relation and pattern that the question never reaches.
-- No relation is specialized twice for one pattern. Each specialized version has one rule for each of
-  yours, and one more if the relation also has facts.
+- No rule is written for a relation and pattern that the question never reaches, or reaches only
+  through rules that are left out. Each demand rule is for a condition of a rule that stays.
+- No relation is specialized twice for one pattern. Each specialized version has as many rules as
+  stay of yours, and one more if the relation also has facts. It has none that should be left out.
+- If no condition uses the asked relation, every rule that the question rules out is gone. A question
+  with no constants loses no rule.
 - An argument is known just when it's a constant in the question, or a variable of an earlier
   printed condition, the first of which is the rule's demand. No demand has a variable that nothing
   supplies.
@@ -143,7 +151,9 @@ src/arrangement.stet how a rule is arranged. The claims take those definitions o
 - Parsing ends, and accepts no rule with a head variable that no condition supplies.
 
 No proof says how much time or memory anything takes. A relation with n arguments can be reached with
-2^n patterns.
+2^n patterns. If the question rules out a rule, the search for what may still need it follows each
+combination of constants that the rules can pass on. That takes 3 s for 10,000 kinds that each need
+the next, and 2 s for rules that shuffle nine constants into every order.
 
 ## What's checked as it runs
 
@@ -154,8 +164,9 @@ No proof says how much time or memory anything takes. A relation with n argument
 ## What's only tested
 
 The random programs have up to 20 notes, five conditions in a rule, `_`, quoted constants and names
-that helpers want. Some have chains, or rules that only just fail to be chains. A plain model that
-shares no code with the program says what's right for them, with and without `--arrange`.
+that helpers want. Some have chains, or rules that only just fail to be chains, and some sort
+notes into kinds that need each other. A plain model that shares no code with the program says what's
+right for them, with and without `--arrange`.
 
 - That a file's text is parsed as the facts, rules and question that it says, and the messages for
   mistakes. That includes the three line endings, and bytes that aren't UTF-8 in a file or `--ask`.
@@ -163,7 +174,7 @@ shares no code with the program says what's right for them, with and without `--
   which a terminal would act on are escaped. Every Unicode character is tried.
 - The order of the answers, the writing of the report, and the table's sums. On random programs, each
   row has to be just what the model finds by working back from the question.
-- That arranged rules keep their places.
+- That rules keep their places, and that versions come in the order in which they're first asked for.
 - The options and exit codes.
 - Real sizes. test/network.sh compares the answers and totals for 3,000 irregularly linked notes with
   a graph search's, and test/scale.sh runs rings of up to 200,000 notes, and the line of 100,000
