@@ -108,40 +108,45 @@ written one. Compare the table with and without the option.
 
 ## What's proved
 
-These hold for all facts, rules and questions, with and without `--arrange`. src/meaning.stet
-defines what follows from a set of rules, src/relevance.stet what a question needs,
-src/arrangement.stet how a rule is arranged, and src/omission.stet which rules are left out. The
-claims take those definitions on trust.
+These hold for all facts, rules and questions, with and without `--arrange`. They begin once your
+files are parsed, and end before the report is written. Apart from "Names and text" below, reading
+and printing are only tested, and that includes adding up the numbers in the table.
+
+The claims take four definitions on trust. src/meaning.stet says what follows from a set of rules,
+src/relevance.stet what a question needs, src/arrangement.stet how a rule is arranged, and
+src/omission.stet which rules are left out.
 
 **The rewrite** (`rewrite` in src/rewrite.stet)
-- It always finishes, and never panics.
+
+A *version* is a relation that's specialized for one pattern of known arguments, as `rests_on_bf` is.
+- Given enough memory, the rewrite always finishes, and never panics.
 - Exactly the same answers follow from the rewritten rules as from yours as you wrote them, even if
   notes link in circles, a chain's link depends on the chain, or rules are left out.
-- Each specialized rule either passes on given facts, or has the conditions and the variables' names
-  of one of yours: as written, or with `--arrange` just as the section above says.
-- They derive only what's relevant. A value is in demand only if the question asks for it, or a rule
-  that's in demand gets to that condition with all the earlier ones holding. Every other derived
-  fact is a true answer to such a demand. That may still be everything, if the question needs it.
-  This is about derived facts, and not work: the engine may still read all the facts that you gave.
-  With `--arrange`, it's about your rules as they're arranged for each demand.
-- No rule is written for a relation and pattern that the question never reaches, or reaches only
-  through rules that are left out. Each demand rule is for a condition of a rule that stays.
-- No relation is specialized twice for one pattern. Each specialized version has as many rules as
-  stay of yours, and one more if the relation also has facts. It has none that should be left out.
-- If no condition uses the asked relation, every rule that the question rules out is gone. A question
-  with no constants loses no rule.
-- An argument is known just when it's a constant in the question, or a variable of an earlier
-  printed condition, the first of which is the rule's demand. No demand has a variable that nothing
-  supplies.
+- Each rule of a version either passes on given facts, or is one of yours with its demand in front.
+  Its variables keep their names, and its conditions are as you wrote them, or as `--arrange`
+  arranges them.
+- The rewritten rules derive only what's relevant. A value is in demand only if the question asks
+  for it, or a rule that's in demand gets to that condition with all the earlier ones holding. With
+  `--arrange`, "earlier" means as arranged. Every other derived fact is a true answer to such a
+  demand. That may still be everything, if the question needs it.
+- A version is written only if the question reaches it through rules that stay. Each demand rule,
+  apart from the question's own, is for a condition of a rule that stays.
+- No relation is specialized twice for one pattern. A version has as many rules as you wrote for its
+  relation, less those that are left out, and one more if the relation also has facts.
+- A rule that the question rules out is left out of each version, unless a condition may need it
+  there. So if no condition uses the asked relation, all such rules are gone. A question with no
+  constants rules nothing out.
+- An argument is known just when it's a constant in the question, or a variable that the rule's
+  demand or an earlier condition supplies. No demand has a variable that nothing supplies.
 
 **Running either set of rules** (`run` in src/engine.stet)
 - The answers are all the facts that follow and match the question, each once, and nothing else. So
   those that are passed to the report are the answers of your own rules, even with `--skip-original`.
 - The count for each relation and each helper is the number of different facts that follow, less
   those that were given.
-- Both claims are about the rules as they're printed, though the engine splits some to save work.
-- A run can't go on forever. It isn't proved never to panic, and the claims above are about the
-  runs that don't. It would panic at about 4 billion facts in one relation, for example.
+- The engine splits some rules to save work, and that changes no answer and no count.
+- A run can't go on forever. It might panic, and the claims above are about the runs that don't. It
+  would panic at about 4 billion facts in one relation, for example.
 
 **Names and text** (src/naming.stet, src/printer.stet and src/parser.stet)
 - Each relation in the rewritten rules gets a name. No helper gets that of another helper, or of a
@@ -150,10 +155,12 @@ claims take those definitions on trust.
   proof covers one argument, and stops short of the line around it.
 - Parsing ends, and accepts no rule with a head variable that no condition supplies.
 
-No proof says how much time or memory anything takes. A relation with n arguments can be reached with
-2^n patterns. If the question rules out a rule, the search for what may still need it follows each
-combination of constants that the rules can pass on. That takes 3 s for 10,000 kinds that each need
-the next, and 2 s for rules that shuffle nine constants into every order.
+No proof says how much time or memory anything takes, and deriving only what's relevant doesn't mean
+doing less work. The engine may still read all the facts that you gave, and the rewritten rules can
+take far longer than your own. A relation with n arguments can have 2^n versions. If the question
+rules out a rule, the search for what may still need it follows each combination of constants that
+the rules can pass on. That takes 3 s for 10,000 kinds that each need the next, and 2 s for rules
+that shuffle nine constants into every order.
 
 ## What's checked as it runs
 
