@@ -36,6 +36,10 @@ fn refusal(exit_code: u8, message: Str) -> CommandResult {
   CommandResult { exit_code, stderr: "demand: {message}\n" }
 }
 
+fn translation_refusal(input: Str) -> CommandResult {
+  refusal(1, "{input} is a translation for one question only, so ask your own rules instead")
+}
+
 test "a question is answered from several files, or standard input" with scenarios {
   with_tool(() => {
     expected = CommandResult { stdout: report_on_a }
@@ -70,6 +74,13 @@ test "--translate prints a whole program" with scenarios {
 
         """,
     }
+  })
+}
+
+test "a saved translation gives no false all-clear about another note" with scenarios {
+  with_tool(() => {
+    write_file("saved", run_command("links rules --translate").stdout)
+    expect run_command("saved --ask rests_on_bf(c,Source)") == translation_refusal("saved")
   })
 }
 
