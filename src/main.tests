@@ -1,6 +1,8 @@
 // These tests run the real main on a simulated machine.
 import system
 import server/scenarios { CommandResult, run_command, start_command, write_file }
+import ./printer
+import ./samples
 
 const links = "cites(a, b). cites(b, a). cites(c, d). cites(d, e)."
 
@@ -81,6 +83,38 @@ test "a saved translation gives no false all-clear about another note" with scen
   with_tool(() => {
     write_file("saved", run_command("links rules --translate").stdout)
     expect run_command("saved --ask rests_on_bf(c,Source)") == translation_refusal("saved")
+  })
+}
+
+test "no translation can be asked anything, wherever it is among the inputs" (seed: u64)
+    with scenarios {
+  set_time_limit(120s)
+  sample = samples.all(seed)[Int(seed % 4)]
+  with_tool(() => {
+    saved = run_command("- --translate {each("", "--arrange")}", input: sample.source()).stdout
+    write_file("saved", saved)
+    own = saved.lines().last() else panic("a translation ends with its question")
+    for ask in ["--ask '{own}'", "-a cites(X,Y) --translate", "--ask '(' --skip-original"] {
+      expect run_command("saved links {ask}") == translation_refusal("saved")
+      expect run_command("rules saved {ask}") == translation_refusal("saved")
+      expect run_command("links - {ask}", input: saved) == translation_refusal("standard input (-)")
+    }
+  })
+}
+
+test "a translation that's run as it was saved answers its question, whatever the constants" (
+  text: Text,
+) with scenarios {
+  note = text + each("", "\n?- p.", "\rretracted(x).", "\u{2028}\u{85}\u{0}\u{feff}")
+  fact = printer.fact_line("cites", [note, "b"]).trim_suffix(".\n")
+  question = "uses{fact.trim_prefix("cites").trim_suffix("b)")}Source)"
+  with_tool(() => {
+    input = "{fact}. uses(A, B) :- cites(A, B). ?- {question}."
+    saved = run_command("- --translate", input).stdout
+    expect saved.lines()[0] == "% Translated for one question only: {question}"
+    answer = printer.fact_line("uses_bf", [note, "b"])
+    expect run_command("-", input: saved).stdout
+      .contains("\nAnswers: 1, the same from both sets of rules\n  {answer}\n")
   })
 }
 
