@@ -21,6 +21,8 @@
    question asks for it, or a rule that's in demand gets to that condition with all the earlier ones
    holding. Every other derived fact is a true answer to such a demand. With `--arrange`, this is
    about the rules as they're arranged for that demand's pattern.
+8. A translation, run as it was saved, gives the answers to my question, whatever text its constants
+   have. While it has its first line, `--ask` is refused.
 
 ## Other rules
 - The question rules out a rule for the asked relation whose head has a constant where the question
@@ -46,6 +48,8 @@
 - A relation has the same number of arguments everywhere, and may have none, facts and rules
   together, or neither. If it has neither, it never holds, and there's a warning. `not` is reserved.
 - There's one question, with one condition. Files with none or several need `--ask`.
+- A byte-order mark before a translation's first line doesn't hide it. Inputs are read in order, so a
+  mistake in an earlier one is reported in place of the refusal of `--ask`.
 - Answers are printed as whole facts, sorted by their arguments' bytes. Characters that a terminal
   would act on are escaped.
 - A fact that was given isn't counted as derived, but its copy in a specialized relation is, and so

@@ -27,7 +27,14 @@ program without running anything:
     out/demand examples/*.dl --skip-original
     out/demand examples/*.dl --translate
 
-A translation holds only what its own question needs, so don't ask it another.
+A translation holds all of your facts, even those that no rule mentions, so look through one before
+you share it. Its rules answer only its own question, which its first line gives:
+
+    % Translated for one question only: tainted(sleep_claim, Source)
+
+It runs as it was saved, but `--ask` is refused if any input's first line starts that way. Ask your
+own rules instead. Only that line marks a translation. If you delete it, or put anything before it,
+as `cat notes.dl saved.dl` does, `--ask` is accepted and may miss answers with no warning.
 
 A file named `-` is standard input. The exit code is 1 for a mistake in the rules or the question, 2
 for a wrong option or a file that can't be read, and 3 if the output couldn't be written.

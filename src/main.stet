@@ -3,7 +3,7 @@ import cli
 import io
 import scan
 import system
-import ./parser { Document }
+import ./parser { Document, is_translation }
 import ./report
 import ./syntax { Question }
 
@@ -22,14 +22,21 @@ Options is cli.Cli { files as "FILE", ask as "-a --ask QUESTION" }
 
 type Failure = mistake(Text) | read_failed(Text) | write_failed(Text)
 
-fn read_files(files: [cli.FileOrDash]) -> Document {
+fn read_files(files: [cli.FileOrDash], has_ask: Bool) -> Document {
   var document = Document.new()
   for file in files {
     bytes = io.reader_or_stdin(file.path()).read_all() catch e { fail Failure.read_failed("{e}") }
+    if has_ask and is_translation(bytes) { fail asked_translation(file) }
     document.add(bytes) catch e { fail mistake_in(file.text(), e) }
   }
 
   document
+}
+
+// A translation derives only what its own question needs, so another would miss answers.
+fn asked_translation(file: cli.FileOrDash) -> Failure {
+  input = if file.path() is none { "standard input (-)" } else { file.text() }
+  :mistake("{input} is a translation for one question only, so ask your own rules instead")
 }
 
 fn mistake_in(source: Str, error: scan.ParseError) -> Failure {
@@ -51,7 +58,7 @@ fn choose_question(edit document: Document, ask: Text?) -> Question {
 }
 
 fn run(options: Options) {
-  var document = read_files(options.files)
+  var document = read_files(options.files, has_ask: options.ask is not none)
   question = choose_question(edit document, options.ask)
   for name in document.undefined_relations() {
     io.print_error("demand: warning: {name} has no facts or rules, so it never holds")

@@ -68,6 +68,7 @@ test "--translate prints a whole program" with scenarios {
   with_tool(() => {
     expect run_command("rules - --translate", input: "cites(a, b).") == CommandResult {
       stdout: """
+        % Translated for one question only: rests_on(a, Source)
         cites(a, b).
         demand_rests_on_bf(a).
         rests_on_bf(X, Y) :- demand_rests_on_bf(X), cites(X, Y).
@@ -218,6 +219,7 @@ test "--arrange orders a translation's conditions, and constants still aren't kn
     """
 
   check_output("--arrange --translate", input, """
+    % Translated for one question only: flag(X)
     cites(a, b).
     tag(b, draft).
     wrote(kim, b, 2014).
@@ -577,6 +579,7 @@ test "a translation keeps the given facts' rule, and has its versions in the ord
     """
 
   check_output("--translate", input, """
+    % Translated for one question only: flag(X, red)
     e(a).
     f(b).
     label(c, red).
@@ -675,4 +678,79 @@ test "other relations lose no rules" with scenarios {
       (total)          4          5                2
 
     """)
+}
+
+test "a translation's first line spells the question as a condition is printed" with scenarios {
+  input = """
+    cites("Hale\\u000a2014", data).
+    rests_on(A, B) :- cites(A, B).
+    rests_on(A, C) :- rests_on(A, B), cites(B, C).
+    ?- rests_on(X, data).
+    """
+
+  check_output("--translate --ask 'rests_on(\"Hale\\u000a2014\", _)'", input, """
+    % Translated for one question only: rests_on("Hale\\u000a2014", _)
+    cites("Hale\\u000a2014", data).
+    demand_rests_on_bf("Hale\\u000a2014").
+    rests_on_bf(A, B) :- demand_rests_on_bf(A), cites(A, B).
+    rests_on_bf(A, C) :- demand_rests_on_bf(A), rests_on_bf(A, B), cites(B, C).
+    ?- rests_on_bf("Hale\\u000a2014", _).
+
+    """)
+}
+
+const saved_translation = """
+    % Translated for one question only: tainted(sleep, S)
+    cites(sleep, review).
+    cites(review, hale).
+    cites(carbon, osei).
+    retracted(hale).
+    retracted(osei).
+    demand_tainted_bf(sleep).
+    demand_rests_on_bf(N) :- demand_tainted_bf(N).
+    tainted_bf(N, S) :- demand_tainted_bf(N), rests_on_bf(N, S), retracted(S).
+    rests_on_bf(A, B) :- demand_rests_on_bf(A), cites(A, B).
+    rests_on_bf(A, C) :- demand_rests_on_bf(A), rests_on_bf(A, B), cites(B, C).
+    ?- tainted_bf(sleep, S).
+
+    """
+
+test "a saved translation runs without --ask" with scenarios {
+  check_output("", saved_translation, """
+    Rewritten rules:
+      demand_tainted_bf_bf(sleep).
+      demand_rests_on_bf_bf(N) :- demand_tainted_bf_bf(N), demand_tainted_bf(N).
+      tainted_bf_bf(N, S) :- demand_tainted_bf_bf(N), demand_tainted_bf(N), rests_on_bf_bf(N, S), retracted(S).
+      demand_demand_rests_on_bf_b(A) :- demand_rests_on_bf_bf(A).
+      rests_on_bf_bf(A, B) :- demand_rests_on_bf_bf(A), demand_rests_on_bf_b(A), cites(A, B).
+      demand_demand_rests_on_bf_b(A) :- demand_rests_on_bf_bf(A).
+      rests_on_bf_bf(A, C) :- demand_rests_on_bf_bf(A), demand_rests_on_bf_b(A), rests_on_bf_bf(A, B), cites(B, C).
+      demand_rests_on_bf_b(N) :- demand_demand_rests_on_bf_b(N), demand_tainted_bf(N).
+      ?- tainted_bf_bf(sleep, S).
+
+    Answers: 1, the same from both sets of rules
+      tainted_bf(sleep, hale).
+
+    Facts derived:
+      relation            original  rewritten  of which demand
+      demand_rests_on_bf         1          2                1
+      tainted_bf                 1          2                1
+      rests_on_bf                2          3                1
+      (total)                    4          7                3
+
+    """)
+}
+
+test "only the start of the first line marks a translation" with scenarios {
+  (before, is_marked) =
+    each(("", true), ("\u{feff}", true), ("\n", false), (" ", false), ("%", false))
+  input = before + saved_translation.replace("\n", each("\n", "\r\n", "\r"))
+  with_tool(() => {
+    result = run_command("- --ask 'tainted_bf(carbon, S)'", input)
+    if is_marked {
+      expect result == translation_refusal("standard input (-)")
+    } else {
+      expect result.exit_code == 0 and result.stdout.contains("Answers: 0,")
+    }
+  })
 }

@@ -2,7 +2,8 @@
 import scan
 import ./quoting { constant_at, escape_at, plain_run_is_itself, prefixed, unquoted }
 import ./syntax {
-  Atom, Fact, Program, Question, Relation, Rule, Term, is_bare_constant, word_bytes,
+  Atom, Fact, Program, Question, Relation, Rule, Term, is_bare_constant, translation_mark,
+  word_bytes,
 }
 
 // All that has been read so far, which may come from several files.
@@ -55,6 +56,11 @@ pub fn Document.undefined_relations(self) -> List<Text> {
   for fact in @program.facts { defined.add(fact.name) }
   for rule in @program.rules { defined.add(rule.head.relation.name) }
   @arities.keys().filter(name => not defined.has(name))
+}
+
+// Returns whether a file begins as a translation does. An editor may have added a byte-order mark.
+pub fn is_translation(bytes: [u8]) -> Bool {
+  (bytes.strip_prefix("\u{feff}") else bytes).starts_with(translation_mark)
 }
 
 spec fn are_named(terms: [Term], name_count: Int) -> Bool {

@@ -4,7 +4,7 @@ import ./quoting {
   Reading, Suffix, escape_at, escape_stands_for, plain_run_is_itself, prefixed, quotes_read_back,
   reads_back_as, spellings_join, stands_for, unquoted,
 }
-import ./syntax { Atom, Question, Rule, is_bare_constant }
+import ./syntax { Atom, Question, Rule, is_bare_constant, translation_mark }
 
 pub fn fact_line(relation: Str, values: [Text]) -> Text {
   "{with_arguments(relation, values.map(value => constant_text(value)))}.\n"
@@ -23,6 +23,13 @@ pub fn question_line(question: Question, naming: Naming) -> Text {
   proved require naming.knows(question.atom.relation)
 
   "?- {atom_text(question.atom, question.names, naming)}.\n"
+}
+
+// The line is a comment. No constant can end it early, since line breaks are escaped.
+pub fn translation_heading(question: Question, naming: Naming) -> Text {
+  proved require naming.knows(question.atom.relation)
+
+  "{translation_mark} {atom_text(question.atom, question.names, naming)}\n"
 }
 
 fn atom_text(atom: Atom, names: [Text], naming: Naming) -> Text {

@@ -8,6 +8,7 @@ import ./rewrite { rewrite }
 import ./syntax { Program, Question, Relation }
 
 // Writes a whole program that needs no other file: the facts, the new rules and the new question.
+// Its first line has the user's question, since it would give wrong answers to any other.
 pub fn write_translation<E>(
   program: Program,
   question: Question,
@@ -16,6 +17,7 @@ pub fn write_translation<E>(
 ) {
   rewritten = rewrite(program, question, arranges)
   naming = Naming.new(program, question, rewritten.goals)
+  add(printer.translation_heading(question, naming))
   for fact in program.facts { add(printer.fact_line(fact.name, fact.values)) }
   for rule in rewritten.rules { add(printer.rule_line(rule, naming)) }
   add(printer.question_line(rewritten.question, naming))

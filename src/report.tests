@@ -24,6 +24,7 @@ test "the textbook's same-generation rules are translated as it has them" {
     ?- same(ann, Y).
     """)
     == """
+      % Translated for one question only: same(ann, Y)
       demand_same_bf(ann).
       same_bf(X, Y) :- demand_same_bf(X), flat(X, Y).
       demand_same_bf(U) :- demand_same_bf(X), up(X, U).
@@ -35,6 +36,7 @@ test "the textbook's same-generation rules are translated as it has them" {
 
 test "a relation keeps its own facts, and may have no arguments" {
   expect translation_of("bad(a). bad(X) :- fake(X). alarm :- cites(_, X), bad(X). ?- alarm.") == """
+    % Translated for one question only: alarm
     bad(a).
     demand_alarm_0.
     demand_bad_b(X) :- demand_alarm_0, cites(_, X).
@@ -48,6 +50,7 @@ test "a relation keeps its own facts, and may have no arguments" {
 
 test "a helper takes no name of the user's, nor another helper's" {
   expect translation_of("p :- p_0. demand_p :- p, p_0_2. ?- demand_p.") == """
+    % Translated for one question only: demand_p
     demand_demand_p_0.
     demand_p_0_2 :- demand_demand_p_0.
     demand_p_0 :- demand_demand_p_0, p_0_3, p_0_2.
@@ -160,7 +163,7 @@ test "the report has the model's answers and totals" (seed: u64) {
   // The rules in the report are those of the translation, which another test reads back.
   lines = rules.lines()[1..].map(line => line.trim_prefix("  "))
   expect lines.join("\n")
-    == translation_of(sample.source(), arranges).lines()[sample.facts.size..].join("\n")
+    == translation_of(sample.source(), arranges).lines()[1 + sample.facts.size..].join("\n")
 
   printed = lines[..lines.size - 1]
   rewritten = Sample { ..sample, clauses: printed.map(line => Clause.from_source(line)) }

@@ -48,6 +48,9 @@ pub fn Rule.is_safe(self) -> Bool {
     and @head.terms.all(term => term is :constant(_) or @body.any(atom => atom.terms.has(term)))
 }
 
+// A translation's first line begins with this, and nothing else marks one.
+pub const translation_mark = "% Translated for one question only:"
+
 pub const word_bytes = ascii_set_where(c => c is 'a'..='z' | 'A'..='Z' | '0'..='9' | '_')
 
 // Returns whether the constant can be written without quotes.
