@@ -1,0 +1,89 @@
+// Draws whole kinds of rule that are quick only if the engine doesn't repeat its work.
+import random
+import tasks
+import ./engine
+import ./parser { Document }
+import ./rewrite { rewrite }
+import ./syntax { Program }
+
+// Returns the rewritten rules' answers, and fails unless that's quick. A test's CPU time is counted
+// in steps, so the limit is the same on any machine.
+fn answers_in_time(text: Str, arranges: Bool) -> Set<Text> {
+  var document = Document.new()
+  document.add(text)
+  (program, question) = (document.program, document.questions[0])
+  rewritten = rewrite(program, question, arranges)
+  constants = engine.Constants.new(program, question)
+  answers = tasks.isolated(limits: tasks.Limits { cpu: :total(1s) }, () => {
+    engine.run(Program { ..program, rules: rewritten.rules }, rewritten.question, constants).answers
+  })
+
+  Set.of(List.filled_by(answers.size, at => answers.values(at, constants).join(" ")))
+}
+
+type Link { from: Int, to: Int }
+
+fn facts_for(relation: Str, links: [Link]) -> Text {
+  links.map(link => "{relation}({link.from}, {link.to}).\n").join("")
+}
+
+fn backward(links: [Link]) -> List<Link> {
+  links.map(link => Link { from: link.to, to: link.from })
+}
+
+// Returns where a walk from the note can end, if it takes one of each list's links in turn.
+fn ends_of(note: Int, steps: [List<Link>]) -> List<Int> {
+  var reached = Set.of([note])
+  for links in steps {
+    reached = Set.of(links.filter(link => reached.has(link.from)).map(link => link.to))
+  }
+
+  reached.keys()
+}
+
+// Most notes have the tag 0 and cite the note 0, so there are billions of ways through most rules.
+test "steps from a few notes cost about as much as reading the links for each step" (seed: u64) {
+  set_time_limit(120s)
+  size = 600
+  var rng = random.new(seed), tags = List<Link>(), cites = List<Link>()
+  for note in 1..size {
+    tags.push(Link { from: note, to: rng.below(size) })
+    cites.push(Link { from: note, to: rng.below(size) })
+    if note % 5 != 0 { tags.push(Link { from: note, to: 0 }) }
+    if note % 7 != 0 { cites.push(Link { from: note, to: 0 }) }
+  }
+
+  var conditions = List<Text>(), steps = List<List<Link>>()
+  count = rng.between(3, 7)
+  for at in 0..count {
+    (here, next) = ("N{at}", "N{at + 1}")
+    if rng.chance(0.5) {
+      conditions.push("close({here}, {next})")
+      steps.push(cites + backward(cites))
+    } else {
+      (relation, links) = if rng.chance(0.5) { ("tag", tags[..]) } else { ("cites", cites[..]) }
+      conditions.push("{relation}({here}, M{at}), {relation}({next}, M{at})")
+      steps.extend([copy links, backward(links)])
+    }
+  }
+
+  text = """
+    {facts_for("tag", tags)} {facts_for("cites", cites)}
+    close(A, B) :- cites(A, B). close(A, B) :- cites(B, A).
+    near(N0, N{count}) :- {conditions.join(", ")}.
+    chosen(1). chosen(2). chosen(3). around(A, B) :- chosen(A), near(A, B).
+    """
+
+  (question, expected) = match rng.below(4) {
+    0 => ("near(1, X)", ends_of(1, steps).map(end => "1 {end}"))
+    1 => (
+      "near(X, 1)",
+      ends_of(1, steps.reversed().map(links => backward(links))).map(end => "{end} 1"),
+    )
+    2 => ("near(1, 2)", ends_of(1, steps).filter(end => end == 2).map(end => "1 {end}"))
+    else =>
+      ("around(X, Y)", [1, 2, 3].flat_map(note => ends_of(note, steps).map(end => "{note} {end}")))
+  }
+
+  expect answers_in_time("{text} ?- {question}.", arranges: rng.chance(0.5)) == Set.of(expected)
+}
