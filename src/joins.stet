@@ -6,7 +6,7 @@ import ./tables {
   fits, gains, grows, is_applied_to, is_runnable, project,
 }
 
-part trials, proofs/indexes, proofs/joins, proofs/plans
+part trials, visits, proofs/indexes, proofs/joins, proofs/plans
 
 // An atom whose relation is a position in a list of tables, and whose terms are registers.
 pub data Access { table: Size, registers: List<Size> }
@@ -50,6 +50,10 @@ fn CompiledRule.has_constants(self, condition: Access, row: [u32]) -> Bool {
   true
 }
 
+fn CompiledRule.is_read(self, register: Size, later: [Access]) -> Bool {
+  @head.registers.has(register) or later.any(access => access.registers.has(register))
+}
+
 // The order in which to look up a rule's conditions, once a row has matched `trigger`.
 pub type Plan { trigger: Step, steps: List<Step>, stages: ProofOnly<List<Stage>> }
 
@@ -61,6 +65,8 @@ type Step {
   key_columns: List<Size>,
   // If nothing reads what this step assigns, one match is as good as many.
   needs_one_match: Bool,
+  // The variables that still matter before this step, if several matches may agree on them all.
+  visit_key: List<Size>? = none,
 }
 
 // A table's first `size` rows, grouped by their key. Each group has its rows end to end.
@@ -91,7 +97,7 @@ pub fn Plan.new(
   var waiting = copy rule.body, steps = List<Step>()
   first = waiting.remove(trigger)
   trigger_step = plan_step(first, rule, waiting, edit is_set)
-  var trials = Trials {}
+  var trials = Trials {}, forgotten_count = 0
   if waiting.size > 1 {
     trials = Trials.of(trigger_step, rule, tables[first.table], first_new, settled[first.table])
   }
@@ -109,7 +115,11 @@ pub fn Plan.new(
       })
       else panic("a condition is waiting")
     next = waiting.remove(best)
-    step = plan_step(next, rule, waiting, edit is_set)
+    var step = plan_step(next, rule, waiting, edit is_set)
+    if not step.needs_one_match {
+      step.visit_key = visit_key(step, rule, is_set, waiting, edit forgotten_count)
+    }
+
     if waiting.size > 1 and not step.is_test() {
       position = indexes.prepare(next.table, step.key_columns, tables, settled)
       trials.advance(step, indexes.all.value_at(position))
@@ -145,8 +155,7 @@ fn plan_step(access: Access, rule: CompiledRule, later: [Access], edit is_set: L
   }
 
   for register in access.registers {
-    is_read = rule.head.registers.has(register) or later.any(each => each.registers.has(register))
-    if is_read and not is_set[register] { step.needs_one_match = false }
+    if rule.is_read(register, later) and not is_set[register] { step.needs_one_match = false }
     step.assigns.push(not is_set[register])
     is_set[register] = true
   }
@@ -267,7 +276,7 @@ pub fn Plan.apply(
   join = Join { head: rule.head, steps: @steps, indexes, positions, task: proof_only(task) }
   proof join_is_ready(join, tables, settled)
 
-  var registers = copy rule.registers, scratch = List<u32>()
+  var registers = copy rule.registers, scratch = List<u32>(), visits = Visits {}
   source = @trigger.access.table
   spec search = task.first_search(@trigger, first_new, tables)
   proof first_search_opens(task, @trigger, first_new, tables)
@@ -283,7 +292,7 @@ pub fn Plan.apply(
 
     spec matched = registers
     proof still_ready(join, old tables, tables)
-    join.continue_from(0, edit registers, edit scratch, edit tables)
+    join.continue_from(0, edit registers, edit scratch, edit visits, edit tables)
     proof match_is_followed(search, position - first_new, matched, registers, earlier, tables)
     if @trigger.needs_one_match { break }
   }
@@ -317,6 +326,7 @@ fn Join.continue_from(
   depth: Size,
   edit registers: List<u32>,
   edit scratch: List<u32>,
+  edit visits: Visits,
   edit tables: List<RowSet>,
 ) {
   proved require @is_ready(tables), depth <= @steps.size
@@ -350,7 +360,7 @@ fn Join.continue_from(
       proof next_stage_is_reached(
         step, stage, next, @task.rule, registers, registers, tables, tables,
       )
-      @continue_from(depth + 1, edit registers, edit scratch, edit tables)
+      @continue_from(depth + 1, edit registers, edit scratch, edit visits, edit tables)
       proof match_is_tried(step, stage, next, @task, old registers, old registers, contents(tables))
       proof test_is_enough(step, stage, next, @task, old registers, contents(tables))
     }
@@ -367,6 +377,8 @@ fn Join.continue_from(
     return
   }
 
+  if step.visit_key is some(key) and visits.has(depth, key, registers, edit scratch) { return }
+
   spec var done = 0
   proof chunks_are_rows(group, search.rows, step.assigns.size)
   for row in group.chunks(step.assigns.size) {
@@ -382,10 +394,13 @@ fn Join.continue_from(
 
     spec matched = registers
     proof still_ready(self, old tables, tables)
-    @continue_from(depth + 1, edit registers, edit scratch, edit tables)
+    @continue_from(depth + 1, edit registers, edit scratch, edit visits, edit tables)
     proof match_is_followed(search, done - 1, matched, registers, earlier, tables)
     if step.needs_one_match { break }
   }
 
   proof search_ends(@task, step, depth, old registers, registers, old tables, tables)
+  if step.visit_key is some(key) {
+    visits.add(depth, key, registers, @indexes.all.value_at(index), edit scratch)
+  }
 }

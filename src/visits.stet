@@ -1,0 +1,61 @@
+// Remembers where a join has been. Along `e(A, B), e(B, C), e(C, D)`, many values of B may lead
+// from one A to the same C, and only the first has to go on to D.
+part of joins
+
+// A step remembers this many visits, and a few for each key in its index, before it starts afresh.
+// That covers a walk from one note, and keeps a join that never comes back from filling memory.
+const spare_visits = 65_536
+const visits_per_key = 4
+
+// For each step, the values of its `visit_key` with which the rest of the plan has been run.
+type Visits { by_depth: List<RowSet> = [] }
+
+// Returns the variables that were set before the step, and that it or anything later reads. That's
+// none unless more of them have stopped mattering since `forgotten_count` was taken.
+fn visit_key(
+  step: Step,
+  rule: CompiledRule,
+  is_set: [Bool],
+  later: [Access],
+  edit forgotten_count: Int,
+) -> List<Size>? {
+  var key = List<Size>(), count = 0
+  for register in 0..rule.variable_count {
+    if step.access.registers.find(register) is some(column) {
+      if not step.assigns[column] { key.push(register) }
+    } else if is_set[register] {
+      if rule.is_read(register, later) { key.push(register) } else { count += 1 }
+    }
+  }
+
+  if count > replace(edit forgotten_count, count) { key } else { none }
+}
+
+fn Visits.has(self, depth: Size, key: [Size], registers: [u32], edit scratch: List<u32>) -> Bool {
+  visited = @by_depth.get(depth) else return false
+  copy_values(key, registers, edit scratch)
+  visited.has(scratch)
+}
+
+fn Visits.add(
+  edit self,
+  depth: Size,
+  key: [Size],
+  registers: [u32],
+  index: Index,
+  edit scratch: List<u32>,
+) {
+  while @by_depth.size <= depth { @by_depth.push(RowSet.new(0)) }
+  edit visited = @by_depth[depth]
+  if visited.width != key.size or visited.size > spare_visits + visits_per_key * index.groups.size {
+    visited = RowSet.new(key.size)
+  }
+
+  copy_values(key, registers, edit scratch)
+  visited.add(scratch)
+}
+
+fn copy_values(chosen: [Size], registers: [u32], edit values: List<u32>) {
+  values.clear()
+  for register in chosen { values.push(registers[register]) }
+}
