@@ -1,5 +1,5 @@
 // Runs a set of rules bottom-up, until nothing new follows, and then answers a question.
-import ./joins { Access, CompiledRule, Indexes, Plan, indexes_still_fit }
+import ./joins { Access, CompiledRule, Indexes, indexes_still_fit }
 import ./meaning {
   Assignment, Derivation, Row, Rows, Step, are_answers, concludes, follows, given_follows, instance,
   is_derived_count, is_given, is_instance_of, is_shown, is_valid, rule_applies, value_of,
@@ -367,51 +367,26 @@ fn run_readers(
     reader.is_done(rules, first_new, first_rows(old tables, settled), contents(tables))
   }
 
+  // A rule that has been applied to all of the settled rows needs no turn for its other conditions.
+  var finished: Size? = none
   for at in 0..readers.size {
     invariant every reader in readers[..at] {
       reader.is_done(rules, first_new, first_rows(old tables, settled), contents(tables))
     }
 
+    if finished == readers[at].rule { continue }
     spec before = tables
     rule = rules[readers[at].rule]
     head = rule.head.table
     was_queued = tables[head].size > settled[head]
     proof growth_keeps_rows(old tables, tables, settled)
-    readers[at].run(rule, first_new, settled, edit tables, edit indexes)
+    if rule.apply(readers[at].condition, first_new, settled, edit tables, edit indexes) {
+      finished = readers[at].rule
+    }
+
     proof growth_keeps_rows(before, tables, settled)
     if not was_queued and tables[head].size > settled[head] { queue.push_back(head) }
   }
-}
-
-fn Reader.run(
-  self,
-  rule: CompiledRule,
-  first_new: Size,
-  settled: [Size],
-  edit tables: List<RowSet>,
-  edit indexes: Indexes,
-) {
-  proved require is_runnable(rule, tables),
-    indexes.are_of(tables, settled),
-    @condition < rule.body.size
-  claim indexes.are_of(tables, settled), adds_consequences(rule, old tables, tables)
-  claim is_applied_to(
-    rule,
-    rule.body[@condition],
-    first_new,
-    first_rows(old tables, settled),
-    contents(tables),
-  )
-
-  if rule.body.any(access => settled[access.table] == 0) { return }
-  trigger = rule.body[@condition]
-  if not rule.may_match(trigger, tables[trigger.table], first_new, settled[trigger.table]) {
-    return
-  }
-
-  // The best order depends on the new rows, so each round has a plan of its own.
-  plan = Plan.new(rule, @condition, first_new, settled, tables, edit indexes)
-  plan.apply(rule, first_new, settled, edit tables, edit indexes)
 }
 
 fn Database.answer(self, question: Question, constants: Constants) -> Answers {

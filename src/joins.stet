@@ -3,10 +3,10 @@ import random
 import ./rows { RowSet, is_flattened, row_is_appended }
 import ./tables {
   Model, Valuation, adds_consequences, are_counts_of, conclusion_is_added, contents, first_rows,
-  fits, gains, grows, is_applied_to, is_runnable, project,
+  fits, gains, grows, is_applied, is_applied_to, is_runnable, project,
 }
 
-part trials, visits, proofs/indexes, proofs/joins, proofs/plans
+part routes, trials, visits, proofs/indexes, proofs/joins, proofs/plans
 
 // An atom whose relation is a position in a list of tables, and whose terms are registers.
 pub data Access { table: Size, registers: List<Size> }
@@ -20,13 +20,7 @@ pub data CompiledRule {
 }
 
 // Returns whether a row from `first` up to `end` has the condition's constants.
-pub fn CompiledRule.may_match(
-  self,
-  condition: Access,
-  rows: RowSet,
-  first: Size,
-  end: Size,
-) -> Bool {
+fn CompiledRule.may_match(self, condition: Access, rows: RowSet, first: Size, end: Size) -> Bool {
   claim if not result and end <= rows.size {
     every valuation: Valuation {
       if fits(self, valuation.values) {
@@ -54,8 +48,12 @@ fn CompiledRule.is_read(self, register: Size, later: [Access]) -> Bool {
   @head.registers.has(register) or later.any(access => access.registers.has(register))
 }
 
+fn CompiledRule.has_set_variable(self, access: Access, is_set: [Bool]) -> Bool {
+  access.registers.any(register => register < @variable_count and is_set[register])
+}
+
 // The order in which to look up a rule's conditions, once a row has matched `trigger`.
-pub type Plan { trigger: Step, steps: List<Step>, stages: ProofOnly<List<Stage>> }
+type Plan { trigger: Step, steps: List<Step>, stages: ProofOnly<List<Stage>> }
 
 type Step {
   access: Access,
@@ -77,14 +75,19 @@ pub type Indexes { all: Map<(Size, List<Size>), Index> = Map() }
 
 pub fn Indexes.new() -> Indexes { Indexes {} }
 
-pub spec fn Plan.condition(self) -> Access { @trigger.access }
+spec fn Plan.condition(self) -> Access { @trigger.access }
 
-// Takes the condition with the fewest matches first, as measured on the trigger's rows from
-// `first_new` on. So a plan is right for any rows, but may be slow for others.
-pub fn Plan.new(
+// How a plan chooses its next condition, when none is a plain test.
+type Order =
+  | fewest_matches  // as measured on the trigger's rows from `first_new` on
+  | connected       // the first that shares a variable with those before it
+
+// A plan is right for any rows, but may be slow for others than those that it was measured on.
+fn Plan.new(
   rule: CompiledRule,
   trigger: Size,
   first_new: Size,
+  order: Order,
   settled: [Size],
   tables: [RowSet],
   edit indexes: Indexes,
@@ -98,7 +101,7 @@ pub fn Plan.new(
   first = waiting.remove(trigger)
   trigger_step = plan_step(first, rule, waiting, edit is_set)
   var trials = Trials {}, forgotten_count = 0
-  if waiting.size > 1 {
+  if order is :fewest_matches and waiting.size > 1 {
     trials = Trials.of(trigger_step, rule, tables[first.table], first_new, settled[first.table])
   }
 
@@ -110,8 +113,9 @@ pub fn Plan.new(
 
     // A plain test can't add matches, so nothing has to be measured to choose it.
     best = waiting.find_where(access => access.registers.all(register => is_set[register]))
-      else waiting.find_min_by(access => {
-        trials.matches_per_lookup(access, is_set, tables, settled, edit indexes)
+      else waiting.find_min_by(access => match order {
+        :fewest_matches => trials.matches_per_lookup(access, is_set, tables, settled, edit indexes)
+        :connected => if rule.has_set_variable(access, is_set) { 0.0 } else { 1.0 }
       })
       else panic("a condition is waiting")
     next = waiting.remove(best)
@@ -120,7 +124,7 @@ pub fn Plan.new(
       step.visit_key = visit_key(step, rule, is_set, waiting, edit forgotten_count)
     }
 
-    if waiting.size > 1 and not step.is_test() {
+    if order is :fewest_matches and waiting.size > 1 and not step.is_test() {
       position = indexes.prepare(next.table, step.key_columns, tables, settled)
       trials.advance(step, indexes.all.value_at(position))
     }
@@ -250,7 +254,7 @@ type Join {
 
 // Adds all that the rule concludes when its trigger matches a row from `first_new` on, and its
 // other conditions match settled rows. `settled` says how many of those each table has.
-pub fn Plan.apply(
+fn Plan.apply(
   self,
   rule: CompiledRule,
   first_new: Size,

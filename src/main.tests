@@ -754,3 +754,32 @@ test "only the start of the first line marks a translation" with scenarios {
     }
   })
 }
+
+test "six steps through a common tag reach just the notes that are that near" with scenarios {
+  body = """
+    tag(A, T), tag(B, T), tag(B, U), tag(C, U), tag(C, V), tag(D, V), tag(D, W), tag(E, W), tag(E, X), tag(F, X), tag(F, Y), tag(G, Y)
+    """
+
+  reviewed = List.filled_by(90, at => "n{at + 10}")
+  far = List.filled_by(6, at => "far{at + 1}")
+  var input = "near(A, G) :- {body}. ?- near(n10, Note). tag(n99, t1)."
+  for note in reviewed { input.add("tag({note}, reviewed).\n") }
+  for at, note in far {
+    input.add("tag({note}, t{at + 1}). tag({note}, t{at + 2}).\n")
+  }
+
+  check_output("--skip-original", input, """
+    Rewritten rules:
+      demand_near_bf(n10).
+      near_bf(A, G) :- demand_near_bf(A), {body}.
+      ?- near_bf(n10, Note).
+
+    Answers: 95
+    {(far[..5] + reviewed).map(note => "  near(n10, {note}).\n").join("")}
+    Facts derived:
+      relation  original  rewritten  of which demand
+      near       not run         96                1
+      (total)    not run         96                1
+
+    """)
+}

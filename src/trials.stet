@@ -72,11 +72,19 @@ fn Trials.matches_per_lookup(
   columns = key_columns(access, is_set)
   if columns.is_empty() { return F64(size) }
   position = indexes.prepare(access.table, columns, tables, settled)
-  index = indexes.all.value_at(position)
+  @matches_in(access, columns, indexes.all.value_at(position))
+}
 
+fn Trials.matches_in(self, access: Access, columns: [Size], index: Index) -> F64 {
   // If no trial has got this far, few lookups will, and the table's average will do for them.
-  if @items.is_empty() { return F64(size) / F64(index.groups.size) }
+  if @items.is_empty() { return F64(index.size) / F64(index.groups.size) }
   F64(@match_count(access, columns, index)) / F64(@items.size)
+}
+
+// Returns how often a plain test passes. That's never 0, since the trials may have missed a few.
+fn Trials.share_meeting(self, test: Access, rows: RowSet) -> F64 {
+  passed = @items.count(registers => rows.has(test.registers.map(register => registers[register])))
+  F64(passed + 1) / F64(@items.size + 1)
 }
 
 fn Trials.match_count(self, access: Access, columns: [Size], index: Index) -> Int {

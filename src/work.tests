@@ -85,5 +85,8 @@ test "steps from a few notes cost about as much as reading the links for each st
       ("around(X, Y)", [1, 2, 3].flat_map(note => ends_of(note, steps).map(end => "{note} {end}")))
   }
 
-  expect answers_in_time("{text} ?- {question}.", arranges: rng.chance(0.5)) == Set.of(expected)
+  // With both ends known, --arrange may put `close` last, and so derive a demand for each pair of
+  // notes. Those facts have to be counted, so no engine could be quick.
+  arranges = rng.chance(0.5) and question != "near(1, 2)"
+  expect answers_in_time("{text} ?- {question}.", arranges) == Set.of(expected)
 }

@@ -67,7 +67,7 @@ spec fn are_steps_for(steps: [Step], stages: [Stage], rule: CompiledRule) -> Boo
     and every at, step in steps { step.leads(rule, stages[at], stages[at + 1]) }
 }
 
-pub spec fn Plan.is_for(self, rule: CompiledRule, trigger: Int) -> Bool {
+spec fn Plan.is_for(self, rule: CompiledRule, trigger: Int) -> Bool {
   0 <= trigger < rule.body.size
     and @trigger.access == rule.body[trigger]
     and are_steps_for(@steps, @stages, rule)

@@ -1,0 +1,130 @@
+// Chooses where a join starts. That's usually at the new rows. But from the middle of a long rule,
+// it would pair all that it reaches on one side with all on the other, so it can be far cheaper to
+// walk through the whole rule again from one end.
+part of joins
+
+// A walk has to look this many times as cheap, since costs are only estimates.
+const walk_margin = 2.0
+
+// Measuring a walk may index its tables, which takes memory. That's only worth it if the usual plan
+// would go through the largest of them this many times.
+const costly_passes = 64.0
+
+// Adds all that the rule concludes when the trigger matches a row from `first_new` on, and its
+// other conditions match settled rows. Returns whether it did so for the trigger's old rows too.
+pub fn CompiledRule.apply(
+  self,
+  trigger: Size,
+  first_new: Size,
+  settled: [Size],
+  edit tables: List<RowSet>,
+  edit indexes: Indexes,
+) -> Bool {
+  proved require is_runnable(self, tables), indexes.are_of(tables, settled), trigger < @body.size
+  claim indexes.are_of(tables, settled), adds_consequences(self, old tables, tables)
+  claim is_applied_to(
+    self,
+    @body[trigger],
+    first_new,
+    first_rows(old tables, settled),
+    contents(tables),
+  )
+  claim if result {
+    is_applied(self, first_rows(old tables, settled), contents(tables))
+  }
+
+  if @body.any(access => settled[access.table] == 0) { return true }
+  source = @body[trigger].table
+  if not @may_match(@body[trigger], tables[source], first_new, settled[source]) { return false }
+
+  // The best order depends on the new rows, so each round has a plan of its own.
+  plan = Plan.new(self, trigger, first_new, :fewest_matches, settled, tables, edit indexes)
+  if @cheaper_walk(plan, first_new, settled, tables, edit indexes) is some(walk) {
+    walk.apply(self, 0, settled, edit tables, edit indexes)
+    return true
+  }
+
+  plan.apply(self, first_new, settled, edit tables, edit indexes)
+  first_new == 0
+}
+
+// Returns a plan for all of the settled rows, if one looks cheaper than `plan` is for the new ones.
+fn CompiledRule.cheaper_walk(
+  self,
+  plan: Plan,
+  first_new: Size,
+  settled: [Size],
+  tables: [RowSet],
+  edit indexes: Indexes,
+) -> Plan? {
+  claim if result is some(walk) {
+    any start in 0..@body.size { walk.is_for(self, start) }
+  }
+
+  claim if (old indexes).are_of(tables, settled) { indexes.are_of(tables, settled) }
+
+  // It takes two steps that multiply the matches to pair one side with the other.
+  if plan.steps.count(step => not step.needs_one_match) < 2 { return none }
+  usual = plan.cost(self, first_new, settled, tables, edit indexes)
+  if @body.any(access => usual < costly_passes * F64(settled[access.table])) { return none }
+
+  var best: Plan? = none, limit = usual / walk_margin
+  for start, access in @body {
+    if not access.registers.any(register => @head.registers.has(register)) { continue }
+    walk = Plan.new(self, start, 0, :connected, settled, tables, edit indexes)
+    cost = walk.cost(self, 0, settled, tables, edit indexes)
+    if cost < limit { (best, limit) = (walk, cost) }
+  }
+
+  best
+}
+
+// Returns about how many rows the plan would go through, for the trigger's from `first_new` on.
+fn Plan.cost(
+  self,
+  rule: CompiledRule,
+  first_new: Size,
+  settled: [Size],
+  tables: [RowSet],
+  edit indexes: Indexes,
+) -> F64 {
+  claim if (old indexes).are_of(tables, settled) { indexes.are_of(tables, settled) }
+
+  (rows, end) = (tables[@trigger.access.table], settled[@trigger.access.table])
+  var trials = Trials.of(@trigger, rule, rows, first_new, end), cost = F64(end - first_new)
+  var ways = 0.0
+  for position in first_new..end {
+    if rule.has_constants(@trigger.access, rows.row(position)) { ways += 1.0 }
+  }
+
+  // For each register, the number of ways to the step that set it.
+  var ways_to = List.filled(rule.registers.size, ways)
+  for step in @steps {
+    if step.is_test() {
+      cost += ways
+      ways *= trials.share_meeting(step.access, tables[step.access.table])
+      continue
+    }
+
+    position = indexes.prepare(step.access.table, step.key_columns, tables, settled)
+    index = indexes.all.value_at(position)
+    matches = trials.matches_in(step.access, step.key_columns, index)
+    trials.advance(step, index)
+    cost += ways
+    ways *= if step.needs_one_match { min(matches, 1.0) } else { matches }
+
+    // The step goes through its table at most once for each set of values that it carries along.
+    if step.visit_key is some(key) {
+      carried = key.filter(register => not step.access.registers.has(register))
+      ways =
+        min(ways, F64(index.size) * (carried.map(register => ways_to[register]).max() else 1.0))
+    }
+
+    cost += ways
+    for column, register in step.access.registers {
+      if step.assigns[column] { ways_to[register] = ways }
+    }
+  }
+
+  cost
+}
