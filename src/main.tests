@@ -783,3 +783,49 @@ test "six steps through a common tag reach just the notes that are that near" wi
 
     """)
 }
+
+test "a note may rest on both sides of a disagreement" with scenarios {
+  input = """
+    cites(essay, review).
+    cites(review, pro).
+    cites(review, essay).
+    cites(essay, con).
+    cites(memo, pro).
+    cites(reply, con).
+    disagrees(pro, con).
+    rests_on(A, B) :- cites(A, B).
+    rests_on(A, C) :- rests_on(A, B), cites(B, C).
+    torn(N) :- disagrees(A, B), rests_on(N, A), rests_on(N, B).
+    ?- torn(N).
+    """
+
+  check_output("", input, """
+    Rewritten rules:
+      demand_torn_f.
+      demand_rests_on_fb(A) :- demand_torn_f, disagrees(A, B).
+      demand_rests_on_bb(N, B) :- demand_torn_f, disagrees(A, B), rests_on_fb(N, A).
+      torn_f(N) :- demand_torn_f, disagrees(A, B), rests_on_fb(N, A), rests_on_bb(N, B).
+      rests_on_fb(A, B) :- demand_rests_on_fb(B), cites(A, B).
+      demand_rests_on_ff :- demand_rests_on_fb(C).
+      rests_on_fb(A, C) :- demand_rests_on_fb(C), rests_on_ff(A, B), cites(B, C).
+      rests_on_bb(A, B) :- demand_rests_on_bb(A, B), cites(A, B).
+      demand_rests_on_bf(A) :- demand_rests_on_bb(A, C).
+      rests_on_bb(A, C) :- demand_rests_on_bb(A, C), rests_on_bf(A, B), cites(B, C).
+      rests_on_ff(A, B) :- demand_rests_on_ff, cites(A, B).
+      rests_on_ff(A, C) :- demand_rests_on_ff, rests_on_ff(A, B), cites(B, C).
+      rests_on_bf(A, B) :- demand_rests_on_bf(A), cites(A, B).
+      rests_on_bf(A, C) :- demand_rests_on_bf(A), rests_on_bf(A, B), cites(B, C).
+      ?- torn_f(N).
+
+    Answers: 2, the same from both sets of rules
+      torn(essay).
+      torn(review).
+
+    Facts derived:
+      relation  original  rewritten  of which demand
+      rests_on        10         32                8
+      torn             2          3                1
+      (total)         12         35                9
+
+    """)
+}

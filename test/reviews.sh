@@ -30,3 +30,18 @@ close(A, B) :- cites(B, A).
 near(A, G) :- close(A, B), close(B, C), close(C, D), close(D, E), close(E, F), close(F, G).
 RULES
 expect_counts 10 3,001 'not run 35,955 3,002' tagged index steps --skip-original --ask 'near(n1, X)'
+
+cat > rules <<'RULES'
+depends_on(Note, Source) :- cites(Note, Source).
+depends_on(Note, Evidence) :- supports(Evidence, Note).
+rests_on(Note, Source) :- depends_on(Note, Source).
+rests_on(Note, Source) :- rests_on(Note, Middle), depends_on(Middle, Source).
+RULES
+
+# Each note cites four others, and one in ten disagrees with another.
+awk 'function r(n) { s = s * 16807 % 2147483647; return s % n }
+  BEGIN { s = 2027; n = 3000; for (i = 1; i < n; i++) {
+    for (k = 0; k < 4; k++) printf "cites(n%d, n%d).\n", i, r(n)
+    if (i % 10 == 0) printf "disagrees(n%d, n%d).\n", i, r(n) } }' > disputed
+echo 'torn(N) :- disagrees(A, B), rests_on(N, A), rests_on(N, B).' > torn
+expect_counts 90 2,999 'not run 21,732,182 2,469,320' disputed rules torn --skip-original --ask 'torn(N)'
