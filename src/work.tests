@@ -90,3 +90,41 @@ test "steps from a few notes cost about as much as reading the links for each st
   arranges = rng.chance(0.5) and question != "near(1, 2)"
   expect answers_in_time("{text} ?- {question}.", arranges) == Set.of(expected)
 }
+
+// Each note rests on nearly all the others, so each pair of notes has hundreds of notes in common.
+test "reaching a conclusion again costs next to nothing" (seed: u64) {
+  set_time_limit(120s)
+  size = 250
+  var rng = random.new(seed), cites = List<Link>(), disagrees = List<Link>()
+  for note in 0..size {
+    cites.push(Link { from: note, to: (note + 1) % size })
+    for _ in 0..rng.below(3) { cites.push(Link { from: note, to: rng.below(size) }) }
+    disagrees.push(Link { from: note, to: rng.below(size) })
+  }
+
+  var conditions: List<Text> = ["rests_on(N, A)", "rests_on(N, B)"]
+  head = match rng.below(3) {
+    0 => "found(A, B)"
+    1 => "found(B, A)"
+    else => {
+      conditions.push("disagrees(A, B)")
+      "found(N, N)"
+    }
+  }
+
+  rng.shuffle(edit conditions)
+  steps = [
+    "rests_on(A, B), link(B, C)",
+    "link(A, B), rests_on(B, C)",
+    "rests_on(A, B), rests_on(B, C)",
+  ]
+  text = """
+    {facts_for("cites", cites)} {facts_for("disagrees", disagrees)}
+    link(A, B) :- cites(A, B).
+    rests_on(A, B) :- link(A, B). rests_on(A, C) :- {steps[rng.below(3)]}.
+    {head} :- {conditions.join(", ")}. ?- found(X, Y).
+    """
+
+  expect answers_in_time(text, arranges: rng.chance(0.5)).size
+    == if head == "found(N, N)" { size } else { size * size }
+}
