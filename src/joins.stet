@@ -1,12 +1,15 @@
 // Applies one rule to the rows that are new in one of its conditions.
 import random
-import ./rows { RowSet, is_flattened, row_is_appended }
+import ./rows { Offers, RowSet, is_flattened, row_is_appended }
 import ./tables {
   Model, Valuation, adds_consequences, are_counts_of, conclusion_is_added, contents, first_rows,
   fits, gains, grows, is_applied, is_applied_to, is_runnable, project,
 }
 
 part routes, trials, visits, proofs/indexes, proofs/joins, proofs/plans
+
+// A lookup that matches this many rows is worth sifting for those that conclude something new.
+const large_group = 16
 
 // An atom whose relation is a position in a list of tables, and whose terms are registers.
 pub data Access { table: Size, registers: List<Size> }
@@ -65,7 +68,11 @@ type Step {
   needs_one_match: Bool,
   // The variables that still matter before this step, if several matches may agree on them all.
   visit_key: List<Size>? = none,
+  // The one value that the head still lacks, if this step supplies it.
+  completes: Completion? = none,
 }
+
+type Completion { column: Size, head_column: Size }
 
 // A table's first `size` rows, grouped by their key. Each group has its rows end to end.
 type Index { size: Size = 0, groups: Map<List<u32>, List<u32>> = Map() }
@@ -122,6 +129,7 @@ fn Plan.new(
     var step = plan_step(next, rule, waiting, edit is_set)
     if not step.needs_one_match {
       step.visit_key = visit_key(step, rule, is_set, waiting, edit forgotten_count)
+      step.completes = completion(step, rule.head, is_set)
     }
 
     if order is :fewest_matches and waiting.size > 1 and not step.is_test() {
@@ -165,6 +173,19 @@ fn plan_step(access: Access, rule: CompiledRule, later: [Access], edit is_set: L
   }
 
   step
+}
+
+fn completion(step: Step, head: Access, is_set: [Bool]) -> Completion? {
+  var found: Completion? = none
+  for head_column, register in head.registers {
+    if not is_set[register] { return none }
+    if step.access.registers.find(register) is some(column) and step.assigns[column] {
+      if found is not none { return none }
+      found = Completion { column, head_column }
+    }
+  }
+
+  found
 }
 
 fn Step.is_test(self) -> Bool { @key_columns.size == @access.registers.size }
@@ -249,6 +270,8 @@ type Join {
   steps: [Step],
   indexes: read Indexes,
   positions: [Int?],
+  // How much the head's table may use to recognize its rows, which is less than the rule reads.
+  spare_bytes: Int,
   task: ProofOnly<Task>,
 }
 
@@ -277,7 +300,16 @@ fn Plan.apply(
 
   spec task = Task { rule, stages: @stages, settled: first_rows(tables, settled) }
   positions = indexes.prepare_for(@steps, tables, settled)
-  join = Join { head: rule.head, steps: @steps, indexes, positions, task: proof_only(task) }
+  spare_bytes = 4 * rule.body.sum(access => settled[access.table])
+  join = Join {
+    head: rule.head,
+    steps: @steps,
+    indexes,
+    positions,
+    spare_bytes,
+    task: proof_only(task),
+  }
+
   proof join_is_ready(join, tables, settled)
 
   var registers = copy rule.registers, scratch = List<u32>(), visits = Visits {}
@@ -383,9 +415,11 @@ fn Join.continue_from(
 
   if step.visit_key is some(key) and visits.has(depth, key, registers, edit scratch) { return }
 
+  new = @new_matches(step, group, registers, edit tables)
+  cells = new else group
   spec var done = 0
   proof chunks_are_rows(group, search.rows, step.assigns.size)
-  for row in group.chunks(step.assigns.size) {
+  for row in cells.chunks(step.assigns.size) {
     invariant 0 <= done <= search.rows.size, _rest.remaining() == search.rows[done..]
     invariant search.is_at(done, registers, tables)
 
@@ -407,4 +441,20 @@ fn Join.continue_from(
   if step.visit_key is some(key) {
     visits.add(depth, key, registers, @indexes.all.value_at(index), edit scratch)
   }
+}
+
+// Returns the rows of the group, end to end, that would give the head a row that it hasn't got. If
+// it's quicker just to try them all, or the step doesn't complete the head, this returns none.
+fn Join.new_matches(
+  self,
+  step: Step,
+  group: [u32],
+  registers: [u32],
+  edit tables: List<RowSet>,
+) -> List<u32>? {
+  completion = try step.completes
+  if group.size < large_group * step.assigns.size { return none }
+  row = @head.registers.map(register => registers[register])
+  offers = Offers { cells: group, width: step.assigns.size, column: completion.column }
+  tables[@head.table].new_offers(row, completion.head_column, offers, @spare_bytes)
 }

@@ -1,6 +1,8 @@
 // A compact set of rows of numbers. A few thousand notes can have tens of millions of
 // consequences, which is too many to allocate one at a time.
-part proofs/rows
+import bitset { BitSet }
+
+part gaps, proofs/rows
 
 pub type RowSet {
   pub readonly width: Size,
@@ -11,6 +13,8 @@ pub type RowSet {
   cells: List<u32> = [],
   // A hash table with linear probing. A slot holds a row's position plus one, or 0 if it's free.
   slots: List<u32> = [0, 0],
+  // Some of the same rows again, for `new_offers`.
+  fillers: Fillers = Fillers {},
 }
   claim @rows.size == @size, @size < 1 << 32, @rows.all_distinct(row => row)
   claim every row in @rows { row.size == @width }

@@ -1,3 +1,5 @@
+import random
+
 type Cell = u32 where it < 4  // With so few values, rows often repeat.
 type Width = Int where 0 <= it <= 3
 
@@ -22,5 +24,20 @@ test "no row is lost or invented as the table grows" {
   for n in 0..20_000 {
     expect set.has([u32(n / 100), u32(n % 100)])
     expect not set.has([u32(n / 100), u32(n % 100 + 100)])
+  }
+}
+
+test "offers are new just when their rows are missing, whatever the set remembers" (seed: u64) {
+  var rng = random.new(seed), rows = RowSet.new(2), spare_bytes = each(0, 500, 100_000)
+  for _ in 0..100 {
+    row = List.filled_by(2, _ => u32(rng.below(5) * 100))
+    if rng.chance(0.3) { rows.add(row) }
+    (column, cells) = (rng.below(2), List.filled_by(12, _ => u32(rng.below(5) * 100)))
+    expected = cells.chunks(3).filter(offer => {
+      not rows.has(if column == 0 { [offer[1], row[1]] } else { [row[0], offer[1]] })
+    })
+
+    expect rows.new_offers(row, column, Offers { cells, width: 3, column: 1 }, spare_bytes)
+      == expected.flat_map(offer => offer)
   }
 }
