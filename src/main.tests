@@ -829,3 +829,49 @@ test "a note may rest on both sides of a disagreement" with scenarios {
 
     """)
 }
+
+test "each kind may have a rule of its own" with scenarios {
+  input = """
+    cites(a, b).
+    cites(b, c).
+    cites(c, b).
+    tag(a, t0).
+    tag(b, t1).
+    tag(c, t2).
+    tag(c, reviewed).
+    rests_on(A, B) :- cites(A, B).
+    rests_on(A, C) :- rests_on(A, B), cites(B, C).
+    flag(N, t0) :- rests_on(N, S), tag(S, t0).
+    flag(N, t1) :- rests_on(N, S), tag(S, t1).
+    flag(N, t2) :- rests_on(N, S), tag(S, t2).
+    """
+
+  check_output("--ask 'flag(X, K)'", input, """
+    Rewritten rules:
+      demand_flag_ff.
+      demand_rests_on_ff :- demand_flag_ff.
+      flag_ff(N, t0) :- demand_flag_ff, rests_on_ff(N, S), tag(S, t0).
+      demand_rests_on_ff :- demand_flag_ff.
+      flag_ff(N, t1) :- demand_flag_ff, rests_on_ff(N, S), tag(S, t1).
+      demand_rests_on_ff :- demand_flag_ff.
+      flag_ff(N, t2) :- demand_flag_ff, rests_on_ff(N, S), tag(S, t2).
+      rests_on_ff(A, B) :- demand_rests_on_ff, cites(A, B).
+      rests_on_ff(A, C) :- demand_rests_on_ff, rests_on_ff(A, B), cites(B, C).
+      ?- flag_ff(X, K).
+
+    Answers: 6, the same from both sets of rules
+      flag(a, t1).
+      flag(a, t2).
+      flag(b, t1).
+      flag(b, t2).
+      flag(c, t1).
+      flag(c, t2).
+
+    Facts derived:
+      relation  original  rewritten  of which demand
+      rests_on         6          7                1
+      flag             6          7                1
+      (total)         12         14                2
+
+    """)
+}

@@ -45,3 +45,7 @@ awk 'function r(n) { s = s * 16807 % 2147483647; return s % n }
     if (i % 10 == 0) printf "disagrees(n%d, n%d).\n", i, r(n) } }' > disputed
 echo 'torn(N) :- disagrees(A, B), rests_on(N, A), rests_on(N, B).' > torn
 expect_counts 90 2,999 'not run 21,732,182 2,469,320' disputed rules torn --skip-original --ask 'torn(N)'
+
+awk 'BEGIN { for (i = 0; i < 1000; i++) {
+  printf "flag(Note, t%d) :- rests_on(Note, Source), tag(Source, t%d).\n", i, i } }' > kinds
+expect_counts 60 1 '11,624,131 17,615 2,939' tagged rules kinds --ask 'flag(n1, t7)'
