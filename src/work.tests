@@ -128,3 +128,40 @@ test "reaching a conclusion again costs next to nothing" (seed: u64) {
   expect answers_in_time(text, arranges: rng.chance(0.5), limit: 2s).size
     == if head == "found(N, N)" { size } else { size * size }
 }
+
+// In these, # is a kind, and the number of the one note that's of that kind.
+const ways_to_flag: List<Text> = [
+  "flag(N, #, #) :- rests_on(N, S), tag(S, #).",
+  "flag(N, #, #) :- tag(S, #), rests_on(N, S).",
+  "flag(N, #, #) :- rests_on(N, #).",
+  "flag(N, #, #) :- rests_on(N, S), is_#(S), tag(N, _).",
+  "flag(N, #, S) :- rests_on(N, S), tag(S, #), tag(S, reviewed).",
+  "flag(N, #, P) :- rests_on(N, S), wrote(P, S), studies(P, #).",
+]
+
+// The notes lie in a ring, so each rests on all. Without shortcuts that takes a round for each.
+test "each of many rules reads only the facts that it can use" (seed: u64) {
+  set_time_limit(120s)
+  size = 200
+  var rng = random.new(seed), text = """
+    rests_on(A, B) :- cites(A, B). rests_on(A, C) :- rests_on(A, B), cites(B, C).
+    ?- flag(X, K, Y).
+    """
+
+  shortcuts = rng.below(3)
+  ways = rng.sample(ways_to_flag, rng.between(1, 3))
+  var expected = Set<Text>()
+  for note in 0..size {
+    text.add("cites({note}, {(note + 1) % size}).\n")
+    for _ in 0..shortcuts { text.add("cites({note}, {rng.below(size)}).\n") }
+    text.add(
+      "tag(#, #). tag(#, reviewed). is_#(#). wrote(#, #). studies(#, #).\n".replace("#", "{note}")
+    )
+    text.add(ways[rng.below(ways.size)].replace("#", "{note}"))
+    for other in 0..size { expected.add("{other} {note} {note}") }
+  }
+
+  // These kinds have no notes yet.
+  for kind in size..3 * size { text.add(ways[rng.below(ways.size)].replace("#", "{kind}")) }
+  expect answers_in_time(text, arranges: rng.chance(0.5)) == expected
+}
