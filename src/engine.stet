@@ -1,5 +1,5 @@
 // Runs a set of rules bottom-up, until nothing new follows, and then answers a question.
-import ./joins { Access, CompiledRule, Indexes, indexes_still_fit }
+import ./joins { Access, Batch, CompiledRule, Indexes, indexes_still_fit }
 import ./meaning {
   Assignment, Derivation, Row, Rows, Step, are_answers, concludes, follows, given_follows, instance,
   is_derived_count, is_given, is_instance_of, is_shown, is_valid, rule_applies, value_of,
@@ -369,6 +369,7 @@ fn run_readers(
 
   // A rule that has been applied to all of the settled rows needs no turn for its other conditions.
   var finished: Size? = none
+  var batch = Batch.new(table, first_new, settled[table], readers.size)
   for at in 0..readers.size {
     invariant every reader in readers[..at] {
       reader.is_done(rules, first_new, first_rows(old tables, settled), contents(tables))
@@ -380,7 +381,7 @@ fn run_readers(
     head = rule.head.table
     was_queued = tables[head].size > settled[head]
     proof growth_keeps_rows(old tables, tables, settled)
-    if rule.apply(readers[at].condition, first_new, settled, edit tables, edit indexes) {
+    if rule.apply(readers[at].condition, edit batch, settled, edit tables, edit indexes) {
       finished = readers[at].rule
     }
 

@@ -6,7 +6,7 @@ import ./tables {
   fits, gains, grows, is_applied, is_applied_to, is_runnable, project,
 }
 
-part routes, trials, visits, proofs/indexes, proofs/joins, proofs/plans
+part batches, routes, trials, visits, proofs/indexes, proofs/joins, proofs/plans
 
 // A lookup that matches this many rows is worth sifting for those that conclude something new.
 const large_group = 16
@@ -22,18 +22,10 @@ pub data CompiledRule {
   variable_count: Size,
 }
 
-// Returns whether a row from `first` up to `end` has the condition's constants.
-fn CompiledRule.may_match(self, condition: Access, rows: RowSet, first: Size, end: Size) -> Bool {
-  claim if not result and end <= rows.size {
-    every valuation: Valuation {
-      if fits(self, valuation.values) {
-        every at in first..end { rows.rows[at] != project(condition, valuation.values) }
-      }
-    }
-  }
-
-  for position in first..end {
-    if @has_constants(condition, rows.row(position)) { return true }
+// Returns whether one of the selected rows has the condition's constants.
+fn CompiledRule.may_match(self, condition: Access, rows: RowSet, selection: Selection) -> Bool {
+  for at in 0..selection.size() {
+    if @has_constants(condition, rows.row(selection.position(at))) { return true }
   }
 
   false
@@ -86,14 +78,14 @@ spec fn Plan.condition(self) -> Access { @trigger.access }
 
 // How a plan chooses its next condition, when none is a plain test.
 type Order =
-  | fewest_matches  // as measured on the trigger's rows from `first_new` on
+  | fewest_matches  // as measured on the trigger's selected rows
   | connected       // the first that shares a variable with those before it
 
 // A plan is right for any rows, but may be slow for others than those that it was measured on.
 fn Plan.new(
   rule: CompiledRule,
   trigger: Size,
-  first_new: Size,
+  selection: Selection,
   order: Order,
   settled: [Size],
   tables: [RowSet],
@@ -109,7 +101,7 @@ fn Plan.new(
   trigger_step = plan_step(first, rule, waiting, edit is_set)
   var trials = Trials {}, forgotten_count = 0
   if order is :fewest_matches and waiting.size > 1 {
-    trials = Trials.of(trigger_step, rule, tables[first.table], first_new, settled[first.table])
+    trials = Trials.of(trigger_step, rule, tables[first.table], selection)
   }
 
   spec var stages: List<Stage> = [Stage { is_set, waiting }]
@@ -275,12 +267,12 @@ type Join {
   task: ProofOnly<Task>,
 }
 
-// Adds all that the rule concludes when its trigger matches a row from `first_new` on, and its
-// other conditions match settled rows. `settled` says how many of those each table has.
+// Adds all that the rule concludes when its trigger matches a selected row, and its other
+// conditions match settled rows. `settled` says how many of those each table has.
 fn Plan.apply(
   self,
   rule: CompiledRule,
-  first_new: Size,
+  selection: Selection,
   settled: [Size],
   edit tables: List<RowSet>,
   edit indexes: Indexes,
@@ -293,7 +285,7 @@ fn Plan.apply(
   claim is_applied_to(
     rule,
     @condition(),
-    first_new,
+    selection.first,
     first_rows(old tables, settled),
     contents(tables),
   )
@@ -314,26 +306,27 @@ fn Plan.apply(
 
   var registers = copy rule.registers, scratch = List<u32>(), visits = Visits {}
   source = @trigger.access.table
-  spec search = task.first_search(@trigger, first_new, tables)
-  proof first_search_opens(task, @trigger, first_new, tables)
-  for position in first_new..settled[source] {
-    invariant search.is_at(position - first_new, registers, tables)
+  spec search = task.first_search(@trigger, selection.first, tables)
+  proof first_search_opens(task, @trigger, selection.first, tables)
+  for at in 0..selection.size() {
+    invariant search.is_at(at, registers, tables)
 
+    position = selection.position(at)
     spec before = registers
     spec earlier = tables
-    prove tables[source].rows[position] == search.rows[position - first_new]
+    prove tables[source].rows[position] == search.rows[at]
     is_match = @trigger.matches(tables[source].row(position), edit registers)
-    proof row_is_compared(search, position - first_new, before, registers, is_match, tables)
+    proof row_is_compared(search, at, before, registers, is_match, tables)
     if not is_match { continue }
 
     spec matched = registers
     proof still_ready(join, old tables, tables)
     join.continue_from(0, edit registers, edit scratch, edit visits, edit tables)
-    proof match_is_followed(search, position - first_new, matched, registers, earlier, tables)
+    proof match_is_followed(search, at, matched, registers, earlier, tables)
     if @trigger.needs_one_match { break }
   }
 
-  proof first_search_ends(task, @trigger, first_new, registers, old tables, tables)
+  proof first_search_ends(task, @trigger, selection.first, registers, old tables, tables)
   proof indexes_still_fit(indexes, old tables, tables, settled, settled)
 }
 

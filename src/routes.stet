@@ -10,12 +10,12 @@ const walk_margin = 2.0
 // would go through the largest of them this many times.
 const costly_passes = 64.0
 
-// Adds all that the rule concludes when the trigger matches a row from `first_new` on, and its
-// other conditions match settled rows. Returns whether it did so for the trigger's old rows too.
+// Adds all that the rule concludes when the trigger matches a row of the batch, and its other
+// conditions match settled rows. Returns whether it did so for the trigger's old rows too.
 pub fn CompiledRule.apply(
   self,
   trigger: Size,
-  first_new: Size,
+  edit batch: Batch,
   settled: [Size],
   edit tables: List<RowSet>,
   edit indexes: Indexes,
@@ -25,7 +25,7 @@ pub fn CompiledRule.apply(
   claim is_applied_to(
     self,
     @body[trigger],
-    first_new,
+    batch.first,
     first_rows(old tables, settled),
     contents(tables),
   )
@@ -34,25 +34,29 @@ pub fn CompiledRule.apply(
   }
 
   if @body.any(access => settled[access.table] == 0) { return true }
-  source = @body[trigger].table
-  if not @may_match(@body[trigger], tables[source], first_new, settled[source]) { return false }
+  selection = batch.select(self, @body[trigger], settled, tables, edit indexes)
+  if not @may_match(@body[trigger], tables[batch.table], selection) { return false }
 
   // The best order depends on the new rows, so each round has a plan of its own.
-  plan = Plan.new(self, trigger, first_new, :fewest_matches, settled, tables, edit indexes)
-  if @cheaper_walk(plan, first_new, settled, tables, edit indexes) is some(walk) {
-    walk.apply(self, 0, settled, edit tables, edit indexes)
+  plan = Plan.new(self, trigger, selection, :fewest_matches, settled, tables, edit indexes)
+  if @cheaper_walk(plan, selection, settled, tables, edit indexes) is some(walk) {
+    walk.apply(self, all_rows(walk.trigger.access, settled), settled, edit tables, edit indexes)
     return true
   }
 
-  plan.apply(self, first_new, settled, edit tables, edit indexes)
-  first_new == 0
+  plan.apply(self, selection, settled, edit tables, edit indexes)
+  batch.first == 0
+}
+
+fn all_rows(access: Access, settled: [Size]) -> Selection {
+  Selection { first: 0, end: settled[access.table] }
 }
 
 // Returns a plan for all of the settled rows, if one looks cheaper than `plan` is for the new ones.
 fn CompiledRule.cheaper_walk(
   self,
   plan: Plan,
-  first_new: Size,
+  selection: Selection,
   settled: [Size],
   tables: [RowSet],
   edit indexes: Indexes,
@@ -65,36 +69,36 @@ fn CompiledRule.cheaper_walk(
 
   // It takes two steps that multiply the matches to pair one side with the other.
   if plan.steps.count(step => not step.needs_one_match) < 2 { return none }
-  usual = plan.cost(self, first_new, settled, tables, edit indexes)
+  usual = plan.cost(self, selection, settled, tables, edit indexes)
   if @body.any(access => usual < costly_passes * F64(settled[access.table])) { return none }
 
   var best: Plan? = none, limit = usual / walk_margin
   for start, access in @body {
     if not access.registers.any(register => @head.registers.has(register)) { continue }
-    walk = Plan.new(self, start, 0, :connected, settled, tables, edit indexes)
-    cost = walk.cost(self, 0, settled, tables, edit indexes)
+    rows = all_rows(access, settled)
+    walk = Plan.new(self, start, rows, :connected, settled, tables, edit indexes)
+    cost = walk.cost(self, rows, settled, tables, edit indexes)
     if cost < limit { (best, limit) = (walk, cost) }
   }
 
   best
 }
 
-// Returns about how many rows the plan would go through, for the trigger's from `first_new` on.
+// Returns about how many rows the plan would go through, for the trigger's selected ones.
 fn Plan.cost(
   self,
   rule: CompiledRule,
-  first_new: Size,
+  selection: Selection,
   settled: [Size],
   tables: [RowSet],
   edit indexes: Indexes,
 ) -> F64 {
   claim if (old indexes).are_of(tables, settled) { indexes.are_of(tables, settled) }
 
-  (rows, end) = (tables[@trigger.access.table], settled[@trigger.access.table])
-  var trials = Trials.of(@trigger, rule, rows, first_new, end), cost = F64(end - first_new)
-  var ways = 0.0
-  for position in first_new..end {
-    if rule.has_constants(@trigger.access, rows.row(position)) { ways += 1.0 }
+  rows = tables[@trigger.access.table]
+  var trials = Trials.of(@trigger, rule, rows, selection), cost = F64(selection.size()), ways = 0.0
+  for at in 0..selection.size() {
+    if rule.has_constants(@trigger.access, rows.row(selection.position(at))) { ways += 1.0 }
   }
 
   // For each register, the number of ways to the step that set it.

@@ -7,17 +7,12 @@ const max_trials = 256
 // The registers for some of the ways in which the steps so far are met.
 type Trials { items: List<List<u32>> = [], rng: random.Rng = random.new(0) }
 
-// Draws from the trigger's rows from `first_new` up to `end`.
-fn Trials.of(
-  trigger: Step,
-  rule: CompiledRule,
-  rows: RowSet,
-  first_new: Size,
-  end: Size,
-) -> Trials {
-  var trials = Trials {}, registers = copy rule.registers, position = first_new
-  while position < end {
-    position += trials.add_if_match(trigger, rows.row(position), end - first_new, edit registers)
+// Draws from the trigger's selected rows.
+fn Trials.of(trigger: Step, rule: CompiledRule, rows: RowSet, selection: Selection) -> Trials {
+  var trials = Trials {}, registers = copy rule.registers, at = 0
+  while at < selection.size() {
+    row = rows.row(selection.position(at))
+    at += trials.add_if_match(trigger, row, selection.size(), edit registers)
   }
 
   trials
