@@ -875,3 +875,48 @@ test "each kind may have a rule of its own" with scenarios {
 
     """)
 }
+
+test "a ruled-out rule goes if eight constants may be needed in every order" with scenarios {
+  input = """
+    p(X0, X1, X2, X3, X4, X5, X6, X7) :- p(X1, X2, X3, X4, X5, X6, X7, X0).
+    p(X0, X1, X2, X3, X4, X5, X6, X7) :- p(X1, X0, X2, X3, X4, X5, X6, X7).
+    p(z, z, z, z, z, z, z, z) :- m(a).
+    m(a).
+    ?- p(c0, c1, c2, c3, c4, c5, c6, c7).
+    """
+
+  check_output("--translate", input, """
+    % Translated for one question only: p(c0, c1, c2, c3, c4, c5, c6, c7)
+    m(a).
+    demand_p_bbbbbbbb(c0, c1, c2, c3, c4, c5, c6, c7).
+    demand_p_bbbbbbbb(X1, X2, X3, X4, X5, X6, X7, X0) :- demand_p_bbbbbbbb(X0, X1, X2, X3, X4, X5, X6, X7).
+    p_bbbbbbbb(X0, X1, X2, X3, X4, X5, X6, X7) :- demand_p_bbbbbbbb(X0, X1, X2, X3, X4, X5, X6, X7), p_bbbbbbbb(X1, X2, X3, X4, X5, X6, X7, X0).
+    demand_p_bbbbbbbb(X1, X0, X2, X3, X4, X5, X6, X7) :- demand_p_bbbbbbbb(X0, X1, X2, X3, X4, X5, X6, X7).
+    p_bbbbbbbb(X0, X1, X2, X3, X4, X5, X6, X7) :- demand_p_bbbbbbbb(X0, X1, X2, X3, X4, X5, X6, X7), p_bbbbbbbb(X1, X0, X2, X3, X4, X5, X6, X7).
+    ?- p_bbbbbbbb(c0, c1, c2, c3, c4, c5, c6, c7).
+
+    """)
+}
+
+test "it stays if eleven may, since that's more than 100,000 needs" with scenarios {
+  input = """
+    p(X0, X1, X2, X3, X4, X5, X6, X7, X8, X9, X10) :- p(X1, X2, X3, X4, X5, X6, X7, X8, X9, X10, X0).
+    p(X0, X1, X2, X3, X4, X5, X6, X7, X8, X9, X10) :- p(X1, X0, X2, X3, X4, X5, X6, X7, X8, X9, X10).
+    p(z, z, z, z, z, z, z, z, z, z, z) :- m(a).
+    m(a).
+    ?- p(c0, c1, c2, c3, c4, c5, c6, c7, c8, c9, c10).
+    """
+
+  check_output("--translate", input, """
+    % Translated for one question only: p(c0, c1, c2, c3, c4, c5, c6, c7, c8, c9, c10)
+    m(a).
+    demand_p_bbbbbbbbbbb(c0, c1, c2, c3, c4, c5, c6, c7, c8, c9, c10).
+    demand_p_bbbbbbbbbbb(X1, X2, X3, X4, X5, X6, X7, X8, X9, X10, X0) :- demand_p_bbbbbbbbbbb(X0, X1, X2, X3, X4, X5, X6, X7, X8, X9, X10).
+    p_bbbbbbbbbbb(X0, X1, X2, X3, X4, X5, X6, X7, X8, X9, X10) :- demand_p_bbbbbbbbbbb(X0, X1, X2, X3, X4, X5, X6, X7, X8, X9, X10), p_bbbbbbbbbbb(X1, X2, X3, X4, X5, X6, X7, X8, X9, X10, X0).
+    demand_p_bbbbbbbbbbb(X1, X0, X2, X3, X4, X5, X6, X7, X8, X9, X10) :- demand_p_bbbbbbbbbbb(X0, X1, X2, X3, X4, X5, X6, X7, X8, X9, X10).
+    p_bbbbbbbbbbb(X0, X1, X2, X3, X4, X5, X6, X7, X8, X9, X10) :- demand_p_bbbbbbbbbbb(X0, X1, X2, X3, X4, X5, X6, X7, X8, X9, X10), p_bbbbbbbbbbb(X1, X0, X2, X3, X4, X5, X6, X7, X8, X9, X10).
+    p_bbbbbbbbbbb(z, z, z, z, z, z, z, z, z, z, z) :- demand_p_bbbbbbbbbbb(z, z, z, z, z, z, z, z, z, z, z), m(a).
+    ?- p_bbbbbbbbbbb(c0, c1, c2, c3, c4, c5, c6, c7, c8, c9, c10).
+
+    """)
+}
