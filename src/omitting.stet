@@ -16,7 +16,10 @@ import ./syntax { Atom, Program, Relation, Rule, Term }
 // The facts of a goal that have these constants. An argument that has none may be anything.
 pub data Need { goal: Goal, values: List<Text?> } where values.size == goal.known.size
 
+const max_needs = 100_000  // This limit comes from the owner.
+
 pub type Omissions { asked: Need, needs: Set<Need> }
+  claim @needs.size <= max_needs
 
 // `goal` is the question's. `derived` names the relations that have rules, and `stored` those that
 // have facts.
@@ -50,6 +53,7 @@ pub fn Omissions.new(
   while done < needs.size {
     decreases possible_needs(question, program.rules).size - done
     invariant 0 <= done <= needs.size, needs.has(asked)
+    invariant needs.size <= max_needs  // Whatever the rules are, the search stays small.
     invariant every need in needs { arises(need, program, asking) }
     invariant every need in needs.keys()[..done] {
       every next: Need {
