@@ -1,10 +1,7 @@
 # Notes
 
 ## Open questions
-- Is it right that a rule which the question rules out stays where another rule may need it? With
-  `flag(N, tainted) :- cites(N, S), flag(S, withdrawn).`, the question `flag(X, tainted)` would lose
-  answers without the rule for `withdrawn`. The ticket says to leave that rule out, and rule 1 below
-  says to keep the answers. Rule 1 wins, so it stays, in just the versions that may need it.
+None.
 
 ## Rules that must always hold
 1. The rewritten rules give exactly the answers that my own rules give, even when notes link in
@@ -33,6 +30,8 @@
   question, through each rule whose head fits what's needed, a condition needs the constants that
   are written in it, and those that its variables get from the head. Any other argument may be
   anything.
+- Each version counts once for each set of constants that it may be needed for, the question's own
+  included. If that comes to more than 100,000, no rule is left out as ruled out.
 - Versions come in the order in which the remaining rules first ask for them. The rule that passes
   on given facts is never left out, and nor are the question's demand and the rewritten question.
 - Rules that are left out still count towards what's a chain, which relations have rules and which

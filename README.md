@@ -61,6 +61,9 @@ table shows that too.
 A rule for the asked relation is left out if its head has a constant where the question has a
 different one, and so are the demand rules and versions that only it needed. It stays in a version
 where a condition may need it, as when the rule for `flag(N, tainted)` uses `flag(S, withdrawn)`.
+To find out, the command works back from the question, and counts each version once for each set of
+constants that it may be needed for. If there are more than 100,000 of those, no rule is left out as
+ruled out. The answers are the same either way.
 
 Follow links one at a time, as above. A rule that uses itself twice, such as
 `rests_on(A, C) :- rests_on(A, B), rests_on(B, C).`, has the same answers, but can take minutes on

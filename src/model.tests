@@ -178,10 +178,11 @@ fn Sample.clauses_of(self, version: Str, arranges: Bool) -> List<Clause> {
 
 // Returns a sample with a relation for each version that the question reaches. It has no demands,
 // so each version derives all that its rules allow. It lacks the rules that the question rules out,
-// except where they fit something that may be needed.
+// except where they fit something that may be needed, or more than 100,000 things may be.
 pub fn Sample.specialized(self, arranges: Bool) -> Sample {
   question = @in_version(@question, argument => not is_variable(argument))
   needs = @needs(question, arranges)
+  are_too_many = needs.size > 100_000
   var sample = Sample { facts: @facts, clauses: [], question }, done = 0
   while sample.versions().get(done) is some(next) {
     version = copy next
@@ -193,6 +194,7 @@ pub fn Sample.specialized(self, arranges: Bool) -> Sample {
       is_ruled_out =
         relation_of(version) == @question.relation and clause.head.clashes_with(question)
       if not is_ruled_out
+          or are_too_many
           or needs.any(need => need.relation == version and not clause.head.clashes_with(need)) {
         sample.clauses.push(clause)
       }
@@ -216,13 +218,14 @@ pub fn Literal.clashes_with(self, other: Literal) -> Bool {
   false
 }
 
-// Returns the question and each condition that it leads to, with the constants that get that far.
+// Returns the question and each condition on a version that it leads to, with the constants that
+// get that far. Any other argument is `_`.
 fn Sample.needs(self, question: Literal, arranges: Bool) -> Set<Literal> {
-  var needs = Set.of([question]), done = 0
+  var needs = Set<Literal>(), done = 0
+  if is_version(question.relation) { needs.add(question.constants_only()) }
   while done < needs.size {
     need = copy needs.key_at(done)
     done += 1
-    if not is_version(need.relation) { continue }
     for clause in @clauses_of(need.relation, arranges) {
       if clause.head.clashes_with(need) { continue }
       var binding: Binding = []
@@ -230,11 +233,19 @@ fn Sample.needs(self, question: Literal, arranges: Bool) -> Set<Literal> {
         if not is_variable(argument) { binding.push((clause.head.arguments[at], argument)) }
       }
 
-      needs.extend(clause.body.map(condition => condition.instance(binding)))
+      for condition in clause.body {
+        if is_version(condition.relation) {
+          needs.add(condition.instance(binding).constants_only())
+        }
+      }
     }
   }
 
   needs
+}
+
+fn Literal.constants_only(self) -> Literal {
+  Literal { ..self, arguments: @arguments.map(argument => copy (lookup([], argument) else "_")) }
 }
 
 // Returns a specialized sample's versions, in the order that they're first asked for.
@@ -248,8 +259,7 @@ pub fn Sample.versions(self) -> List<Text> {
 pub fn Sample.requests(self, known: Set<Literal>) -> List<Literal> {
   if not is_version(@question.relation) { return [] }
 
-  asked = @question.arguments.map(argument => copy (lookup([], argument) else "_"))
-  var requests = Set.of([Literal { ..@question, arguments: asked }]), done = 0
+  var requests = Set.of([@question.constants_only()]), done = 0
   while done < requests.size {
     request = copy requests.key_at(done)
     is_known = request.arguments.map(argument => argument != "_")

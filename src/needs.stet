@@ -4,8 +4,8 @@ import ./arrangement { has_rules, is_arranged, is_used_for }
 import ./equivalence { is_copy }
 import ./meaning { Assignment, instance, value_of }
 import ./omission {
-  Asking, Needs, arises, arises_from, gives_rise, is_left_out, is_question_need, is_ruled_out,
-  value_from,
+  Asking, Needs, are_too_many, arises, arises_from, gives_rise, has_too_many_needs, is_left_out,
+  is_question_need, is_ruled_out, value_from,
 }
 import ./omitting { Need }
 import ./promises { is_version, passes_left_to_right }
@@ -90,6 +90,24 @@ pub proof fn none_is_missed(
 
   if earlier.last() is some(last) {
     none_is_missed(found, last, earlier[..earlier.size - 1], program, asking)
+  }
+}
+
+pub proof fn too_many_are_found(found: Needs, program: Program, asking: Asking) {
+  require are_too_many(found.items, program, asking)
+  claim has_too_many_needs(program, asking)
+}
+
+pub proof fn not_too_many(found: [Need], program: Program, asking: Asking) {
+  require found.size <= 100_000
+  require every need: Need {
+    if arises(need, program, asking) { found.has(need) }
+  }
+
+  claim not has_too_many_needs(program, asking)
+
+  prove every needs: Needs { not are_too_many(needs.items, program, asking) } by {
+    if are_too_many(needs.items, program, asking) { pigeonhole(needs.items, need => need, found) }
   }
 }
 
@@ -218,7 +236,8 @@ spec fn is_unused(name: [u8], program: Program) -> Bool {
 
 // If no condition uses the asked relation, only the question needs anything of it.
 pub proof fn only_question_is_needed(program: Program, asking: Asking) {
-  claim if is_unused(asking.question.relation.name, program) {
+  claim if is_unused(asking.question.relation.name, program)
+      and not has_too_many_needs(program, asking) {
     every head: Atom {
       every goal: Goal {
         if is_ruled_out(head, asking.question) { is_left_out(head, goal, program, asking) }

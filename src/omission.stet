@@ -79,9 +79,23 @@ pub spec fn arises(need: Need, program: Program, asking: Asking) -> Bool {
   any earlier: Needs { arises_from(need, earlier.items, program, asking) }
 }
 
+// More than 100,000 different needs arise, counting the question's own.
+pub spec fn has_too_many_needs(program: Program, asking: Asking) -> Bool {
+  any needs: Needs { are_too_many(needs.items, program, asking) }
+}
+
+pub spec fn are_too_many(needs: [Need], program: Program, asking: Asking) -> Bool {
+  needs.size > 100_000
+    and needs.all_distinct(need => need)
+    and every need in needs { arises(need, program, asking) }
+}
+
 // The question rules out the rule with that head, and nothing may need it from the goal's version.
+// Where there are too many needs, no rule is left out.
 pub spec fn is_left_out(head: Atom, goal: Goal, program: Program, asking: Asking) -> Bool {
-  is_ruled_out(head, asking.question) and every need: Need {
-    if need.goal == goal and arises(need, program, asking) { not fits(head, need) }
-  }
+  is_ruled_out(head, asking.question)
+    and not has_too_many_needs(program, asking)
+    and every need: Need {
+      if need.goal == goal and arises(need, program, asking) { not fits(head, need) }
+    }
 }

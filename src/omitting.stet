@@ -1,13 +1,16 @@
 // Finds the rules that the question rules out. A condition may ask the same relation for other
 // constants than the question does, so such a rule is only left out where nothing may need it.
+// If there are too many needs to follow, every rule stays.
 import ./arrangement { has_rules, is_arranged }
 import ./arranging { arrange }
 import ./chains { chain_link }
-import ./ending { needs_are_bounded, possible_needs }
-import ./needs { arrangement_is_unique, first_arises, next_arises, none_is_missed }
+import ./needs {
+  arrangement_is_unique, first_arises, next_arises, none_is_missed, not_too_many,
+  too_many_are_found,
+}
 import ./omission {
-  Asking, Needs, arises, arises_from, fits, gives_rise, is_condition_need, is_left_out,
-  is_question_need, is_ruled_out, value_from,
+  Asking, Needs, arises, arises_from, fits, gives_rise, has_too_many_needs, is_condition_need,
+  is_left_out, is_question_need, is_ruled_out, value_from,
 }
 import ./relevance { is_question_pattern }
 import ./rewrite { Goal, specialize }
@@ -18,8 +21,9 @@ pub data Need { goal: Goal, values: List<Text?> } where values.size == goal.know
 
 const max_needs = 100_000  // This limit comes from the owner.
 
-pub type Omissions { asked: Need, needs: Set<Need> }
-  claim @needs.size <= max_needs
+// `needs` is none if no rule is to be left out.
+pub type Omissions { asked: Need, needs: Set<Need>? }
+  claim if @needs is some(needs) { needs.size <= max_needs }
 
 // `goal` is the question's. `derived` names the relations that have rules, and `stored` those that
 // have facts.
@@ -45,13 +49,13 @@ pub fn Omissions.new(
   spec asking = Asking { question, arranges }
   asked = Need { goal, values: question.terms.map(term => constant_in(term)) }
   if not program.rules.any(rule => asked.rules_out(rule.head)) {
-    return Omissions { asked, needs: Set() }
+    return Omissions { asked, needs: none }
   }
 
   proof first_arises(asked, program, asking)
   var needs = Set.of([asked]), done = 0
   while done < needs.size {
-    decreases possible_needs(question, program.rules).size - done
+    decreases max_needs - done
     invariant 0 <= done <= needs.size, needs.has(asked)
     invariant needs.size <= max_needs  // Whatever the rules are, the search stays small.
     invariant every need in needs { arises(need, program, asking) }
@@ -61,13 +65,17 @@ pub fn Omissions.new(
       }
     }
 
-    proof needs_are_bounded(needs.keys(), program, asking)
     found = next_needs(needs.key_at(done), program, derived, stored, arranges)
     prove every next in found { arises(next, program, asking) } by {
       next_arises(needs.key_at(done), next, program, asking)
     }
 
     needs.extend(found)
+    if needs.size > max_needs {
+      proof too_many_are_found(Needs { items: needs.keys() }, program, asking)
+      return Omissions { asked, needs: none }
+    }
+
     done += 1
   }
 
@@ -79,13 +87,18 @@ pub fn Omissions.new(
     none_is_missed(needs.keys(), need, earlier.items, program, asking)
   }
 
+  proof not_too_many(needs.keys(), program, asking)
   Omissions { asked, needs }
 }
 
 pub spec fn Omissions.are_right(self, program: Program, asking: Asking) -> Bool {
   is_question_need(@asked, asking.question)
-    and if any rule in program.rules { is_ruled_out(rule.head, asking.question) } {
-      every need: Need { @needs.has(need) == arises(need, program, asking) }
+    and if @needs is some(needs) {
+      not has_too_many_needs(program, asking)
+        and every need: Need { needs.has(need) == arises(need, program, asking) }
+    } else {
+      has_too_many_needs(program, asking)
+        or every rule in program.rules { not is_ruled_out(rule.head, asking.question) }
     }
 }
 
@@ -99,7 +112,8 @@ pub fn Omissions.has(self, head: Atom, goal: Goal) -> Bool {
     }
   }
 
-  @asked.rules_out(head) and not @needs.any(need => need.goal == goal and need.fits(head))
+  needs = @needs else return false
+  @asked.rules_out(head) and not needs.any(need => need.goal == goal and need.fits(head))
 }
 
 // Returns what the conditions need, in each rule that fits the need.

@@ -79,3 +79,22 @@ test "a chain may need other rules of its link than the question does" {
 
   expect outcome_of(rules, each(false, true)).1 == "flag(hale, tainted). flag(review, tainted)."
 }
+
+// The question is one need. The levels have 9, 90, 900, 9,000 and 90,000, each of them twice over.
+test "rules are left out with 100,000 needs, but not with one more" {
+  set_time_limit(120s)
+  var rules = "flag(N, tainted) :- draft(N), {List.filled_by(9, n => "level1({n})").join(", ")}."
+  var known = "V1"
+  for level in 1..5 {
+    conditions = List.filled_by(10, n => "level{level + 1}({known}, {n})").join(", ")
+    rules.add("level{level}({known}) :- given{level}({known}), {conditions}, {conditions}.")
+    known.add(", V{level + 1}")
+  }
+
+  rules.add("level5({known}) :- given5({known}).")
+  has_one_more = each(false, true)
+  if has_one_more { rules.add("flag(N, tainted) :- unfinished(N).") }
+  heads = outcome_of(rules, arranges: false).0
+  expect heads.contains("flag_fb:withdrawn flag_fb:early") == has_one_more
+  expect heads.contains("flag_fb:withdrawn") == has_one_more
+}

@@ -13,7 +13,7 @@ import ./equivalence {
 }
 import ./meaning { Assignment, Row, follows, holds }
 import ./needs { copy_passes_on_needs, only_question_is_needed }
-import ./omission { Asking, is_ruled_out }
+import ./omission { Asking, has_too_many_needs, is_ruled_out }
 import ./omitting { Omissions }
 import ./paths { arranged_can_replace, can_replace, conditions_are_familiar }
 import ./promises {
@@ -88,8 +88,9 @@ pub fn rewrite(program: Program, question: Question, arranges: Bool) -> Rewritte
   // Each demand rule but the question's own is for a condition of a rule that's written out too.
   claim every at in 1..result.rules.size { has_owner(result.rules[at], result.rules) }
 
-  // If no condition uses the asked relation, no rule that the question rules out is left.
-  claim if every rule in program.rules {
+  // If no condition uses the asked relation, no rule that the question rules out is left, unless
+  // there are too many needs.
+  claim if not has_too_many_needs(program, asking) and every rule in program.rules {
     every atom in rule.body { atom.relation.name != question.atom.relation.name }
   } {
     every rule in result.rules {
@@ -97,8 +98,9 @@ pub fn rewrite(program: Program, question: Question, arranges: Bool) -> Rewritte
     }
   }
 
-  // A question with no constants leaves nothing out.
-  claim if every term in question.atom.terms { term is :variable(_) } {
+  // A question with no constants leaves nothing out, and nor does one with too many needs.
+  claim if has_too_many_needs(program, asking)
+      or every term in question.atom.terms { term is :variable(_) } {
     every goal in result.goals {
       version_rule_count(result.rules, goal) == full_count(program, goal)
     }
