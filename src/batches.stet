@@ -31,10 +31,22 @@ pub type Batch {
   reader_count: Size,
   // For some of the columns, the positions of the rows that have each value there.
   by_column: Map<Size, Map<u32, List<u32>>> = Map(),
+  // The table's rows up to `end`, for claims.
+  pub readonly rows: ProofOnly<List<List<u32>>>,
 }
+  claim @first <= @end, @end == @rows.size
+  claim every column, groups in @by_column { are_groups_of(groups, @rows, @first, column) }
 
-pub fn Batch.new(table: Size, first: Size, end: Size, reader_count: Size) -> Batch {
-  Batch { table, first, end, reader_count }
+pub fn Batch.new(
+  table: Size,
+  first: Size,
+  end: Size,
+  reader_count: Size,
+  rows: ProofOnly<List<List<u32>>>,
+) -> Batch {
+  proved require first <= end, end == rows.size
+
+  Batch { table, first, end, reader_count, rows }
 }
 
 // For each of a rule's registers, all the values that it could have, if those are known.
@@ -51,11 +63,19 @@ fn Batch.select(
   tables: [RowSet],
   edit indexes: Indexes,
 ) -> Selection {
+  spec model = first_rows(tables, settled)
+  proved require is_runnable(rule, tables), indexes.are_of(tables, settled)
+  proved require rule.body.has(trigger), trigger.table == @table, @is_of(model)
+  claim indexes.are_of(tables, settled), @is_served_by(result, rule, trigger, model)
+  claim @table == old @table, @first == old @first, @rows == old @rows
+
   var selection = Selection { first: @first, end: @end }
   if @reader_count < many_readers or selection.size() < many_rows { return selection }
 
   // Thousands of rules may each be waiting for a constant of their own, so this has to be quick.
   for column, register in trigger.registers {
+    invariant @table == old @table, @first == old @first, @rows == old @rows
+
     if register < rule.variable_count { continue }
     @group_by(column, tables[@table])
     if not @by_column[column].has(rule.registers[register]) {
@@ -69,7 +89,14 @@ fn Batch.select(
 
   max_indexed = selection.size() * @reader_count / rows_per_indexed_row
   for _ in 0..=rule.variable_count {
+    invariant @table == old @table, @first == old @first, @rows == old @rows
+    invariant indexes.are_of(tables, settled), are_possible(possible, rule, model)
+    invariant @is_served_by(selection, rule, trigger, model)
+
     for column, register in trigger.registers {
+      invariant @table == old @table, @first == old @first, @rows == old @rows
+      invariant @is_served_by(selection, rule, trigger, model)
+
       values = possible[register] else continue
       @narrow(edit selection, column, values, tables[@table])
     }
@@ -77,7 +104,7 @@ fn Batch.select(
     probe =
       rule.cheapest_probe(trigger, possible, max_indexed, settled, tables, edit indexes) else break
     if probe.row_count * rows_per_value >= selection.size() { break }
-    probe.run(edit possible, settled, tables, edit indexes)
+    probe.run(proof_only(rule), edit possible, settled, tables, edit indexes)
   }
 
   selection
@@ -91,19 +118,40 @@ fn Batch.narrow(
   values: Set<u32>,
   rows: RowSet,
 ) {
+  proved require @rows.is_prefix_of(rows.rows), selection.fits(@end), selection.end == @end
+  claim @table == old @table, @first == old @first, @rows == old @rows
+  claim selection.fits(@end), selection.end == @end
+  claim selection == old selection or every position, row in @rows {
+    if position >= @first and values.has(row.get(column) else 0) { selection.has(position) }
+  }
+
   @group_by(column, rows)
   groups = @by_column[column]
   if 2 * values.keys().sum(value => groups.get(value)?.size else 0) > selection.size() { return }
 
   var chosen = List<u32>()
-  for value in values { chosen.extend(groups.get(value) else []) }
+  for at, value in values.keys() {
+    invariant every position in chosen { position < @end }
+    invariant every done in values.keys()[..at] {
+      every position in (groups.get(done) else []) { chosen.has(position) }
+    }
+
+    chosen.extend(groups.get(value) else [])
+  }
+
   selection.chosen = chosen
 }
 
 fn Batch.group_by(edit self, column: Size, rows: RowSet) {
+  proved require @rows.is_prefix_of(rows.rows)
+  claim @by_column.has(column)
+  claim @table == old @table, @first == old @first, @rows == old @rows
+
   if @by_column.has(column) { return }
   var groups = Map<u32, List<u32>>()
   for position in @first..@end {
+    invariant are_groups_of(groups, @rows[..position], @first, column)
+
     groups.get_or_insert(rows.row(position)[column], []).push(u32(position))
   }
 
@@ -124,6 +172,9 @@ fn CompiledRule.cheapest_probe(
   edit indexes: Indexes,
 ) -> Probe? {
   from self
+  proved require indexes.are_of(tables, settled)
+  claim indexes.are_of(tables, settled)
+  claim if result is some(probe) { @body.has(probe.access) }
 
   var probes = List<Probe>()
   for access in @body {
@@ -151,13 +202,25 @@ fn CompiledRule.cheapest_probe(
 // Notes the values that the probe's rows give to each variable that had none.
 fn Probe.run(
   self,
+  rule: ProofOnly<CompiledRule>,
   edit possible: Possible,
   settled: [Size],
   tables: [RowSet],
   edit indexes: Indexes,
 ) {
+  spec model = first_rows(tables, settled)
+  proved require is_runnable(rule, tables), rule.body.has(@access)
+  proved require indexes.are_of(tables, settled), are_possible(possible, rule, model)
+  claim indexes.are_of(tables, settled), are_possible(possible, rule, model)
+
   rows = @rows(possible, settled, tables, edit indexes)
+  prove every valuation: Valuation {
+    if model.meets_body(rule, valuation.values) { rows.has(project(@access, valuation.values)) }
+  }
+
   for column, register in @access.registers {
+    invariant are_possible(possible, rule, model)
+
     if possible[register] is none { possible[register] = Set.of(rows.map(row => row[column])) }
   }
 }
@@ -169,14 +232,55 @@ fn Probe.rows(
   tables: [RowSet],
   edit indexes: Indexes,
 ) -> List<List<u32>> {
+  proved require indexes.are_of(tables, settled), @access.table < tables.size
+  claim indexes.are_of(tables, settled)
+  claim every row in tables[@access.table].rows[..settled[@access.table]] {
+    result.has(row) or @passes_over(row, possible)
+  }
+
   table = @access.table
   column = @column else return List.filled_by(settled[table], at => copy tables[table].row(at))
+  values = possible[@access.registers[column]] else panic("a probe's column has values")
   position = indexes.prepare(table, [column], tables, settled)
+  indexes.all.value_at(position).rows_having(values, proof_only(column), tables[table])
+}
+
+// Returns the rows that have one of the values in the index's only column.
+fn Index.rows_having(
+  self,
+  values: Set<u32>,
+  column: ProofOnly<Size>,
+  table: RowSet,
+) -> List<List<u32>> {
+  proved require @is_of(table, [column]), @size <= table.size
+  claim every row in table.rows[..@size] {
+    if values.has(row.get(column) else 0) { result.has(row) }
+  }
+
   var rows = List<List<u32>>()
-  for value in possible[@access.registers[column]] else panic("a probe's column has values") {
-    group = indexes.all.value_at(position).groups.get([value]) else continue
-    for row in group.chunks(@access.registers.size) { rows.push(row) }
+  for at, value in values.keys() {
+    invariant every row in table.rows[..@size] {
+      if values.keys()[..at].has(row.get(column) else 0) { rows.has(row) }
+    }
+
+    group = @groups.get([value]) else []
+    spec wanted = rows_with([value], [column], table.rows[..@size])
+    prove is_flattened(group, wanted, table.width)
+    found = unflattened(group, table.width, proof_only(wanted))
+    prove every row in table.rows[..@size] {
+      if (row.get(column) else 0) == value { wanted.has(row) }
+    }
+
+    rows.append(found)
   }
 
   rows
+}
+
+fn unflattened(cells: [u32], width: Size, rows: ProofOnly<List<List<u32>>>) -> List<List<u32>> {
+  require width > 0
+  proved require is_flattened(cells, rows, width)
+  claim result == rows
+
+  List.filled_by(cells.size / width, at => copy cells[at * width..(at + 1) * width])
 }

@@ -360,6 +360,7 @@ fn run_readers(
   edit queue: Deque<Size>,
 ) {
   proved require are_runnable(rules, tables), are_readers_of(readers, table, rules)
+  proved require table < settled.size, first_new <= settled[table]
   proved require lists_unsettled(queue.items(), tables, settled), indexes.are_of(tables, settled)
   claim are_forced(rules, old tables, tables)
   claim lists_unsettled(queue.items(), tables, settled), indexes.are_of(tables, settled)
@@ -369,10 +370,24 @@ fn run_readers(
 
   // A rule that has been applied to all of the settled rows needs no turn for its other conditions.
   var finished: Size? = none
-  var batch = Batch.new(table, first_new, settled[table], readers.size)
+  var batch = Batch.new(
+    table,
+    first_new,
+    settled[table],
+    readers.size,
+    proof_only(tables[table].rows[..settled[table]]),
+  )
   for at in 0..readers.size {
     invariant every reader in readers[..at] {
       reader.is_done(rules, first_new, first_rows(old tables, settled), contents(tables))
+    }
+
+    invariant batch.table == table,
+      batch.first == first_new,
+      batch.is_of(first_rows(old tables, settled))
+    invariant if finished is some(number) {
+      number < rules.size
+        and is_applied(rules[number], first_rows(old tables, settled), contents(tables))
     }
 
     if finished == readers[at].rule { continue }

@@ -3,10 +3,18 @@ import random
 import ./rows { Offers, RowSet, is_flattened, row_is_appended }
 import ./tables {
   Model, Valuation, adds_consequences, are_counts_of, conclusion_is_added, contents, first_rows,
-  fits, gains, grows, is_applied, is_applied_to, is_runnable, project,
+  fits, gains, grows, is_applied, is_applied_on, is_applied_to, is_runnable, project,
 }
 
-part batches, routes, trials, visits, proofs/indexes, proofs/joins, proofs/plans
+part batches
+part routes
+part trials
+part visits
+part proofs/batches
+part proofs/indexes
+part proofs/joins
+part proofs/plans
+part proofs/visits
 
 // A lookup that matches this many rows is worth sifting for those that conclude something new.
 const large_group = 16
@@ -24,6 +32,14 @@ pub data CompiledRule {
 
 // Returns whether one of the selected rows has the condition's constants.
 fn CompiledRule.may_match(self, condition: Access, rows: RowSet, selection: Selection) -> Bool {
+  claim if not result and selection.fits(rows.size) {
+    every valuation: Valuation {
+      if fits(self, valuation.values) {
+        not selection.among(rows.rows).has(project(condition, valuation.values))
+      }
+    }
+  }
+
   for at in 0..selection.size() {
     if @has_constants(condition, rows.row(selection.position(at))) { return true }
   }
@@ -118,12 +134,14 @@ fn Plan.new(
       })
       else panic("a condition is waiting")
     next = waiting.remove(best)
-    var step = plan_step(next, rule, waiting, edit is_set)
-    if not step.needs_one_match {
-      step.visit_key = visit_key(step, rule, is_set, waiting, edit forgotten_count)
-      step.completes = completion(step, rule.head, is_set)
-    }
-
+    plain = plan_step(next, rule, waiting, edit is_set)
+    step = plain.with_shortcuts(
+      rule,
+      is_set,
+      waiting,
+      edit forgotten_count,
+      proof_only(stages[steps.size]),
+    )
     if order is :fewest_matches and waiting.size > 1 and not step.is_test() {
       position = indexes.prepare(next.table, step.key_columns, tables, settled)
       trials.advance(step, indexes.all.value_at(position))
@@ -148,7 +166,7 @@ fn key_columns(access: Access, is_set: [Bool]) -> List<Size> {
 }
 
 fn plan_step(access: Access, rule: CompiledRule, later: [Access], edit is_set: List<Bool>) -> Step {
-  claim result.access == access
+  claim result.access == access, result.visit_key is none, result.completes is none
   claim result.sets_the_rest(rule, old is_set, Stage { is_set, waiting: later })
 
   var step = Step {
@@ -167,9 +185,44 @@ fn plan_step(access: Access, rule: CompiledRule, later: [Access], edit is_set: L
   step
 }
 
+// `is_set` and `later` are as the step leaves them.
+fn Step.with_shortcuts(
+  take self,
+  rule: CompiledRule,
+  is_set: [Bool],
+  later: [Access],
+  edit forgotten_count: Int,
+  before: ProofOnly<Stage>,
+) -> Step {
+  spec after = Stage { is_set, waiting: later }
+  proved require @sets_the_rest(rule, before.is_set, after), @visit_key is none, @completes is none
+  proved require every access in before.waiting { access == @access or later.has(access) }
+  claim result.access == (old self).access
+  claim result.sets_the_rest(rule, before.is_set, after), result.has_right_shortcuts(rule, before)
+
+  if @needs_one_match { return self }
+  key = visit_key(self, rule, is_set, later, edit forgotten_count)
+  completes = completion(self, rule.head, is_set)
+  Step { ..self, visit_key: key, completes }
+}
+
 fn completion(step: Step, head: Access, is_set: [Bool]) -> Completion? {
+  claim if result is some(found) and step.assigns_once() {
+    found.joins(step.access, head) and every at, register in head.registers {
+      at == found.head_column or (is_set.get(register) else false) and not step.sets(register)
+    }
+  }
+
   var found: Completion? = none
   for head_column, register in head.registers {
+    invariant if found is some(each) { each.joins(step.access, head) }
+    invariant if step.assigns_once() {
+      every at in 0..head_column {
+        found?.head_column == at
+          or (is_set.get(head.registers[at]) else false) and not step.sets(head.registers[at])
+      }
+    }
+
     if not is_set[register] { return none }
     if step.access.registers.find(register) is some(column) and step.assigns[column] {
       if found is not none { return none }
@@ -279,13 +332,14 @@ fn Plan.apply(
 ) {
   proved require any trigger in 0..rule.body.size { @is_for(rule, trigger) }
   proved require is_runnable(rule, tables), indexes.are_of(tables, settled)
+  proved require selection.fits(settled.get(@condition().table) else 0)
   claim terminates
   claim indexes.are_of(tables, settled)
   claim adds_consequences(rule, old tables, tables)
-  claim is_applied_to(
+  claim is_applied_on(
     rule,
     @condition(),
-    selection.first,
+    selection.among(first_rows(old tables, settled).rows_from(@condition().table, 0)),
     first_rows(old tables, settled),
     contents(tables),
   )
@@ -306,10 +360,11 @@ fn Plan.apply(
 
   var registers = copy rule.registers, scratch = List<u32>(), visits = Visits {}
   source = @trigger.access.table
-  spec search = task.first_search(@trigger, selection.first, tables)
-  proof first_search_opens(task, @trigger, selection.first, tables)
+  spec rows = selection.among(task.settled.rows_from(source, 0))
+  spec search = task.first_search(@trigger, rows, tables)
+  proof first_search_opens(task, @trigger, rows, tables)
   for at in 0..selection.size() {
-    invariant search.is_at(at, registers, tables)
+    invariant search.is_at(at, registers, tables), visits.are_finished(join, contents(tables))
 
     position = selection.position(at)
     spec before = registers
@@ -326,7 +381,7 @@ fn Plan.apply(
     if @trigger.needs_one_match { break }
   }
 
-  proof first_search_ends(task, @trigger, selection.first, registers, old tables, tables)
+  proof first_search_ends(task, @trigger, rows, registers, old tables, tables)
   proof indexes_still_fit(indexes, old tables, tables, settled, settled)
 }
 
@@ -360,7 +415,9 @@ fn Join.continue_from(
 ) {
   proved require @is_ready(tables), depth <= @steps.size
   proved require @task.stages[depth].is_reached(@task.rule, registers, contents(tables))
+  proved require visits.are_finished(self, contents(tables))
   decreases @steps.size - depth
+  claim visits.are_finished(self, contents(tables))
   claim @task.stages[depth].keeps(old registers, registers)
   claim adds_consequences(@task.rule, old tables, tables)
   claim @task.stages[depth].is_finished(@task, old registers, contents(tables))
@@ -372,6 +429,7 @@ fn Join.continue_from(
     prove scratch == project(@head, registers)
     tables[@head.table].add(scratch)
     proof head_is_added(stage, @task, registers, old tables, tables)
+    proof visits_still_count(visits, self, old tables, tables)
     return
   }
 
@@ -398,56 +456,88 @@ fn Join.continue_from(
   }
 
   prove step.access.registers.size > 0
-  spec search = @task.search(step, depth, registers, tables)
-  proof search_opens(self, depth, registers, tables)
   proof group_has_rows(step, index, @indexes, @task, registers, scratch)
-  group = @indexes.all.value_at(index).groups.get(scratch) else {
-    proof search_ends(@task, step, depth, registers, registers, tables, tables)
-    return
-  }
-
+  proof group_is_enough(step, stage, next, @task, registers, contents(tables))
+  group = @indexes.all.value_at(index).groups.get(scratch) else return
   if step.visit_key is some(key) and visits.has(depth, key, registers, edit scratch) { return }
 
-  new = @new_matches(step, group, registers, edit tables)
-  cells = new else group
-  spec var done = 0
-  proof chunks_are_rows(group, search.rows, step.assigns.size)
-  for row in cells.chunks(step.assigns.size) {
-    invariant 0 <= done <= search.rows.size, _rest.remaining() == search.rows[done..]
-    invariant search.is_at(done, registers, tables)
+  width = step.access.registers.size
+  selection = @useful_rows(step, proof_only(depth), group, registers, edit tables)
+  spec rows = selection.among(step.group(@task, registers))
+  spec search = @task.search(step, depth, rows, registers, old tables)
+  proof search_opens(self, depth, rows, registers, old tables, tables)
+  proof visits_still_count(visits, self, old tables, tables)
+  for at in 0..selection.size() {
+    invariant search.is_at(at, registers, tables), visits.are_finished(self, contents(tables))
 
+    position = selection.position(at)
+    row = group[position * width..(position + 1) * width]
     spec before = registers
     spec earlier = tables
+    prove row == search.rows[at]
     is_match = step.matches(row, edit registers)
-    proof row_is_compared(search, done, before, registers, is_match, tables)
-    spec done += 1
+    proof row_is_compared(search, at, before, registers, is_match, tables)
     if not is_match { continue }
 
     spec matched = registers
     proof still_ready(self, old tables, tables)
     @continue_from(depth + 1, edit registers, edit scratch, edit visits, edit tables)
-    proof match_is_followed(search, done - 1, matched, registers, earlier, tables)
+    proof match_is_followed(search, at, matched, registers, earlier, tables)
     if step.needs_one_match { break }
   }
 
-  proof search_ends(@task, step, depth, old registers, registers, old tables, tables)
+  proof search_ends(@task, step, depth, rows, old registers, registers, old tables, tables)
   if step.visit_key is some(key) {
+    spec known = visits
     visits.add(depth, key, registers, @indexes.all.value_at(index), edit scratch)
+    proof visit_is_added(known, visits, self, depth, old registers, registers, contents(tables))
   }
 }
 
-// Returns the rows of the group, end to end, that would give the head a row that it hasn't got. If
-// it's quicker just to try them all, or the step doesn't complete the head, this returns none.
-fn Join.new_matches(
+// Selects from the step's group, whose rows are end to end. If that's large and the step completes
+// the head, it leaves out the rows that would conclude nothing new.
+fn Join.useful_rows(
   self,
   step: Step,
+  depth: ProofOnly<Size>,
   group: [u32],
   registers: [u32],
   edit tables: List<RowSet>,
-) -> List<u32>? {
-  completion = try step.completes
-  if group.size < large_group * step.assigns.size { return none }
-  row = @head.registers.map(register => registers[register])
-  offers = Offers { cells: group, width: step.assigns.size, column: completion.column }
-  tables[@head.table].new_offers(row, completion.head_column, offers, @spare_bytes)
+) -> Selection {
+  spec rows = step.group(@task, registers)
+  proved require depth < @steps.size, step == @steps[depth], @is_ready(tables)
+  proved require step.access.registers.size > 0,
+    is_flattened(group, rows, step.access.registers.size)
+  proved require registers.size == @task.rule.registers.size
+  claim adds_consequences(@task.rule, old tables, tables), result.fits(rows.size)
+  claim @task.stages[depth].needs_only(
+    @task,
+    step.access,
+    result.among(rows),
+    registers,
+    contents(old tables),
+  )
+
+  spec stage = @task.stages[depth]
+  spec next = @task.stages[depth + 1]
+  prove step.leads(@task.rule, stage, next)
+  proof group_is_enough(step, stage, next, @task, registers, contents(tables))
+  width = step.access.registers.size
+  var selection = Selection { first: 0, end: group.size / width }
+  prove selection.end == rows.size
+  if step.completes is some(completion) and selection.end >= large_group {
+    row = @head.registers.map(register => registers[register])
+    offers = Offers { cells: group, width, column: completion.column }
+    prove row == project(@head, registers)
+    selection.chosen =
+      tables[@head.table].new_offers(row, completion.head_column, offers, @spare_bytes)
+    prove contents(tables) == contents(old tables)
+    prove every position in 0..rows.size {
+      offers.value(position) == rows[position][completion.column]
+    }
+
+    proof others_are_concluded(step, stage, next, @task, registers, selection, contents(old tables))
+  }
+
+  selection
 }

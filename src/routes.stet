@@ -21,6 +21,8 @@ pub fn CompiledRule.apply(
   edit indexes: Indexes,
 ) -> Bool {
   proved require is_runnable(self, tables), indexes.are_of(tables, settled), trigger < @body.size
+  proved require batch.table == @body[trigger].table, batch.is_of(first_rows(tables, settled))
+  claim batch.table == old batch.table, batch.first == old batch.first, batch.rows == old batch.rows
   claim indexes.are_of(tables, settled), adds_consequences(self, old tables, tables)
   claim is_applied_to(
     self,
@@ -35,7 +37,12 @@ pub fn CompiledRule.apply(
 
   if @body.any(access => settled[access.table] == 0) { return true }
   selection = batch.select(self, @body[trigger], settled, tables, edit indexes)
-  if not @may_match(@body[trigger], tables[batch.table], selection) { return false }
+  spec model = first_rows(tables, settled)
+  if not @may_match(@body[trigger], tables[batch.table], selection) {
+    prove selection.among(tables[batch.table].rows) == selection.among(batch.rows)
+    proof batch_is_applied(batch, selection, self, @body[trigger], model, contents(tables))
+    return false
+  }
 
   // The best order depends on the new rows, so each round has a plan of its own.
   plan = Plan.new(self, trigger, selection, :fewest_matches, settled, tables, edit indexes)
@@ -45,6 +52,7 @@ pub fn CompiledRule.apply(
   }
 
   plan.apply(self, selection, settled, edit tables, edit indexes)
+  proof batch_is_applied(batch, selection, self, @body[trigger], model, contents(tables))
   batch.first == 0
 }
 

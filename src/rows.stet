@@ -20,6 +20,7 @@ pub type RowSet {
   claim every row in @rows { row.size == @width }
   claim is_flattened(@cells, @rows, @width)
   claim is_power_of_two(@slots.size), @size * 2 <= @slots.size, are_placed(@slots, @rows)
+  claim @fillers.are_in(@rows)
 
 pub fn RowSet.new(width: Size) -> RowSet {
   claim result.width == width, result.size == 0

@@ -33,11 +33,12 @@ test "offers are new just when their rows are missing, whatever the set remember
     row = List.filled_by(2, _ => u32(rng.below(5) * 100))
     if rng.chance(0.3) { rows.add(row) }
     (column, cells) = (rng.below(2), List.filled_by(12, _ => u32(rng.below(5) * 100)))
-    expected = cells.chunks(3).filter(offer => {
+    expected = [0, 1, 2, 3].map(at => u32(at)).filter(at => {
+      offer = cells[3 * at..]
       not rows.has(if column == 0 { [offer[1], row[1]] } else { [row[0], offer[1]] })
     })
 
     expect rows.new_offers(row, column, Offers { cells, width: 3, column: 1 }, spare_bytes)
-      == expected.flat_map(offer => offer)
+      == expected
   }
 }

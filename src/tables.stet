@@ -99,7 +99,23 @@ pub spec fn Model.rows_from(self, table: Int, first: Int) -> [[u32]] {
   if 0 <= first <= rows.size { rows[first..] } else { [] }
 }
 
-// The same as `is_applied`, but only where a row from `first` on meets the condition.
+// The same as `is_applied`, but only where one of the rows meets the condition.
+pub spec fn is_applied_on(
+  rule: CompiledRule,
+  condition: Access,
+  rows: [[u32]],
+  source: Model,
+  target: Model,
+) -> Bool {
+  every valuation: Valuation {
+    if source.meets_body(rule, valuation.values)
+        and rows.has(project(condition, valuation.values)) {
+      target.meets(rule.head, valuation.values)
+    }
+  }
+}
+
+// The same, for the rows of the condition's table from `first` on.
 pub spec fn is_applied_to(
   rule: CompiledRule,
   condition: Access,
@@ -107,12 +123,7 @@ pub spec fn is_applied_to(
   source: Model,
   target: Model,
 ) -> Bool {
-  every valuation: Valuation {
-    if source.meets_body(rule, valuation.values)
-        and source.rows_from(condition.table, first).has(project(condition, valuation.values)) {
-      target.meets(rule.head, valuation.values)
-    }
-  }
+  is_applied_on(rule, condition, source.rows_from(condition.table, first), source, target)
 }
 
 // The row has been added to that table, unless it was there.

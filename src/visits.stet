@@ -19,6 +19,17 @@ fn visit_key(
   later: [Access],
   edit forgotten_count: Int,
 ) -> List<Size>? {
+  claim if result is some(key) {
+    every register in 0..rule.variable_count {
+      if (is_set.get(register) else false)
+          and not step.sets(register)
+          and (step.access.registers.has(register)
+            or Stage { is_set, waiting: later }.reads(rule, register)) {
+        key.has(register)
+      }
+    }
+  }
+
   var key = List<Size>(), count = 0
   for register in 0..rule.variable_count {
     if step.access.registers.find(register) is some(column) {
@@ -32,6 +43,8 @@ fn visit_key(
 }
 
 fn Visits.has(self, depth: Size, key: [Size], registers: [u32], edit scratch: List<u32>) -> Bool {
+  claim result == @holds(depth, key_of(registers, key))
+
   visited = @by_depth.get(depth) else return false
   copy_values(key, registers, edit scratch)
   visited.has(scratch)
@@ -45,7 +58,15 @@ fn Visits.add(
   index: Index,
   edit scratch: List<u32>,
 ) {
-  while @by_depth.size <= depth { @by_depth.push(RowSet.new(0)) }
+  claim every at: Size {
+    every row: Valuation {
+      if @holds(at, row.values) {
+        (old self).holds(at, row.values) or at == depth and row.values == key_of(registers, key)
+      }
+    }
+  }
+
+  if depth >= @by_depth.size { @by_depth.grow_to(depth + 1, RowSet.new(0)) }
   edit visited = @by_depth[depth]
   if visited.width != key.size or visited.size > spare_visits + visits_per_key * index.groups.size {
     visited = RowSet.new(key.size)
@@ -56,6 +77,12 @@ fn Visits.add(
 }
 
 fn copy_values(chosen: [Size], registers: [u32], edit values: List<u32>) {
+  claim values == key_of(registers, chosen)
+
   values.clear()
-  for register in chosen { values.push(registers[register]) }
+  for at, register in chosen {
+    invariant values == key_of(registers, chosen[..at])
+
+    values.push(registers[register])
+  }
 }

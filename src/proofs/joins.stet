@@ -86,6 +86,23 @@ spec fn Stage.has_tried(
   }
 }
 
+// Each way to go on either has one of `rows` for the condition, or has had its conclusion added.
+spec fn Stage.needs_only(
+  self,
+  task: Task,
+  condition: Access,
+  rows: [[u32]],
+  registers: [u32],
+  tables: Model,
+) -> Bool {
+  every valuation: Valuation {
+    if @is_solved_by(task, registers, valuation.values) {
+      rows.has(project(condition, valuation.values))
+        or tables.meets(task.rule.head, valuation.values)
+    }
+  }
+}
+
 // What `Step.matches` does: it only changes the registers that the step sets, and the row matches
 // unless no values that agree with the others give it.
 spec fn Step.has_compared(self, row: [u32], before: [u32], after: [u32], is_match: Bool) -> Bool {
@@ -189,8 +206,7 @@ proof fn group_is_enough(
   tables: Model,
 ) {
   require step.leads(task.rule, stage, next)
-  require stage.has_tried(task, step.access, step.group(task, registers), registers, tables)
-  claim stage.is_finished(task, registers, tables)
+  claim stage.needs_only(task, step.access, step.group(task, registers), registers, tables)
 
   prove every valuation: Valuation {
     if stage.is_solved_by(task, registers, valuation.values) {
@@ -236,9 +252,8 @@ spec data Search {
   first: List<RowSet>,
 }
 
-spec fn Task.first_search(self, trigger: Step, first_new: Int, tables: [RowSet]) -> Search {
+spec fn Task.first_search(self, trigger: Step, rows: [[u32]], tables: [RowSet]) -> Search {
   stage = first_stage(@rule)
-  rows = @settled.rows_from(trigger.access.table, first_new)
   Search {
     task: self,
     step: trigger,
@@ -250,18 +265,17 @@ spec fn Task.first_search(self, trigger: Step, first_new: Int, tables: [RowSet])
   }
 }
 
-spec fn Task.search(self, step: Step, depth: Int, registers: [u32], tables: [RowSet]) -> Search {
+spec fn Task.search(
+  self,
+  step: Step,
+  depth: Int,
+  rows: [[u32]],
+  registers: [u32],
+  tables: [RowSet],
+) -> Search {
   stage = @stages.get(depth) else first_stage(@rule)
   next = @stages.get(depth + 1) else stage
-  Search {
-    task: self,
-    step,
-    stage,
-    next,
-    rows: step.group(self, registers),
-    start: registers,
-    first: tables,
-  }
+  Search { task: self, step, stage, next, rows, start: registers, first: tables }
 }
 
 spec fn Search.is_open(self) -> Bool {
@@ -304,18 +318,29 @@ proof fn still_ready(join: Join, before: [RowSet], after: [RowSet]) {
   claim join.is_ready(after)
 }
 
-proof fn first_search_opens(task: Task, trigger: Step, first_new: Int, tables: [RowSet]) {
+proof fn first_search_opens(task: Task, trigger: Step, rows: [[u32]], tables: [RowSet]) {
   require task.stages.size > 0, trigger.leads(task.rule, first_stage(task.rule), task.stages[0])
   require task.settled.is_within(contents(tables))
-  claim task.first_search(trigger, first_new, tables).is_open()
-  claim task.first_search(trigger, first_new, tables).is_at(0, task.rule.registers, tables)
+  require every row in rows { task.settled.has(trigger.access.table, row) }
+  claim task.first_search(trigger, rows, tables).is_open()
+  claim task.first_search(trigger, rows, tables).is_at(0, task.rule.registers, tables)
 }
 
-proof fn search_opens(join: Join, depth: Int, registers: [u32], tables: [RowSet]) {
-  require join.is_ready(tables), 0 <= depth < join.steps.size
-  require join.task.stages[depth].is_reached(join.task.rule, registers, contents(tables))
-  claim join.task.search(join.steps[depth], depth, registers, tables).is_open()
-  claim join.task.search(join.steps[depth], depth, registers, tables).is_at(0, registers, tables)
+proof fn search_opens(
+  join: Join,
+  depth: Int,
+  rows: [[u32]],
+  registers: [u32],
+  first: [RowSet],
+  tables: [RowSet],
+) {
+  require join.is_ready(first), 0 <= depth < join.steps.size
+  require join.task.stages[depth].is_reached(join.task.rule, registers, contents(first))
+  require adds_consequences(join.task.rule, first, tables)
+  require every row in rows { join.steps[depth].group(join.task, registers).has(row) }
+  claim join.task.search(join.steps[depth], depth, rows, registers, first).is_open()
+  claim join.task.search(join.steps[depth], depth, rows, registers, first)
+    .is_at(0, registers, tables)
 }
 
 proof fn row_is_compared(
@@ -384,6 +409,7 @@ proof fn search_ends(
   task: Task,
   step: Step,
   depth: Int,
+  rows: [[u32]],
   start: [u32],
   registers: [u32],
   first: [RowSet],
@@ -391,26 +417,25 @@ proof fn search_ends(
 ) {
   require 0 <= depth < task.stages.size - 1,
     step.leads(task.rule, task.stages[depth], task.stages[depth + 1])
-  require task.search(step, depth, start, first)
-    .is_at(step.group(task, start).size, registers, tables)
+  require task.search(step, depth, rows, start, first).is_at(rows.size, registers, tables)
+  require task.stages[depth].needs_only(task, step.access, rows, start, contents(first))
   claim task.stages[depth].keeps(start, registers), adds_consequences(task.rule, first, tables)
   claim task.stages[depth].is_finished(task, start, contents(tables))
 
-  group_is_enough(step, task.stages[depth], task.stages[depth + 1], task, start, contents(tables))
+  prove contents(first).is_within(contents(tables))
 }
 
 proof fn first_search_ends(
   task: Task,
   trigger: Step,
-  first_new: Int,
+  rows: [[u32]],
   registers: [u32],
   first: [RowSet],
   tables: [RowSet],
 ) {
-  require task.first_search(trigger, first_new, first)
-    .is_at(task.settled.rows_from(trigger.access.table, first_new).size, registers, tables)
+  require task.first_search(trigger, rows, first).is_at(rows.size, registers, tables)
   claim adds_consequences(task.rule, first, tables)
-  claim is_applied_to(task.rule, trigger.access, first_new, task.settled, contents(tables))
+  claim is_applied_on(task.rule, trigger.access, rows, task.settled, contents(tables))
 }
 
 proof fn group_has_rows(
@@ -432,22 +457,4 @@ proof fn group_has_rows(
   claim if step.access.registers.size > 0 and not indexes.all.value_at(index).groups.has(key) {
     step.group(task, registers).size == 0
   }
-}
-
-proof fn chunks_are_rows(cells: List<u32>, rows: [[u32]], width: Size) {
-  require is_flattened(cells, rows, width), width > 0, cells.size <= Size.max_items()
-  claim cells.chunks(width).remaining() == rows, every row in rows { row.size == width }
-
-  chunks = cells.chunks(width).remaining()
-  prove every at in 0..rows.size { chunks[at] == rows[at] and rows[at].size == width } by {
-    chunk_is_whole(cells, width, at)
-  }
-}
-
-proof fn chunk_is_whole(cells: [u32], width: Size, at: Int) {
-  require width > 0, at >= 0, (at + 1) * width <= cells.size <= Size.max_items()
-  decreases at
-  claim cells.chunks(width).remaining().get(at)?.size == width
-
-  if at > 0 { chunk_is_whole(cells[width..], width, at - 1) }
 }

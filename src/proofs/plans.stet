@@ -55,6 +55,7 @@ spec fn Step.sets_the_rest(self, rule: CompiledRule, is_set: [Bool], after: Stag
 // The step meets one waiting condition, and leaves the others waiting.
 spec fn Step.leads(self, rule: CompiledRule, before: Stage, after: Stage) -> Bool {
   @sets_the_rest(rule, before.is_set, after)
+    and @has_right_shortcuts(rule, before)
     and rule.body.has(@access)
     and before.waiting.has(@access)
     and (every access in before.waiting { access == @access or after.waiting.has(access) })

@@ -62,3 +62,33 @@ proof fn filling_keeps_rows(slots: [u32], rows: [[u32]], row: [u32], slot: Int, 
   require is_unbroken(slots, home(row, slots.size), slot)
   claim are_placed(slots.with_item_at(slot, value), rows + [row])
 }
+
+spec fn Gap.filled_by(self, value: u32) -> [u32] {
+  if @column < @row.size { @row.with_item_at(@column, value) } else { @row }
+}
+
+spec fn Fillers.has(self, gap: Gap, value: u32) -> Bool {
+  value < @bits.size and @by_gap.get(gap) is some(known) and known.has(@bits[value])
+}
+
+// No two values share a bit, and no gap has a bit that's still to be given out.
+spec fn Fillers.have_own_bits(self) -> Bool {
+  (every value, bit in @bits {
+    bit <= @last_bit
+      and every other in 0..@bits.size { bit == 0 or other == value or @bits[other] != bit }
+  })
+    and every _, known in @by_gap {
+      every bit: Size {
+        if known.has(bit) { 1 <= bit <= @last_bit }
+      }
+    }
+}
+
+spec fn Fillers.are_in(self, rows: [[u32]]) -> Bool {
+  opaque
+  every gap: Gap {
+    every value: u32 {
+      if @has(gap, value) { rows.has(gap.filled_by(value)) }
+    }
+  }
+}
