@@ -265,7 +265,6 @@ fn Index.rows_having(
 
     group = @groups.get([value]) else []
     spec wanted = rows_with([value], [column], table.rows[..@size])
-    prove is_flattened(group, wanted, table.width)
     found = unflattened(group, table.width, proof_only(wanted))
     prove every row in table.rows[..@size] {
       if (row.get(column) else 0) == value { wanted.has(row) }

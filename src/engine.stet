@@ -382,9 +382,6 @@ fn run_readers(
       reader.is_done(rules, first_new, first_rows(old tables, settled), contents(tables))
     }
 
-    invariant batch.table == table,
-      batch.first == first_new,
-      batch.is_of(first_rows(old tables, settled))
     invariant if finished is some(number) {
       number < rules.size
         and is_applied(rules[number], first_rows(old tables, settled), contents(tables))

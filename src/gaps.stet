@@ -52,16 +52,12 @@ pub fn RowSet.new_offers(
   var new = List<u32>(), found = List<u32>()
   unknown = @fillers.unknown(gap, offers)
   for at, position in unknown {
-    invariant filled.size == row.size
-    invariant every other in 0..row.size { other == column or filled[other] == row[other] }
     invariant every value in found { @rows.has(gap.filled_by(value)) }
-    invariant every each in new { each < offers.count() }
     invariant every done in unknown[..at] {
       new.has(done) or @rows.has(gap.filled_by(offers.value(done)))
     }
 
     filled[column] = offers.value(position)
-    prove filled == gap.filled_by(offers.value(position))
     if @has(filled) { found.push(filled[column]) } else { new.push(position) }
   }
 

@@ -206,6 +206,8 @@ fn Step.with_shortcuts(
   Step { ..self, visit_key: key, completes }
 }
 
+// Returns none unless the step sets just one of the head's columns, and the rest were set before
+// it.
 fn completion(step: Step, head: Access, is_set: [Bool]) -> Completion? {
   claim if result is some(found) and step.assigns_once() {
     found.joins(step.access, head) and every at, register in head.registers {
@@ -215,7 +217,6 @@ fn completion(step: Step, head: Access, is_set: [Bool]) -> Completion? {
 
   var found: Completion? = none
   for head_column, register in head.registers {
-    invariant if found is some(each) { each.joins(step.access, head) }
     invariant if step.assigns_once() {
       every at in 0..head_column {
         found?.head_column == at
@@ -369,8 +370,11 @@ fn Plan.apply(
     position = selection.position(at)
     spec before = registers
     spec earlier = tables
-    prove tables[source].rows[position] == search.rows[at]
-    is_match = @trigger.matches(tables[source].row(position), edit registers)
+    row = tables[source].row(position)
+
+    // These keep the next proof short.
+    prove row == search.rows[at], @trigger.assigns_once(), row.size == @trigger.assigns.size
+    is_match = @trigger.matches(row, edit registers)
     proof row_is_compared(search, at, before, registers, is_match, tables)
     if not is_match { continue }
 
@@ -520,15 +524,12 @@ fn Join.useful_rows(
 
   spec stage = @task.stages[depth]
   spec next = @task.stages[depth + 1]
-  prove step.leads(@task.rule, stage, next)
   proof group_is_enough(step, stage, next, @task, registers, contents(tables))
   width = step.access.registers.size
   var selection = Selection { first: 0, end: group.size / width }
-  prove selection.end == rows.size
   if step.completes is some(completion) and selection.end >= large_group {
     row = @head.registers.map(register => registers[register])
     offers = Offers { cells: group, width, column: completion.column }
-    prove row == project(@head, registers)
     selection.chosen =
       tables[@head.table].new_offers(row, completion.head_column, offers, @spare_bytes)
     prove contents(tables) == contents(old tables)

@@ -80,9 +80,5 @@ fn copy_values(chosen: [Size], registers: [u32], edit values: List<u32>) {
   claim values == key_of(registers, chosen)
 
   values.clear()
-  for at, register in chosen {
-    invariant values == key_of(registers, chosen[..at])
-
-    values.push(registers[register])
-  }
+  for register in chosen { values.push(registers[register]) }
 }

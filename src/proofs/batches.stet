@@ -16,15 +16,6 @@ spec fn Selection.among(self, rows: [[u32]]) -> [[u32]] {
   if @first <= @end <= rows.size { rows[@first..@end] } else { [] }
 }
 
-proof fn selected_are_among(selection: Selection, rows: [[u32]]) {
-  require selection.fits(rows.size)
-  claim every position, row in rows {
-    if selection.has(position) { selection.among(rows).has(row) }
-  }
-
-  claim every row in selection.among(rows) { rows.has(row) }
-}
-
 // Each row from `first` on is in the group for its value in that column.
 spec fn are_groups_of(
   groups: Map<u32, List<u32>>,
@@ -91,8 +82,6 @@ proof fn batch_is_applied(
   require is_applied_on(rule, trigger, selection.among(batch.rows), settled, tables)
   claim is_applied_to(rule, trigger, batch.first, settled, tables)
   claim if batch.first == 0 { is_applied(rule, settled, tables) }
-
-  selected_are_among(selection, batch.rows)
 }
 
 // The row doesn't have a possible value in the probe's column.

@@ -84,30 +84,6 @@ proof fn visit_is_added(
         and key_of(other.values, key) == key_of(registers, key) {
       stage.is_finished(join.task, other.values, tables)
     }
-  } by {
-    prove every at in 0..key.size {
-      (other.values.get(key[at]) else 0) == (registers.get(key[at]) else 0)
-    }
-
-    prove every valuation: Valuation {
-      if stage.is_solved_by(join.task, other.values, valuation.values) {
-        stage.is_solved_by(join.task, start, valuation.values)
-      }
-    }
-  }
-
-  prove every at, step in join.steps {
-    every other: Valuation {
-      if step.visit_key is some(own) and after.holds(at, key_of(other.values, own)) {
-        before.holds(at, key_of(other.values, own))
-          or at == depth and key_of(other.values, own) == key_of(registers, key)
-      }
-    }
-  } by {
-    row = Valuation { values: key_of(other.values, step.visit_key else []) }
-    prove if after.holds(at, row.values) {
-      before.holds(at, row.values) or at == depth and row.values == key_of(registers, key)
-    }
   }
 }
 
@@ -139,7 +115,6 @@ proof fn others_are_concluded(
   claim stage.needs_only(task, step.access, selection.among(rows), registers, tables)
 
   group_is_enough(step, stage, next, task, registers, Model { tables: [] })
-  selected_are_among(selection, rows)
   prove every valuation: Valuation {
     if stage.is_solved_by(task, registers, valuation.values) {
       project(task.rule.head, valuation.values) == project(task.rule.head, registers).with_item_at(
