@@ -2,8 +2,6 @@
 // each conclusion thousands of times, and testing a bit is far quicker than looking up a row.
 part of rows
 
-import hint
-
 // About how many bytes a gap takes, apart from its bits.
 const gap_bytes = 128
 
@@ -73,7 +71,6 @@ fn Fillers.unknown(self, gap: Gap, offers: Offers) -> List<u32> {
     (any each in result { each == position }) or @has(gap, offers.value(position))
   }
 
-  hint.no_inline()  // Its loop may run billions of times, and needs the registers to itself.
   known = @by_gap.get(gap) else no_bits
   var positions = List<u32>()
   for position in 0..offers.count() {
