@@ -30,8 +30,8 @@ None.
   question, through each rule whose head fits what's needed, a condition needs the constants that
   are written in it, and those that its variables get from the head. Any other argument may be
   anything.
-- Each version counts once for each set of constants that it may be needed for, the question's own
-  included. If that comes to more than 100,000, no rule is left out as ruled out.
+- The question's own version and constants count as one towards the limit of 100,000. What's needed
+  of other relations counts too, if they have rules.
 - Versions come in the order in which the remaining rules first ask for them. The rule that passes
   on given facts is never left out, and nor are the question's demand and the rewritten question.
 - Rules that are left out still count towards what's a chain, which relations have rules and which
@@ -53,8 +53,9 @@ None.
   would act on are escaped.
 - A fact that was given isn't counted as derived, but its copy in a specialized relation is, and so
   is the question's own demand.
-- The engine's own working tables, which are its indexes and the parts of rules that it works out
-  separately, aren't printed or counted. They may cover all of a relation's given facts.
+- The engine's own working tables, which are its indexes, the parts of rules that it works out
+  separately and its records of work done, aren't printed or counted. They may cover all of a
+  relation's given facts.
 - A relation with no rules isn't specialized, and rules that the question never reaches are left out.
 - If a helper's name is taken, it gets `_2`, `_3` and so on. With no arguments, the pattern is `0`.
   A name that's only in a question which `--ask` replaced isn't taken, though that question is still

@@ -66,10 +66,10 @@ constants that it may be needed for. If there are more than 100,000 of those, no
 ruled out. The answers are the same either way.
 
 Follow links one at a time, as above. A rule that uses itself twice, such as
-`rests_on(A, C) :- rests_on(A, B), rests_on(B, C).`, has the same answers, but can take minutes on
-1,000 notes. So can any rule that lists pairs of notes by joining two relations as large as
-`rests_on`. The rewrite only cures that for a chain, with `--arrange`, and the original rules stay
-slow unless you skip them.
+`rests_on(A, C) :- rests_on(A, B), rests_on(B, C).`, has the same answers, but takes seconds on
+1,000 notes and can take minutes on 3,000. So can any rule that lists pairs of notes by joining two
+relations as large as `rests_on`. The rewrite only cures that for a chain, with `--arrange`, and the
+original rules stay slow unless you skip them.
 
 The original rules take most of the time. On 5,000 notes with 20,000 random citations they derive 24
 million facts, in about 20 s and 450 MB. The rewritten ones, asked about one note, derive 4,901.
@@ -144,8 +144,9 @@ A *version* is a relation that's specialized for one pattern of known arguments,
 - No relation is specialized twice for one pattern. A version has as many rules as you wrote for its
   relation, less those that are left out, and one more if the relation also has facts.
 - A rule that the question rules out is left out of each version, unless a condition may need it
-  there. So if no condition uses the asked relation, all such rules are gone. A question with no
-  constants rules nothing out.
+  there. So if no condition uses the asked relation, all such rules are gone. But if more than
+  100,000 things may be needed, every version has all of its rules. A question with no constants
+  rules nothing out.
 - An argument is known just when it's a constant in the question, or a variable that the rule's
   demand or an earlier condition supplies. No demand has a variable that nothing supplies.
 
@@ -154,7 +155,8 @@ A *version* is a relation that's specialized for one pattern of known arguments,
   those that are passed to the report are the answers of your own rules, even with `--skip-original`.
 - The count for each relation and each helper is the number of different facts that follow, less
   those that were given.
-- The engine splits some rules to save work, and that changes no answer and no count.
+- To save work, the engine splits some rules, chooses where to start each, and skips facts that a
+  rule can't use or that would conclude nothing new. None of that changes an answer or a count.
 - A run can't go on forever. It might panic, and the claims above are about the runs that don't. It
   would panic at about 4 billion facts in one relation, for example.
 
@@ -169,8 +171,8 @@ No proof says how much time or memory anything takes, and deriving only what's r
 doing less work. The engine may still read all the facts that you gave, and the rewritten rules can
 take far longer than your own. A relation with n arguments can have 2^n versions. If the question
 rules out a rule, the search for what may still need it follows each combination of constants that
-the rules can pass on. That takes 3 s for 10,000 kinds that each need the next, and 2 s for rules
-that shuffle nine constants into every order.
+the rules can pass on, up to the limit of 100,000. That takes 3 s for 10,000 kinds that each need the
+next, and under a second for rules that shuffle eleven constants into every order.
 
 ## What's checked as it runs
 
@@ -193,8 +195,16 @@ right for them, with and without `--arrange`.
   row has to be just what the model finds by working back from the question.
 - That rules keep their places, and that versions come in the order in which they're first asked for.
 - The options and exit codes.
+- A translation's first line, the refusal of `--ask`, and that a saved translation gives the answers
+  to its question.
 - Real sizes. test/network.sh compares the answers and totals for 3,000 irregularly linked notes with
   a graph search's, and test/scale.sh runs rings of up to 200,000 notes, and the line of 100,000
   with each form of step.
-- That two kinds of rule stay quick: those that meet a very common value, such as a tag on most
-  notes, and those with a chain or a tree of conditions whose variables the head doesn't use.
+- That these kinds of rule stay quick, on random rules and in test/shapes.sh and test/reviews.sh:
+  - Those that meet a very common value, such as a tag on most notes.
+  - Those with a chain or a tree of conditions whose variables the head doesn't use.
+  - Those that take many steps from a few notes, even through a common tag or an index note. But
+    with both ends known, `--arrange` may derive a demand for every pair of notes in between.
+  - Those that reach each conclusion in many ways. On 3,000 notes, finding those that rest on both
+    sides of a disagreement takes about 35 s. slow/torn.sh tries each order of its conditions.
+  - A rule for each of 1,000 kinds, which takes about as long as one rule for them all.

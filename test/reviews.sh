@@ -49,3 +49,5 @@ expect_counts 90 2,999 'not run 21,732,182 2,469,320' disputed rules torn --skip
 awk 'BEGIN { for (i = 0; i < 1000; i++) {
   printf "flag(Note, t%d) :- rests_on(Note, Source), tag(Source, t%d).\n", i, i } }' > kinds
 expect_counts 60 1 '11,624,131 17,615 2,939' tagged rules kinds --ask 'flag(n1, t7)'
+expect_counts 60 2,804,067 'not run 11,638,849 2,948' tagged rules kinds --skip-original \
+  --ask 'flag(X, K)'
