@@ -176,7 +176,8 @@ next, and under a second for rules that shuffle eleven constants into every orde
 
 ## What's checked as it runs
 
-- When both sets of rules run, their answers have to agree.
+- When both sets of rules run, their answers have to agree. Anything else would be a bug, so the
+  command panics and prints no report.
 - The engine refuses a relation with two numbers of arguments, and a rule with a head variable that
   nothing supplies. Either would be a bug in the parser or the rewrite, so it panics.
 
