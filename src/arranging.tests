@@ -1,18 +1,10 @@
+import ./helpers { parse }
 import ./model { Clause }
-import ./parser { Document }
-import ./report
 
 // Returns the rules of the arranged translation that begin with a demand.
 fn arranged_lines(text: Str) -> List<Text> {
-  var document = Document.new(), output = List<u8>()
-  document.add(text)
-  report.write_translation(
-    document.program,
-    document.questions[0],
-    arranges: true,
-    piece => output.extend(piece),
-  )
-  output.utf8_lossy().lines().filter(line => line.contains(" :- demand_")).map(line => copy line)
+  translation = parse(text).translation(arranges: true)
+  translation.lines().filter(line => line.contains(" :- demand_")).map(line => copy line)
 }
 
 // Returns the conditions of a rule for `p`, as they're printed after its demand. Only p and d have

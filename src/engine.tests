@@ -1,20 +1,12 @@
 import random
 import tasks
+import ./helpers { Solution, parse }
 import ./model { Literal, Sample }
-import ./parser { Document }
 import ./samples
 
-// Returns the answers to the text's question, and how many facts were derived.
-fn solve(text: Str) -> (List<List<Text>>, Int) {
-  var document = Document.new()
-  document.add(text)
-  constants = Constants.new(document.program, document.questions[0])
-  outcome = run(document.program, document.questions[0], constants)
-  answers = List.filled_by(outcome.answers.size, at => outcome.answers.values(at, constants))
-  (answers, outcome.derived.values().sum())
+fn answers_to(text: Str) -> Text {
+  parse(text).solve().answers.map(values => values.join("-")).join(" ")
 }
-
-fn answers_to(text: Str) -> Text { solve(text).0.map(values => values.join("-")).join(" ") }
 
 const circle = "cites(c, a). cites(a, b). cites(b, c). cites(d, a). path(X, Y) :- cites(X, Y)."
 
@@ -24,11 +16,11 @@ test "a circle is followed once, however the recursion is written" {
   expect answers_to("{rules} ?- path(d, X).") == "d-a d-b d-c"
   expect answers_to("{rules} ?- path(X, X).") == "a-a b-b c-c"
   expect answers_to("{rules} ?- path(X, d).") == ""
-  expect solve("{rules} ?- path(X, d).").1 == 12
+  expect parse("{rules} ?- path(X, d).").solve().derived_count == 12
 }
 
 test "a fact that was given isn't counted as derived" {
-  expect solve("e(a). e(b). e(b). p(a). p(X) :- e(X). ?- p(X).").1 == 1
+  expect parse("e(a). e(b). e(b). p(a). p(X) :- e(X). ?- p(X).").solve().derived_count == 1
 }
 
 test "a question about something that's never mentioned has no answers" {
@@ -52,8 +44,8 @@ fn check_against_model(sample: Sample) -> Int {
   }
 
   for question in questions {
-    expect solve(Sample { ..sample, question }.source())
-      == (question.matches_in(known).map(fact => fact.values()), derived_count)
+    expect parse(Sample { ..sample, question }.source()).solve()
+      == Solution { answers: question.matches_in(known).map(fact => fact.values()), derived_count }
   }
 
   derived_count
@@ -74,7 +66,7 @@ test "hundreds of linked samples match the model, and many have large tables" {
 // Returns how many facts are derived, and fails unless that's quick. A test's CPU time is counted
 // in steps, so the limit is the same on any machine.
 fn count_in_time(text: Str) -> Int {
-  tasks.isolated(limits: tasks.Limits { cpu: :total(1s) }, () => solve(text).1)
+  tasks.isolated(limits: tasks.Limits { cpu: :total(1s) }, () => parse(text).solve().derived_count)
 }
 
 fn shuffled_rule(edit rng: random.Rng, head: Str, conditions: [Str]) -> Text {

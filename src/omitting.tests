@@ -1,5 +1,4 @@
-import ./parser { Document }
-import ./report
+import ./helpers { parse }
 
 const notes = """
   cites(claim, review). cites(review, hale). retracted(hale). draft(review).
@@ -11,17 +10,7 @@ const notes = """
 
 // Returns the last argument of the head of each of the versions' rules, and then the answers.
 fn outcome_of(rules: Str, arranges: Bool, question: Str = "flag(X, tainted)") -> (Text, Text) {
-  var document = Document.new(), output = List<u8>()
-  document.add("{notes} {rules} ?- {question}.")
-  report.write_comparison(
-    document.program,
-    document.questions[0],
-    arranges,
-    skips_original: false,
-    piece => output.extend(piece),
-  )
-
-  text = output.utf8_lossy()
+  text = parse("{notes} {rules} ?- {question}.").comparison(arranges)
   lines = text.lines().map(line => line.trim())
   heads = lines
     .filter(line => line.contains(" :- ") and not line.starts_with("demand_"))

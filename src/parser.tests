@@ -1,22 +1,17 @@
 import random
 import tasks
+import ./helpers { document_of }
 import ./samples
-
-fn parse(text: Str) -> Document {
-  var document = Document.new()
-  document.add(text)
-  document
-}
 
 fn atom(name: Str, terms: [Term]) -> Atom { Atom { relation: Relation { name }, terms } }
 
 fn mistake_in(text: Str) -> Text {
-  _ = parse(text) catch e { return "{e.line}:{e.column}: {e.message}" }
+  _ = document_of(text) catch e { return "{e.line}:{e.column}: {e.message}" }
   "no mistake"
 }
 
 test "facts, rules and questions are told apart" {
-  document = parse("cites(a, 7). % a comment\nold(X) :- cites(_, X), done.\n?- old(Y).")
+  document = document_of("cites(a, 7). % a comment\nold(X) :- cites(_, X), done.\n?- old(Y).")
   expect document.program.facts == [Fact { name: "cites", values: ["a", "7"] }]
   expect document.program.rules == [
     Rule {
@@ -29,17 +24,17 @@ test "facts, rules and questions are told apart" {
 }
 
 test "each _ is a variable of its own" {
-  expect parse("?- p(_, _, X, X).").questions[0].atom.terms
+  expect document_of("?- p(_, _, X, X).").questions[0].atom.terms
     == [:variable(0), :variable(1), :variable(2), :variable(2)]
 }
 
 test "quotes hold any text" {
-  expect parse(`p("a", "Gödel, 100% \"sure\"", "\\\u000a", "").`).program.facts[0].values
+  expect document_of(`p("a", "Gödel, 100% \"sure\"", "\\\u000a", "").`).program.facts[0].values
     == ["a", `Gödel, 100% "sure"`, "\\\n", ""]
 }
 
 test "a byte-order mark and CR LF are accepted" {
-  expect parse("\u{feff}p(a).\r\np(b).\r\n").program.facts.size == 2
+  expect document_of("\u{feff}p(a).\r\np(b).\r\n").program.facts.size == 2
 }
 
 test "comments and line endings never change what's read, or a mistake's line" (seed: u64) {
@@ -52,14 +47,14 @@ test "comments and line endings never change what's read, or a mistake's line" (
     text.add(line + remarks[rng.below(remarks.size)] + endings[rng.below(endings.size)])
   }
 
-  (actual, expected) = (parse(text), parse(source))
+  (actual, expected) = (document_of(text), document_of(source))
   expect actual.program == expected.program and actual.questions == expected.questions
   expect mistake_in(text + "new(a b).")
     == "{lines.size + 1}:7: expected a comma or a closing parenthesis"
 }
 
 test "a question that stands alone needs no punctuation" {
-  var document = parse("?- p(a, X).")
+  var document = document_of("?- p(a, X).")
   text = each("p(a, X)", " ?- p(a,X). ", "% why\rp(a, X)")
   expect document.parse_question(text) == document.questions[0]
   expect document.parse_question("p(a, X). p(b, X)") fails scan.ParseError { column: 10, .. }

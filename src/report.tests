@@ -1,55 +1,43 @@
-import ./engine
+import ./helpers { Input, parse }
 import ./model { Clause, Literal, Sample, relation_of, relevant_count, version_name }
-import ./parser { Document }
 import ./samples
 import ./syntax { Atom, Rule, Term }
 
-fn parse(text: Str) -> (Program, Question) {
-  var document = Document.new()
-  document.add(text)
-  (document.program, document.questions[0])
-}
-
-fn translation_of(text: Str, arranges: Bool = false) -> Text {
-  (program, question) = parse(text)
-  var output = List<u8>()
-  write_translation(program, question, arranges, piece => output.extend(piece))
-  output.utf8_lossy()
-}
-
 test "the textbook's same-generation rules are translated as it has them" {
-  expect translation_of("""
+  text = """
     same(X, Y) :- flat(X, Y).
     same(X, Y) :- up(X, U), same(U, V), down(V, Y).
     ?- same(ann, Y).
-    """)
-    == """
-      % Translated for one question only: same(ann, Y)
-      demand_same_bf(ann).
-      same_bf(X, Y) :- demand_same_bf(X), flat(X, Y).
-      demand_same_bf(U) :- demand_same_bf(X), up(X, U).
-      same_bf(X, Y) :- demand_same_bf(X), up(X, U), same_bf(U, V), down(V, Y).
-      ?- same_bf(ann, Y).
+    """
 
-      """
-}
-
-test "a relation keeps its own facts, and may have no arguments" {
-  expect translation_of("bad(a). bad(X) :- fake(X). alarm :- cites(_, X), bad(X). ?- alarm.") == """
-    % Translated for one question only: alarm
-    bad(a).
-    demand_alarm_0.
-    demand_bad_b(X) :- demand_alarm_0, cites(_, X).
-    alarm_0 :- demand_alarm_0, cites(_, X), bad_b(X).
-    bad_b(X1) :- demand_bad_b(X1), bad(X1).
-    bad_b(X) :- demand_bad_b(X), fake(X).
-    ?- alarm_0.
+  expect parse(text).translation() == """
+    % Translated for one question only: same(ann, Y)
+    demand_same_bf(ann).
+    same_bf(X, Y) :- demand_same_bf(X), flat(X, Y).
+    demand_same_bf(U) :- demand_same_bf(X), up(X, U).
+    same_bf(X, Y) :- demand_same_bf(X), up(X, U), same_bf(U, V), down(V, Y).
+    ?- same_bf(ann, Y).
 
     """
 }
 
+test "a relation keeps its own facts, and may have no arguments" {
+  expect parse("bad(a). bad(X) :- fake(X). alarm :- cites(_, X), bad(X). ?- alarm.").translation()
+    == """
+      % Translated for one question only: alarm
+      bad(a).
+      demand_alarm_0.
+      demand_bad_b(X) :- demand_alarm_0, cites(_, X).
+      alarm_0 :- demand_alarm_0, cites(_, X), bad_b(X).
+      bad_b(X1) :- demand_bad_b(X1), bad(X1).
+      bad_b(X) :- demand_bad_b(X), fake(X).
+      ?- alarm_0.
+
+      """
+}
+
 test "a helper takes no name of the user's, nor another helper's" {
-  expect translation_of("p :- p_0. demand_p :- p, p_0_2. ?- demand_p.") == """
+  expect parse("p :- p_0. demand_p :- p, p_0_2. ?- demand_p.").translation() == """
     % Translated for one question only: demand_p
     demand_demand_p_0.
     demand_p_0_2 :- demand_demand_p_0.
@@ -63,10 +51,8 @@ test "a helper takes no name of the user's, nor another helper's" {
 test "a translation that's read back gives the model's answers" (seed: u64) {
   set_time_limit(120s)
   sample = samples.all(seed)[each(0..4)]
-  (program, question) = parse(translation_of(sample.source(), arranges: each(false, true)))
-  constants = engine.Constants.new(program, question)
-  answers = engine.run(program, question, constants).answers
-  expect List.filled_by(answers.size, at => answers.values(at, constants)) == sample.answers()
+  translation = parse(sample.source()).translation(arranges: each(false, true))
+  expect parse(translation).solve().answers == sample.answers()
 }
 
 // Returns the atoms as the parser should read them: under their printed names, and with their
@@ -83,10 +69,9 @@ fn as_read(atoms: [Atom], naming: Naming) -> List<Atom> {
   })
 }
 
-fn check_reads_back(program: Program, question: Question, arranges: Bool) {
-  var output = List<u8>()
-  write_translation(program, question, arranges, piece => output.extend(piece))
-  (read_program, read_question) = parse(output.utf8() else panic("the output isn't UTF-8"))
+fn check_reads_back(input: Input, arranges: Bool) {
+  Input { program, question } = input
+  Input { program: read_program, question: read_question } = parse(input.translation(arranges))
 
   // The question's own demand has no conditions, so it reads back as one more fact.
   read_facts = read_program.facts[program.facts.size..].map(fact => Atom {
@@ -106,38 +91,24 @@ fn atoms_of(rule: Rule) -> List<Atom> { [rule.head] + rule.body }
 
 test "a translation reads back as the very facts, rules and question that would run" (seed: u64) {
   for sample in samples.all(seed) {
-    (program, question) = parse(sample.source())
-    for arranges in [false, true] { check_reads_back(program, question, arranges) }
+    input = parse(sample.source())
+    for arranges in [false, true] { check_reads_back(input, arranges) }
   }
 }
 
 test "so does one with any text in its facts, heads, conditions and question" (a: Text, b: Text) {
-  (program, question) = parse("e(c). p(c, X) :- e(X). p(X, Y) :- e(X), p(Y, c). ?- p(X, c).")
-  var changed = program, asked = question
-  changed.facts[0].values[0] = a
-  changed.rules[0].head.terms[0] = :constant(b)
-  changed.rules[1].body[1].terms[1] = :constant(a)
-  asked.atom.terms[1] = :constant(b)
-  check_reads_back(changed, asked, arranges: each(false, true))
-}
-
-fn comparison_of(text: Str, arranges: Bool = false) -> Text {
-  (program, question) = parse(text)
-  var output = List<u8>()
-  write_comparison(
-    program,
-    question,
-    arranges,
-    skips_original: false,
-    piece => output.extend(piece),
-  )
-  output.utf8_lossy()
+  var input = parse("e(c). p(c, X) :- e(X). p(X, Y) :- e(X), p(Y, c). ?- p(X, c).")
+  input.program.facts[0].values[0] = a
+  input.program.rules[0].head.terms[0] = :constant(b)
+  input.program.rules[1].body[1].terms[1] = :constant(a)
+  input.question.atom.terms[1] = :constant(b)
+  check_reads_back(input, arranges: each(false, true))
 }
 
 test "each relation's row adds up its patterns, even where the rewrite costs more" {
   // Demand for p is bf(a) and fb(a). p_bf has (a, b), and p_fb has (b, a).
   text = "e(a, b). p(X, Y) :- e(X, Y). p(X, Y) :- p(Y, X). other(X) :- e(X, _). ?- p(a, Y)."
-  expect comparison_of(text).ends_with("""
+  expect parse(text).comparison().ends_with("""
     Facts derived:
       relation  original  rewritten  of which demand
       p                2          4                2
@@ -152,7 +123,7 @@ test "the report has the model's answers and totals" (seed: u64) {
   set_time_limit(120s)
   sample = samples.all(seed)[each(0..4)]
   arranges = each(false, true)
-  [rules, answers, counts] = comparison_of(sample.source(), arranges).split_text("\n\n").list()
+  [rules, answers, counts] = parse(sample.source()).comparison(arranges).split_text("\n\n").list()
     else panic("a report has three parts")
 
   known = sample.consequences()
@@ -163,7 +134,7 @@ test "the report has the model's answers and totals" (seed: u64) {
   // The rules in the report are those of the translation, which another test reads back.
   lines = rules.lines()[1..].map(line => line.trim_prefix("  "))
   expect lines.join("\n")
-    == translation_of(sample.source(), arranges).lines()[1 + sample.facts.size..].join("\n")
+    == parse(sample.source()).translation(arranges).lines()[1 + sample.facts.size..].join("\n")
 
   printed = lines[..lines.size - 1]
   rewritten = Sample { ..sample, clauses: printed.map(line => Clause.from_source(line)) }
@@ -190,7 +161,7 @@ test "each relation's counts are just what the question needs" (seed: u64) {
     expected.push("{name} {original} {rewritten} {demand.size}")
   }
 
-  lines = comparison_of(sample.source(), arranges).cut_text("of which demand\n").1?.lines()
+  lines = parse(sample.source()).comparison(arranges).cut_text("of which demand\n").1?.lines()
     else panic("a report has a table")
   expect lines[..lines.size - 1].map(line => line.words().list().join(" ").replace(",", ""))
     == expected
@@ -215,7 +186,7 @@ fn literal_of(atom: Atom, names: [Text]) -> Literal {
 test "the versions and their rules are the model's, in their places" (seed: u64) {
   arranges = each(false, true)
   for sample in samples.all(seed) {
-    (program, question) = parse(sample.source())
+    Input { program, question } = parse(sample.source())
     rewritten = rewrite(program, question, arranges)
     specialized = sample.specialized(arranges)
     expect rewritten.goals.map(goal => version_name(goal.name, goal.known))

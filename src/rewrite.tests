@@ -1,30 +1,13 @@
-import ./engine
+import ./helpers { Input, parse }
 import ./model { Sample }
-import ./parser { Document }
 import ./samples
-
-fn parse(text: Str) -> (Program, Question) {
-  var document = Document.new()
-  document.add(text)
-  (document.program, document.questions[0])
-}
 
 // Returns each goal's name and pattern, with b for a known argument and f for a free one.
 fn goals_of(text: Str) -> Text {
-  (program, question) = parse(text)
+  Input { program, question } = parse(text)
   rewrite(program, question, arranges: false).goals
     .map(goal => "{goal.name}:{goal.known.map(known => if known { "b" } else { "f" }).join("")}")
     .join(" ")
-}
-
-// Returns the rewritten rules' answers, and how many facts they derived.
-fn solve(text: Str, arranges: Bool = false) -> (List<List<Text>>, Int) {
-  (program, question) = parse(text)
-  rewritten = rewrite(program, question, arranges)
-  constants = engine.Constants.new(program, question)
-  outcome = engine.run(Program { ..program, rules: rewritten.rules }, rewritten.question, constants)
-  answers = List.filled_by(outcome.answers.size, at => outcome.answers.values(at, constants))
-  (answers, outcome.derived.values().sum())
 }
 
 const path = "path(X, Y) :- cites(X, Y). path(X, Z) :- cites(X, Y), path(Y, Z)."
@@ -48,21 +31,24 @@ test "a pattern that's wanted twice is specialized once" {
 
 test "a relation with no rules is left alone" {
   expect goals_of("{path} ?- cites(a, Y).") == ""
-  expect solve("cites(a, b). {path} ?- cites(a, Y).").0.size == 1
+  expect parse("cites(a, b). {path} ?- cites(a, Y).").rewritten().solve().answers.size == 1
 }
 
 test "notes that the question doesn't reach cost nothing" {
   circle = "cites(a, b). cites(b, a). {path} ?- path(a, Z)."
   others = List.filled_by(30, n => "cites(n{n}, n{n + 1}). cites(n{n}, a).").join(" ")
-  expect solve(circle).1 == 6  // a and b are in demand, and each has a path to both.
-  expect solve(others + circle) == solve(circle)
+  alone = parse(circle).rewritten().solve()
+  expect alone.derived_count == 6  // a and b are in demand, and each has a path to both.
+  expect parse(others + circle).rewritten().solve() == alone
 }
 
 test "the rewritten rules give the model's answers" (seed: u64) {
   set_time_limit(120s)
   for sample in samples.all(seed) {
     expected = sample.answers()
-    for arranges in [false, true] { expect solve(sample.source(), arranges).0 == expected }
+    for arranges in [false, true] {
+      expect parse(sample.source()).rewritten(arranges).solve().answers == expected
+    }
   }
 }
 
@@ -73,7 +59,10 @@ test "hundreds of samples with derived answers keep them" {
   for seed in 0..3000 {
     sample = samples.sparse(u64(seed))
     expected = sample.answers()
-    for arranges in [false, true] { expect solve(sample.source(), arranges).0 == expected }
+    for arranges in [false, true] {
+      expect parse(sample.source()).rewritten(arranges).solve().answers == expected
+    }
+
     if expected != Sample { ..sample, clauses: [] }.answers() { derived_count += 1 }
   }
 
@@ -87,7 +76,7 @@ test "hundreds of chains and near misses keep their answers when they're arrange
   for seed in 0..1500 {
     sample = samples.chained(u64(seed))
     expected = sample.answers()
-    expect solve(sample.source(), arranges: true).0 == expected
+    expect parse(sample.source()).rewritten(arranges: true).solve().answers == expected
 
     step = sample.clauses.first_where(
       clause => clause.head.relation == "p" and clause.body.size > 1
@@ -111,14 +100,16 @@ test "hundreds of samples keep their answers when the question rules out some of
   for seed in 0..1000 {
     sample = samples.sorted(u64(seed))
     expected = sample.answers()
-    for arranges in [false, true] { expect solve(sample.source(), arranges).0 == expected }
+    for arranges in [false, true] {
+      expect parse(sample.source()).rewritten(arranges).solve().answers == expected
+    }
 
     clauses = sample.clauses.filter(
       clause => clause.head.relation != "k" or not clause.head.clashes_with(sample.question)
     )
     if expected != Sample { ..sample, clauses }.answers() { needed_count += 1 }
 
-    (program, question) = parse(sample.source())
+    Input { program, question } = parse(sample.source())
     rewritten = rewrite(program, question, arranges: false)
     printed = rewritten.rules.count(rule => rule.head.relation == rewritten.question.atom.relation)
     if printed < sample.clauses.count(clause => clause.head.relation == "k") { shorter_count += 1 }

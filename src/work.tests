@@ -1,24 +1,14 @@
 // Draws whole kinds of rule that are quick only if the engine doesn't repeat its work.
 import random
 import tasks
-import ./engine
-import ./parser { Document }
-import ./rewrite { rewrite }
-import ./syntax { Program }
+import ./helpers { parse }
 
 // Returns the rewritten rules' answers, and fails unless that's quick. A test's CPU time is counted
 // in steps, so the limit is the same on any machine.
 fn answers_in_time(text: Str, arranges: Bool, limit: Duration = 1s) -> Set<Text> {
-  var document = Document.new()
-  document.add(text)
-  (program, question) = (document.program, document.questions[0])
-  rewritten = rewrite(program, question, arranges)
-  constants = engine.Constants.new(program, question)
-  answers = tasks.isolated(limits: tasks.Limits { cpu: :total(limit) }, () => {
-    engine.run(Program { ..program, rules: rewritten.rules }, rewritten.question, constants).answers
-  })
-
-  Set.of(List.filled_by(answers.size, at => answers.values(at, constants).join(" ")))
+  input = parse(text).rewritten(arranges)
+  solution = tasks.isolated(limits: tasks.Limits { cpu: :total(limit) }, () => input.solve())
+  Set.of(solution.answers.map(values => values.join(" ")))
 }
 
 type Link { from: Int, to: Int }
