@@ -1,5 +1,3 @@
-import random
-import tasks
 import ./helpers { Solution, parse }
 import ./model { Literal, Sample }
 import ./samples
@@ -61,81 +59,4 @@ test "hundreds of linked samples match the model, and many have large tables" {
   set_time_limit(120s)
   counts = List.filled_by(300, seed => check_against_model(samples.linked(u64(seed))))
   expect counts.count(count => count >= 100) >= 75
-}
-
-// Returns how many facts are derived, and fails unless that's quick. A test's CPU time is counted
-// in steps, so the limit is the same on any machine.
-fn count_in_time(text: Str) -> Int {
-  tasks.isolated(limits: tasks.Limits { cpu: :total(1s) }, () => parse(text).solve().derived_count)
-}
-
-fn shuffled_rule(edit rng: random.Rng, head: Str, conditions: [Str]) -> Text {
-  var body = copy conditions
-  rng.shuffle(edit body)
-  "{head} :- {body.join(", ")}.\n"
-}
-
-// Each note has a few links onward, and tags are rare on average, so tags look like the better way
-// to find the next note. They are for some notes, but the others all share one tag.
-test "a popular value doesn't make the work quadratic, wherever it comes from" {
-  set_time_limit(120s)
-  size = 10_000
-  (head, conditions) = each(
-    ("reach(C, hot)", "reach(B, _); tag(C, hot)"),
-    ("reach(C, T)", "reach(B, T); tag(C, T)"),
-    ("reach(C, hot)", "reach(B, _); wants(B, T); tag(C, T)"),
-    ("reach(C, hot)", "reach(B, _); wants(B, T); tag(B, T); link(B, D); tag(D, _); tag(C, T)"),
-  )
-
-  // A chain takes a round for each note, and a tree takes a few large ones.
-  branching = each(1, 2)
-  popular = each("all", "late", "alternate")
-  var rng = random.new(size + branching), text = "reach(0, hot). ?- reach(0, hot).\n"
-  for note in 1..size {
-    parent = (note - 1) / branching
-    is_popular = match popular {
-      "all" => true
-      "late" => parent > size / branching * 2 / 3
-      else => parent % 2 == 1
-    }
-
-    wanted = if is_popular { copy "hot" } else { "t{parent}" }
-    text.add("link({parent}, {note}). link({parent}, x). link({parent}, y). link({parent}, z).\n")
-    text.add("wants({parent}, {wanted}). tag({parent}, {wanted}).\n")
-    text.add("tag({note}, t{parent}). tag({note}, hot). tag({note}, u{note}).\n")
-  }
-
-  text.add(shuffled_rule(edit rng, head, conditions.split_text("; ").list() + ["link(B, C)"]))
-  expect count_in_time(text) == size - 1
-}
-
-// Every note links to every note, so going through two links at once is already too much. The
-// conditions branch out from the head's variables, or from none, and end in a test or in nothing.
-test "conditions that only have to hold somehow don't multiply the work" (seed: u64) {
-  set_time_limit(120s)
-  size = 250
-  var rng = random.new(seed), text = "link(A, B) :- note(A), note(B). ?- note(0).\n"
-  for note in 0..size {
-    text.add("note({note}). late(other{note}). absent(other{note}).\n")
-  }
-
-  text.add("late({size - 1}).\n")
-
-  var conditions: List<Text> = ["link(V0, V1)"], is_met = true
-  for new in 2..rng.between(3, 6) {
-    earlier = if rng.chance(0.1) { copy "_" } else { "V{rng.below(new)}" }
-    conditions.push(
-      if rng.chance(0.5) { "link({earlier}, V{new})" } else { "link(V{new}, {earlier})" }
-    )
-    if rng.chance(0.4) {
-      is_absent = rng.chance(0.3)
-      conditions.push(if is_absent { "absent(V{new})" } else { "late(V{new})" })
-      is_met = is_met and not is_absent
-    }
-  }
-
-  width = rng.below(3)
-  heads: List<Str> = ["found", "found(V0)", "found(V0, V1)"]
-  text.add(shuffled_rule(edit rng, heads[width], conditions.map(condition => condition[..])))
-  expect count_in_time(text) == size * size + if is_met { size.pow(width) } else { 0 }
 }

@@ -1,14 +1,89 @@
-// Draws whole kinds of rule that are quick only if the engine doesn't repeat its work.
+// Draws whole kinds of rule that are quick only if the engine joins their conditions in a good
+// order, and doesn't repeat its work.
 import random
 import tasks
-import ./helpers { parse }
+import ./helpers { Solution, parse }
 
-// Returns the rewritten rules' answers, and fails unless that's quick. A test's CPU time is counted
-// in steps, so the limit is the same on any machine.
-fn answers_in_time(text: Str, arranges: Bool, limit: Duration = 1s) -> Set<Text> {
-  input = parse(text).rewritten(arranges)
-  solution = tasks.isolated(limits: tasks.Limits { cpu: :total(limit) }, () => input.solve())
+// Fails unless the work ends within the limit. A test's CPU time is counted in steps, so the limit
+// is the same on any machine.
+fn in_time(limit: Duration, solve: fn() -> Solution) -> Solution {
+  tasks.isolated(limits: tasks.Limits { cpu: :total(limit) }, () => solve())
+}
+
+fn answer_set(solution: Solution) -> Set<Text> {
   Set.of(solution.answers.map(values => values.join(" ")))
+}
+
+fn shuffled_rule(edit rng: random.Rng, head: Str, conditions: [Str]) -> Text {
+  var body = copy conditions
+  rng.shuffle(edit body)
+  "{head} :- {body.join(", ")}.\n"
+}
+
+// Each note has a few links onward, and tags are rare on average, so tags look like the better way
+// to find the next note. They are for some notes, but the others all share one tag.
+test "a popular value doesn't make the work quadratic, wherever it comes from" {
+  set_time_limit(120s)
+  size = 10_000
+  (head, conditions) = each(
+    ("reach(C, hot)", "reach(B, _); tag(C, hot)"),
+    ("reach(C, T)", "reach(B, T); tag(C, T)"),
+    ("reach(C, hot)", "reach(B, _); wants(B, T); tag(C, T)"),
+    ("reach(C, hot)", "reach(B, _); wants(B, T); tag(B, T); link(B, D); tag(D, _); tag(C, T)"),
+  )
+
+  // A chain takes a round for each note, and a tree takes a few large ones.
+  branching = each(1, 2)
+  popular = each("all", "late", "alternate")
+  var rng = random.new(size + branching), text = "reach(0, hot). ?- reach(0, hot).\n"
+  for note in 1..size {
+    parent = (note - 1) / branching
+    is_popular = match popular {
+      "all" => true
+      "late" => parent > size / branching * 2 / 3
+      else => parent % 2 == 1
+    }
+
+    wanted = if is_popular { copy "hot" } else { "t{parent}" }
+    text.add("link({parent}, {note}). link({parent}, x). link({parent}, y). link({parent}, z).\n")
+    text.add("wants({parent}, {wanted}). tag({parent}, {wanted}).\n")
+    text.add("tag({note}, t{parent}). tag({note}, hot). tag({note}, u{note}).\n")
+  }
+
+  text.add(shuffled_rule(edit rng, head, conditions.split_text("; ").list() + ["link(B, C)"]))
+  expect in_time(1s, () => parse(text).solve()).derived_count == size - 1
+}
+
+// Every note links to every note, so going through two links at once is already too much. The
+// conditions branch out from the head's variables, or from none, and end in a test or in nothing.
+test "conditions that only have to hold somehow don't multiply the work" (seed: u64) {
+  set_time_limit(120s)
+  size = 250
+  var rng = random.new(seed), text = "link(A, B) :- note(A), note(B). ?- note(0).\n"
+  for note in 0..size {
+    text.add("note({note}). late(other{note}). absent(other{note}).\n")
+  }
+
+  text.add("late({size - 1}).\n")
+
+  var conditions: List<Text> = ["link(V0, V1)"], is_met = true
+  for new in 2..rng.between(3, 6) {
+    earlier = if rng.chance(0.1) { copy "_" } else { "V{rng.below(new)}" }
+    conditions.push(
+      if rng.chance(0.5) { "link({earlier}, V{new})" } else { "link(V{new}, {earlier})" }
+    )
+    if rng.chance(0.4) {
+      is_absent = rng.chance(0.3)
+      conditions.push(if is_absent { "absent(V{new})" } else { "late(V{new})" })
+      is_met = is_met and not is_absent
+    }
+  }
+
+  width = rng.below(3)
+  heads: List<Str> = ["found", "found(V0)", "found(V0, V1)"]
+  text.add(shuffled_rule(edit rng, heads[width], conditions.map(condition => condition[..])))
+  expect in_time(1s, () => parse(text).solve()).derived_count
+    == size * size + if is_met { size.pow(width) } else { 0 }
 }
 
 type Link { from: Int, to: Int }
@@ -78,7 +153,8 @@ test "steps from a few notes cost about as much as reading the links for each st
   // With both ends known, --arrange may put `close` last, and so derive a demand for each pair of
   // notes. Those facts have to be counted, so no engine could be quick.
   arranges = rng.chance(0.5) and question != "near(1, 2)"
-  expect answers_in_time("{text} ?- {question}.", arranges) == Set.of(expected)
+  input = parse("{text} ?- {question}.").rewritten(arranges)
+  expect answer_set(in_time(1s, () => input.solve())) == Set.of(expected)
 }
 
 // Each note rests on nearly all the others, so each pair of notes has hundreds of notes in common.
@@ -115,7 +191,8 @@ test "reaching a conclusion again costs next to nothing" (seed: u64) {
     {head} :- {conditions.join(", ")}. ?- found(X, Y).
     """
 
-  expect answers_in_time(text, arranges: rng.chance(0.5), limit: 2s).size
+  input = parse(text).rewritten(arranges: rng.chance(0.5))
+  expect answer_set(in_time(2s, () => input.solve())).size
     == if head == "found(N, N)" { size } else { size * size }
 }
 
@@ -153,5 +230,6 @@ test "each of many rules reads only the facts that it can use" (seed: u64) {
 
   // These kinds have no notes yet.
   for kind in size..3 * size { text.add(ways[rng.below(ways.size)].replace("#", "{kind}")) }
-  expect answers_in_time(text, arranges: rng.chance(0.5)) == expected
+  input = parse(text).rewritten(arranges: rng.chance(0.5))
+  expect answer_set(in_time(1s, () => input.solve())) == expected
 }
