@@ -16,7 +16,7 @@ fn order_of(rule: Str, question: Str) -> Text {
   Clause.from_source(line).body[1..].map(each => each.source()).join(", ")
 }
 
-test "first comes a condition that asks for the rule's own demand" {
+test "the first preference is for a condition that asks for the rule's own demand" {
   expect order_of("p(X, Y) :- e(X, Z), p(X, W), e(W, Y)", "p(a, Y)")
     == "p_bf(X, W), e(X, Z), e(W, Y)"
   expect order_of("p(X, Y) :- e(X, Z), p(Z, Y)", "p(X, Y)") == "p_ff(Z, Y), e(X, Z)"
@@ -30,22 +30,22 @@ test "first comes a condition that asks for the rule's own demand" {
   expect order_of("p(a, Y) :- p(a, Z), e(Z, Y)", "p(a, Y)") == "e(Z, Y), p_fb(a, Z)"
 }
 
-test "then one that has a known variable, or none at all" {
+test "the second preference is for a condition that has a known variable, or none at all" {
   expect order_of("p(X) :- m(Y), d(X, Y)", "p(a)") == "d_bf(X, Y), m(Y)"
   expect order_of("p(X) :- m(X), d(a, b)", "p(X)") == "d_ff(a, b), m(X)"
   expect order_of("p(a) :- e(a, Y), z", "p(a)") == "z, e(a, Y)"
 }
 
-test "then one whose relation has no rules" {
+test "the third preference is for a condition whose relation has no rules" {
   expect order_of("p(X) :- d(X, X), t(X, Y, Z)", "p(a)") == "t(X, Y, Z), d_bb(X, X)"
 }
 
-test "then the one with the fewest different variables that aren't known" {
+test "the fourth preference is for the fewest different variables that aren't known" {
   expect order_of("p(X) :- t(X, Y, Z), t(X, W, W)", "p(a)") == "t(X, W, W), t(X, Y, Z)"
   expect order_of("p(X) :- t(X, _, _), t(X, W, b)", "p(a)") == "t(X, W, b), t(X, _, _)"
 }
 
-test "and then the one that's written first" {
+test "conditions that tie on every preference keep their written order" {
   expect order_of("p(X) :- f(X, Y), e(X, Z), f(X, W)", "p(a)") == "f(X, Y), e(X, Z), f(X, W)"
 }
 

@@ -313,8 +313,8 @@ pub fn Sample.arranged(self, clause: Clause, is_known: [Bool]) -> Clause {
   Clause { head: clause.head, body }
 }
 
-// Returns the clause's arranged form if it's a chain's step. To find out, this writes the ticket's
-// rules with every choice of link and variables, and compares their text.
+// Returns the clause's arranged form if it's a chain's step. To find out, this writes a chain's
+// rules, as README.md gives them, with every choice of link and variables, and compares their text.
 pub fn Sample.chain_step(self, clause: Clause, is_known: [Bool]) -> Clause? {
   r = clause.head.relation
   own = @clauses.filter(each => each.head.relation == r)

@@ -96,7 +96,7 @@ test "a translation reads back as the very facts, rules and question that would 
   }
 }
 
-test "so does one with any text in its facts, heads, conditions and question" (a: Text, b: Text) {
+test "a translation reads back with any text in its facts, rules and question" (a: Text, b: Text) {
   var input = parse("e(c). p(c, X) :- e(X). p(X, Y) :- e(X), p(Y, c). ?- p(X, c).")
   input.program.facts[0].values[0] = a
   input.program.rules[0].head.terms[0] = :constant(b)

@@ -19,7 +19,7 @@ test "the question supplies its constants, and an earlier condition its variable
   expect goals_of("p(X) :- e(X). q(X) :- e(X), p(X). ?- q(X).") == "q:f p:b"
 }
 
-test "nothing else makes an argument known" {
+test "a later condition, a repeated variable or a constant makes no argument known" {
   body = each("p(X, Y), e(X, Y)", "p(X, X)", "p(X, a)", "e(_, _), p(X, _)")
   expect goals_of("p(X, Y) :- e(X, Y). q(X) :- {body}. ?- q(X).") == "q:f p:ff"
 }

@@ -1,0 +1,80 @@
+// How files and --ask are read, and how mistakes in them are reported.
+import system
+import server/scenarios { run_command, write_file }
+import ../main { refusal, with_tool }
+
+test "a comment ends with its line, even if that ends in a lone CR" with scenarios {
+  with_tool(() => {
+    result = run_command("rules -", input: "cites(a, b). % and the rest\rcites(b, c).\r")
+    expect result.stdout.contains("  rests_on(a, b).\n  rests_on(a, c).\n")
+  })
+}
+
+test "a relation with no facts or rules is empty, and gets a warning" with scenarios {
+  with_tool(() => {
+    result = run_command("rules")
+    expect result.exit_code == 0 and result.stdout.contains("Answers: 0, the same")
+    expect result.stderr == "demand: warning: cites has no facts or rules, so it never holds\n"
+    expect run_command("links --ask cite(X,Y)").stderr
+      == "demand: warning: cite has no facts or rules, so it never holds\n"
+  })
+}
+
+test "mistakes are reported, with an exit code for each kind" with scenarios {
+  with_tool(() => {
+    write_file("latin1", [u8(0xe9)])
+    expect run_command("links -", input: "\ncites(a).")
+      == refusal(1, "-:2:1: cites had 2 arguments earlier, but has 1 here")
+    expect run_command("links --ask cites(a,")
+      == refusal(1, "--ask:1:9: expected a constant or a variable")
+    expect run_command("links")
+      == refusal(1, "there's no question, so write one after ?- or pass --ask")
+    expect run_command("rules rules")
+      == refusal(1, "there's more than one question, so choose with --ask")
+    expect run_command("latin1") == refusal(1, "latin1:1:1: the text isn't UTF-8")
+    expect run_command("x") == refusal(2, "\"x\": no such file or folder")
+    expect run_command("").exit_code == 2
+    expect run_command("--help").stdout.contains("usage")
+  })
+}
+
+test "a byte that isn't UTF-8 is reported where it is" with scenarios {
+  with_tool(() => {
+    input = concat(["cites(a, b).\ncites(b, \"G", [u8(0xf6)], "del\")."])
+    expect run_command("rules -", input) == refusal(1, "-:2:12: the text isn't UTF-8")
+  })
+}
+
+test "a question that isn't UTF-8 is refused, and not answered for some other name" with scenarios {
+  with_tool(() => {
+    name = system.decode_file_name(concat(["G", [u8(0xf6)], "del"]))
+    expect run_command("- --ask 'wrote(\"{name}\", X)'", input: `wrote("Gödel", theorem).`)
+      == refusal(1, "--ask:1:9: the text isn't UTF-8")
+  })
+}
+
+test "any bytes mean the same in a file and in --ask" (choices: List<u8>) with scenarios {
+  // These make whole characters, cut ones and stray bytes, and the one that arguments use for 0xf6.
+  pieces: List<List<u8>> = [
+    ['a'],
+    [0xc3],
+    [0xa9],
+    [0xc3, 0xa9],
+    [0xf6],
+    [0xe2, 0x82],
+    [0xf4, 0x8f, 0xbb, 0xb6],
+  ]
+  name = concat(choices.first_items(4).map(choice => pieces[Int(choice) % pieces.size][..]))
+  atom = concat(["p(\"", name, "\")"])
+  with_tool(() => {
+    write_file("fact", concat([atom, "."]))
+    ask = "--ask '{system.decode_file_name(atom)}'"
+    if atom.utf8() is not none {
+      expect run_command("fact {ask}").stdout.contains("Answers: 1,")
+    } else {
+      column = atom.utf8_lossy().char_list().find('\u{fffd}') else panic("a byte is bad")
+      expect run_command("links {ask}") == refusal(1, "--ask:1:{column + 1}: the text isn't UTF-8")
+      expect run_command("fact") == refusal(1, "fact:1:{column + 1}: the text isn't UTF-8")
+    }
+  })
+}
