@@ -1,6 +1,6 @@
 // How files and --ask are read, and how mistakes in them are reported.
 import system
-import server/scenarios { run_command, write_file }
+import server/scenarios { CommandResult, run_command, write_file }
 import ../main { refusal, with_tool }
 
 test "a comment ends with its line, even if that ends in a lone CR" with scenarios {
@@ -20,6 +20,37 @@ test "a relation with no facts or rules is empty, and gets a warning" with scena
   })
 }
 
+test "a misspelled condition gets a warning, and the other rules still answer" with scenarios {
+  input = """
+    cites(a, b).
+    rests_on(A, B) :- cites(A, B).
+    rests_on(A, B) :- suports(B, A).
+    ?- rests_on(a, S).
+    """
+
+  with_tool(() => {
+    expect run_command("-", input) == CommandResult {
+      stdout: """
+        Rewritten rules:
+          demand_rests_on_bf(a).
+          rests_on_bf(A, B) :- demand_rests_on_bf(A), cites(A, B).
+          rests_on_bf(A, B) :- demand_rests_on_bf(A), suports(B, A).
+          ?- rests_on_bf(a, S).
+
+        Answers: 1, the same from both sets of rules
+          rests_on(a, b).
+
+        Facts derived:
+          relation  original  rewritten  of which demand
+          rests_on         1          2                1
+          (total)          1          2                1
+
+        """,
+      stderr: "demand: warning: suports has no facts or rules, so it never holds\n",
+    }
+  })
+}
+
 test "mistakes are reported, with an exit code for each kind" with scenarios {
   with_tool(() => {
     write_file("latin1", [u8(0xe9)])
@@ -35,6 +66,29 @@ test "mistakes are reported, with an exit code for each kind" with scenarios {
     expect run_command("x") == refusal(2, "\"x\": no such file or folder")
     expect run_command("").exit_code == 2
     expect run_command("--help").stdout.contains("usage")
+  })
+}
+
+test "a mistake in a later file is reported with that file's name and line" with scenarios {
+  with_tool(() => {
+    write_file("a.dl", "cites(a, b).\n?- cites(a, X).\n")
+    write_file("b.dl", "% more notes\r\ncites(c).\r\n")
+    expect run_command("a.dl b.dl")
+      == refusal(1, "b.dl:2:1: cites had 2 arguments earlier, but has 1 here")
+  })
+}
+
+test "two questions in one file need --ask" with scenarios {
+  with_tool(() => {
+    expect run_command("-", input: "cites(a, b).\n?- cites(a, X).\n?- cites(X, b).\n")
+      == refusal(1, "there's more than one question, so choose with --ask")
+  })
+}
+
+test "nothing is answered if one of the files is missing" with scenarios {
+  with_tool(() => {
+    write_file("a.dl", "cites(a, b).\n?- cites(a, X).\n")
+    expect run_command("a.dl absent.dl") == refusal(2, "\"absent.dl\": no such file or folder")
   })
 }
 

@@ -1,6 +1,65 @@
-// Whole reports for the kinds of question that a researcher asks.
+// Whole reports, with their rules, answers and counts.
 import server/scenarios
 import ../main { check_output }
+
+test "each answer is printed once, in the order of its bytes, and safely for a terminal"
+    with scenarios {
+  input = """
+    title(smith). title("smith"). title(7). title(007). title("Smith"). title("é"). title(10). title("").
+    title("say \\"hi\\"\\u001b").
+    named(X) :- title(X).
+    ?- title(T).
+    """
+
+  check_output("", input, """
+    Rewritten rules:
+      ?- title(T).
+
+    Answers: 8, the same from both sets of rules
+      title("").
+      title(007).
+      title(10).
+      title(7).
+      title("Smith").
+      title("say \\"hi\\"\\u001b").
+      title(smith).
+      title("é").
+
+    Facts derived:
+      relation  original  rewritten  of which demand
+      named            8          0                0
+      (total)          8          0                0
+
+    """)
+}
+
+test "a helper whose name is taken gets a number" with scenarios {
+  input = """
+    cites(a, b). retracted(b). alarm_0. demand_bad_b(z).
+    bad(X) :- retracted(X).
+    alarm :- alarm_0, cites(_, X), bad(X).
+    ?- alarm.
+    """
+
+  check_output("", input, """
+    Rewritten rules:
+      demand_alarm_0.
+      demand_bad_b_2(X) :- demand_alarm_0, alarm_0, cites(_, X).
+      alarm_0_2 :- demand_alarm_0, alarm_0, cites(_, X), bad_b(X).
+      bad_b(X) :- demand_bad_b_2(X), retracted(X).
+      ?- alarm_0_2.
+
+    Answers: 1, the same from both sets of rules
+      alarm.
+
+    Facts derived:
+      relation  original  rewritten  of which demand
+      bad              1          2                1
+      alarm            1          2                1
+      (total)          2          4                2
+
+    """)
+}
 
 test "six steps through a common tag reach just the notes that are that near" with scenarios {
   body = """

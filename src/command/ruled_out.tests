@@ -191,6 +191,37 @@ test "only the asked relation loses rules" with scenarios {
     """)
 }
 
+test "a ruled-out rule is printed in just the version that a condition needs it from"
+    with scenarios {
+  input = """
+    cites(claim, review). cites(review, hale). retracted(hale). draft(claim).
+    flag(N, withdrawn) :- retracted(N).
+    flag(N, early) :- draft(N).
+    flag(N, tainted) :- cites(N, S), flag(S, withdrawn).
+    ?- flag(X, tainted).
+    """
+
+  check_output("", input, """
+    Rewritten rules:
+      demand_flag_fb(tainted).
+      demand_flag_bf(S) :- demand_flag_fb(tainted), cites(N, S).
+      flag_fb(N, tainted) :- demand_flag_fb(tainted), cites(N, S), flag_bf(S, withdrawn).
+      flag_bf(N, withdrawn) :- demand_flag_bf(N), retracted(N).
+      demand_flag_bf(S) :- demand_flag_bf(N), cites(N, S).
+      flag_bf(N, tainted) :- demand_flag_bf(N), cites(N, S), flag_bf(S, withdrawn).
+      ?- flag_fb(X, tainted).
+
+    Answers: 1, the same from both sets of rules
+      flag(review, tainted).
+
+    Facts derived:
+      relation  original  rewritten  of which demand
+      flag             3          6                3
+      (total)          3          6                3
+
+    """)
+}
+
 test "a ruled-out rule goes if eight constants may be needed in every order" with scenarios {
   input = """
     p(X0, X1, X2, X3, X4, X5, X6, X7) :- p(X1, X2, X3, X4, X5, X6, X7, X0).

@@ -137,3 +137,21 @@ test "only the start of the first line marks a translation" with scenarios {
     }
   })
 }
+
+test "a translation that an editor has saved is still refused after another file" with scenarios {
+  saved = """
+    % Translated for one question only: uses(a, S)
+    cites(a, b).
+    cites(c, d).
+    demand_uses_bf(a).
+    uses_bf(A, B) :- demand_uses_bf(A), cites(A, B).
+    ?- uses_bf(a, S).
+
+    """
+
+  with_tool(() => {
+    write_file("more.dl", "cites(c, e).\n")
+    write_file("saved.dl", "\u{feff}" + saved.replace("\n", "\r\n"))
+    expect run_command("more.dl saved.dl --ask 'uses_bf(c, S)'") == translation_refusal("saved.dl")
+  })
+}
