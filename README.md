@@ -201,7 +201,7 @@ right for them, with and without `--arrange`.
 - Real sizes. test/network.sh compares the answers and totals for 3,000 irregularly linked notes with
   a graph search's, and test/scale.sh runs rings of up to 200,000 notes, and the line of 100,000
   with each form of step.
-- That these kinds of rule stay quick, on random rules and in test/shapes.sh and test/reviews.sh:
+- That these kinds of rule stay quick, on random rules and in test/shapes.sh and test/repeated_work.sh:
   - Those that meet a very common value, such as a tag on most notes.
   - Those with a chain or a tree of conditions whose variables the head doesn't use.
   - Those that take many steps from a few notes, even through a common tag or an index note. But

@@ -2,18 +2,15 @@
 # Runs the built program, $PROGRAM, on each order of the conditions that find notes on both sides of
 # a disagreement. Each has to take under a minute. Run it in an empty folder.
 set -eu
+. "$(dirname "$0")/../test/common.sh"
 
-awk 'function r(n) { s = s * 16807 % 2147483647; return s % n }
-  BEGIN { s = 2027; n = 3000; for (i = 1; i < n; i++) {
-    for (k = 0; k < 4; k++) printf "cites(n%d, n%d).\n", i, r(n)
-    if (i % 10 == 0) printf "disagrees(n%d, n%d).\n", i, r(n) } }' > notes
-rules=$(dirname "$0")/../examples/rules.dl
+disputed_notes > notes
 
 d='disagrees(A, B)' a='rests_on(N, A)' b='rests_on(N, B)'
 for body in "$d, $a, $b" "$d, $b, $a" "$a, $d, $b" "$b, $d, $a" "$a, $b, $d" "$b, $a, $d"; do
   for option in '' --arrange; do
-    echo "torn(N) :- $body." | timeout 60 "$PROGRAM" notes "$rules" - --ask 'torn(N)' $option \
-      > out 2> err || { echo "$body $option: exit code $?"; exit 1; }
+    echo "torn(N) :- $body." | timeout 60 "$PROGRAM" notes "$example_rules" - --ask 'torn(N)' \
+      $option > out 2> err || { echo "$body $option: exit code $?"; exit 1; }
     grep -q '^Answers: 2,999, the same' out || { echo "$body $option: $(grep ^Answers out)"; exit 1; }
   done
 done

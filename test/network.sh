@@ -2,27 +2,24 @@
 # Runs the built program, $PROGRAM, on thousands of irregularly linked notes, and compares every
 # answer and count with a plain graph search's. It runs in an empty folder.
 set -eu
+. "$(dirname "$0")/common.sh"
 export LC_ALL=C
 
 # 60 topics of 50 notes. Most citations go to an earlier note on the topic, some go forward and so
 # make circles, and some go to a few classics. A few of the early topics cite each other.
-awk 'function below(n) { seed = seed * 16807 % 2147483647; return seed % n }
-  BEGIN {
-    seed = 2027
-    for (note = 0; note < 3000; note++) {
-      place = note % 50
-      for (links = below(5); links > 0; links--) {
-        kind = below(100)
-        if (kind < 5) source = below(10)
-        else if (kind < 10 && note < 500) source = below(500)
-        else if (kind < 25) source = note - place + below(50)
-        else source = note - place + below(place + 1)
-        print "cites", "n" note, "n" source
-      }
-      if (below(40) == 0) print "retracted", "n" note
-      if (below(10) == 0) print "disagrees", "n" below(3000), "n" note
-    }
-  }' > links
+draw 'for (note = 0; note < 3000; note++) {
+  place = note % 50
+  for (links = below(5); links > 0; links--) {
+    kind = below(100)
+    if (kind < 5) source = below(10)
+    else if (kind < 10 && note < 500) source = below(500)
+    else if (kind < 25) source = note - place + below(50)
+    else source = note - place + below(place + 1)
+    print "cites", "n" note, "n" source
+  }
+  if (below(40) == 0) print "retracted", "n" note
+  if (below(10) == 0) print "disagrees", "n" below(3000), "n" note
+}' > links
 awk '{ print $1 "(" $2 (NF == 3 ? ", " $3 : "") ")." }' links > notes
 
 # All that follows from the rules below, by a search from each note.

@@ -1,20 +1,12 @@
 #!/bin/sh
 # Runs the built program, $PROGRAM, on many notes. It runs in an empty folder.
 set -eu
+. "$(dirname "$0")/common.sh"
 
 # Writes a ring of notes, each of which cites the next.
 ring() {
   awk -v prefix="$1" -v n="$2" \
     'BEGIN { for (i = 0; i < n; i++) printf "cites(%s%d, %s%d).\n", prefix, i, prefix, (i + 1) % n }'
-}
-
-# Expects the number of answers, then the totals, of a run with the remaining arguments.
-expect_counts() {
-  expected="Answers: $1 (total) $2"
-  shift 2
-  timeout 60 "$PROGRAM" "$@" > out
-  actual="$(grep '^Answers' out | sed 's/, the same.*//')$(tail -n 1 out | tr -s ' ')"
-  [ "$actual" = "$expected" ] || { echo "$*: expected '$expected', but got '$actual'"; exit 1; }
 }
 
 echo 'path(X, Y) :- cites(X, Y). path(X, Z) :- path(X, Y), cites(Y, Z).' > left
@@ -40,21 +32,18 @@ done
 
 # A line of notes that ends in a retracted one takes four facts for each, with the example's rules.
 awk 'BEGIN { for (i = 1; i < 100000; i++) printf "cites(n%d, n%d).\n", i, i + 1 }' > line
-cat >> line <<'RULES'
-retracted(n100000).
-depends_on(Note, Source) :- cites(Note, Source).
-depends_on(Note, Evidence) :- supports(Evidence, Note).
-rests_on(Note, Source) :- depends_on(Note, Source).
-tainted(Note, Source) :- rests_on(Note, Source), retracted(Source).
-?- tainted(X, S).
-RULES
+echo 'retracted(n100000).' >> line
+
+# The example's own step is taken out, so that each form can be tried in its place.
+grep -v '^rests_on(.*) :- rests_on(' "$example_rules" >> line
 for step in \
   'rests_on(A, B), depends_on(B, C)' 'depends_on(B, C), rests_on(A, B)' \
   'depends_on(A, B), rests_on(B, C)' 'rests_on(B, C), depends_on(A, B)' \
   'rests_on(A, B), rests_on(B, C)' 'rests_on(B, C), rests_on(A, B)'
 do
   echo "rests_on(A, C) :- $step." > step
-  expect_counts 99,999 'not run 399,999 100,002' line step --arrange --skip-original
+  expect_counts 99,999 'not run 399,999 100,002' line step --arrange --skip-original \
+    --ask 'tainted(X, S)'
 done
 
 # A question about one kind costs nothing for the others, but keeps the kinds that it rests on.

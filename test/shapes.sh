@@ -3,17 +3,14 @@
 # carelessly. Each is compared with a spelling that leaves the engine no such choice. It runs in an
 # empty folder.
 set -eu
+. "$(dirname "$0")/common.sh"
 
 # 4,000 notes, each of which cites four earlier ones. Most are reviewed, and other tags are rare.
-awk 'function below(n) { seed = seed * 16807 % 2147483647; return seed % n }
-  BEGIN {
-    seed = 2027
-    for (note = 1; note < 4000; note++) {
-      for (link = 0; link < 4; link++) printf "cites(n%d, n%d).\n", note, below(note)
-      printf "tag(n%d, topic%d).\n", note, below(4000)
-      if (below(5) > 0) printf "tag(n%d, reviewed).\n", note
-    }
-  }' > notes
+draw 'for (note = 1; note < 4000; note++) {
+  for (link = 0; link < 4; link++) printf "cites(n%d, n%d).\n", note, below(note)
+  printf "tag(n%d, topic%d).\n", note, below(4000)
+  if (below(5) > 0) printf "tag(n%d, reviewed).\n", note
+}' > notes
 
 # Prints the answers to a question about the notes, and the count that the original rules gave it.
 answers() {
