@@ -122,9 +122,9 @@ These hold for all facts, rules and questions, with and without `--arrange`. The
 files are parsed, and end before the report is written. Apart from "Names and text" below, reading
 and printing are only tested, and that includes adding up the numbers in the table.
 
-The claims take four definitions on trust. src/meaning.stet says what follows from a set of rules,
-src/relevance.stet what a question needs, src/arrangement.stet how a rule is arranged, and
-src/omission.stet which rules are left out.
+The claims take four definitions on trust, which are in src/definitions/. meaning.stet says what
+follows from a set of rules, relevance.stet what a question needs, arrangement.stet how a rule is
+arranged, and omission.stet which rules are left out.
 
 **The rewrite** (`rewrite` in src/rewrite.stet)
 

@@ -1,7 +1,7 @@
 // Arranges a rule for the arguments that its demand knows, as --arrange asks.
-import ./arrangement { Placing, has_rules, is_arranged, link_of }
+import ./definitions/arrangement { Placing, has_rules, is_arranged, link_of }
 import ./chains { from_known_end }
-import ./promises { is_demand_for }
+import ./proofs/rewrite/promises { is_demand_for }
 import ./rewrite { demand }
 import ./syntax { Atom, Pattern, Program, Relation, Rule, Term }
 

@@ -1,5 +1,5 @@
 // Finds the relations that only follow a link again and again, which can be done from either end.
-import ./arrangement { is_arranged_step, is_base, is_step, is_step_through, link_of }
+import ./definitions/arrangement { is_arranged_step, is_base, is_step, is_step_through, link_of }
 import ./syntax { Atom, Pattern, Program, Relation, Rule, Term }
 
 // Returns the relation's link if it's a chain. `stored` names the relations that have facts.

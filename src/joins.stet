@@ -1,7 +1,7 @@
 // Applies one rule to the rows that are new in one of its conditions.
 import random
 import ./rows { Offers, RowSet, is_flattened, row_is_appended }
-import ./tables {
+import ./proofs/engine/promises {
   Model, Valuation, adds_consequences, are_counts_of, conclusion_is_added, contents, first_rows,
   fits, gains, grows, is_applied, is_applied_on, is_applied_to, is_runnable, project,
 }
@@ -10,11 +10,11 @@ part batches
 part routes
 part trials
 part visits
-part proofs/batches
-part proofs/indexes
-part proofs/joins
-part proofs/plans
-part proofs/visits
+part proofs/engine/batches
+part proofs/engine/indexes
+part proofs/engine/joins
+part proofs/engine/plans
+part proofs/engine/visits
 
 // A lookup that matches this many rows is worth sifting for those that conclude something new.
 const large_group = 16

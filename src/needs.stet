@@ -1,265 +1,246 @@
-// Why the rules that are left out aren't missed: each fact that an answer rests on meets a need,
-// and a rule that can conclude such a fact stays. None of this runs.
-import ./arrangement { has_rules, is_arranged, is_used_for }
-import ./equivalence { is_copy }
-import ./meaning { Assignment, instance, value_of }
-import ./omission {
-  Asking, Needs, are_too_many, arises, arises_from, gives_rise, has_too_many_needs, is_left_out,
-  is_question_need, is_ruled_out, value_from,
+// Finds the rules that the question rules out. A condition may ask the same relation for other
+// constants than the question does, so such a rule is only left out where nothing may need it.
+// If there are too many needs to follow, every rule stays.
+import ./definitions/arrangement { has_rules, is_arranged }
+import ./arranging { arrange }
+import ./chains { chain_link }
+import ./proofs/rewrite/ruling_out {
+  arrangement_is_unique, first_arises, next_arises, none_is_missed, not_too_many,
+  too_many_are_found,
 }
-import ./omitting { Need }
-import ./promises { is_version, passes_left_to_right }
-import ./relevance { is_condition_pattern, is_question_pattern }
-import ./rewrite { Goal }
-import ./syntax { Atom, Program, Rule, Term }
-
-spec fn has_values(row: [[u8]], values: [Text?]) -> Bool {
-  row.size == values.size and every at in 0..row.size {
-    if values[at] is some(value) { row[at] == value }
-  }
+import ./definitions/omission {
+  Asking, Needs, arises, arises_from, fits, gives_rise, has_too_many_needs, is_condition_need,
+  is_left_out, is_question_need, is_ruled_out, value_from,
 }
+import ./definitions/relevance { is_question_pattern }
+import ./rewrite { Goal, specialize }
+import ./syntax { Atom, Program, Relation, Rule, Term }
 
-// The goal's version may be needed for that row.
-pub spec fn matters(row: [[u8]], goal: Goal, program: Program, asking: Asking) -> Bool {
-  any need: Need {
-    need.goal == goal and arises(need, program, asking) and has_values(row, need.values)
-  }
-}
+// The facts of a goal that have these constants. An argument that has none may be anything.
+pub data Need { goal: Goal, values: List<Text?> } where values.size == goal.known.size
 
-// Where the head of the goal's rule matters, so does each of its specialized conditions.
-pub spec fn passes_on_needs(new: Rule, goal: Goal, program: Program, asking: Asking) -> Bool {
-  every assignment: Assignment {
-    if matters(instance(new.head.terms, assignment), goal, program, asking) {
-      every atom in new.body {
-        if atom.relation.role is :specialized(known) {
-          matters(
-            instance(atom.terms, assignment),
-            Goal { name: atom.relation.name, known },
-            program,
-            asking,
-          )
-        }
-      }
-    }
-  }
-}
+const max_needs = 100_000  // This limit comes from the owner.
 
-pub proof fn first_arises(need: Need, program: Program, asking: Asking) {
-  require is_question_need(need, asking.question)
-  claim arises(need, program, asking)
+// `needs` is none if no rule is to be left out.
+pub type Omissions { asked: Need, needs: Set<Need>? }
+  claim if @needs is some(needs) { needs.size <= max_needs }
 
-  arises_by(need, Needs { items: [] }, program, asking)
-}
-
-pub proof fn next_arises(need: Need, next: Need, program: Program, asking: Asking) {
-  require arises(need, program, asking), gives_rise(need, next, program, asking.arranges)
-  claim arises(next, program, asking)
-
-  prove every earlier: Needs {
-    if arises_from(need, earlier.items, program, asking) { arises(next, program, asking) }
-  } by {
-    longer = earlier.items + [need]
-    prove longer[..earlier.items.size] == earlier.items
-    arises_by(next, Needs { items: longer }, program, asking)
-  }
-}
-
-proof fn arises_by(need: Need, earlier: Needs, program: Program, asking: Asking) {
-  require arises_from(need, earlier.items, program, asking)
-  claim arises(need, program, asking)
-}
-
-// A search that has the question's need, and can go no further, has every need.
-pub proof fn none_is_missed(
-  found: [Need],
-  need: Need,
-  earlier: [Need],
+// `goal` is the question's. `derived` names the relations that have rules, and `stored` those that
+// have facts.
+pub fn Omissions.new(
   program: Program,
-  asking: Asking,
-) {
-  require any first in found { is_question_need(first, asking.question) }
-  require every one in found {
-    every next: Need {
-      if gives_rise(one, next, program, asking.arranges) { found.has(next) }
-    }
-  }
-
-  require arises_from(need, earlier, program, asking)
-  decreases earlier.size
-  claim found.has(need)
-
-  if earlier.last() is some(last) {
-    none_is_missed(found, last, earlier[..earlier.size - 1], program, asking)
-  }
-}
-
-pub proof fn too_many_are_found(found: Needs, program: Program, asking: Asking) {
-  require are_too_many(found.items, program, asking)
-  claim has_too_many_needs(program, asking)
-}
-
-pub proof fn not_too_many(found: [Need], program: Program, asking: Asking) {
-  require found.size <= 100_000
-  require every need: Need {
-    if arises(need, program, asking) { found.has(need) }
-  }
-
-  claim not has_too_many_needs(program, asking)
-
-  prove every needs: Needs { not are_too_many(needs.items, program, asking) } by {
-    if are_too_many(needs.items, program, asking) { pigeonhole(needs.items, need => need, found) }
-  }
-}
-
-pub proof fn arrangement_is_unique(
-  one: Rule,
-  other: Rule,
-  rule: Rule,
-  known: [Bool],
-  program: Program,
-) {
-  require is_arranged(one, rule, known, program), is_arranged(other, rule, known, program)
-  claim one == other
-}
-
-pub proof fn answer_matters(goal: Goal, program: Program, asking: Asking, assignment: Assignment) {
-  require goal.name == asking.question.relation.name,
-    is_question_pattern(goal.known, asking.question)
-  claim matters(instance(asking.question.terms, assignment), goal, program, asking)
-
-  need = Need { goal, values: asking.question.terms.map(term => value_from(term, [], [])) }
-  first_arises(need, program, asking)
-}
-
-pub proof fn needed_rule_stays(
-  head: Atom,
+  question: Atom,
   goal: Goal,
-  program: Program,
-  asking: Asking,
-  assignment: Assignment,
-) {
-  require head.relation.name == goal.name,
-    matters(instance(head.terms, assignment), goal, program, asking)
-  claim not is_left_out(head, goal, program, asking)
-}
-
-proof fn value_is_right(term: Term, head: [Term], values: [Text?], assignment: Assignment) {
-  require has_values(instance(head, assignment), values)
-  decreases head.size
-  claim if value_from(term, head, values) is some(value) { value_of(term, assignment) == value }
-
-  if head.size > 0 { value_is_right(term, head[1..], values[1..], assignment) }
-}
-
-// `new` is the goal's copy of the rule.
-pub proof fn copy_passes_on_needs(
-  new: Rule,
-  rule: Rule,
-  goal: Goal,
-  program: Program,
   derived: Set<Text>,
-  asking: Asking,
-) {
-  require every name: Text { derived.has(name) == has_rules(program, name) }
-  require is_used_for(rule, goal.known, program, asking.arranges)
-  require is_version(new.head.relation, goal),
-    is_copy(new, rule, derived),
-    passes_left_to_right(new.body)
-  claim passes_on_needs(new, goal, program, asking)
+  stored: Set<Text>,
+  arranges: Bool,
+) -> Omissions {
+  proved require every rule in program.rules { rule.is_plain() }
+  proved require every name: Text { derived.has(name) == has_rules(program, name) }
+  proved require every name: Text {
+    stored.has(name) == program.facts.any(fact => fact.name == name)
+  }
 
-  prove every assignment: Assignment {
-    every need: Need {
-      every at in 0..rule.body.size {
-        if need.goal == goal
-            and arises(need, program, asking)
-            and has_values(instance(rule.head.terms, assignment), need.values)
-            and new.body[at + 1].relation.role is :specialized(known) {
-          matters(
-            instance(rule.body[at].terms, assignment),
-            Goal { name: rule.body[at].relation.name, known },
-            program,
-            asking,
-          )
-        }
+  proved require goal.name == question.relation.name, is_question_pattern(goal.known, question)
+  claim terminates
+  claim never panics
+  claim result.are_right(program, Asking { question, arranges })
+
+  spec asking = Asking { question, arranges }
+  asked = Need { goal, values: question.terms.map(term => constant_in(term)) }
+  if not program.rules.any(rule => asked.rules_out(rule.head)) {
+    return Omissions { asked, needs: none }
+  }
+
+  proof first_arises(asked, program, asking)
+  var needs = Set.of([asked]), done = 0
+  while done < needs.size {
+    decreases max_needs - done
+    invariant 0 <= done <= needs.size, needs.has(asked)
+    invariant needs.size <= max_needs  // Whatever the rules are, the search stays small.
+    invariant every need in needs { arises(need, program, asking) }
+    invariant every need in needs.keys()[..done] {
+      every next: Need {
+        if gives_rise(need, next, program, arranges) { needs.has(next) }
       }
     }
-  } by {
-    if new.body[at + 1].relation.role is :specialized(pattern) {
-      condition_matters(rule, at, pattern, need, program, asking, assignment)
+
+    found = next_needs(needs.key_at(done), program, derived, stored, arranges)
+    prove every next in found { arises(next, program, asking) } by {
+      next_arises(needs.key_at(done), next, program, asking)
     }
-  }
-}
 
-proof fn condition_matters(
-  rule: Rule,
-  at: Int,
-  known: List<Bool>,
-  need: Need,
-  program: Program,
-  asking: Asking,
-  assignment: Assignment,
-) {
-  require is_used_for(rule, need.goal.known, program, asking.arranges),
-    rule.head.relation.name == need.goal.name
-  require arises(need, program, asking),
-    has_values(instance(rule.head.terms, assignment), need.values)
-  require is_condition_pattern(known, rule, need.goal.known, at),
-    has_rules(program, rule.body[at].relation.name)
-  claim matters(
-    instance(rule.body[at].terms, assignment),
-    Goal { name: rule.body[at].relation.name, known },
-    program,
-    asking,
-  )
-
-  atom = rule.body[at]
-  next = Need {
-    goal: Goal { name: atom.relation.name, known },
-    values: atom.terms.map(term => value_from(term, rule.head.terms, need.values)),
-  }
-
-  next_arises(need, next, program, asking)
-  prove every term in atom.terms {
-    if value_from(term, rule.head.terms, need.values) is some(value) {
-      value_of(term, assignment) == value
+    needs.extend(found)
+    if needs.size > max_needs {
+      proof too_many_are_found(Needs { items: needs.keys() }, program, asking)
+      return Omissions { asked, needs: none }
     }
-  } by {
-    value_is_right(term, rule.head.terms, need.values, assignment)
-  }
-}
 
-spec fn is_unused(name: [u8], program: Program) -> Bool {
-  every rule in program.rules {
-    every atom in rule.body { atom.relation.name != name }
-  }
-}
-
-// If no condition uses the asked relation, only the question needs anything of it.
-pub proof fn only_question_is_needed(program: Program, asking: Asking) {
-  claim if is_unused(asking.question.relation.name, program)
-      and not has_too_many_needs(program, asking) {
-    every head: Atom {
-      every goal: Goal {
-        if is_ruled_out(head, asking.question) { is_left_out(head, goal, program, asking) }
-      }
-    }
-  }
-
-  if not is_unused(asking.question.relation.name, program) { return }
-  prove every need: Need {
-    every rule: Rule {
-      if is_used_for(rule, need.goal.known, program, asking.arranges) {
-        every atom in rule.body { atom.relation.name != asking.question.relation.name }
-      }
-    }
+    done += 1
   }
 
   prove every need: Need {
     every earlier: Needs {
-      if need.goal.name == asking.question.relation.name
-          and arises_from(need, earlier.items, program, asking) {
-        is_question_need(need, asking.question)
+      if arises_from(need, earlier.items, program, asking) { needs.has(need) }
+    }
+  } by {
+    none_is_missed(needs.keys(), need, earlier.items, program, asking)
+  }
+
+  proof not_too_many(needs.keys(), program, asking)
+  Omissions { asked, needs }
+}
+
+pub spec fn Omissions.are_right(self, program: Program, asking: Asking) -> Bool {
+  is_question_need(@asked, asking.question)
+    and if @needs is some(needs) {
+      not has_too_many_needs(program, asking)
+        and every need: Need { needs.has(need) == arises(need, program, asking) }
+    } else {
+      has_too_many_needs(program, asking)
+        or every rule in program.rules { not is_ruled_out(rule.head, asking.question) }
+    }
+}
+
+// Returns whether the rule with that head is left out of the goal's version.
+pub fn Omissions.has(self, head: Atom, goal: Goal) -> Bool {
+  claim every program: Program {
+    every asking: Asking {
+      if @are_right(program, asking) and (any rule in program.rules { rule.head == head }) {
+        result == is_left_out(head, goal, program, asking)
       }
     }
   }
+
+  needs = @needs else return false
+  @asked.rules_out(head) and not needs.any(need => need.goal == goal and need.fits(head))
+}
+
+// Returns what the conditions need, in each rule that fits the need.
+fn next_needs(
+  need: Need,
+  program: Program,
+  derived: Set<Text>,
+  stored: Set<Text>,
+  arranges: Bool,
+) -> List<Need> {
+  proved require every rule in program.rules { rule.is_plain() }
+  proved require every name: Text { derived.has(name) == has_rules(program, name) }
+  proved require every name: Text {
+    stored.has(name) == program.facts.any(fact => fact.name == name)
+  }
+
+  claim terminates
+  claim never panics
+  claim every next: Need {
+    result.has(next) == gives_rise(need, next, program, arranges)
+  }
+
+  goal = need.goal
+  link: Relation? = if arranges { chain_link(goal.name, program, stored) } else { none }
+  var found = List<Need>()
+  for at, rule in program.rules {
+    invariant every next in found { gives_rise(need, next, program, arranges) }
+    invariant every written in program.rules[..at] {
+      every form: Rule {
+        if fits(form.head, need)
+            and (if arranges {
+              is_arranged(form, written, goal.known, program)
+            } else {
+              form == written
+            }) {
+          has_needs_of(found, form, need, program)
+        }
+      }
+    }
+
+    if not need.fits(rule.head) { continue }
+    source = if arranges {
+      arrange(rule, goal.known, link, derived, proof_only(program))
+    } else {
+      rule
+    }
+
+    prove every form: Rule {
+      if arranges and is_arranged(form, rule, goal.known, program) { form == source }
+    } by {
+      arrangement_is_unique(form, source, rule, goal.known, program)
+    }
+
+    found.extend(condition_needs(source, need, derived, proof_only(program)))
+  }
+
+  found
+}
+
+spec fn has_needs_of(found: [Need], rule: Rule, need: Need, program: Program) -> Bool {
+  every at in 0..rule.body.size {
+    every next: Need {
+      if is_condition_need(next, rule, at, need, program) { found.has(next) }
+    }
+  }
+}
+
+fn condition_needs(
+  rule: Rule,
+  need: Need,
+  derived: Set<Text>,
+  program: ProofOnly<Program>,
+) -> List<Need> {
+  proved require rule.is_plain(), rule.head.terms.size == need.values.size
+  proved require every name: Text { derived.has(name) == has_rules(program, name) }
+  claim terminates
+  claim never panics
+  claim has_needs_of(result, rule, need, program)
+  claim every next in result {
+    any at in 0..rule.body.size { is_condition_need(next, rule, at, need, program) }
+  }
+
+  var found = List<Need>()
+  guarded = specialize(rule, need.goal.known, derived)
+  for at, atom in guarded.body[1..] {
+    :specialized(known) = atom.relation.role else continue
+    values = atom.terms.map(term => need.value_for(term, rule.head))
+    next = Need { goal: Goal { name: atom.relation.name, known }, values }
+    prove is_condition_need(next, rule, at, need, program)
+    found.push(next)
+  }
+
+  found
+}
+
+fn Need.fits(self, head: Atom) -> Bool { @is_about(head) and not @differs_from(head) }
+
+fn Need.rules_out(self, head: Atom) -> Bool { @is_about(head) and @differs_from(head) }
+
+fn Need.is_about(self, head: Atom) -> Bool {
+  head.relation.name == @goal.name and head.terms.size == @values.size
+}
+
+fn Need.differs_from(self, head: Atom) -> Bool {
+  proved require @is_about(head)
+  claim result == not fits(head, self)
+
+  for at, term in head.terms {
+    if term is :constant(text) and @values[at] is some(value) and text != value { return true }
+  }
+
+  false
+}
+
+// Returns the constant that a condition's term has to be, where the rule's head meets the need.
+fn Need.value_for(self, term: Term, head: Atom) -> Text? {
+  proved require head.terms.size == @values.size
+  claim result == value_from(term, head.terms, @values)
+
+  if term is :constant(text) { return text }
+  for at, other in head.terms {
+    if other == term and @values[at] is some(value) { return value }
+  }
+
+  none
+}
+
+fn constant_in(term: Term) -> Text? {
+  if term is :constant(text) { text } else { none }
 }

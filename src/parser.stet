@@ -1,6 +1,6 @@
 // Reads facts, rules and questions from text.
 import scan
-import ./quoting { constant_at, escape_at, plain_run_is_itself, prefixed, unquoted }
+import ./proofs/quoting { constant_at, escape_at, plain_run_is_itself, prefixed, unquoted }
 import ./syntax {
   Atom, Fact, Program, Question, Relation, Rule, Term, is_bare_constant, translation_mark,
   word_bytes,

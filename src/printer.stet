@@ -1,6 +1,6 @@
 // Writes facts, rules and questions in the form that the parser reads.
 import ./naming { Naming }
-import ./quoting {
+import ./proofs/quoting {
   Reading, Suffix, escape_at, escape_stands_for, plain_run_is_itself, prefixed, quotes_read_back,
   reads_back_as, spellings_join, stands_for, unquoted,
 }

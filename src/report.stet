@@ -1,7 +1,7 @@
 // Writes what the command prints. It's passed to `add` in pieces, since it may be very long.
 import unicode
 import ./engine { Answers, Constants, Outcome }
-import ./meaning { are_answers }
+import ./definitions/meaning { are_answers }
 import ./naming { Naming }
 import ./printer
 import ./rewrite { rewrite }

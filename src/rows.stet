@@ -2,7 +2,7 @@
 // consequences, which is too many to allocate one at a time.
 import bitset { BitSet }
 
-part gaps, proofs/rows
+part gaps, proofs/engine/rows
 
 pub type RowSet {
   pub readonly width: Size,

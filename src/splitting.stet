@@ -4,13 +4,13 @@
 //
 // A partial relation never has more facts than one of its conditions does. Like an index, it's
 // neither printed nor counted.
-import ./meaning {
+import ./definitions/meaning {
   Assignment, Derivation, Row, Step, concludes, follows, given_follows, holds, instance, is_given,
   is_shown, is_valid, rule_applies, value_of,
 }
 import ./syntax { Atom, Fact, Program, Relation, Rule, Term }
 
-part proofs/splitting
+part proofs/engine/splitting
 
 // `branch` has some of a rule's conditions. `trunk` is the rule with the branch's head for those.
 data Split { trunk: Rule, branch: Rule }

@@ -1,23 +1,23 @@
 // The proof that rules with the shape of a magic sets rewrite give the original rules' answers.
-// It holds for any order of a rule's conditions and any form of a chain's step, and needs.stet says
-// why it survives the rules that are left out. None of this runs.
+// It holds for any order of a rule's conditions and any form of a chain's step, and ruling_out.stet
+// says why it survives the rules that are left out. None of this runs.
 //
 // `out` is the rewritten rules, and `derived` has the name of each relation that has rules.
-import ./arrangement { link_of }
-import ./meaning {
+import ../../definitions/arrangement { link_of }
+import ../../definitions/meaning {
   Assignment, Derivation, Step, concludes, follows, given_follows, holds, instance, is_given,
   is_shown, is_valid, rule_applies,
 }
-import ./needs { answer_matters, matters, needed_rule_stays, passes_on_needs }
-import ./omission { Asking, is_left_out }
+import ./ruling_out { answer_matters, matters, needed_rule_stays, passes_on_needs }
+import ../../definitions/omission { Asking, is_left_out }
 import ./paths {
   Path, any_form_builds, builds, can_replace, chain_has_path, conditions_are_familiar, connects,
   is_chain, is_part_of, replacement_applies, some_rule_suits, suits,
 }
 import ./promises { is_demand_for, is_rule_for, is_version, known_only, starts_with_demand }
-import ./relevance { is_question_pattern }
-import ./rewrite { Goal }
-import ./syntax { Atom, Program, Relation, Rule, Term }
+import ../../definitions/relevance { is_question_pattern }
+import ../../rewrite { Goal }
+import ../../syntax { Atom, Program, Relation, Rule, Term }
 
 pub spec fn stands_for(new: Atom, atom: Atom, derived: Set<Text>) -> Bool {
   new.terms == atom.terms

@@ -1,6 +1,6 @@
 // The words in which the engine makes its claims about tables of numbers. None of this runs.
-import ./joins { Access, CompiledRule }
-import ./rows { RowSet }
+import ../../joins { Access, CompiledRule }
+import ../../rows { RowSet }
 
 // No row has been lost or moved.
 pub spec fn grows(before: [RowSet], after: [RowSet]) -> Bool {

@@ -1,13 +1,13 @@
 // Why an arranged rule can replace the one that was written. A chain holds just where a path of its
 // links does, and each form of step can build any path from shorter ones. None of this runs.
-import ./arrangement {
+import ../../definitions/arrangement {
   has_form, is_arranged, is_base, is_step, is_step_through, is_used_for, link_of,
 }
-import ./meaning {
+import ../../definitions/meaning {
   Assignment, Derivation, Step, are_shown, concludes, conditions_are_shown, follows, holds,
   instance, is_shown, is_valid, rule_applies, value_of,
 }
-import ./syntax { Atom, Fact, Program, Relation, Rule, Term }
+import ../../syntax { Atom, Fact, Program, Relation, Rule, Term }
 
 // The rules have the same conditions in any order, or are two forms of a chain's step.
 pub spec fn can_replace(new: Rule, rule: Rule, program: Program) -> Bool {

@@ -1,7 +1,7 @@
 // The words in which rewrite.stet makes its claims. None of this runs.
-import ./omission { Asking, is_left_out }
-import ./rewrite { Goal }
-import ./syntax { Atom, Program, Relation, Rule, Term }
+import ../../definitions/omission { Asking, is_left_out }
+import ../../rewrite { Goal }
+import ../../syntax { Atom, Program, Relation, Rule, Term }
 
 // Returns the items at the positions that are known.
 pub spec fn known_only<T: Exact>(items: [T], known: [Bool]) -> [T] {

@@ -1,8 +1,8 @@
 // What it means to arrange a rule for a pattern, for claims. It shares no code with the arranging
 // itself, and none of it runs.
-import ./equivalence { passes_on_facts }
-import ./promises { is_supplied, known_only }
-import ./syntax { Atom, Program, Relation, Rule, Term }
+import ../proofs/rewrite/equivalence { passes_on_facts }
+import ../proofs/rewrite/promises { is_supplied, known_only }
+import ../syntax { Atom, Program, Relation, Rule, Term }
 
 pub spec fn has_rules(program: Program, name: [u8]) -> Bool {
   any rule in program.rules { rule.head.relation.name == name }

@@ -4,9 +4,9 @@
 import ./arrangement { is_used_for }
 import ./meaning { Assignment, follows, holds, instance, is_given }
 import ./omission { Asking, is_left_out }
-import ./promises { is_rule_for, is_supplied, known_only }
-import ./rewrite { Goal }
-import ./syntax { Atom, Program, Relation, Rule }
+import ../proofs/rewrite/promises { is_rule_for, is_supplied, known_only }
+import ../rewrite { Goal }
+import ../syntax { Atom, Program, Relation, Rule }
 
 // A request for the facts of a relation that have `values` as their known arguments.
 pub spec data Request { name: List<u8>, known: List<Bool>, values: List<List<u8>> }

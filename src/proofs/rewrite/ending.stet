@@ -1,11 +1,11 @@
 // The proof that the rewrite ends: no goal is found twice, and there are only so many that it could
 // find. None of this runs.
-import ./arrangement { is_used_for }
+import ../../definitions/arrangement { is_used_for }
 import ./paths { is_familiar, used_rule_is_familiar }
 import ./promises { are_distinct }
-import ./relevance { are_reached }
-import ./rewrite { Goal }
-import ./syntax { Atom, Program, Rule }
+import ../../definitions/relevance { are_reached }
+import ../../rewrite { Goal }
+import ../../syntax { Atom, Program, Rule }
 
 spec data PossibleGoal { name: List<u8>, known: List<Bool> }
 

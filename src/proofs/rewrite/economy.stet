@@ -2,20 +2,20 @@
 // this runs.
 //
 // `out` is the rewritten rules, and `derived` has the name of each relation that has rules.
-import ./arrangement { is_used_for }
+import ../../definitions/arrangement { is_used_for }
 import ./equivalence { are_faithful, is_copy, known_values, nothing_is_invented, stands_for }
-import ./meaning {
+import ../../definitions/meaning {
   Assignment, Derivation, Step, concludes, follows, holds, instance, is_given, is_shown, is_valid,
 }
-import ./omission { Asking, is_left_out }
+import ../../definitions/omission { Asking, is_left_out }
 import ./paths { used_rule_is_familiar }
 import ./promises { is_demand_for, known_only, passes_left_to_right }
-import ./relevance {
+import ../../definitions/relevance {
   Request, Trail, Visit, is_condition_pattern, is_needed, is_question_pattern, is_relevant,
   leads_to, makes_request,
 }
-import ./rewrite { Goal }
-import ./syntax { Atom, Program, Relation, Rule, Term }
+import ../../rewrite { Goal }
+import ../../syntax { Atom, Program, Relation, Rule, Term }
 
 pub spec fn demands_question(new: Rule, question: Atom) -> Bool {
   new.head.relation.role is :demand(known)

@@ -1,5 +1,5 @@
 // What facts and rules mean, for claims. None of this runs, and it knows nothing of the rewrite.
-import ./syntax { Atom, Fact, Relation, Rule, Term }
+import ../syntax { Atom, Fact, Relation, Rule, Term }
 
 // A value for every variable. Those past the end of the list have the empty text.
 pub spec data Assignment { values: List<List<u8>> }

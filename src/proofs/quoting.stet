@@ -1,6 +1,6 @@
 // What a constant's spelling means. The parser claims to read it this way, and the printer to write
 // what reads back. None of this runs.
-import ./syntax { word_bytes }
+import ../syntax { word_bytes }
 
 // A constant's text, and what comes after its spelling.
 pub spec data Reading { text: List<u8>, rest: List<u8> }
