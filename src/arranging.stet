@@ -1,6 +1,6 @@
 // Arranges a rule for the arguments that its demand knows, as --arrange asks.
-import ./definitions/arrangement { Placing, has_rules, is_arranged, link_of }
 import ./chains { from_known_end }
+import ./definitions/arrangement { Placing, has_rules, is_arranged, link_of }
 import ./proofs/rewrite/promises { is_demand_for }
 import ./rewrite { demand }
 import ./syntax { Atom, Pattern, Program, Relation, Rule, Term }

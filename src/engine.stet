@@ -1,16 +1,17 @@
 // Runs a set of rules bottom-up, until nothing new follows, and then answers a question.
-import ./joins { Access, Batch, CompiledRule, Indexes, indexes_still_fit }
 import ./definitions/meaning {
-  Assignment, Derivation, Row, Rows, Step, are_answers, concludes, follows, given_follows, instance,
-  is_derived_count, is_given, is_instance_of, is_shown, is_valid, rule_applies, value_of,
+  Assignment, Derivation, Row, Rows, Step, are_answers, concludes, follows, instance,
+  is_derived_count, is_given, is_instance_of, is_shown, is_valid, value_of,
 }
-import ./rows { RowSet, is_flattened, row_is_appended }
-import ./splitting { split_rules }
-import ./syntax { Atom, Fact, Program, Question, Relation, Rule, Term }
+import ./joins { Access, Batch, CompiledRule, Indexes, indexes_still_fit }
+import ./proofs/derivations { given_follows, rule_applies }
 import ./proofs/engine/promises {
   Model, Valuation, adds_consequences, are_counts_of, conclusion_is_added, contents, first_rows,
   fits, gains, grows, is_applied, is_applied_to, is_runnable, project,
 }
+import ./rows { RowSet, is_flattened, row_is_appended }
+import ./splitting { split_rules }
+import ./syntax { Atom, Fact, Program, Question, Relation, Rule, Term }
 
 part proofs/engine/consequences
 part proofs/engine/encoding

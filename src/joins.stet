@@ -1,10 +1,10 @@
 // Applies one rule to the rows that are new in one of its conditions.
 import random
-import ./rows { Offers, RowSet, is_flattened, row_is_appended }
 import ./proofs/engine/promises {
   Model, Valuation, adds_consequences, are_counts_of, conclusion_is_added, contents, first_rows,
   fits, gains, grows, is_applied, is_applied_on, is_applied_to, is_runnable, project,
 }
+import ./rows { Offers, RowSet, is_flattened }
 
 part batches
 part routes

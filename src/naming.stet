@@ -1,7 +1,7 @@
 // Chooses the names under which the rewrite's helper relations are printed.
+import ./proofs/rewrite/vocabulary { has_name, is_in_use, is_mentioned }
 import ./rewrite { Goal }
 import ./syntax { Pattern, Program, Question, Relation }
-import ./proofs/rewrite/vocabulary { has_name, is_in_use, is_mentioned }
 
 pub type Naming { helpers: Map<Relation, Text> = Map() }
 

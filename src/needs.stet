@@ -1,18 +1,18 @@
 // Finds the rules that the question rules out. A condition may ask the same relation for other
 // constants than the question does, so such a rule is only left out where nothing may need it.
 // If there are too many needs to follow, every rule stays.
-import ./definitions/arrangement { has_rules, is_arranged }
 import ./arranging { arrange }
 import ./chains { chain_link }
-import ./proofs/rewrite/ruling_out {
-  arrangement_is_unique, first_arises, next_arises, none_is_missed, not_too_many,
-  too_many_are_found,
-}
+import ./definitions/arrangement { has_rules, is_arranged }
 import ./definitions/omission {
   Asking, Needs, arises, arises_from, fits, gives_rise, has_too_many_needs, is_condition_need,
   is_left_out, is_question_need, is_ruled_out, value_from,
 }
 import ./definitions/relevance { is_question_pattern }
+import ./proofs/rewrite/ruling_out {
+  arrangement_is_unique, first_arises, next_arises, none_is_missed, not_too_many,
+  too_many_are_found,
+}
 import ./rewrite { Goal, specialize }
 import ./syntax { Atom, Program, Relation, Rule, Term }
 

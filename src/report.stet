@@ -1,7 +1,7 @@
 // Writes what the command prints. It's passed to `add` in pieces, since it may be very long.
 import unicode
-import ./engine { Answers, Constants, Outcome }
 import ./definitions/meaning { are_answers }
+import ./engine { Answers, Constants, Outcome }
 import ./naming { Naming }
 import ./printer
 import ./rewrite { rewrite }

@@ -1,29 +1,30 @@
 // The magic sets rewrite, which passes known arguments through each rule from left to right.
-import ./definitions/arrangement { has_rules, keeps_arrangement, mirrors }
 import ./arranging { arrange }
 import ./chains { chain_link }
+import ./definitions/arrangement { has_rules }
+import ./definitions/meaning { Assignment, Row, follows, holds }
+import ./definitions/omission { Asking, has_too_many_needs, is_ruled_out }
+import ./definitions/relevance {
+  are_reached, calls, is_relevant, is_supplied, known_only, works_for,
+}
+import ./needs { Omissions }
 import ./proofs/rewrite/economy {
-  demands_are_for_conditions, demands_used_condition, has_owner, is_cut_from, is_sparing,
-  only_relevant_follows,
+  demands_are_for_conditions, demands_used_condition, is_sparing, only_relevant_follows,
 }
 import ./proofs/rewrite/ending { goals_are_bounded, possible_goals }
 import ./proofs/rewrite/equivalence {
   asks_for, copy_is_added, has_copies, has_facts_rule, holds_if_given, is_copy, is_faithful,
-  is_rewrite, passes_on_facts, same_answers, serves, still_serves,
+  is_rewrite, same_answers, serves, still_serves,
 }
-import ./definitions/meaning { Assignment, Row, follows, holds }
-import ./proofs/rewrite/ruling_out { copy_passes_on_needs, only_question_is_needed }
-import ./definitions/omission { Asking, has_too_many_needs, is_ruled_out }
-import ./needs { Omissions }
 import ./proofs/rewrite/paths { arranged_can_replace, can_replace, conditions_are_familiar }
 import ./proofs/rewrite/promises {
-  are_distinct, full_count, is_among, is_demand_for, is_demand_of, is_supplied, is_version,
-  known_only, passes_left_to_right, respects_known, should_stay, source_count, stays_in,
-  version_rule_count,
+  are_distinct, full_count, has_owner, is_among, is_cut_from, is_demand_for, is_demand_of,
+  is_version, keeps_arrangement, mirrors, passes_left_to_right, passes_on_facts, respects_known,
+  should_stay, source_count, stays_in, version_rule_count,
 }
-import ./definitions/relevance { are_reached, calls, is_relevant, works_for }
-import ./syntax { Atom, Pattern, Program, Question, Relation, Rule, Term }
+import ./proofs/rewrite/ruling_out { copy_passes_on_needs, only_question_is_needed }
 import ./proofs/rewrite/vocabulary { are_in_use, conditions_are_provided, is_in_use, is_provided }
+import ./syntax { Atom, Pattern, Program, Question, Relation, Rule, Term }
 
 // A relation that's wanted with one pattern of known arguments.
 pub data Goal { name: Text, known: Pattern }

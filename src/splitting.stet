@@ -5,9 +5,10 @@
 // A partial relation never has more facts than one of its conditions does. Like an index, it's
 // neither printed nor counted.
 import ./definitions/meaning {
-  Assignment, Derivation, Row, Step, concludes, follows, given_follows, holds, instance, is_given,
-  is_shown, is_valid, rule_applies, value_of,
+  Assignment, Derivation, Row, Step, concludes, follows, holds, instance, is_given, is_shown,
+  is_valid, value_of,
 }
+import ./proofs/derivations { given_follows, rule_applies }
 import ./syntax { Atom, Fact, Program, Relation, Rule, Term }
 
 part proofs/engine/splitting

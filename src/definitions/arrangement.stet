@@ -1,8 +1,7 @@
 // What it means to arrange a rule for a pattern, for claims. It shares no code with the arranging
 // itself, and none of it runs.
-import ../proofs/rewrite/equivalence { passes_on_facts }
-import ../proofs/rewrite/promises { is_supplied, known_only }
 import ../syntax { Atom, Program, Relation, Rule, Term }
+import ./relevance { is_supplied, known_only }
 
 pub spec fn has_rules(program: Program, name: [u8]) -> Bool {
   any rule in program.rules { rule.head.relation.name == name }
@@ -137,26 +136,5 @@ pub spec fn is_arranged(new: Rule, rule: Rule, known: [Bool], program: Program) 
 pub spec fn is_used_for(rule: Rule, known: [Bool], program: Program, arranges: Bool) -> Bool {
   any written in program.rules {
     if arranges { is_arranged(rule, written, known, program) } else { rule == written }
-  }
-}
-
-// After its demand, the new rule has the rule's conditions in their order, with the same variables.
-pub spec fn mirrors(new: Rule, rule: Rule) -> Bool {
-  new.head.relation.name == rule.head.relation.name
-    and new.head.terms == rule.head.terms
-    and new.names == rule.names
-    and new.body.size == rule.body.size + 1
-    and every at, atom in rule.body {
-      new.body[at + 1].relation.name == atom.relation.name and new.body[at + 1].terms == atom.terms
-    }
-}
-
-// A specialized rule passes on given facts, or else is one of the user's as it's used for its
-// pattern.
-pub spec fn keeps_arrangement(new: Rule, program: Program, arranges: Bool) -> Bool {
-  if new.head.relation.role is :specialized(known) {
-    passes_on_facts(new) or any rule: Rule {
-      is_used_for(rule, known, program, arranges) and mirrors(new, rule)
-    }
   }
 }

@@ -1,10 +1,10 @@
 // Which rules are left out, for claims. It's defined from the user's own rules and the question,
 // and shares no code with the search for them. None of this runs.
-import ./arrangement { has_rules, is_used_for }
-import ../needs as omitting { Need }
-import ./relevance { is_condition_pattern, is_question_pattern }
+import ../needs { Need }
 import ../rewrite { Goal }
 import ../syntax { Atom, Program, Rule, Term }
+import ./arrangement { has_rules, is_used_for }
+import ./relevance { is_condition_pattern, is_question_pattern }
 
 pub spec data Asking { question: Atom, arranges: Bool }
 

@@ -1,12 +1,11 @@
 // What a question needs, for claims. It's defined from the user's own rules, by working back from
 // the question, and knows nothing of the rules that the rewrite writes. If `arranges` is set, each
 // rule is taken as it's arranged for the request. None of this runs.
+import ../rewrite { Goal }
+import ../syntax { Atom, Program, Relation, Rule, Term }
 import ./arrangement { is_used_for }
 import ./meaning { Assignment, follows, holds, instance, is_given }
 import ./omission { Asking, is_left_out }
-import ../proofs/rewrite/promises { is_rule_for, is_supplied, known_only }
-import ../rewrite { Goal }
-import ../syntax { Atom, Program, Relation, Rule }
 
 // A request for the facts of a relation that have `values` as their known arguments.
 pub spec data Request { name: List<u8>, known: List<Bool>, values: List<List<u8>> }
@@ -15,6 +14,17 @@ pub spec data Request { name: List<u8>, known: List<Bool>, values: List<List<u8>
 pub spec data Visit { request: Request, rule: Rule, assignment: Assignment, at: Int }
 
 pub spec data Trail { visits: List<Visit> }
+
+// Returns the items at the positions that are known.
+pub spec fn known_only<T: Exact>(items: [T], known: [Bool]) -> [T] {
+  if items.size == 0 or known.size != items.size { return [] }
+  last = items.size - 1
+  known_only(items[..last], known[..last]) + if known[last] { [items[last]] } else { [] }
+}
+
+pub spec fn is_supplied(term: Term, conditions: [Atom]) -> Bool {
+  term is :variable(_) and any atom in conditions { atom.terms.has(term) }
+}
 
 pub spec fn is_request_for(request: Request, atom: Atom, assignment: Assignment) -> Bool {
   request.name == atom.relation.name
@@ -93,6 +103,10 @@ pub spec fn is_relevant(
       })
     :partial(_) => false
   }
+}
+
+pub spec fn is_rule_for(rule: Rule, goal: Goal) -> Bool {
+  rule.head.relation.name == goal.name and rule.head.terms.size == goal.known.size
 }
 
 // One of the goal's remaining rules has a condition that wants `next`, whatever the facts are.

@@ -3,19 +3,19 @@
 //
 // `out` is the rewritten rules, and `derived` has the name of each relation that has rules.
 import ../../definitions/arrangement { is_used_for }
-import ./equivalence { are_faithful, is_copy, known_values, nothing_is_invented, stands_for }
 import ../../definitions/meaning {
   Assignment, Derivation, Step, concludes, follows, holds, instance, is_given, is_shown, is_valid,
 }
 import ../../definitions/omission { Asking, is_left_out }
-import ./paths { used_rule_is_familiar }
-import ./promises { is_demand_for, known_only, passes_left_to_right }
 import ../../definitions/relevance {
   Request, Trail, Visit, is_condition_pattern, is_needed, is_question_pattern, is_relevant,
-  leads_to, makes_request,
+  known_only, leads_to, makes_request,
 }
 import ../../rewrite { Goal }
 import ../../syntax { Atom, Program, Relation, Rule, Term }
+import ./equivalence { are_faithful, is_copy, known_values, nothing_is_invented, stands_for }
+import ./paths { used_rule_is_familiar }
+import ./promises { is_cut_from, is_demand_for, passes_left_to_right }
 
 pub spec fn demands_question(new: Rule, question: Atom) -> Bool {
   new.head.relation.role is :demand(known)
@@ -62,24 +62,6 @@ pub spec fn is_sparing(
   if new.head.relation.role is :demand(_) {
     demands_question(new, question)
       or demands_used_condition(new, program, Asking { question, arranges }, derived)
-  }
-}
-
-// The new rule demands a specialized condition of the body, given all the conditions before it.
-pub spec fn is_cut_from(new: Rule, body: [Atom]) -> Bool {
-  at = new.body.size
-  at < body.size
-    and new.body == body[..at]
-    and body[at].relation.role is :specialized(known)
-    and is_demand_for(new.head, body[at], known)
-}
-
-// If the new rule is a demand, it's for a condition of one of the specialized rules.
-pub spec fn has_owner(new: Rule, out: [Rule]) -> Bool {
-  if new.head.relation.role is :demand(_) {
-    any owner in out {
-      owner.head.relation.role is :specialized(_) and is_cut_from(new, owner.body)
-    }
   }
 }
 

@@ -1,11 +1,11 @@
 // The proof that the rewrite ends: no goal is found twice, and there are only so many that it could
 // find. None of this runs.
 import ../../definitions/arrangement { is_used_for }
-import ./paths { is_familiar, used_rule_is_familiar }
-import ./promises { are_distinct }
 import ../../definitions/relevance { are_reached }
 import ../../rewrite { Goal }
 import ../../syntax { Atom, Program, Rule }
+import ./paths { is_familiar, used_rule_is_familiar }
+import ./promises { are_distinct }
 
 spec data PossibleGoal { name: List<u8>, known: List<Bool> }
 

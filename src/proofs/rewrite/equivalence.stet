@@ -5,19 +5,19 @@
 // `out` is the rewritten rules, and `derived` has the name of each relation that has rules.
 import ../../definitions/arrangement { link_of }
 import ../../definitions/meaning {
-  Assignment, Derivation, Step, concludes, follows, given_follows, holds, instance, is_given,
-  is_shown, is_valid, rule_applies,
+  Assignment, Derivation, Step, concludes, follows, holds, instance, is_given, is_shown, is_valid,
 }
-import ./ruling_out { answer_matters, matters, needed_rule_stays, passes_on_needs }
 import ../../definitions/omission { Asking, is_left_out }
+import ../../definitions/relevance { is_question_pattern, is_rule_for, known_only }
+import ../../rewrite { Goal }
+import ../../syntax { Atom, Program, Relation, Rule, Term }
+import ../derivations { given_follows, rule_applies }
 import ./paths {
   Path, any_form_builds, builds, can_replace, chain_has_path, conditions_are_familiar, connects,
   is_chain, is_part_of, replacement_applies, some_rule_suits, suits,
 }
-import ./promises { is_demand_for, is_rule_for, is_version, known_only, starts_with_demand }
-import ../../definitions/relevance { is_question_pattern }
-import ../../rewrite { Goal }
-import ../../syntax { Atom, Program, Relation, Rule, Term }
+import ./promises { is_demand_for, is_version, passes_on_facts, starts_with_demand }
+import ./ruling_out { answer_matters, matters, needed_rule_stays, passes_on_needs }
 
 pub spec fn stands_for(new: Atom, atom: Atom, derived: Set<Text>) -> Bool {
   new.terms == atom.terms
@@ -35,16 +35,6 @@ pub spec fn is_copy(new: Rule, rule: Rule, derived: Set<Text>) -> Bool {
     and starts_with_demand(new)
     and new.body.size == rule.body.size + 1
     and every at in 0..rule.body.size { stands_for(new.body[at + 1], rule.body[at], derived) }
-}
-
-pub spec fn passes_on_facts(new: Rule) -> Bool {
-  new.body.size == 2
-    and starts_with_demand(new)
-    and new.body[1].relation == Relation { name: new.head.relation.name }
-    and new.body[1].terms == new.head.terms
-    and every at in 0..new.head.terms.size {
-      new.head.terms[at] is :variable(number) and number == at
-    }
 }
 
 // The rule concludes nothing that the user's rules wouldn't, apart from demands.

@@ -4,10 +4,11 @@ import ../../definitions/arrangement {
   has_form, is_arranged, is_base, is_step, is_step_through, is_used_for, link_of,
 }
 import ../../definitions/meaning {
-  Assignment, Derivation, Step, are_shown, concludes, conditions_are_shown, follows, holds,
-  instance, is_shown, is_valid, rule_applies, value_of,
+  Assignment, Derivation, Step, are_shown, concludes, follows, holds, instance, is_shown, is_valid,
+  value_of,
 }
 import ../../syntax { Atom, Fact, Program, Relation, Rule, Term }
+import ../derivations { conditions_are_shown, rule_applies }
 
 // The rules have the same conditions in any order, or are two forms of a chain's step.
 pub spec fn can_replace(new: Rule, rule: Rule, program: Program) -> Bool {

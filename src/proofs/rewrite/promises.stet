@@ -1,24 +1,15 @@
 // The words in which rewrite.stet makes its claims. None of this runs.
+import ../../definitions/arrangement { is_used_for }
 import ../../definitions/omission { Asking, is_left_out }
+import ../../definitions/relevance { is_rule_for, is_supplied, known_only }
 import ../../rewrite { Goal }
-import ../../syntax { Atom, Program, Relation, Rule, Term }
-
-// Returns the items at the positions that are known.
-pub spec fn known_only<T: Exact>(items: [T], known: [Bool]) -> [T] {
-  if items.size == 0 or known.size != items.size { return [] }
-  last = items.size - 1
-  known_only(items[..last], known[..last]) + if known[last] { [items[last]] } else { [] }
-}
+import ../../syntax { Atom, Program, Relation, Rule }
 
 pub spec fn is_demand_for(asked: Atom, atom: Atom, known: [Bool]) -> Bool {
   asked.relation.name == atom.relation.name
     and asked.relation.role is :demand(pattern)
     and pattern == known
     and asked.terms == known_only(atom.terms, known)
-}
-
-pub spec fn is_supplied(term: Term, conditions: [Atom]) -> Bool {
-  term is :variable(_) and any atom in conditions { atom.terms.has(term) }
 }
 
 // A specialized condition's known arguments are just those that the earlier conditions supply.
@@ -62,10 +53,6 @@ pub spec fn is_demand_of(relation: Relation, goal: Goal) -> Bool {
   relation.name == goal.name and relation.role is :demand(known) and known == goal.known
 }
 
-pub spec fn is_rule_for(rule: Rule, goal: Goal) -> Bool {
-  rule.head.relation.name == goal.name and rule.head.terms.size == goal.known.size
-}
-
 // The number of rules that have the goal's specialized relation as their head.
 pub spec fn version_rule_count(rules: [Rule], goal: Goal) -> Int {
   rules.count(rule => is_version(rule.head.relation, goal))
@@ -102,4 +89,53 @@ pub spec fn are_distinct(goals: [Goal]) -> Bool {
 // If the relation is a demand, it's for one of the goals.
 pub spec fn is_among(relation: Relation, goals: [Goal]) -> Bool {
   if relation.role is :demand(known) { goals.has(Goal { name: relation.name, known }) }
+}
+
+pub spec fn passes_on_facts(new: Rule) -> Bool {
+  new.body.size == 2
+    and starts_with_demand(new)
+    and new.body[1].relation == Relation { name: new.head.relation.name }
+    and new.body[1].terms == new.head.terms
+    and every at in 0..new.head.terms.size {
+      new.head.terms[at] is :variable(number) and number == at
+    }
+}
+
+// After its demand, the new rule has the rule's conditions in their order, with the same variables.
+pub spec fn mirrors(new: Rule, rule: Rule) -> Bool {
+  new.head.relation.name == rule.head.relation.name
+    and new.head.terms == rule.head.terms
+    and new.names == rule.names
+    and new.body.size == rule.body.size + 1
+    and every at, atom in rule.body {
+      new.body[at + 1].relation.name == atom.relation.name and new.body[at + 1].terms == atom.terms
+    }
+}
+
+// A specialized rule passes on given facts, or else is one of the user's as it's used for its
+// pattern.
+pub spec fn keeps_arrangement(new: Rule, program: Program, arranges: Bool) -> Bool {
+  if new.head.relation.role is :specialized(known) {
+    passes_on_facts(new) or any rule: Rule {
+      is_used_for(rule, known, program, arranges) and mirrors(new, rule)
+    }
+  }
+}
+
+// The new rule demands a specialized condition of the body, given all the conditions before it.
+pub spec fn is_cut_from(new: Rule, body: [Atom]) -> Bool {
+  at = new.body.size
+  at < body.size
+    and new.body == body[..at]
+    and body[at].relation.role is :specialized(known)
+    and is_demand_for(new.head, body[at], known)
+}
+
+// If the new rule is a demand, it's for a condition of one of the specialized rules.
+pub spec fn has_owner(new: Rule, out: [Rule]) -> Bool {
+  if new.head.relation.role is :demand(_) {
+    any owner in out {
+      owner.head.relation.role is :specialized(_) and is_cut_from(new, owner.body)
+    }
+  }
 }

@@ -1,17 +1,17 @@
 // Why the rules that are left out aren't missed: each fact that an answer rests on meets a need,
 // and a rule that can conclude such a fact stays. None of this runs.
 import ../../definitions/arrangement { has_rules, is_arranged, is_used_for }
-import ./equivalence { is_copy }
 import ../../definitions/meaning { Assignment, instance, value_of }
 import ../../definitions/omission {
   Asking, Needs, are_too_many, arises, arises_from, gives_rise, has_too_many_needs, is_left_out,
   is_question_need, is_ruled_out, value_from,
 }
-import ../../needs as omitting { Need }
-import ./promises { is_version, passes_left_to_right }
 import ../../definitions/relevance { is_condition_pattern, is_question_pattern }
+import ../../needs { Need }
 import ../../rewrite { Goal }
 import ../../syntax { Atom, Program, Rule, Term }
+import ./equivalence { is_copy }
+import ./promises { is_version, passes_left_to_right }
 
 spec fn has_values(row: [[u8]], values: [Text?]) -> Bool {
   row.size == values.size and every at in 0..row.size {

@@ -1,9 +1,9 @@
 // Which relations the rewritten rules may use, for claims about their names. None of this runs.
+import ../../rewrite { Goal }
+import ../../syntax { Program, Question, Relation, Rule }
 import ./equivalence { asks_for, is_copy }
 import ./paths { is_familiar }
 import ./promises { is_demand_of, is_version }
-import ../../rewrite { Goal }
-import ../../syntax { Program, Question, Relation, Rule }
 
 pub spec fn has_name(rule: Rule, name: [u8]) -> Bool {
   rule.head.relation.name == name or any atom in rule.body { atom.relation.name == name }
