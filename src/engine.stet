@@ -1,6 +1,6 @@
 // Runs a set of rules bottom-up, until nothing new follows, and then answers a question.
 import ./definitions/meaning {
-  Assignment, Derivation, Row, Rows, Step, are_answers, concludes, follows, instance,
+  Assignment, Derivation, Inference, Row, Rows, are_answers, concludes, follows, instance,
   is_derived_count, is_given, is_instance_of, is_shown, is_valid, value_of,
 }
 import ./joins { Access, Batch, CompiledRule, Indexes, indexes_still_fit }

@@ -5,7 +5,7 @@
 // A partial relation never has more facts than one of its conditions does. Like an index, it's
 // neither printed nor counted.
 import ./definitions/meaning {
-  Assignment, Derivation, Row, Step, concludes, follows, holds, instance, is_given, is_shown,
+  Assignment, Derivation, Inference, Row, concludes, follows, holds, instance, is_given, is_shown,
   is_valid, value_of,
 }
 import ./proofs/derivations { given_follows, rule_applies }

@@ -8,9 +8,9 @@ pub spec data Assignment { values: List<List<u8>> }
 pub spec data Row { values: List<List<u8>> }
 
 // One use of a rule, with values for its variables.
-pub spec data Step { rule: Rule, assignment: Assignment }
+pub spec data Inference { rule: Rule, assignment: Assignment }
 
-pub spec data Derivation { steps: List<Step> }
+pub spec data Derivation { steps: List<Inference> }
 
 pub spec fn value_of(term: Term, assignment: Assignment) -> [u8] {
   match term {
@@ -28,15 +28,20 @@ pub spec fn is_given(facts: [Fact], relation: Relation, row: [[u8]]) -> Bool {
     and any fact in facts { fact.name == relation.name and fact.values == row }
 }
 
-pub spec fn concludes(step: Step, relation: Relation, row: [[u8]]) -> Bool {
+pub spec fn concludes(step: Inference, relation: Relation, row: [[u8]]) -> Bool {
   step.rule.head.relation == relation and instance(step.rule.head.terms, step.assignment) == row
 }
 
-pub spec fn is_shown(facts: [Fact], steps: [Step], relation: Relation, row: [[u8]]) -> Bool {
+pub spec fn is_shown(facts: [Fact], steps: [Inference], relation: Relation, row: [[u8]]) -> Bool {
   is_given(facts, relation, row) or any step in steps { concludes(step, relation, row) }
 }
 
-pub spec fn are_shown(facts: [Fact], steps: [Step], atoms: [Atom], assignment: Assignment) -> Bool {
+pub spec fn are_shown(
+  facts: [Fact],
+  steps: [Inference],
+  atoms: [Atom],
+  assignment: Assignment,
+) -> Bool {
   every atom in atoms {
     is_shown(facts, steps, atom.relation, instance(atom.terms, assignment))
   }
@@ -44,7 +49,7 @@ pub spec fn are_shown(facts: [Fact], steps: [Step], atoms: [Atom], assignment: A
 
 // Each step uses one of the rules, whose conditions are given or were concluded by earlier steps.
 // So nothing follows from itself, even in a circle.
-pub spec fn is_valid(facts: [Fact], rules: [Rule], steps: [Step]) -> Bool {
+pub spec fn is_valid(facts: [Fact], rules: [Rule], steps: [Inference]) -> Bool {
   last = steps.last() else return true
   earlier = steps[..steps.size - 1]
   is_valid(facts, rules, earlier)

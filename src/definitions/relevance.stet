@@ -11,9 +11,9 @@ import ./omission { Asking, is_left_out }
 pub spec data Request { name: List<u8>, known: List<Bool>, values: List<List<u8>> }
 
 // A rule is used for a request, and has got as far as its condition `at`.
-pub spec data Visit { request: Request, rule: Rule, assignment: Assignment, at: Int }
+pub spec data Attempt { request: Request, rule: Rule, assignment: Assignment, at: Int }
 
-pub spec data Trail { visits: List<Visit> }
+pub spec data Trail { attempts: List<Attempt> }
 
 // Returns the items at the positions that are known.
 pub spec fn known_only<T: Exact>(items: [T], known: [Bool]) -> [T] {
@@ -49,37 +49,45 @@ pub spec fn is_condition_pattern(known: [Bool], rule: Rule, head_known: [Bool], 
   }
 }
 
-// The rule's head fits the visit's request, and the conditions before `at` really hold, so the
+// The rule's head fits the attempt's request, and the conditions before `at` really hold, so the
 // next one is requested.
-pub spec fn makes_request(program: Program, arranges: Bool, visit: Visit, next: Request) -> Bool {
-  rule = visit.rule
-  is_used_for(rule, visit.request.known, program, arranges)
-    and 0 <= visit.at < rule.body.size
-    and is_request_for(visit.request, rule.head, visit.assignment)
-    and (every before in 0..visit.at {
-      holds(program.facts, program.rules, rule.body[before], visit.assignment)
+pub spec fn makes_request(
+  program: Program,
+  arranges: Bool,
+  attempt: Attempt,
+  next: Request,
+) -> Bool {
+  rule = attempt.rule
+  is_used_for(rule, attempt.request.known, program, arranges)
+    and 0 <= attempt.at < rule.body.size
+    and is_request_for(attempt.request, rule.head, attempt.assignment)
+    and (every before in 0..attempt.at {
+      holds(program.facts, program.rules, rule.body[before], attempt.assignment)
     })
-    and is_condition_pattern(next.known, rule, visit.request.known, visit.at)
-    and is_request_for(next, rule.body[visit.at], visit.assignment)
+    and is_condition_pattern(next.known, rule, attempt.request.known, attempt.at)
+    and is_request_for(next, rule.body[attempt.at], attempt.assignment)
 }
 
-// The visits lead from the question to the request, so no circle of requests can justify itself.
+// The attempts lead from the question to the request, so no circle of requests can justify itself.
 pub spec fn leads_to(
   program: Program,
   arranges: Bool,
   question: Atom,
-  visits: [Visit],
+  attempts: [Attempt],
   request: Request,
 ) -> Bool {
-  last = visits.last() else return is_question_pattern(request.known, question)
-    and is_request_for(request, question, Assignment { values: [] })
+  last = attempts.last()
+    else return is_question_pattern(request.known, question)
+      and is_request_for(request, question, Assignment { values: [] })
 
-  leads_to(program, arranges, question, visits[..visits.size - 1], last.request)
+  leads_to(program, arranges, question, attempts[..attempts.size - 1], last.request)
     and makes_request(program, arranges, last, request)
 }
 
 pub spec fn is_needed(program: Program, arranges: Bool, question: Atom, request: Request) -> Bool {
-  any trail: Trail { leads_to(program, arranges, question, trail.visits, request) }
+  any trail: Trail {
+    leads_to(program, arranges, question, trail.attempts, request)
+  }
 }
 
 // A demand is relevant if the question needs it, and a specialized fact if it's a true answer to

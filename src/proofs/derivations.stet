@@ -1,8 +1,8 @@
 // Lemmas that build derivations, for the proofs of both the rewrite and the engine. None of this
 // runs.
 import ../definitions/meaning {
-  Assignment, Derivation, Step, are_shown, concludes, follows, holds, instance, is_given, is_shown,
-  is_valid,
+  Assignment, Derivation, Inference, are_shown, concludes, follows, holds, instance, is_given,
+  is_shown, is_valid,
 }
 import ../syntax { Atom, Fact, Relation, Rule }
 
@@ -24,7 +24,7 @@ pub proof fn given_follows(facts: [Fact], rules: [Rule], relation: Relation, row
   follows_by(facts, rules, relation, row, Derivation { steps: [] })
 }
 
-proof fn joined_is_valid(facts: [Fact], rules: [Rule], first: [Step], second: [Step]) {
+proof fn joined_is_valid(facts: [Fact], rules: [Rule], first: [Inference], second: [Inference]) {
   require is_valid(facts, rules, first), is_valid(facts, rules, second)
   decreases second.size
   claim is_valid(facts, rules, first + second)
@@ -48,7 +48,7 @@ pub proof fn rule_applies(facts: [Fact], rules: [Rule], rule: Rule, assignment: 
     }
   } by {
     steps = derivation.steps
-    whole = steps + [Step { rule, assignment }]
+    whole = steps + [Inference { rule, assignment }]
     prove whole[..steps.size] == steps
     prove concludes(whole[steps.size], rule.head.relation, instance(rule.head.terms, assignment))
     follows_by(facts, rules, rule.head.relation, instance(rule.head.terms, assignment), Derivation {

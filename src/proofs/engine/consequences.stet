@@ -223,7 +223,7 @@ proof fn shown_is_found(
   rules: [Rule],
   compiled: [CompiledRule],
   tables: [RowSet],
-  steps: [Step],
+  steps: [Inference],
   relation: Relation,
   row: [[u8]],
 ) {

@@ -104,7 +104,7 @@ proof fn split_loses_nothing(
   after: [Rule],
   at: Int,
   split: Split,
-  steps: [Step],
+  steps: [Inference],
   relation: Relation,
   row: [[u8]],
 ) {
@@ -154,7 +154,7 @@ proof fn split_invents_nothing(
   after: [Rule],
   at: Int,
   split: Split,
-  steps: [Step],
+  steps: [Inference],
   relation: Relation,
   row: [[u8]],
 ) {

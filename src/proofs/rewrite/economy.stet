@@ -4,11 +4,12 @@
 // `out` is the rewritten rules, and `derived` has the name of each relation that has rules.
 import ../../definitions/arrangement { is_used_for }
 import ../../definitions/meaning {
-  Assignment, Derivation, Step, concludes, follows, holds, instance, is_given, is_shown, is_valid,
+  Assignment, Derivation, Inference, concludes, follows, holds, instance, is_given, is_shown,
+  is_valid,
 }
 import ../../definitions/omission { Asking, is_left_out }
 import ../../definitions/relevance {
-  Request, Trail, Visit, is_condition_pattern, is_needed, is_question_pattern, is_relevant,
+  Attempt, Request, Trail, is_condition_pattern, is_needed, is_question_pattern, is_relevant,
   known_only, leads_to, makes_request,
 }
 import ../../rewrite { Goal }
@@ -109,7 +110,7 @@ proof fn shown_is_relevant(
   arranges: Bool,
   derived: Set<Text>,
   question: Atom,
-  steps: [Step],
+  steps: [Inference],
   relation: Relation,
   row: [[u8]],
 ) {
@@ -199,7 +200,7 @@ proof fn question_is_needed(
 
   known_values(question.terms, known, assignment)
   constants_are_fixed(question.terms, known, assignment)
-  needed_by(program, arranges, question, request, Trail { visits: [] })
+  needed_by(program, arranges, question, request, Trail { attempts: [] })
 }
 
 proof fn constants_are_fixed(terms: [Term], known: [Bool], assignment: Assignment) {
@@ -261,18 +262,18 @@ proof fn condition_is_needed(
     values: instance(new.head.terms, assignment),
   }
 
-  visit = Visit { request, rule, assignment, at }
+  attempt = Attempt { request, rule, assignment, at }
   known_values(rule.head.terms, head_known, assignment)
   known_values(rule.body[at].terms, known, assignment)
-  prove makes_request(program, arranges, visit, next)
+  prove makes_request(program, arranges, attempt, next)
   prove every trail: Trail {
-    if leads_to(program, arranges, question, trail.visits, request) {
+    if leads_to(program, arranges, question, trail.attempts, request) {
       is_needed(program, arranges, question, next)
     }
   } by {
-    longer = trail.visits + [visit]
-    prove longer[..trail.visits.size] == trail.visits
-    needed_by(program, arranges, question, next, Trail { visits: longer })
+    longer = trail.attempts + [attempt]
+    prove longer[..trail.attempts.size] == trail.attempts
+    needed_by(program, arranges, question, next, Trail { attempts: longer })
   }
 }
 
@@ -283,6 +284,6 @@ proof fn needed_by(
   request: Request,
   trail: Trail,
 ) {
-  require leads_to(program, arranges, question, trail.visits, request)
+  require leads_to(program, arranges, question, trail.attempts, request)
   claim is_needed(program, arranges, question, request)
 }

@@ -5,7 +5,8 @@
 // `out` is the rewritten rules, and `derived` has the name of each relation that has rules.
 import ../../definitions/arrangement { link_of }
 import ../../definitions/meaning {
-  Assignment, Derivation, Step, concludes, follows, holds, instance, is_given, is_shown, is_valid,
+  Assignment, Derivation, Inference, concludes, follows, holds, instance, is_given, is_shown,
+  is_valid,
 }
 import ../../definitions/omission { Asking, is_left_out }
 import ../../definitions/relevance { is_question_pattern, is_rule_for, known_only }
@@ -187,7 +188,7 @@ pub proof fn nothing_is_invented(
   out: [Rule],
   program: Program,
   derived: Set<Text>,
-  steps: [Step],
+  steps: [Inference],
   relation: Relation,
   row: [[u8]],
 ) {
@@ -282,7 +283,7 @@ proof fn nothing_is_lost(
   out: [Rule],
   program: Program,
   derived: Set<Text>,
-  steps: [Step],
+  steps: [Inference],
   goal: Goal,
   row: [[u8]],
   asking: Asking,
@@ -365,7 +366,7 @@ proof fn shown_is_available(
   out: [Rule],
   program: Program,
   derived: Set<Text>,
-  steps: [Step],
+  steps: [Inference],
   relation: Relation,
   row: [[u8]],
   asking: Asking,

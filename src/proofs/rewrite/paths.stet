@@ -4,8 +4,8 @@ import ../../definitions/arrangement {
   has_form, is_arranged, is_base, is_step, is_step_through, is_used_for, link_of,
 }
 import ../../definitions/meaning {
-  Assignment, Derivation, Step, are_shown, concludes, follows, holds, instance, is_shown, is_valid,
-  value_of,
+  Assignment, Derivation, Inference, are_shown, concludes, follows, holds, instance, is_shown,
+  is_valid, value_of,
 }
 import ../../syntax { Atom, Fact, Program, Relation, Rule, Term }
 import ../derivations { conditions_are_shown, rule_applies }
@@ -78,23 +78,30 @@ proof fn chain_has_two_rules(program: Program, relation: Relation, link: Relatio
   }
 }
 
-pub spec fn has_shown_path(facts: [Fact], steps: [Step], link: Relation, row: [[u8]]) -> Bool {
+pub spec fn has_shown_path(facts: [Fact], steps: [Inference], link: Relation, row: [[u8]]) -> Bool {
   any path: Path {
     connects(path.links, row) and every pair in path.links { is_shown(facts, steps, link, pair) }
   }
 }
 
-proof fn shown_by(facts: [Fact], steps: [Step], link: Relation, row: [[u8]], path: Path) {
+proof fn shown_by(facts: [Fact], steps: [Inference], link: Relation, row: [[u8]], path: Path) {
   require connects(path.links, row), every pair in path.links { is_shown(facts, steps, link, pair) }
   claim has_shown_path(facts, steps, link, row)
 }
 
-proof fn path_is_still_shown(facts: [Fact], steps: [Step], link: Relation, row: [[u8]]) {
+proof fn path_is_still_shown(facts: [Fact], steps: [Inference], link: Relation, row: [[u8]]) {
   require steps.size > 0, has_shown_path(facts, steps[..steps.size - 1], link, row)
   claim has_shown_path(facts, steps, link, row)
 }
 
-proof fn shown_paths_join(facts: [Fact], steps: [Step], link: Relation, a: [u8], b: [u8], c: [u8]) {
+proof fn shown_paths_join(
+  facts: [Fact],
+  steps: [Inference],
+  link: Relation,
+  a: [u8],
+  b: [u8],
+  c: [u8],
+) {
   require has_shown_path(facts, steps, link, [a, b]), has_shown_path(facts, steps, link, [b, c])
   claim has_shown_path(facts, steps, link, [a, c])
 
@@ -122,7 +129,7 @@ pub proof fn chain_has_path(
   program: Program,
   relation: Relation,
   link: Relation,
-  steps: [Step],
+  steps: [Inference],
   row: [[u8]],
 ) {
   require is_chain(program, relation, link)
@@ -163,7 +170,7 @@ proof fn part_has_path(
   program: Program,
   relation: Relation,
   link: Relation,
-  steps: [Step],
+  steps: [Inference],
   used: Relation,
   row: [[u8]],
 ) {
@@ -182,7 +189,7 @@ proof fn part_has_path(
 
 proof fn step_joins_paths(
   facts: [Fact],
-  steps: [Step],
+  steps: [Inference],
   link: Relation,
   rule: Rule,
   assignment: Assignment,
