@@ -1,37 +1,30 @@
 // Arranges a rule for the arguments that its demand knows, as --arrange asks.
 import ./chains { from_known_end }
-import ./definitions/arrangement { Placing, has_rules, is_arranged, link_of }
+import ./definitions/arrangement { Placing, is_arranged }
+import ./inquiry { Inquiry }
 import ./proofs/rewrite/promises { is_demand_for }
 import ./rewrite { demand }
-import ./syntax { Atom, Pattern, Program, Relation, Rule, Term }
+import ./syntax { Atom, Pattern, Rule, Term }
 
-// `link` is the link of the rule's relation, if that's a chain. `derived` names the relations that
-// have rules.
-pub fn arrange(
-  rule: Rule,
-  known: Pattern,
-  link: Relation?,
-  derived: Set<Text>,
-  program: ProofOnly<Program>,
-) -> Rule {
-  proved require known.size == rule.head.terms.size,
-    link == link_of(program, rule.head.relation.name)
-  proved require every name: Text { derived.has(name) == has_rules(program, name) }
-  claim is_arranged(result, rule, known, program)
+// Returns the rule as it's used for that pattern. Without --arrange, that's as it was written.
+pub fn as_used_for(rule: Rule, known: Pattern, inquiry: Inquiry) -> Rule {
+  proved require known.size == rule.head.terms.size
+  claim if inquiry.arranges {
+    is_arranged(result, rule, known, inquiry.program)
+  } else {
+    result == rule
+  }
 
-  if link is some(relation) { return from_known_end(rule, relation, known) }
-  in_preferred_order(rule, known, derived, program)
+  if not inquiry.arranges { return rule }
+  link =
+    inquiry.links.get(rule.head.relation.name) else return in_preferred_order(rule, known, inquiry)
+  from_known_end(rule, link, known)
 }
 
 // Places the conditions one at a time.
-fn in_preferred_order(
-  rule: Rule,
-  known: Pattern,
-  derived: Set<Text>,
-  program: ProofOnly<Program>,
-) -> Rule {
+fn in_preferred_order(rule: Rule, known: Pattern, inquiry: Inquiry) -> Rule {
+  spec program = inquiry.program
   proved require known.size == rule.head.terms.size
-  proved require every name: Text { derived.has(name) == has_rules(program, name) }
   claim terminates
   claim never panics
   claim result.head == rule.head, result.names == rule.names
@@ -53,8 +46,8 @@ fn in_preferred_order(
     prove is_kept_as(placing, own, supplied)
 
     // Of those that tie, this finds the one that was written first.
-    best =
-      left.find_min_by(atom => rank(atom, own, supplied, derived)) else panic("a condition is left")
+    best = left.find_min_by(atom => rank(atom, own, supplied, inquiry.derived))
+      else panic("a condition is left")
     prove every at in 0..left.size { not placing.prefers(left[at], left[best], program) }
     prove every at in 0..best { placing.prefers(left[best], left[at], program) }
     prove left.find_where(atom => not left.any(other => placing.prefers(other, atom, program)))

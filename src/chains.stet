@@ -2,16 +2,25 @@
 import ./definitions/arrangement { is_arranged_step, is_base, is_step, is_step_through, link_of }
 import ./syntax { Atom, Pattern, Program, Relation, Rule, Term }
 
-// Returns the relation's link if it's a chain. `stored` names the relations that have facts.
-pub fn chain_link(name: Str, program: Program, stored: Set<Text>) -> Relation? {
-  proved require stored.has(name) == program.facts.any(fact => fact.name == name)
-  claim result == link_of(program, name)
+// Returns the link of each relation that's a chain. `stored` names the relations that have facts.
+pub fn chain_links(program: Program, stored: Set<Text>) -> Map<Text, Relation> {
+  claim every name: Text {
+    if stored.has(name) == program.facts.any(fact => fact.name == name) {
+      result.get(name) == link_of(program, name)
+    }
+  }
 
-  if stored.has(name) { return none }
+  var links = Map<Text, Relation>()
+  for name, rules in program.rules.group_by(rule => copy rule.head.relation.name) {
+    if not stored.has(name) and chain_link(rules) is some(link) { links[name] = link }
+  }
 
-  // This is asked for each need, so it mustn't copy a relation's rules if there are thousands.
-  if program.rules.count(rule => rule.head.relation.name == name) != 2 { return none }
-  [one, other] = program.rules.filter(rule => rule.head.relation.name == name) else return none
+  links
+}
+
+// Returns the link if a relation's rules are just a base and a step, in either order.
+fn chain_link(rules: [Rule]) -> Relation? {
+  [one, other] = rules else return none
   shared_link(one, other) else shared_link(other, one)
 }
 

@@ -1,20 +1,19 @@
 // Finds the rules that the question rules out. A condition may ask the same relation for other
 // constants than the question does, so such a rule is only left out where nothing may need it.
 // If there are too many needs to follow, every rule stays.
-import ./arranging { arrange }
-import ./chains { chain_link }
-import ./definitions/arrangement { has_rules, is_arranged }
+import ./arranging { as_used_for }
+import ./definitions/arrangement { is_arranged }
 import ./definitions/omission {
   Asking, Needs, arises, arises_from, fits, gives_rise, has_too_many_needs, is_condition_need,
   is_left_out, is_question_need, is_ruled_out, value_from,
 }
-import ./definitions/relevance { is_question_pattern }
+import ./inquiry { Inquiry }
 import ./proofs/rewrite/ruling_out {
   arrangement_is_unique, first_arises, next_arises, none_is_missed, not_too_many,
   too_many_are_found,
 }
 import ./rewrite { Goal, specialize }
-import ./syntax { Atom, Program, Relation, Rule, Term }
+import ./syntax { Atom, Program, Rule, Term }
 
 // The facts of a goal that have these constants. An argument that has none may be anything.
 pub data Need { goal: Goal, values: List<Text?> } where values.size == goal.known.size
@@ -25,30 +24,16 @@ const max_needs = 100_000  // This limit comes from the owner.
 pub type Omissions { asked: Need, needs: Set<Need>? }
   claim if @needs is some(needs) { needs.size <= max_needs }
 
-// `goal` is the question's. `derived` names the relations that have rules, and `stored` those that
-// have facts.
-pub fn Omissions.new(
-  program: Program,
-  question: Atom,
-  goal: Goal,
-  derived: Set<Text>,
-  stored: Set<Text>,
-  arranges: Bool,
-) -> Omissions {
-  proved require every rule in program.rules { rule.is_plain() }
-  proved require every name: Text { derived.has(name) == has_rules(program, name) }
-  proved require every name: Text {
-    stored.has(name) == program.facts.any(fact => fact.name == name)
-  }
-
-  proved require goal.name == question.relation.name, is_question_pattern(goal.known, question)
+pub fn Omissions.new(inquiry: Inquiry) -> Omissions {
+  spec program = inquiry.program
+  spec asking = inquiry.asking()
   claim terminates
   claim never panics
-  claim result.are_right(program, Asking { question, arranges })
+  claim result.are_right(program, asking)
 
-  spec asking = Asking { question, arranges }
-  asked = Need { goal, values: question.terms.map(term => constant_in(term)) }
-  if not program.rules.any(rule => asked.rules_out(rule.head)) {
+  question = inquiry.question
+  asked = Need { goal: Goal.of(question), values: question.terms.map(term => constant_in(term)) }
+  if not inquiry.program.rules.any(rule => asked.rules_out(rule.head)) {
     return Omissions { asked, needs: none }
   }
 
@@ -61,11 +46,11 @@ pub fn Omissions.new(
     invariant every need in needs { arises(need, program, asking) }
     invariant every need in needs.keys()[..done] {
       every next: Need {
-        if gives_rise(need, next, program, arranges) { needs.has(next) }
+        if gives_rise(need, next, program, inquiry.arranges) { needs.has(next) }
       }
     }
 
-    found = next_needs(needs.key_at(done), program, derived, stored, arranges)
+    found = next_needs(needs.key_at(done), inquiry)
     prove every next in found { arises(next, program, asking) } by {
       next_arises(needs.key_at(done), next, program, asking)
     }
@@ -117,19 +102,9 @@ pub fn Omissions.has(self, head: Atom, goal: Goal) -> Bool {
 }
 
 // Returns what the conditions need, in each rule that fits the need.
-fn next_needs(
-  need: Need,
-  program: Program,
-  derived: Set<Text>,
-  stored: Set<Text>,
-  arranges: Bool,
-) -> List<Need> {
-  proved require every rule in program.rules { rule.is_plain() }
-  proved require every name: Text { derived.has(name) == has_rules(program, name) }
-  proved require every name: Text {
-    stored.has(name) == program.facts.any(fact => fact.name == name)
-  }
-
+fn next_needs(need: Need, inquiry: Inquiry) -> List<Need> {
+  spec program = inquiry.program
+  spec arranges = inquiry.arranges
   claim terminates
   claim never panics
   claim every next: Need {
@@ -137,9 +112,8 @@ fn next_needs(
   }
 
   goal = need.goal
-  link: Relation? = if arranges { chain_link(goal.name, program, stored) } else { none }
   var found = List<Need>()
-  for at, rule in program.rules {
+  for at, rule in inquiry.program.rules {
     invariant every next in found { gives_rise(need, next, program, arranges) }
     invariant every written in program.rules[..at] {
       every form: Rule {
@@ -155,19 +129,14 @@ fn next_needs(
     }
 
     if not need.fits(rule.head) { continue }
-    source = if arranges {
-      arrange(rule, goal.known, link, derived, proof_only(program))
-    } else {
-      rule
-    }
-
+    source = as_used_for(rule, goal.known, inquiry)
     prove every form: Rule {
       if arranges and is_arranged(form, rule, goal.known, program) { form == source }
     } by {
       arrangement_is_unique(form, source, rule, goal.known, program)
     }
 
-    found.extend(condition_needs(source, need, derived, proof_only(program)))
+    found.extend(condition_needs(source, need, inquiry))
   }
 
   found
@@ -181,14 +150,9 @@ spec fn has_needs_of(found: [Need], rule: Rule, need: Need, program: Program) ->
   }
 }
 
-fn condition_needs(
-  rule: Rule,
-  need: Need,
-  derived: Set<Text>,
-  program: ProofOnly<Program>,
-) -> List<Need> {
+fn condition_needs(rule: Rule, need: Need, inquiry: Inquiry) -> List<Need> {
+  spec program = inquiry.program
   proved require rule.is_plain(), rule.head.terms.size == need.values.size
-  proved require every name: Text { derived.has(name) == has_rules(program, name) }
   claim terminates
   claim never panics
   claim has_needs_of(result, rule, need, program)
@@ -197,8 +161,14 @@ fn condition_needs(
   }
 
   var found = List<Need>()
-  guarded = specialize(rule, need.goal.known, derived)
+  guarded = specialize(rule, need.goal.known, inquiry.derived)
   for at, atom in guarded.body[1..] {
+    invariant every done in 0..at {
+      every next: Need {
+        if is_condition_need(next, rule, done, need, program) { found.has(next) }
+      }
+    }
+
     :specialized(known) = atom.relation.role else continue
     values = atom.terms.map(term => need.value_for(term, rule.head))
     next = Need { goal: Goal { name: atom.relation.name, known }, values }

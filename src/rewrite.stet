@@ -1,12 +1,11 @@
 // The magic sets rewrite, which passes known arguments through each rule from left to right.
-import ./arranging { arrange }
-import ./chains { chain_link }
-import ./definitions/arrangement { has_rules }
+import ./arranging { as_used_for }
 import ./definitions/meaning { Assignment, Row, follows, holds }
 import ./definitions/omission { Asking, has_too_many_needs, is_ruled_out }
 import ./definitions/relevance {
   are_reached, calls, is_relevant, is_supplied, known_only, works_for,
 }
+import ./inquiry { Inquiry }
 import ./needs { Omissions }
 import ./proofs/rewrite/economy {
   demands_are_for_conditions, demands_used_condition, is_sparing, only_relevant_follows,
@@ -22,12 +21,19 @@ import ./proofs/rewrite/promises {
   is_version, keeps_arrangement, mirrors, passes_left_to_right, passes_on_facts, respects_known,
   should_stay, source_count, stays_in, version_rule_count,
 }
-import ./proofs/rewrite/ruling_out { copy_passes_on_needs, only_question_is_needed }
+import ./proofs/rewrite/ruling_out {
+  copy_passes_on_needs, nothing_is_left_out, only_question_is_needed,
+}
 import ./proofs/rewrite/vocabulary { are_in_use, conditions_are_provided, is_in_use, is_provided }
 import ./syntax { Atom, Pattern, Program, Question, Relation, Rule, Term }
 
 // A relation that's wanted with one pattern of known arguments.
 pub data Goal { name: Text, known: Pattern }
+
+// A question knows its constants.
+pub fn Goal.of(question: Atom) -> Goal {
+  Goal { name: question.relation.name, known: question.terms.map(term => term is :constant(_)) }
+}
 
 // The rules run on the same facts as the original ones. `goals` is in the order of discovery.
 pub data Rewritten { goals: List<Goal>, rules: List<Rule>, question: Question }
@@ -107,10 +113,9 @@ pub fn rewrite(program: Program, question: Question, arranges: Bool) -> Rewritte
     }
   }
 
-  derived = Set.of(program.rules.map(rule => copy rule.head.relation.name))
-  stored = Set.of(program.facts.map(fact => copy fact.name))
-  name = question.atom.relation.name
-  if not derived.has(name) {
+  inquiry = Inquiry.new(program, question.atom, arranges)
+  spec derived = inquiry.derived
+  if not inquiry.derived.has(question.atom.relation.name) {
     prove every assignment: Assignment {
       holds(program.facts, [], question.atom, assignment)
         == holds(program.facts, program.rules, question.atom, assignment)
@@ -122,10 +127,10 @@ pub fn rewrite(program: Program, question: Question, arranges: Bool) -> Rewritte
     return Rewritten { goals: [], rules: [], question }
   }
 
-  known = question.atom.terms.map(term => term is :constant(_))
-  seed = Rule { head: demand(question.atom, known), body: [], names: [] }
-  omissions = Omissions.new(program, question.atom, Goal { name, known }, derived, stored, arranges)
-  var goals: List<Goal> = [Goal { name, known }], rules: List<Rule> = [seed], done = 0
+  asked = Goal.of(question.atom)
+  seed = Rule { head: demand(question.atom, asked.known), body: [], names: [] }
+  omissions = Omissions.new(inquiry)
+  var goals: List<Goal> = [asked], rules: List<Rule> = [seed], done = 0
   while done < goals.size {
     decreases possible_goals(question.atom, program.rules).size - done
     invariant 0 <= done <= goals.size
@@ -139,7 +144,7 @@ pub fn rewrite(program: Program, question: Question, arranges: Bool) -> Rewritte
 
     invariant rules.size > 0,
       rules[0].body.is_empty(),
-      is_demand_for(rules[0].head, question.atom, known)
+      is_demand_for(rules[0].head, question.atom, asked.known)
     invariant every rule in rules { is_faithful(rule, program, derived) }
     invariant every rule in rules { is_sparing(rule, question.atom, program, arranges, derived) }
     invariant every at in 1..rules.size { has_owner(rules[at], rules) }
@@ -147,8 +152,7 @@ pub fn rewrite(program: Program, question: Question, arranges: Bool) -> Rewritte
     invariant every at in 0..done { serves(rules, goals[at], program, derived, asking) }
 
     proof goals_are_bounded(goals, question.atom, program, arranges)
-    added =
-      rules_for(goals[done], program, derived, stored, omissions, arranges, proof_only(asking))
+    added = rules_for(goals[done], inquiry, omissions)
     spec before = goals
     add_demanded_goals(added, edit goals)
     prove every at in before.size..goals.size { calls(program, asking, goals[done], goals[at]) }
@@ -168,23 +172,13 @@ pub fn rewrite(program: Program, question: Question, arranges: Bool) -> Rewritte
     done += 1
   }
 
-  atom = specialized(question.atom, known)
+  atom = specialized(question.atom, asked.known)
   prove is_rewrite(rules, program, derived, asking)
   prove every assignment: Assignment {
     holds(program.facts, rules, atom, assignment)
       == holds(program.facts, program.rules, question.atom, assignment)
   } by {
-    same_answers(
-      rules,
-      program,
-      derived,
-      question.atom,
-      atom,
-      Goal { name, known },
-      rules[0],
-      assignment,
-      asking,
-    )
+    same_answers(rules, program, derived, question.atom, atom, asked, rules[0], assignment, asking)
   }
 
   prove every relation: Relation {
@@ -198,6 +192,7 @@ pub fn rewrite(program: Program, question: Question, arranges: Bool) -> Rewritte
   }
 
   proof only_question_is_needed(program, asking)
+  proof nothing_is_left_out(program, asking)
   Rewritten { goals, rules, question: Question { ..question, atom } }
 }
 
@@ -216,24 +211,16 @@ fn add_demanded_goals(rules: [Rule], edit goals: List<Goal>) {
   }
 }
 
-// `derived` names the relations that have rules, and `stored` those that have facts.
-fn rules_for(
-  goal: Goal,
-  program: Program,
-  derived: Set<Text>,
-  stored: Set<Text>,
-  omissions: Omissions,
-  arranges: Bool,
-  asking: ProofOnly<Asking>,
-) -> List<Rule> {
-  proved require asking.arranges == arranges, omissions.are_right(program, asking)
-  proved require every rule in program.rules { rule.is_plain() }
-  proved require stored.has(goal.name) == program.facts.any(fact => fact.name == goal.name)
-  proved require every name: Text { derived.has(name) == has_rules(program, name) }
+// Returns the rules of the goal's version, with the demand rules for their conditions.
+fn rules_for(goal: Goal, inquiry: Inquiry, omissions: Omissions) -> List<Rule> {
+  spec program = inquiry.program
+  spec derived = inquiry.derived
+  spec asking = inquiry.asking()
+  proved require omissions.are_right(program, asking)
   claim serves(result, goal, program, derived, asking)
   claim every rule in result { is_faithful(rule, program, derived) }
   claim every rule in result { respects_known(rule) }
-  claim every rule in result { keeps_arrangement(rule, program, arranges) }
+  claim every rule in result { keeps_arrangement(rule, program, inquiry.arranges) }
   claim every rule in result { should_stay(rule, program, asking) }
   claim every rule in result { has_owner(rule, result) }
   claim version_rule_count(result, goal) == source_count(program, goal, asking)
@@ -255,33 +242,27 @@ fn rules_for(
     }
   }
 
-  link: Relation? = if arranges { chain_link(goal.name, program, stored) } else { none }
   var added = List<Rule>()
-  if stored.has(goal.name) { added.push(stored_facts_rule(goal)) }
-  for at, rule in program.rules {
-    invariant if stored.has(goal.name) { has_facts_rule(added, goal) }
+  if inquiry.stored.has(goal.name) { added.push(stored_facts_rule(goal)) }
+  for at, rule in inquiry.program.rules {
+    invariant if inquiry.stored.has(goal.name) { has_facts_rule(added, goal) }
 
     // Each of the goal's rules so far has its copy, with the demands for its conditions.
     invariant has_copies(added, goal, program.rules[..at], program, derived, asking)
     invariant version_rule_count(added, goal)
       == program.rules[..at].count(each => stays_in(each, goal, program, asking))
-        + if stored.has(goal.name) { 1 } else { 0 }
+        + if inquiry.stored.has(goal.name) { 1 } else { 0 }
 
     if rule.head.relation.name == goal.name
         and rule.head.terms.size == goal.known.size
         and not omissions.has(rule.head, goal) {
-      source = if arranges {
-        arrange(rule, goal.known, link, derived, proof_only(program))
-      } else {
-        rule
-      }
-
+      source = as_used_for(rule, goal.known, inquiry)
       prove can_replace(source, rule, program) by {
-        if arranges { arranged_can_replace(source, rule, goal.known, program) }
+        if inquiry.arranges { arranged_can_replace(source, rule, goal.known, program) }
       }
 
       proof conditions_are_familiar(source, rule, program)
-      guarded = specialize(source, goal.known, derived)
+      guarded = specialize(source, goal.known, inquiry.derived)
       demands = demand_rules(guarded)
       proof demands_are_for_conditions(demands, guarded, source, derived)
       proof conditions_are_provided(guarded, source, demands, goal, program, derived)

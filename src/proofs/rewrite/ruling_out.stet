@@ -11,7 +11,7 @@ import ../../needs { Need }
 import ../../rewrite { Goal }
 import ../../syntax { Atom, Program, Rule, Term }
 import ./equivalence { is_copy }
-import ./promises { is_version, passes_left_to_right }
+import ./promises { full_count, is_version, passes_left_to_right, source_count }
 
 spec fn has_values(row: [[u8]], values: [Text?]) -> Bool {
   row.size == values.size and every at in 0..row.size {
@@ -260,6 +260,16 @@ pub proof fn only_question_is_needed(program: Program, asking: Asking) {
           and arises_from(need, earlier.items, program, asking) {
         is_question_need(need, asking.question)
       }
+    }
+  }
+}
+
+// With too many needs, or a question that has no constants, every version has all of its rules.
+pub proof fn nothing_is_left_out(program: Program, asking: Asking) {
+  claim if has_too_many_needs(program, asking)
+      or every term in asking.question.terms { term is :variable(_) } {
+    every goal: Goal {
+      source_count(program, goal, asking) == full_count(program, goal)
     }
   }
 }
