@@ -90,18 +90,3 @@ fn Trials.match_count(self, access: Access, columns: [Size], index: Index) -> In
 
   cell_count / access.registers.size
 }
-
-// Returns the rows that agree with the registers in the index's columns, end to end.
-fn Index.cells_matching(
-  self,
-  access: Access,
-  columns: [Size],
-  registers: [u32],
-  edit key: List<u32>,
-) -> [u32] {
-  from self
-
-  key.clear()
-  for column in columns { key.push(registers[access.registers[column]]) }
-  @groups.get(key) else []
-}

@@ -14,15 +14,6 @@ const rows_per_value = 8
 // A table is only indexed for a probe if the readers would try this many rows for each of its own.
 const rows_per_indexed_row = 64
 
-// The rows of a table from `first` up to `end`, or just the chosen ones of those.
-type Selection { first: Size, end: Size, chosen: List<u32>? = none }
-
-fn Selection.size(self) -> Int { @chosen?.size else @end - @first }
-
-fn Selection.position(self, at: Int) -> Int {
-  if @chosen is some(positions) { positions[at] } else { @first + at }
-}
-
 // The rows that are new in one round, which `reader_count` conditions are about to read.
 pub type Batch {
   pub readonly table: Size,
@@ -243,43 +234,4 @@ fn Probe.rows(
   values = possible[@access.registers[column]] else panic("a probe's column has values")
   position = indexes.prepare(table, [column], tables, settled)
   indexes.all.value_at(position).rows_having(values, proof_only(column), tables[table])
-}
-
-// Returns the rows that have one of the values in the index's only column.
-fn Index.rows_having(
-  self,
-  values: Set<u32>,
-  column: ProofOnly<Size>,
-  table: RowSet,
-) -> List<List<u32>> {
-  proved require @is_of(table, [column]), @size <= table.size
-  claim every row in table.rows[..@size] {
-    if values.has(row.get(column) else 0) { result.has(row) }
-  }
-
-  var rows = List<List<u32>>()
-  for at, value in values.keys() {
-    invariant every row in table.rows[..@size] {
-      if values.keys()[..at].has(row.get(column) else 0) { rows.has(row) }
-    }
-
-    group = @groups.get([value]) else []
-    spec wanted = rows_with([value], [column], table.rows[..@size])
-    found = unflattened(group, table.width, proof_only(wanted))
-    prove every row in table.rows[..@size] {
-      if (row.get(column) else 0) == value { wanted.has(row) }
-    }
-
-    rows.append(found)
-  }
-
-  rows
-}
-
-fn unflattened(cells: [u32], width: Size, rows: ProofOnly<List<List<u32>>>) -> List<List<u32>> {
-  require width > 0
-  proved require is_flattened(cells, rows, width)
-  claim result == rows
-
-  List.filled_by(cells.size / width, at => copy cells[at * width..(at + 1) * width])
 }

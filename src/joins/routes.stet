@@ -10,52 +10,6 @@ const walk_margin = 2.0
 // would go through the largest of them this many times.
 const costly_passes = 64.0
 
-// Adds all that the rule concludes when the trigger matches a row of the batch, and its other
-// conditions match settled rows. Returns whether it did so for the trigger's old rows too.
-pub fn CompiledRule.apply(
-  self,
-  trigger: Size,
-  edit batch: Batch,
-  settled: [Size],
-  edit tables: List<RowSet>,
-  edit indexes: Indexes,
-) -> Bool {
-  proved require is_runnable(self, tables), indexes.are_of(tables, settled), trigger < @body.size
-  proved require batch.table == @body[trigger].table, batch.is_of(first_rows(tables, settled))
-  claim batch.table == old batch.table, batch.first == old batch.first, batch.rows == old batch.rows
-  claim indexes.are_of(tables, settled), adds_consequences(self, old tables, tables)
-  claim is_applied_to(
-    self,
-    @body[trigger],
-    batch.first,
-    first_rows(old tables, settled),
-    contents(tables),
-  )
-  claim if result {
-    is_applied(self, first_rows(old tables, settled), contents(tables))
-  }
-
-  if @body.any(access => settled[access.table] == 0) { return true }
-  selection = batch.select(self, @body[trigger], settled, tables, edit indexes)
-  spec model = first_rows(tables, settled)
-  if not @may_match(@body[trigger], tables[batch.table], selection) {
-    prove selection.among(tables[batch.table].rows) == selection.among(batch.rows)
-    proof batch_is_applied(batch, selection, self, @body[trigger], model, contents(tables))
-    return false
-  }
-
-  // The best order depends on the new rows, so each round has a plan of its own.
-  plan = Plan.new(self, trigger, selection, :fewest_matches, settled, tables, edit indexes)
-  if @cheaper_walk(plan, selection, settled, tables, edit indexes) is some(walk) {
-    walk.apply(self, all_rows(walk.trigger.access, settled), settled, edit tables, edit indexes)
-    return true
-  }
-
-  plan.apply(self, selection, settled, edit tables, edit indexes)
-  proof batch_is_applied(batch, selection, self, @body[trigger], model, contents(tables))
-  batch.first == 0
-}
-
 fn all_rows(access: Access, settled: [Size]) -> Selection {
   Selection { first: 0, end: settled[access.table] }
 }
