@@ -13,9 +13,9 @@ type Step {
   // If nothing reads what this step assigns, one match is as good as many.
   needs_one_match: Bool,
   // The variables that still matter before this step, if several matches may agree on them all.
-  visit_key: List<Size>? = none,
+  visit_key: List<Size>?,
   // The one value that the head still lacks, if this step supplies it.
-  completes: Completion? = none,
+  completes: Completion?,
 }
 
 type Completion { column: Size, head_column: Size }
@@ -44,8 +44,9 @@ fn Plan.new(
   var is_set = List.filled_by(rule.registers.size, register => register >= rule.variable_count)
   var waiting = copy rule.body, steps = List<Step>()
   first = waiting.remove(trigger)
-  trigger_step = plan_step(first, rule, waiting, edit is_set)
-  var trials = Trials {}, forgotten_count = 0
+  trigger_step = Step.new(first, rule, is_set, earlier: [], later: waiting)
+  mark_set(first, edit is_set)
+  var trials = Trials {}
   if order is :fewest_matches and waiting.size > 1 {
     trials = Trials.of(trigger_step, rule, tables[first.table], selection)
   }
@@ -64,14 +65,8 @@ fn Plan.new(
       })
       else panic("a condition is waiting")
     next = waiting.remove(best)
-    plain = plan_step(next, rule, waiting, edit is_set)
-    step = plain.with_shortcuts(
-      rule,
-      is_set,
-      waiting,
-      edit forgotten_count,
-      proof_only(stages[steps.size]),
-    )
+    step = Step.new(next, rule, is_set, earlier: steps, later: waiting)
+    mark_set(next, edit is_set)
     if order is :fewest_matches and waiting.size > 1 and not step.is_test() {
       position = indexes.prepare(next.table, step.key_columns, tables, settled)
       trials.advance(step, indexes.all.value_at(position))
@@ -84,45 +79,44 @@ fn Plan.new(
   Plan { trigger: trigger_step, steps, stages: proof_only(stages) }
 }
 
-fn plan_step(access: Access, rule: CompiledRule, later: [Access], edit is_set: List<Bool>) -> Step {
-  claim result.access == access, result.visit_key is none, result.completes is none
-  claim result.sets_the_rest(rule, old is_set, Stage { is_set, waiting: later })
-
-  var step = Step {
-    access,
-    assigns: [],
-    key_columns: key_columns(access, is_set),
-    needs_one_match: true,
-  }
-
-  for register in access.registers {
-    if rule.is_read(register, later) and not is_set[register] { step.needs_one_match = false }
-    step.assigns.push(not is_set[register])
-    is_set[register] = true
-  }
-
-  step
-}
-
-// `is_set` and `later` are as the step leaves them.
-fn Step.with_shortcuts(
-  take self,
+// `is_set` says which registers have values once the trigger and the earlier steps have matched.
+fn Step.new(
+  access: Access,
   rule: CompiledRule,
   is_set: [Bool],
+  earlier: [Step],
   later: [Access],
-  edit forgotten_count: Int,
-  before: ProofOnly<Stage>,
 ) -> Step {
-  spec after = Stage { is_set, waiting: later }
-  proved require @sets_the_rest(rule, before.is_set, after), @visit_key is none, @completes is none
-  proved require every access in before.waiting { access == @access or later.has(access) }
-  claim result.access == (old self).access
-  claim result.sets_the_rest(rule, before.is_set, after), result.has_right_shortcuts(rule, before)
+  claim result.access == access
+  claim every before: Stage {
+    every after: Stage {
+      if before.is_set == is_set and after.waiting == later and after.follows(before, access) {
+        result.sets_the_rest(rule, is_set, after) and result.has_right_shortcuts(rule, before)
+      }
+    }
+  }
 
-  if @needs_one_match { return self }
-  key = visit_key(self, rule, is_set, later, edit forgotten_count)
-  completes = completion(self, rule.head, is_set)
-  Step { ..self, visit_key: key, completes }
+  registers = access.registers
+  needs_one_match = registers.all(register => is_set[register] or not rule.is_read(register, later))
+  Step {
+    access,
+    assigns: List.filled_by(registers.size, column => {
+      not is_set[registers[column]] and not registers[..column].has(registers[column])
+    }),
+    key_columns: key_columns(access, is_set),
+    needs_one_match,
+    visit_key: if needs_one_match { none } else { visit_key(access, rule, is_set, earlier, later) },
+    completes: completion(access, rule.head, is_set),
+  }
+}
+
+fn mark_set(access: Access, edit is_set: List<Bool>) {
+  claim every register: Size {
+    (is_set.get(register) else false)
+      == (((old is_set).get(register) else false) or access.registers.has(register))
+  }
+
+  for register in access.registers { is_set[register] = true }
 }
 
 fn key_columns(access: Access, is_set: [Bool]) -> List<Size> {
@@ -136,32 +130,17 @@ fn key_columns(access: Access, is_set: [Bool]) -> List<Size> {
   columns
 }
 
-// Returns none unless the step sets just one of the head's columns, and the rest were set before
-// it.
-fn completion(step: Step, head: Access, is_set: [Bool]) -> Completion? {
-  claim if result is some(found) and step.assigns_once() {
-    found.joins(step.access, head) and every at, register in head.registers {
-      at == found.head_column or (is_set.get(register) else false) and not step.sets(register)
+// Returns none unless just one of the head's columns lacks a value, and the condition supplies it.
+fn completion(access: Access, head: Access, is_set: [Bool]) -> Completion? {
+  claim if result is some(found) {
+    found.joins(access, head) and every at, register in head.registers {
+      at == found.head_column or (is_set.get(register) else false)
     }
   }
 
-  var found: Completion? = none
-  for head_column, register in head.registers {
-    invariant if step.assigns_once() {
-      every at in 0..head_column {
-        found?.head_column == at
-          or (is_set.get(head.registers[at]) else false) and not step.sets(head.registers[at])
-      }
-    }
-
-    if not is_set[register] { return none }
-    if step.access.registers.find(register) is some(column) and step.assigns[column] {
-      if found is not none { return none }
-      found = Completion { column, head_column }
-    }
-  }
-
-  found
+  head_column = try head.registers.find_where(register => not is_set[register])
+  if not head.registers[head_column + 1..].all(register => is_set[register]) { return none }
+  Completion { column: try access.registers.find(head.registers[head_column]), head_column }
 }
 
 fn Step.is_test(self) -> Bool { @key_columns.size == @access.registers.size }

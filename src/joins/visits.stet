@@ -10,36 +10,43 @@ const visits_per_key = 4
 // For each step, the values of its `visit_key` with which the rest of the plan has been run.
 type Visits { by_depth: List<RowSet> = [] }
 
-// Returns the variables that were set before the step, and that it or anything later reads. That's
-// none unless more of them have stopped mattering since `forgotten_count` was taken.
+// Returns the variables that are set before the condition, and that it or anything later reads.
+// That's none unless another has just stopped mattering, since only then can two visits agree.
 fn visit_key(
-  step: Step,
+  access: Access,
   rule: CompiledRule,
   is_set: [Bool],
+  earlier: [Step],
   later: [Access],
-  edit forgotten_count: Int,
 ) -> List<Size>? {
   claim if result is some(key) {
     every register in 0..rule.variable_count {
       if (is_set.get(register) else false)
-          and not step.sets(register)
-          and (step.access.registers.has(register)
+          and (access.registers.has(register)
             or Stage { is_set, waiting: later }.reads(rule, register)) {
         key.has(register)
       }
     }
   }
 
-  var key = List<Size>(), count = 0
+  var key = List<Size>(), may_repeat = false
   for register in 0..rule.variable_count {
-    if step.access.registers.find(register) is some(column) {
-      if not step.assigns[column] { key.push(register) }
-    } else if is_set[register] {
-      if rule.is_read(register, later) { key.push(register) } else { count += 1 }
+    if not is_set[register] { continue }
+    if access.registers.has(register) or rule.is_read(register, later) {
+      key.push(register)
+    } else if not may_repeat {
+      may_repeat = mattered_lately(register, earlier)
     }
   }
 
-  if count > replace(edit forgotten_count, count) { key } else { none }
+  if may_repeat { key } else { none }
+}
+
+// Returns whether the variable still mattered at the last step that goes through all its matches,
+// if there's one. Otherwise that step has already merged the visits that only differed in it.
+fn mattered_lately(register: Size, earlier: [Step]) -> Bool {
+  last = earlier.find_last_where(step => not step.needs_one_match) else return true
+  earlier[last..].any(step => step.access.registers.has(register))
 }
 
 fn Visits.has(self, depth: Size, key: [Size], registers: [u32], edit scratch: List<u32>) -> Bool {

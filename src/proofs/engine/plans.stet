@@ -52,6 +52,13 @@ spec fn Step.sets_the_rest(self, rule: CompiledRule, is_set: [Bool], after: Stag
   }
 }
 
+// This is the stage after the condition is met: its registers have values, and the others wait.
+spec fn Stage.follows(self, before: Stage, access: Access) -> Bool {
+  (every register: Size {
+    @has_set(register) == (before.has_set(register) or access.registers.has(register))
+  }) and every other in before.waiting { other == access or @waiting.has(other) }
+}
+
 // The step meets one waiting condition, and leaves the others waiting.
 spec fn Step.leads(self, rule: CompiledRule, before: Stage, after: Stage) -> Bool {
   @sets_the_rest(rule, before.is_set, after)
