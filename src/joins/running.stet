@@ -15,6 +15,9 @@ type Join {
   task: ProofOnly<Task>,
 }
 
+// What changes as a join goes through its matches. `scratch` saves making a list for each lookup.
+type Cursor { registers: List<u32>, visits: Visits = Visits {}, scratch: List<u32> = [] }
+
 // Adds all that the rule concludes when its trigger matches a selected row, and its other
 // conditions match settled rows. `settled` says how many of those each table has.
 fn Plan.apply(
@@ -53,33 +56,34 @@ fn Plan.apply(
 
   proof join_is_ready(join, tables, settled)
 
-  var registers = copy rule.registers, scratch = List<u32>(), visits = Visits {}
+  var cursor = Cursor { registers: rule.registers }
   source = @trigger.access.table
   spec rows = selection.among(task.settled.rows_from(source, 0))
   spec search = task.first_search(@trigger, rows, tables)
   proof first_search_opens(task, @trigger, rows, tables)
   for at in 0..selection.size() {
-    invariant search.is_at(at, registers, tables), visits.are_finished(join, contents(tables))
+    invariant search.is_at(at, cursor.registers, tables),
+      cursor.visits.are_finished(join, contents(tables))
 
     position = selection.position(at)
-    spec before = registers
+    spec before = cursor.registers
     spec earlier = tables
     row = tables[source].row(position)
 
     // These keep the next proof short.
     prove row == search.rows[at], @trigger.assigns_once(), row.size == @trigger.assigns.size
-    is_match = @trigger.matches(row, edit registers)
-    proof row_is_compared(search, at, before, registers, is_match, tables)
+    is_match = @trigger.matches(row, edit cursor.registers)
+    proof row_is_compared(search, at, before, cursor.registers, is_match, tables)
     if not is_match { continue }
 
-    spec matched = registers
+    spec matched = cursor.registers
     proof still_ready(join, old tables, tables)
-    join.continue_from(0, edit registers, edit scratch, edit visits, edit tables)
-    proof match_is_followed(search, at, matched, registers, earlier, tables)
+    join.continue_from(0, edit cursor, edit tables)
+    proof match_is_followed(search, at, matched, cursor.registers, earlier, tables)
     if @trigger.needs_one_match { break }
   }
 
-  proof first_search_ends(task, @trigger, rows, registers, old tables, tables)
+  proof first_search_ends(task, @trigger, rows, cursor.registers, old tables, tables)
   proof indexes_still_fit(indexes, old tables, tables, settled, settled)
 }
 
@@ -103,93 +107,142 @@ fn Indexes.prepare_for(edit self, steps: [Step], tables: [RowSet], settled: [Siz
   positions
 }
 
-fn Join.continue_from(
+// Adds all that the rule concludes from the registers, which meet the steps before `depth`.
+// Its parts are `inline`, since calling them for each match is measurably slower.
+fn Join.continue_from(self, depth: Size, edit cursor: Cursor, edit tables: List<RowSet>) {
+  proved require @can_continue(depth, cursor, tables)
+  decreases (@steps.size - depth, 2)
+  claim @has_continued(depth, (old cursor).registers, cursor, old tables, tables)
+
+  if depth == @steps.size {
+    @add_head(edit cursor, edit tables)
+  } else if @positions[depth] is some(index) {
+    @look_up(depth, index, edit cursor, edit tables)
+  } else {
+    @run_test(depth, edit cursor, edit tables)
+  }
+}
+
+inline fn Join.add_head(self, edit cursor: Cursor, edit tables: List<RowSet>) {
+  proved require @can_continue(@steps.size, cursor, tables)
+  claim @has_continued(@steps.size, (old cursor).registers, cursor, old tables, tables)
+
+  copy_values(@head.registers, cursor.registers, edit cursor.scratch)
+  prove cursor.scratch == project(@head, cursor.registers)
+  tables[@head.table].add(cursor.scratch)
+  proof head_is_added(@task.stages[@steps.size], @task, cursor.registers, old tables, tables)
+  proof visits_still_count(cursor.visits, self, old tables, tables)
+}
+
+// A plain test has a value for every column, so it goes on if its table has that row.
+inline fn Join.run_test(self, depth: Size, edit cursor: Cursor, edit tables: List<RowSet>) {
+  proved require @can_continue(depth, cursor, tables), depth < @steps.size
+  proved require @positions[depth] is none
+  decreases (@steps.size - depth, 1)
+  claim @has_continued(depth, (old cursor).registers, cursor, old tables, tables)
+
+  step = @steps[depth]
+  spec start = cursor.registers
+  spec stage = @task.stages[depth]
+  spec next = @task.stages[depth + 1]
+  prove step.leads(@task.rule, stage, next)
+  copy_values(step.access.registers, cursor.registers, edit cursor.scratch)
+  proof test_is_enough(step, stage, next, @task, start, contents(tables))
+  if not tables[step.access.table].has(cursor.scratch) { return }
+
+  proof next_stage_is_reached(step, stage, next, @task.rule, start, start, tables, tables)
+  @continue_from(depth + 1, edit cursor, edit tables)
+  proof match_is_tried(step, stage, next, @task, start, start, contents(tables))
+  proof test_is_enough(step, stage, next, @task, start, contents(tables))
+}
+
+// Finds the step's group in the index at that position, and tries it unless this visit is a repeat.
+inline fn Join.look_up(
   self,
   depth: Size,
-  edit registers: List<u32>,
-  edit scratch: List<u32>,
-  edit visits: Visits,
+  position: Int,
+  edit cursor: Cursor,
   edit tables: List<RowSet>,
 ) {
-  proved require @is_ready(tables), depth <= @steps.size
-  proved require @task.stages[depth].is_reached(@task.rule, registers, contents(tables))
-  proved require visits.are_finished(self, contents(tables))
-  decreases @steps.size - depth
-  claim visits.are_finished(self, contents(tables))
-  claim @task.stages[depth].keeps(old registers, registers)
-  claim adds_consequences(@task.rule, old tables, tables)
-  claim @task.stages[depth].is_finished(@task, old registers, contents(tables))
+  proved require @can_continue(depth, cursor, tables), depth < @steps.size
+  proved require @positions[depth] == position
+  decreases (@steps.size - depth, 1)
+  claim @has_continued(depth, (old cursor).registers, cursor, old tables, tables)
 
+  step = @steps[depth]
+  spec start = cursor.registers
   spec stage = @task.stages[depth]
-  scratch.clear()
-  step = @steps.get(depth) else {
-    for register in @head.registers { scratch.push(registers[register]) }
-    prove scratch == project(@head, registers)
-    tables[@head.table].add(scratch)
-    proof head_is_added(stage, @task, registers, old tables, tables)
-    proof visits_still_count(visits, self, old tables, tables)
-    return
-  }
-
   spec next = @task.stages[depth + 1]
-  prove step.leads(@task.rule, stage, next), step.assigns_once()
-  for at, column in step.key_columns {
-    invariant scratch == key_of(project(step.access, registers), step.key_columns[..at])
-
-    scratch.push(registers[step.access.registers[column]])
-  }
-
-  index = @positions[depth] else {
-    proof test_is_enough(step, stage, next, @task, registers, contents(tables))
-    if tables[step.access.table].has(scratch) {
-      proof next_stage_is_reached(
-        step, stage, next, @task.rule, registers, registers, tables, tables,
-      )
-      @continue_from(depth + 1, edit registers, edit scratch, edit visits, edit tables)
-      proof match_is_tried(step, stage, next, @task, old registers, old registers, contents(tables))
-      proof test_is_enough(step, stage, next, @task, old registers, contents(tables))
-    }
-
+  prove step.leads(@task.rule, stage, next), step.access.registers.size > 0
+  step.copy_key(cursor.registers, edit cursor.scratch)
+  proof group_has_rows(step, position, @indexes, @task, start, cursor.scratch)
+  proof group_is_enough(step, stage, next, @task, start, contents(tables))
+  index = @indexes.all.value_at(position)
+  group = index.groups.get(cursor.scratch) else return
+  if step.visit_key is some(key)
+      and cursor.visits.has(depth, key, cursor.registers, edit cursor.scratch) {
     return
   }
 
-  prove step.access.registers.size > 0
-  proof group_has_rows(step, index, @indexes, @task, registers, scratch)
-  proof group_is_enough(step, stage, next, @task, registers, contents(tables))
-  group = @indexes.all.value_at(index).groups.get(scratch) else return
-  if step.visit_key is some(key) and visits.has(depth, key, registers, edit scratch) { return }
+  @try_group(depth, group, edit cursor, edit tables)
+  if step.visit_key is some(key) {
+    spec known = cursor.visits
+    cursor.visits.add(depth, key, cursor.registers, index, edit cursor.scratch)
+    proof visit_is_added(
+      known,
+      cursor.visits,
+      self,
+      depth,
+      start,
+      cursor.registers,
+      contents(tables),
+    )
+  }
+}
 
+// Goes on from each useful row of the step's group that matches. The rows are end to end.
+inline fn Join.try_group(
+  self,
+  depth: Size,
+  group: [u32],
+  edit cursor: Cursor,
+  edit tables: List<RowSet>,
+) {
+  proved require @can_continue(depth, cursor, tables), depth < @steps.size
+  proved require @steps[depth].has_group(group, @task, cursor.registers)
+  decreases (@steps.size - depth, 0)
+  claim @has_continued(depth, (old cursor).registers, cursor, old tables, tables)
+
+  step = @steps[depth]
+  spec start = cursor.registers
+  prove step.leads(@task.rule, @task.stages[depth], @task.stages[depth + 1]), step.assigns_once()
   width = step.access.registers.size
-  selection = @useful_rows(step, proof_only(depth), group, registers, edit tables)
-  spec rows = selection.among(step.group(@task, registers))
-  spec search = @task.search(step, depth, rows, registers, old tables)
-  proof search_opens(self, depth, rows, registers, old tables, tables)
-  proof visits_still_count(visits, self, old tables, tables)
+  selection = @useful_rows(step, proof_only(depth), group, cursor.registers, edit tables)
+  spec rows = selection.among(step.group(@task, start))
+  spec search = @task.search(step, depth, rows, start, old tables)
+  proof search_opens(self, depth, rows, start, old tables, tables)
+  proof visits_still_count(cursor.visits, self, old tables, tables)
   for at in 0..selection.size() {
-    invariant search.is_at(at, registers, tables), visits.are_finished(self, contents(tables))
+    invariant search.is_at(at, cursor.registers, tables)
+    invariant cursor.visits.are_finished(self, contents(tables))
 
     position = selection.position(at)
     row = group[position * width..(position + 1) * width]
-    spec before = registers
+    spec before = cursor.registers
     spec earlier = tables
     prove row == search.rows[at]
-    is_match = step.matches(row, edit registers)
-    proof row_is_compared(search, at, before, registers, is_match, tables)
+    is_match = step.matches(row, edit cursor.registers)
+    proof row_is_compared(search, at, before, cursor.registers, is_match, tables)
     if not is_match { continue }
 
-    spec matched = registers
+    spec matched = cursor.registers
     proof still_ready(self, old tables, tables)
-    @continue_from(depth + 1, edit registers, edit scratch, edit visits, edit tables)
-    proof match_is_followed(search, at, matched, registers, earlier, tables)
+    @continue_from(depth + 1, edit cursor, edit tables)
+    proof match_is_followed(search, at, matched, cursor.registers, earlier, tables)
     if step.needs_one_match { break }
   }
 
-  proof search_ends(@task, step, depth, rows, old registers, registers, old tables, tables)
-  if step.visit_key is some(key) {
-    spec known = visits
-    visits.add(depth, key, registers, @indexes.all.value_at(index), edit scratch)
-    proof visit_is_added(known, visits, self, depth, old registers, registers, contents(tables))
-  }
+  proof search_ends(@task, step, depth, rows, start, cursor.registers, old tables, tables)
 }
 
 // Selects from the step's group, whose rows are end to end. If that's large and the step completes
@@ -204,8 +257,7 @@ fn Join.useful_rows(
 ) -> Selection {
   spec rows = step.group(@task, registers)
   proved require depth < @steps.size, step == @steps[depth], @is_ready(tables)
-  proved require step.access.registers.size > 0,
-    is_flattened(group, rows, step.access.registers.size)
+  proved require step.has_group(group, @task, registers)
   proved require registers.size == @task.rule.registers.size
   claim adds_consequences(@task.rule, old tables, tables), result.fits(rows.size)
   claim @task.stages[depth].needs_only(
@@ -237,6 +289,18 @@ fn Join.useful_rows(
   selection
 }
 
+// Replaces `key` with the values of the step's key columns.
+inline fn Step.copy_key(self, registers: [u32], edit key: List<u32>) {
+  claim key == key_of(project(@access, registers), @key_columns)
+
+  key.clear()
+  for at, column in @key_columns {
+    invariant key == key_of(project(@access, registers), @key_columns[..at])
+
+    key.push(registers[@access.registers[column]])
+  }
+}
+
 // Assigns the step's new variables from the row, and returns whether the rest of the row matches.
 fn Step.matches(self, row: [u32], edit registers: List<u32>) -> Bool {
   claim if @assigns_once() and row.size == @assigns.size {
@@ -258,4 +322,11 @@ fn Step.matches(self, row: [u32], edit registers: List<u32>) -> Bool {
   }
 
   true
+}
+
+fn copy_values(chosen: [Size], registers: [u32], edit values: List<u32>) {
+  claim values == key_of(registers, chosen)
+
+  values.clear()
+  for register in chosen { values.push(registers[register]) }
 }

@@ -82,10 +82,3 @@ fn Visits.add(
   copy_values(key, registers, edit scratch)
   visited.add(scratch)
 }
-
-fn copy_values(chosen: [Size], registers: [u32], edit values: List<u32>) {
-  claim values == key_of(registers, chosen)
-
-  values.clear()
-  for register in chosen { values.push(registers[register]) }
-}

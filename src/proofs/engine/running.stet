@@ -30,6 +30,31 @@ spec fn Join.is_ready(self, tables: [RowSet]) -> Bool {
     and every at, step in @steps { step.can_look_up(@positions[at], @indexes, @task.settled) }
 }
 
+// What each part of a join needs: the cursor meets the steps before `depth`.
+spec fn Join.can_continue(self, depth: Int, cursor: Cursor, tables: [RowSet]) -> Bool {
+  @is_ready(tables)
+    and 0 <= depth <= @steps.size
+    and @task.stages[depth].is_reached(@task.rule, cursor.registers, contents(tables))
+    and cursor.visits.are_finished(self, contents(tables))
+}
+
+// What each part does: it adds all that the rule concludes from the registers `start`, and nothing
+// that doesn't follow.
+spec fn Join.has_continued(
+  self,
+  depth: Int,
+  start: [u32],
+  cursor: Cursor,
+  before: [RowSet],
+  after: [RowSet],
+) -> Bool {
+  stage = @task.stages.get(depth) else return false
+  cursor.visits.are_finished(self, contents(after))
+    and stage.keeps(start, cursor.registers)
+    and adds_consequences(@task.rule, before, after)
+    and stage.is_finished(@task, start, contents(after))
+}
+
 // The registers meet each condition that's no longer waiting.
 spec fn Stage.is_reached(self, rule: CompiledRule, registers: [u32], tables: Model) -> Bool {
   opaque
@@ -222,6 +247,12 @@ proof fn group_is_enough(
 spec fn Step.group(self, task: Task, registers: [u32]) -> [[u32]] {
   key = key_of(project(@access, registers), @key_columns)
   rows_with(key, @key_columns, task.settled.tables.get(@access.table) else [])
+}
+
+// The cells are those rows, end to end.
+spec fn Step.has_group(self, cells: [u32], task: Task, registers: [u32]) -> Bool {
+  @access.registers.size > 0
+    and is_flattened(cells, @group(task, registers), @access.registers.size)
 }
 
 // A plain test has only one row to try.
