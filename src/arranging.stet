@@ -6,19 +6,19 @@ import ./proofs/rewrite/promises { is_demand_for }
 import ./rewrite { demand }
 import ./syntax { Atom, Pattern, Rule, Term }
 
-// Returns the rule as it's used for that pattern. Without --arrange, that's as it was written.
-pub fn as_used_for(rule: Rule, known: Pattern, inquiry: Inquiry) -> Rule {
+// Returns the rule as it's arranged for that pattern, or none if rules are used as they're written.
+// A copy of the written one would slow down a search through 100,000 needs.
+pub fn arrange(rule: Rule, known: Pattern, inquiry: Inquiry) -> Rule? {
   proved require known.size == rule.head.terms.size
-  claim if inquiry.arranges {
-    is_arranged(result, rule, known, inquiry.program)
-  } else {
-    result == rule
-  }
+  claim (result is not none) == inquiry.arranges
+  claim if result is some(new) { is_arranged(new, rule, known, inquiry.program) }
 
-  if not inquiry.arranges { return rule }
-  link =
-    inquiry.links.get(rule.head.relation.name) else return in_preferred_order(rule, known, inquiry)
-  from_known_end(rule, link, known)
+  if not inquiry.arranges { return none }
+  if inquiry.links.get(rule.head.relation.name) is some(link) {
+    from_known_end(rule, link, known)
+  } else {
+    in_preferred_order(rule, known, inquiry)
+  }
 }
 
 // Places the conditions one at a time.

@@ -1,7 +1,7 @@
 // Finds the rules that the question rules out. A condition may ask the same relation for other
 // constants than the question does, so such a rule is only left out where nothing may need it.
 // If there are too many needs to follow, every rule stays.
-import ./arranging { as_used_for }
+import ./arranging { arrange }
 import ./definitions/arrangement { is_arranged }
 import ./definitions/omission {
   Asking, Needs, arises, arises_from, fits, gives_rise, has_too_many_needs, is_condition_need,
@@ -129,7 +129,7 @@ fn next_needs(need: Need, inquiry: Inquiry) -> List<Need> {
     }
 
     if not need.fits(rule.head) { continue }
-    source = as_used_for(rule, goal.known, inquiry)
+    source = arrange(rule, goal.known, inquiry) else rule
     prove every form: Rule {
       if arranges and is_arranged(form, rule, goal.known, program) { form == source }
     } by {

@@ -1,5 +1,5 @@
 // The magic sets rewrite, which passes known arguments through each rule from left to right.
-import ./arranging { as_used_for }
+import ./arranging { arrange }
 import ./definitions/meaning { Assignment, Row, follows, holds }
 import ./definitions/omission { Asking, has_too_many_needs, is_ruled_out }
 import ./definitions/relevance {
@@ -256,7 +256,7 @@ fn rules_for(goal: Goal, inquiry: Inquiry, omissions: Omissions) -> List<Rule> {
     if rule.head.relation.name == goal.name
         and rule.head.terms.size == goal.known.size
         and not omissions.has(rule.head, goal) {
-      source = as_used_for(rule, goal.known, inquiry)
+      source = arrange(rule, goal.known, inquiry) else rule
       prove can_replace(source, rule, program) by {
         if inquiry.arranges { arranged_can_replace(source, rule, goal.known, program) }
       }
