@@ -1,4 +1,24 @@
 // Runs a set of rules bottom-up, until nothing new follows, and then answers a question.
+//
+// Constants become numbers, and each relation becomes a table of rows (rows.stet). Each round takes
+// one table's new rows, and applies every rule that reads that table. The condition that reads the
+// new rows is the *trigger*, and a *join* looks up the rule's other conditions for each of them.
+//
+// That alone gives the right answers and counts. The rest only saves work, in this order:
+// 1. Before the first round, *splitting* gives rules of their own to the conditions that only have
+//    to hold somehow, so that no join goes through each way to meet them (splitting.stet).
+// 2. A round's new rows are a *batch*. If many rules read it, each is given only the rows that it
+//    might use (joins/batches.stet).
+// 3. A *plan* puts the other conditions in order (joins/plans.stet). It chooses by *trials*, which
+//    are a sample of the trigger's rows that's taken through the steps so far (joins/trials.stet).
+// 4. If more trials show that the plan would be costly, the join takes another *route*, and walks
+//    through all of the rule's rows from one end (joins/routes.stet).
+// 5. As the plan runs (joins/running.stet), a step that may be reached twice with the same values
+//    remembers its *visits*, and goes on from each only once (joins/visits.stet).
+// 6. If a step supplies the last value that the head lacks, the rest of the head is a row with a
+//    *gap*. The head's table remembers which values fill it, so the step skips those (gaps.stet).
+//
+// `CompiledRule.apply`, in joins.stet, takes one rule through 2 to 6.
 import ./definitions/meaning {
   Assignment, Derivation, Inference, Row, Rows, are_answers, concludes, follows, instance,
   is_derived_count, is_given, is_instance_of, is_shown, is_valid, value_of,

@@ -1,4 +1,5 @@
-// Applies one rule to the rows that are new in one of its conditions.
+// Applies one rule to the rows that are new in one of its conditions. The top of engine.stet says
+// how the parts in joins/ fit together.
 import random
 import ./proofs/engine/promises {
   Model, Valuation, adds_consequences, are_counts_of, conclusion_is_added, contents, first_rows,
