@@ -128,7 +128,6 @@ inline fn Join.add_head(self, edit cursor: Cursor, edit tables: List<RowSet>) {
   claim @has_continued(@steps.size, (old cursor).registers, cursor, old tables, tables)
 
   copy_values(@head.registers, cursor.registers, edit cursor.scratch)
-  prove cursor.scratch == project(@head, cursor.registers)
   tables[@head.table].add(cursor.scratch)
   proof head_is_added(@task.stages[@steps.size], @task, cursor.registers, old tables, tables)
   proof visits_still_count(cursor.visits, self, old tables, tables)
@@ -145,7 +144,6 @@ inline fn Join.run_test(self, depth: Size, edit cursor: Cursor, edit tables: Lis
   spec start = cursor.registers
   spec stage = @task.stages[depth]
   spec next = @task.stages[depth + 1]
-  prove step.leads(@task.rule, stage, next)
   copy_values(step.access.registers, cursor.registers, edit cursor.scratch)
   proof test_is_enough(step, stage, next, @task, start, contents(tables))
   if not tables[step.access.table].has(cursor.scratch) { return }
@@ -294,11 +292,7 @@ inline fn Step.copy_key(self, registers: [u32], edit key: List<u32>) {
   claim key == key_of(project(@access, registers), @key_columns)
 
   key.clear()
-  for at, column in @key_columns {
-    invariant key == key_of(project(@access, registers), @key_columns[..at])
-
-    key.push(registers[@access.registers[column]])
-  }
+  for column in @key_columns { key.push(registers[@access.registers[column]]) }
 }
 
 // Assigns the step's new variables from the row, and returns whether the rest of the row matches.
