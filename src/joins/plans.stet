@@ -45,10 +45,10 @@ fn Plan.new(
   var waiting = copy rule.body, steps = List<Step>()
   first = waiting.remove(trigger)
   trigger_step = Step.new(first, rule, is_set, earlier: [], later: waiting)
-  mark_set(first, edit is_set)
+  mark_set(trigger_step.access, edit is_set)
   var trials = Trials {}
   if order is :fewest_matches and waiting.size > 1 {
-    trials = Trials.of(trigger_step, rule, tables[first.table], selection)
+    trials = Trials.of(trigger_step, rule, tables[trigger_step.access.table], selection)
   }
 
   spec var stages: List<Stage> = [Stage { is_set, waiting }]
@@ -66,9 +66,9 @@ fn Plan.new(
       else panic("a condition is waiting")
     next = waiting.remove(best)
     step = Step.new(next, rule, is_set, earlier: steps, later: waiting)
-    mark_set(next, edit is_set)
+    mark_set(step.access, edit is_set)
     if order is :fewest_matches and waiting.size > 1 and not step.is_test() {
-      position = indexes.prepare(next.table, step.key_columns, tables, settled)
+      position = indexes.prepare(step.access.table, step.key_columns, tables, settled)
       trials.advance(step, indexes.all.value_at(position))
     }
 
@@ -80,17 +80,17 @@ fn Plan.new(
 }
 
 // `is_set` says which registers have values once the trigger and the earlier steps have matched.
-fn Step.new(
-  access: Access,
+inline fn Step.new(
+  take access: Access,
   rule: CompiledRule,
   is_set: [Bool],
   earlier: [Step],
   later: [Access],
 ) -> Step {
-  claim result.access == access
+  claim result.access == old access
   claim every before: Stage {
     every after: Stage {
-      if before.is_set == is_set and after.waiting == later and after.follows(before, access) {
+      if before.is_set == is_set and after.waiting == later and after.follows(before, old access) {
         result.sets_the_rest(rule, is_set, after) and result.has_right_shortcuts(rule, before)
       }
     }
@@ -99,7 +99,6 @@ fn Step.new(
   registers = access.registers
   needs_one_match = registers.all(register => is_set[register] or not rule.is_read(register, later))
   Step {
-    access,
     assigns: List.filled_by(registers.size, column => {
       not is_set[registers[column]] and not registers[..column].has(registers[column])
     }),
@@ -107,6 +106,7 @@ fn Step.new(
     needs_one_match,
     visit_key: if needs_one_match { none } else { visit_key(access, rule, is_set, earlier, later) },
     completes: completion(access, rule.head, is_set),
+    access,
   }
 }
 
