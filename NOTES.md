@@ -29,12 +29,10 @@
   version begins with the rule that passes on its given facts, if it has any. That rule, the
   question's demand and the rewritten question are printed even if every other rule is left out. A
   relation with no rules isn't specialized.
-- **Arranging.** A rule that's written twice counts as two, so its relation isn't a chain. A
-  condition never asks for its rule's own demand if that has a constant in it, since a constant in a
-  condition isn't known.
+- **Arranging.** A condition never asks for its rule's own demand if that has a constant in it, since
+  a constant in a condition isn't known.
 - **Helpers' names.** If a helper's name is taken, it gets `_2`, `_3` and so on. With no arguments,
   the pattern is `0`. A name that's only in a question which `--ask` replaced isn't taken.
-- **Constants** are compared as text. `smith` and `"smith"` are the same, and `7` and `007` are not.
 - **Relations.** A relation has the same number of arguments everywhere, and may have none. It may
   have facts and rules together. If it has neither, it never holds, and there's a warning. `not` is
   reserved.

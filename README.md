@@ -1,13 +1,23 @@
 # demand
 
-Answers one question about linked notes without computing every consequence of your rules. It
-applies the magic sets rewrite, runs the original and the rewritten rules, and prints the new rules,
-the answers and how many facts each set derived.
+This command is for a researcher who has thousands of notes that cite, support and disagree with
+each other, and who asks things such as "does this claim rest on a retracted source?" You write the
+links as facts, and what follows from them as rules, which may be recursive.
+
+Working out every consequence to answer one question is wasteful. So `demand` rewrites your rules to
+derive only what that question needs, by the method that's known as magic sets. It runs both sets of
+rules, and prints the new ones, the answers and how many facts each set derived.
+
+## Asking a question
+
+Run these two commands from the top of the project. The first builds the program, which takes a few
+minutes, since it also proves and tests it. The second asks the question that ends
+examples/rules.dl, which is whether the note `sleep_claim` rests on a retracted source.
 
     stet release -o out/demand
     out/demand examples/notes.dl examples/rules.dl
 
-That prints nine rewritten rules and their question, and then:
+It prints nine rewritten rules and their question, and then this:
 
     Answers: 1, the same from both sets of rules
       tainted(sleep_claim, "Hale 2014").
@@ -20,8 +30,10 @@ That prints nine rewritten rules and their question, and then:
       contested          1          0                0
       (total)           66         17                7
 
-To ask something else, to run only the rewritten rules, or to print the translation as a whole
-program without running anything:
+So the note rests on "Hale 2014", and finding that out took 17 facts in place of 66.
+
+The commands below ask something else, run only the rewritten rules, and print the *translation*,
+which is the rewritten rules as a whole program, without running anything.
 
     out/demand examples/*.dl --ask 'contested(sleep_claim, Critic)'
     out/demand examples/*.dl --skip-original
@@ -48,15 +60,17 @@ for a wrong option or a file that can't be read, and 3 if the output couldn't be
 
 A variable begins with a capital or `_`, and `_` alone matches anything. A constant is a word that
 begins with a small letter or a digit, or any text in quotes, with the escapes `\"`, `\\` and
-`\u00e9`. Each variable in a rule's head has to appear in one of its conditions. There's no negation,
-comparison or arithmetic.
+`\u00e9`. Each variable in a rule's head has to appear in one of its conditions. There's no
+negation, comparison or arithmetic.
 
-Known arguments pass from left to right, so put first the condition that uses what you know, or use
-`--arrange`. A constant that's written in a condition isn't known, so to pass one on, supply it
-first: `retracted(S), rests_on(X, S)`. In the rewritten rules, `rests_on_bf` is `rests_on` with its
-first argument known (bound) and its second free, and `demand_rests_on_bf` holds the values that
-it's wanted for. A question that needs nearly everything may derive more facts than before, and the
-table shows that too.
+Constants are compared as text, so `smith` and `"smith"` are the same, but `7` and `007` are not.
+Two Unicode spellings of the same letter are different constants too. "Müller" with a combining
+accent doesn't match "Müller" with a single `ü`, and you get no warning.
+
+Known arguments pass from left to right through a rule's conditions. A constant that's written in a
+condition isn't known. In the rewritten rules, `rests_on_bf` is the *version* of `rests_on` whose
+first argument is known (bound) and whose second is free, and `demand_rests_on_bf` holds the values
+that it's wanted for.
 
 A rule for the asked relation is left out if its head has a constant where the question has a
 different one, and so are the demand rules and versions that only it needed. It stays in a version
@@ -65,20 +79,11 @@ To find out, the command works back from the question, and counts each version o
 constants that it may be needed for. If there are more than 100,000 of those, no rule is left out as
 ruled out. The answers are the same either way.
 
-Follow links one at a time, as above. A rule that uses itself twice, such as
-`rests_on(A, C) :- rests_on(A, B), rests_on(B, C).`, has the same answers, but takes seconds on
-1,000 notes and can take minutes on 3,000. So can any rule that lists pairs of notes by joining two
-relations as large as `rests_on`. The rewrite only cures that for a chain, with `--arrange`, and the
-original rules stay slow unless you skip them.
-
-The original rules take most of the time. On 5,000 notes with 20,000 random citations they derive 24
-million facts, in about 20 s and 450 MB. The rewritten ones, asked about one note, derive 4,901.
-
 ## Arranging the rules for the question
 
 With `--arrange`, you write your rules once, and each specialized version gets them arranged for the
 arguments that it knows. It works with all the other options. The answers are the same, and the
-original rules still run as written. To ask which notes rest on a retracted source:
+original rules still run as written. This asks which notes rest on a retracted source:
 
     out/demand examples/*.dl --arrange --ask 'tainted(X, S)'
 
@@ -87,8 +92,7 @@ The rules now start from the retracted end. These are two of the nine:
     tainted_ff(Note, Source) :- demand_tainted_ff, retracted(Source), rests_on_fb(Note, Source).
     rests_on_fb(Note, Source) :- demand_rests_on_fb(Source), rests_on_fb(Middle, Source), depends_on_fb(Note, Middle).
 
-They derive 42 facts, against 90 without the option. On a line of 100,000 notes whose last is
-retracted, they derive four for each note, in under a second with `--skip-original`.
+They derive 42 facts, against 90 without the option.
 
 **Chains.** A relation `r` is a chain if it has no given facts and just two rules, in either order.
 One is `r(A, B) :- link(A, B).`, where `link` is any other relation, with or without rules. The
@@ -100,8 +104,11 @@ other, its step, is one of these, with the same `link`:
 
 The step's conditions may be in either order, and A, B and C may be any three different variables.
 Nothing else is a chain, so to follow two kinds of link, give them one name, as the example's
-`depends_on` does. Where only the second argument is known, the step becomes
-`r(A, C) :- r(B, C), link(A, B).` For every other pattern it takes the first form above.
+`depends_on` does. A rule that's written twice counts as two, so naming a file of rules twice, as
+two overlapping wildcards might, stops a chain being a chain.
+
+Where only the second argument is known, the step becomes `r(A, C) :- r(B, C), link(A, B).` For
+every other pattern it takes the first form above.
 
 **Every other rule** keeps its conditions, which are placed one at a time. A variable is known if
 the rule's demand or a condition that's already placed has it. Each of these preferences only breaks
@@ -113,8 +120,45 @@ the ties of those before it:
 4. The fewest different variables that aren't yet known. Each `_` is a variable of its own.
 5. The one written first.
 
-The order doesn't depend on how many facts there are, so it may sometimes derive more than the
-written one. Compare the table with and without the option.
+## What's slow, and what to do about it
+
+The command prints no report until it has finished, and doesn't warn that rules will be slow. The
+times below are for a release build on one machine, so take them as rough. Unless they say
+otherwise, each note cites four others at random.
+
+- **Your own rules usually take most of the time,** so pass `--skip-original` once you've seen the
+  comparison. On 5,000 notes, following citations derives 24 million facts, in about 16 s and
+  460 MB. The rewritten rules, asked about one note, derive about 4,900 in 0.01 s.
+- **A condition that knows nothing derives everything.** Put first the condition that uses what you
+  know, or use `--arrange`. To pass on a constant, supply it first, as in
+  `retracted(S), rests_on(X, S)`. On 3,000 notes, `t(X) :- rests_on(X, n7).` derives 8.8 million
+  facts even with `--arrange`, where asking `rests_on(X, n7)` with that option derives 18,000.
+- **A rule that uses itself twice is slow,** so follow links one at a time. The rule
+  `r(A, C) :- r(A, B), r(B, C).` takes about 4 s on 1,000 notes and 100 s on 3,000. Any rule that
+  lists pairs of notes by joining two relations as large as that can be as slow.
+  `--arrange --skip-original` cures it, but only for a chain. A chain is quick from either end: on a
+  line of 100,000 notes whose last is retracted, `tainted(X, S)` then takes under a second.
+- **`--arrange` can make a question far slower,** since its order doesn't depend on how many facts
+  there are. Try it on a few of your notes first, and compare the tables. On 20,000 notes of which
+  most share a tag, asking `inside(A, B)` of the rule below takes 0.1 s as it's written, and about
+  70 s and 4 GB with `--arrange`. Likewise, if both ends of a rule of many steps are known, the
+  option may derive a demand for every pair of notes in between.
+
+      inside(A, B) :- depends_on(A, B), tag(A, T), tag(B, T).
+
+- **A question that needs nearly everything may derive more than your own rules do,** and take far
+  longer. On 3,000 notes, finding those that rest on both sides of a disagreement derives 22 million
+  facts in place of 10 million, and takes about 30 s.
+- **A search for triangles is slow if every note cites one index note.** With `close` as a citation
+  in either direction, asking `tri(n1)` of the rule below takes about 11 s on 20,000 notes, though
+  it derives few facts.
+
+      tri(A) :- close(A, B), close(B, C), close(C, A).
+
+- **Unusual rules can make the rewrite itself slow,** since a relation with n arguments can have 2^n
+  versions. The search for rules to leave out takes about 1 s for 10,000 kinds that each need the
+  next. Rules that shuffle eleven constants into every order translate in under a second, but
+  running them derives 40 million demands.
 
 ## What's proved
 
@@ -124,11 +168,10 @@ and printing are only tested, and that includes adding up the numbers in the tab
 
 The claims take four definitions on trust, which are in src/definitions/. meaning.stet says what
 follows from a set of rules, relevance.stet what a question needs, arrangement.stet how a rule is
-arranged, and omission.stet which rules are left out.
+arranged, and omission.stet which rules are left out. The claims' smaller terms are defined in
+src/proofs/, beside the lemmas.
 
 **The rewrite** (`rewrite` in src/rewrite.stet)
-
-A *version* is a relation that's specialized for one pattern of known arguments, as `rests_on_bf` is.
 - Given enough memory, the rewrite always finishes, and never panics.
 - Exactly the same answers follow from the rewritten rules as from yours as you wrote them, even if
   notes link in circles, a chain's link depends on the chain, or rules are left out.
@@ -152,7 +195,8 @@ A *version* is a relation that's specialized for one pattern of known arguments,
 
 **Running either set of rules** (`run` in src/engine.stet)
 - The answers are all the facts that follow and match the question, each once, and nothing else. So
-  those that are passed to the report are the answers of your own rules, even with `--skip-original`.
+  those that are passed to the report are the answers of your own rules, even with
+  `--skip-original`.
 - The count for each relation and each helper is the number of different facts that follow, less
   those that were given.
 - To save work, the engine splits some rules, chooses where to start each, and skips facts that a
@@ -168,11 +212,7 @@ A *version* is a relation that's specialized for one pattern of known arguments,
 - Parsing ends, and accepts no rule with a head variable that no condition supplies.
 
 No proof says how much time or memory anything takes, and deriving only what's relevant doesn't mean
-doing less work. The engine may still read all the facts that you gave, and the rewritten rules can
-take far longer than your own. A relation with n arguments can have 2^n versions. If the question
-rules out a rule, the search for what may still need it follows each combination of constants that
-the rules can pass on, up to the limit of 100,000. That takes 3 s for 10,000 kinds that each need the
-next, and under a second for rules that shuffle eleven constants into every order.
+doing less work. The engine may still read all the facts that you gave.
 
 ## What's checked as it runs
 
@@ -184,28 +224,49 @@ next, and under a second for rules that shuffle eleven constants into every orde
 ## What's only tested
 
 The random programs have up to 20 notes, five conditions in a rule, `_`, quoted constants and names
-that helpers want. Some have chains, or rules that only just fail to be chains, and some sort
-notes into kinds that need each other. A plain model that shares no code with the program says what's
+that helpers want. Some have chains, or rules that only just fail to be chains, and some sort notes
+into kinds that need each other. A plain model that shares no code with the program says what's
 right for them, with and without `--arrange`.
 
-- That a file's text is parsed as the facts, rules and question that it says, and the messages for
-  mistakes. That includes the three line endings, and bytes that aren't UTF-8 in a file or `--ask`.
-- That whole printed lines read back as the facts, rules and question that ran, and that characters
-  which a terminal would act on are escaped. Every Unicode character is tried.
-- The order of the answers, the writing of the report, and the table's sums. On random programs, each
-  row has to be just what the model finds by working back from the question.
-- That rules keep their places, and that versions come in the order in which they're first asked for.
-- The options and exit codes.
-- A translation's first line, the refusal of `--ask`, and that a saved translation gives the answers
-  to its question.
-- Real sizes. test/network.sh compares the answers and totals for 3,000 irregularly linked notes with
-  a graph search's, and test/scale.sh runs rings of up to 200,000 notes, and the line of 100,000
-  with each form of step.
-- That these kinds of rule stay quick, on random rules and in test/shapes.sh and test/repeated_work.sh:
-  - Those that meet a very common value, such as a tag on most notes.
-  - Those with a chain or a tree of conditions whose variables the head doesn't use.
-  - Those that take many steps from a few notes, even through a common tag or an index note. But
-    with both ends known, `--arrange` may derive a demand for every pair of notes in between.
-  - Those that reach each conclusion in many ways. On 3,000 notes, finding those that rest on both
-    sides of a disagreement takes about 35 s. slow/torn.sh tries each order of its conditions.
-  - A rule for each of 1,000 kinds, which takes about as long as one rule for them all.
+- The tests check that a file's text is parsed as the facts, rules and question that it says, and
+  that each mistake gets its message. They try the three line endings, and bytes that aren't UTF-8
+  in a file or `--ask`.
+- They check that whole printed lines read back as the facts, rules and question that ran, and that
+  characters which a terminal would act on are escaped. Every Unicode character is tried.
+- They check the order of the answers, the writing of the report and the table's sums. On random
+  programs, each row has to be just what the model finds by working back from the question.
+- They check that rules keep their places, and that versions come in the order in which they're
+  first asked for.
+- They check the options, the exit codes, a translation's first line and the refusal of `--ask`, and
+  that a saved translation gives the answers to its question.
+- They try real sizes. test/network.sh compares the answers and totals for 3,000 irregularly linked
+  notes with a graph search's. test/scale.sh runs rings of up to 200,000 notes, and a line of
+  100,000 with each form of step.
+- src/speed.tests, test/shapes.sh and test/repeated_work.sh check that these kinds of rule don't
+  multiply the engine's work:
+  - Some meet a very common value, such as a tag on most notes.
+  - Some have a chain or a tree of conditions whose variables the head doesn't use.
+  - Some take many steps from a few notes, even through a common tag or an index note.
+  - Some reach each conclusion in many ways. slow/torn.sh tries each order of one such rule.
+  - Some are one of 1,000 rules, each for a kind of its own.
+
+## Finding your way in the code
+
+Nothing in src/definitions/ or src/proofs/ ever runs. The other .stet files are the program.
+
+- main.stet reads the options and the files, and parser.stet turns them into the types of
+  syntax.stet.
+- rewrite.stet writes the new rules, from what inquiry.stet gathers. needs.stet finds the rules to
+  leave out, and arranging.stet and chains.stet carry out `--arrange`.
+- engine.stet runs a set of rules. Its first comment says how splitting.stet, joins.stet, joins/,
+  rows.stet and gaps.stet fit together.
+- report.stet writes the output, with the help of naming.stet and printer.stet.
+
+A module's tests lie beside it, and those of the whole command are in src/main.tests and
+src/command/. They share helpers.tests, the random programs of samples.tests and the model in
+model.tests. The spec functions, that model and the graph search in test/network.sh resemble the
+code that they check on purpose, so keep them separate from it.
+
+A change has to pass `stet prove --thorough` and `stet test --thorough --scripts`. Those don't run
+slow/torn.sh, so run it yourself in an empty folder, with the built program's path in `PROGRAM`.
+NOTES.md has the rules that must always hold, and the finer ones that this page leaves out.
